@@ -1,0 +1,18 @@
+// Helpers for the tests that run the real server on a simulated network, disk and clock. Each scene
+// starts on 2027-03-01, just after 09:00 UTC.
+import server/scenarios { TestClient, anonymous, as_user }
+
+pub const admin_settings: List<Text> = ["ADMIN_NAME=ada", "ADMIN_PASSWORD=ada password"]
+
+pub fn log_in(name: Str) -> TestClient {
+  as_user(name)
+    .with_login(anonymous().post("/login", "name={name}&password={name}+password", :form))
+}
+
+pub const europe: Str = `
+  {"name": "Europe", "periods": [
+    {"kind": "artwork", "years": 70, "after": "death"},
+    {"kind": "design", "years": 70, "after": "publication", "anonymous": true},
+    {"kind": "photograph", "years": 70, "after": "death"},
+    {"kind": "text", "years": 70, "after": "death"}]}
+  `
