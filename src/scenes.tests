@@ -1,5 +1,6 @@
 // Helpers for the tests that run the real server on a simulated network, disk and clock. Each scene
 // starts on 2027-03-01, just after 09:00 UTC.
+import json
 import server/scenarios { TestClient, anonymous, as_user }
 
 pub const admin_settings: List<Text> = ["ADMIN_NAME=ada", "ADMIN_PASSWORD=ada password"]
@@ -7,6 +8,15 @@ pub const admin_settings: List<Text> = ["ADMIN_NAME=ada", "ADMIN_PASSWORD=ada pa
 pub fn log_in(name: Str) -> TestClient {
   as_user(name)
     .with_login(anonymous().post("/login", "name={name}&password={name}+password", :form))
+}
+
+pub fn account(name: Str, role: Str) -> Text {
+  json.object().put("name", name).put("password", "{name} password").put("role", role).finish()
+}
+
+pub fn hire(name: Str, role: Str) -> TestClient {
+  expect log_in("ada").post("/staff", account(name, role)).status() == 201
+  log_in(name)
 }
 
 pub const europe: Str = `
