@@ -1,0 +1,47 @@
+// Dates that are only partly known.
+import time { Date }
+
+const first_day = Date { year: 0, month: 1, day: 1 }
+const last_day = Date { year: 9999, month: 12, day: 31 }
+
+// A day somewhere from `earliest` to `latest`. A side that's left open reaches the calendar's end.
+pub type UncertainDate { written: Text, pub readonly earliest: Date, pub readonly latest: Date }
+
+pub spec fn UncertainDate.could_be(self, day: Date) -> Bool { @earliest <= day <= @latest }
+
+pub UncertainDate is Shown {
+  fn text(self) -> Text { @written }
+}
+
+pub UncertainDate is FromText {
+  misfit = "must be a date such as 1923-05-17, 1923-05, 1923, 192X, 1920..1935, ..1935 or unknown"
+
+  fn read(text: Str) -> UncertainDate? {
+    (earliest, latest) = try read_range(text)
+    if earliest > latest { return none }
+    UncertainDate { written: text, earliest, latest }
+  }
+}
+
+fn read_range(text: Str) -> (Date, Date)? {
+  if text == "unknown" { return (first_day, last_day) }
+  (start, rest) = text.cut_text("..")
+  end = rest else return read_period(text)
+  if start.is_empty() and end.is_empty() { return none }
+  earliest = if start.is_empty() { first_day } else { (try read_period(start)).0 }
+  latest = if end.is_empty() { last_day } else { (try read_period(end)).1 }
+  (earliest, latest)
+}
+
+// Returns the first and last days of a day, a month, a year, a decade (192X) or a century (19XX).
+fn read_period(text: Str) -> (Date, Date)? {
+  if Date.parse(text) is some(day) { return (day, day) }
+  if time.YearMonth.parse(text) is some(month) { return (month.first_day(), month.last_day()) }
+
+  digits = text.trim_suffix("X").trim_suffix("X")
+  if text.size != 4 or not digits.bytes.all(byte => byte.is_digit()) { return none }
+  (
+    try Date.parse("{digits.pad_end(4, '0')}-01-01"),
+    try Date.parse("{digits.pad_end(4, '9')}-12-31"),
+  )
+}

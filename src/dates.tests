@@ -1,0 +1,29 @@
+fn range(text: Str) -> Text {
+  date = UncertainDate.read(text) else return "refused"
+  expect "{date}" == text
+  "{date.earliest} {date.latest}"
+}
+
+test "each way of writing a date covers every day that it could mean" {
+  expect range("1923-05-17") == "1923-05-17 1923-05-17"
+  expect range("1924-02") == "1924-02-01 1924-02-29"
+  expect range("1923") == "1923-01-01 1923-12-31"
+  expect range("192X") == "1920-01-01 1929-12-31"
+  expect range("19XX") == "1900-01-01 1999-12-31"
+  expect range("1920-06..193X") == "1920-06-01 1939-12-31"
+  expect range("1920-06..1920") == "1920-06-01 1920-12-31"
+  expect range("..0079") == "0000-01-01 0079-12-31"
+  expect range("1920..") == "1920-01-01 9999-12-31"
+  expect range("unknown") == "0000-01-01 9999-12-31"
+}
+
+test "a date that would take a guess is refused" {
+  text = each("", "..", "c. 1920", "1920s", "1920?", "23", "19X3", "1XXX", "-192", "1923-02-29")
+  expect range(text) == "refused"
+}
+
+test "a range that's backward or malformed is refused" {
+  expect range(each("1935..1920", "1920...1935", "1920..1930..1940", "unknown..1920")) == "refused"
+}
+
+test "any text is read or refused" (text: Str) { _ = range(text) }
