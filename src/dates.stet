@@ -6,6 +6,9 @@ const last_day = Date { year: 9999, month: 12, day: 31 }
 
 // A day somewhere from `earliest` to `latest`. A side that's left open reaches the calendar's end.
 pub type UncertainDate { written: Text, pub readonly earliest: Date, pub readonly latest: Date }
+  claim @earliest <= @latest
+
+pub const unknown = UncertainDate { written: "unknown", earliest: first_day, latest: last_day }
 
 pub spec fn UncertainDate.could_be(self, day: Date) -> Bool { @earliest <= day <= @latest }
 

@@ -1,5 +1,8 @@
 // How long the law of a region protects a work.
 import json { Json }
+import time { Date }
+import ./dates { UncertainDate }
+import ./names { Line }
 
 pub type WorkKind = artwork | design | photograph | text
 pub type Event = death | creation | publication
@@ -11,3 +14,76 @@ pub data Period { kind: WorkKind, years: Years, after: Event, anonymous: Bool = 
   where not (anonymous and after is :death), "an anonymous work has no author's death to count from"
 
 pub Period is Json
+
+// An author who is alive has an unknown date of death.
+pub data Author { name: Line, died: UncertainDate = dates.unknown }
+
+// A work with no authors is anonymous.
+pub data Work {
+  kind: WorkKind,
+  authors: List<Author>,
+  created: UncertainDate = dates.unknown,
+  published: UncertainDate = dates.unknown,
+}
+
+pub Work is Json
+
+// ## The rule, as the claims state it
+
+pub spec fn governs(period: Period, work: Work) -> Bool {
+  period.kind == work.kind and period.anonymous == (work.authors.size == 0)
+}
+
+pub spec fn could_happen_on(work: Work, event: Event, day: Date) -> Bool {
+  match event {
+    :death => any author in work.authors { author.died.could_be(day) }
+    :creation => work.created.could_be(day)
+    :publication => work.published.could_be(day)
+  }
+}
+
+// True if any way of reading the work's dates leaves it protected on `day`. If the officer has
+// given no period for such a work, nobody can say that it's free.
+pub spec fn could_be_protected(work: Work, periods: [Period], day: Date) -> Bool {
+  (every period in periods { not governs(period, work) }) or any period in periods {
+    governs(period, work) and any start: Date {
+      could_happen_on(work, period.after, start) and day.year <= start.year + period.years
+    }
+  }
+}
+
+// ## Working it out
+
+pub fn Work.is_protected(self, periods: [Period], day: Date) -> Bool {
+  claim result == could_be_protected(self, periods, day)
+
+  day.year <= @last_protected_year(periods)
+}
+
+// Returns the first day on which the work is certainly free, or none if there's no such day.
+pub fn Work.free_from(self, periods: [Period]) -> Date? {
+  Date.of(@last_protected_year(periods) + 1, 1, 1)
+}
+
+const last_year = 9999
+
+fn Work.last_protected_year(self, periods: [Period]) -> Int {
+  ends = periods
+    .filter(period => period.kind == @kind and period.anonymous == @authors.is_empty())
+    .map(period => @latest(period.after).year + period.years)
+  ends.max() else last_year
+}
+
+fn Work.latest(self, event: Event) -> Date {
+  require event is not :death or not @authors.is_empty()
+  claim could_happen_on(self, event, result)
+  claim every day: Date {
+    if could_happen_on(self, event, day) { day.year <= result.year }
+  }
+
+  match event {
+    :death => @authors.map(author => author.died.latest).max() else panic("the work has an author")
+    :creation => @created.latest
+    :publication => @published.latest
+  }
+}
