@@ -2,6 +2,7 @@
 import time { Date }
 import ./dates { UncertainDate }
 import ./protection { Author, Period, Work }
+import ./rights { Allowance, Layer, Occasion, Permission }
 
 pub fn on(text: Str) -> Date { Date.parse(text) else panic("that isn't a date") }
 
@@ -16,4 +17,25 @@ pub fn painting(deaths: [Str]) -> Work {
     kind: :artwork,
     authors: deaths.map(died => Author { name: "A painter", died: about(died) }),
   }
+}
+
+// For display in Europe.
+pub fn occasion(day: Str) -> Occasion {
+  Occasion { region: "eu", periods: life_plus_70, use: :display, day: on(day) }
+}
+
+// For display anywhere, from 2020.
+pub fn permission(size: Allowance, through: Str) -> Permission {
+  Permission {
+    grantor: "An estate",
+    regions: :everywhere,
+    uses: [:display],
+    size,
+    starts: about("2020-01-01"),
+    lasts: :through(about(through)),
+  }
+}
+
+pub fn layer(died: Str, take permissions: List<Permission> = []) -> Layer {
+  Layer { name: "A painting", work: painting([died]), permissions }
 }

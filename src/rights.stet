@@ -1,0 +1,130 @@
+// What a stack of layered rights allows.
+import json { Json }
+import time { Date }
+import ./dates { UncertainDate }
+import ./names { Code, Line }
+import ./protection { Period, Work, could_be_protected }
+
+pub type Use = display | education | editorial | commercial
+pub Use is Json
+
+// Where, why and when something would be shown. `periods` are the region's.
+pub data Occasion { region: Str, periods: [Period], use: Use, day: Date }
+
+// The length of a picture's longer side.
+pub type Pixels = Int where 1 <= it <= 1_000_000
+
+pub type Allowance = nothing | up_to(Pixels) | any_size
+pub Allowance is Json
+
+pub type Territory = everywhere | only(List<Code>)
+pub type Term = indefinitely | through(UncertainDate)
+
+// No field that grants anything has a default, so nothing is granted by leaving one out.
+pub data Permission {
+  grantor: Line,
+  regions: Territory,
+  uses: List<Use>,
+  size: Allowance,
+  starts: UncertainDate,
+  lasts: Term,
+  credit: Line? = none,
+}
+  where not uses.is_empty() and size is not :nothing, "a permission has to allow something",
+    lasts is not :through(end) or starts.earliest <= end.latest, "it ends before it starts"
+
+// One work in which someone may have rights, and the permissions that they've given.
+pub data Layer { name: Line, work: Work, credit: Line? = none, permissions: List<Permission> = [] }
+  where permissions.size <= 20, "a layer has at most 20 permissions"
+
+pub Layer is Json
+
+// ## The rule, as the claims state it
+
+pub spec fn fits(pixels: Int, allowance: Allowance) -> Bool {
+  match allowance {
+    :nothing => false
+    :up_to(limit) => pixels <= limit
+    :any_size => true
+  }
+}
+
+// True if the permission covers the occasion however its dates are read.
+pub spec fn surely_covers(permission: Permission, occasion: Occasion) -> Bool {
+  (permission.regions is not :only(codes) or any code in codes { code == occasion.region })
+    and permission.uses.has(occasion.use)
+    and (every first: Date {
+      if permission.starts.could_be(first) { first <= occasion.day }
+    })
+    and (permission.lasts is not :through(end) or every last: Date {
+      if end.could_be(last) { occasion.day <= last }
+    })
+}
+
+pub spec fn permits(layer: Layer, occasion: Occasion, pixels: Int) -> Bool {
+  not could_be_protected(layer.work, occasion.periods, occasion.day)
+    or any permission in layer.permissions {
+      surely_covers(permission, occasion) and fits(pixels, permission.size)
+    }
+}
+
+// ## Working it out
+
+pub fn allowance(layers: [Layer], occasion: Occasion) -> Allowance {
+  // **Every layer has a say.** A size is allowed exactly when each of the layers permits it.
+  claim every pixels: Pixels {
+    fits(pixels, result) == every layer in layers { permits(layer, occasion, pixels) }
+  }
+
+  var narrowest = Allowance.any_size
+  for layer in layers {
+    allowed = layer.allowance(occasion)
+    if narrowest.exceeds(allowed) { narrowest = allowed }
+  }
+
+  narrowest
+}
+
+pub fn Layer.allowance(self, occasion: Occasion) -> Allowance {
+  claim every pixels: Pixels { fits(pixels, result) == permits(self, occasion, pixels) }
+
+  if not @work.is_protected(occasion.periods, occasion.day) { return :any_size }
+  var widest = Allowance.nothing
+  for permission in @permissions {
+    if permission.covers(occasion) and permission.size.exceeds(widest) { widest = permission.size }
+  }
+
+  widest
+}
+
+pub fn Permission.covers(self, occasion: Occasion) -> Bool {
+  claim result == surely_covers(self, occasion)
+
+  is_in_region = match @regions {
+    :everywhere => true
+    :only(codes) => codes.any(code => code == occasion.region)
+  }
+
+  has_ended = @lasts is :through(end) and end.earliest < occasion.day
+  is_in_region and @uses.has(occasion.use) and @starts.latest <= occasion.day and not has_ended
+}
+
+pub fn Allowance.exceeds(self, other: Allowance) -> Bool {
+  match (self, other) {
+    (:nothing, _) | (_, :any_size) => false
+    (:any_size, _) | (_, :nothing) => true
+    (:up_to(mine), :up_to(theirs)) => mine > theirs
+  }
+}
+
+// **An expired permission opens nothing.** Once all of a protected layer's permissions may have run
+// out, nothing that contains the layer is shown, whatever the other layers allow.
+pub proof fn expiry_stops_access(layers: [Layer], layer: Layer, occasion: Occasion) {
+  require layers.has(layer), could_be_protected(layer.work, occasion.periods, occasion.day)
+  require every permission in layer.permissions {
+    permission.lasts is :through(end)
+      and any last: Date { end.could_be(last) and last < occasion.day }
+  }
+
+  claim allowance(layers, occasion) is :nothing
+}
