@@ -1,6 +1,7 @@
 // These tests run the real server. scenes.tests has their helpers.
+import tasks
 import server/scenarios { anonymous }
-import ./scenes { account, europe, hire, log_in }
+import ./scenes { account, draft, europe, hire, log_in, poster, revised }
 
 with scenarios
 
@@ -46,5 +47,57 @@ test "a region's periods are set by an officer, and checked" {
     expect olga.put("/regions/EU", europe).status() == 404
     expect olga.put("/regions/eu", europe.replace("70", "-1")).status() == 400
     expect olga.put("/regions/eu", europe.replace("publication", "death")).status() == 400
+  })
+}
+
+// ## Drafts
+
+test "a cataloger drafts, revises and deletes a record, which visitors can't read" {
+  with_server(() => {
+    cato = hire("cato", "cataloger")
+    path = "/records/{draft(cato, poster)}"
+    expect anonymous().get(each(path, "/records")).status() == 401
+    expect cato.get(path).text_at("record.object.1.work.authors.0.died") == "1958..1961"
+
+    expect cato.put(path, revised(1, poster.replace("by Rail", "by Bus"))).int_at("revision") == 2
+    expect cato.get("/records").text_at("records.0.title") == "See the Coast by Bus"
+    expect cato.put(path, revised(2, cato.get(path).json_at("record"))).int_at("revision") == 3
+
+    expect cato.delete(path).status() == 204
+    expect cato.get(path).status() == 404 and cato.delete(path).status() == 404
+  })
+}
+
+test "a draft that's unclear about a right is refused" {
+  with_server(() => {
+    cato = hire("cato", "cataloger")
+    for (good, bad) in [
+      (`"195X"`, `"c. 1955"`),
+      (`, "lasts": "indefinitely"`, ""),
+      (`"authors": [], `, ""),
+      (`"2029-06-30"`, `"2019-06-30"`),
+      (`["display"]`, `[]`),
+      (`["eu"]`, `["EU"]`),
+      (`800`, `0`),
+      (`"label"`, `"front"`),
+      (`"credit"`, `"credits"`),
+    ] {
+      expect cato.post("/records", poster.replace(good, bad)).status() == 400
+    }
+
+    no_layers = `{"title": "Fossil", "object": [], "photographs": [{"name": "a", "layers": []}]}`
+    expect cato.post("/records", no_layers).status() == 400
+  })
+}
+
+test "when two catalogers revise the same revision, one is told to look again" {
+  with_server(() => {
+    staff = [hire("cato", "cataloger"), hire("cleo", "cataloger")]
+    path = "/records/{draft(staff[0], poster)}"
+    statuses = simulate(only: [], () => {
+      tasks.map_index(2, i => staff[i].put(path, revised(1, poster)).status())
+    })
+
+    expect statuses.sorted() == [200, 409]
   })
 }

@@ -1,4 +1,4 @@
-// The short texts that staff type.
+// The small values that requests have in common.
 import unicode
 
 const code_characters = ascii_set("abcdefghijklmnopqrstuvwxyz0123456789-")
@@ -10,3 +10,5 @@ pub type Code = Text
 
 pub type Line = Text
   where not unicode.trim(it).is_empty() and it.char_count() <= 500, "must be 1 to 500 characters"
+
+pub type PageSize = Int where 1 <= it <= 200

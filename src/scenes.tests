@@ -26,3 +26,14 @@ pub const europe: Str = `
     {"kind": "photograph", "years": 70, "after": "death"},
     {"kind": "text", "years": 70, "after": "death"}]}
   `
+
+pub const poster: Str = embed "../examples/poster.json"
+
+pub fn revised(revision: Int, record: Str) -> Text {
+  "\{\"revision\": {revision}, \"record\": {record}}"
+}
+
+// Returns the new record's id.
+pub fn draft(cataloger: TestClient, record: Str) -> Text {
+  cataloger.post("/records", record).text_at("id")
+}

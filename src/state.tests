@@ -14,3 +14,18 @@ test "only an officer sets protection periods" {
   expect is_allowed(State {}, :officer, state => state.regions.put("eu", region))
   expect not is_allowed(State {}, :cataloger, state => state.regions.put("eu", region))
 }
+
+fn version(revision: Int, title: Line) -> Version {
+  Version { revision, record: Record { title, object: [] } }
+}
+
+fn with_draft() -> State {
+  var state = State {}
+  state.drafts.put("a", version(1, "Fossil"))
+  state
+}
+
+test "each edit of a draft makes a new revision" {
+  expect is_allowed(with_draft(), :cataloger, state => state.drafts.put("a", version(2, "Shell")))
+  expect not is_allowed(with_draft(), :officer, state => state.drafts.put("a", version(1, "Shell")))
+}

@@ -1,0 +1,33 @@
+// A museum's record of one object, as a cataloger drafts it.
+import json { Json }
+import unicode
+import ./names { Code, Line }
+import ./rights { Layer }
+
+// A part with no layers would be open to everyone, so even the museum's own work has to be listed.
+pub type OwnLayers = List<Layer> where 1 <= it.size <= 20, "must have 1 to 20 layers"
+
+pub type CaptionText = Text
+  where not unicode.trim(it).is_empty() and it.char_count() <= 10_000,
+    "must be 1 to 10,000 characters"
+
+pub data Photograph { name: Code, layers: OwnLayers }
+pub data Caption { name: Code, text: CaptionText, layers: OwnLayers }
+
+// `object` is the works in the object itself, such as a poster's design and a painting within it.
+// It's empty for a thing that nobody authored, such as a fossil.
+pub data Record {
+  title: Line,
+  object: List<Layer>,
+  photographs: List<Photograph> = [],
+  captions: List<Caption> = [],
+}
+  where object.size <= 20, "an object has at most 20 layers",
+    photographs.size <= 50 and captions.size <= 50,
+    "a record has at most 50 photographs and 50 captions",
+    are_distinct(photographs.map(part => part.name) + captions.map(part => part.name)),
+    "each photograph and caption needs a name of its own"
+
+pub Record is Json
+
+fn are_distinct(names: [Code]) -> Bool { Set.of(names).size == names.size }
