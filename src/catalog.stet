@@ -17,24 +17,30 @@ pub fn add_routes(edit router: http.Router<Text>) {
 }
 
 data Wanted is http.Query { from: Text = "", limit: PageSize = 50 }
-data Summary is Json { id: Text, title: Text, revision: Int }
+data Summary is Json { id: Text, title: Text, revision: Int, released_revision: Int? }
 data ListReply is Json { records: List<Summary>, next: Text? }
 
 fn list(_: Cataloger, request: Request, wanted: Wanted) -> ListReply {
   database.read(request, state => {
     page = state.drafts.all().page(wanted.from, wanted.limit, (id, draft) => {
-      Summary { id, title: draft.record.title, revision: draft.revision }
+      released_revision = state.released_revision(id)
+      Summary { id, title: draft.record.title, revision: draft.revision, released_revision }
     })
 
     ListReply { records: page.items, next: page.next }
   })
 }
 
-data DraftReply is Json { id: Text, revision: Int, record: Record }
+data DraftReply is Json { id: Text, revision: Int, released_revision: Int?, record: Record }
 
 fn reply(state: State, id: Str) -> DraftReply {
   draft = error.found(state.drafts.get(id))
-  DraftReply { id, revision: draft.revision, record: draft.record }
+  DraftReply {
+    id,
+    revision: draft.revision,
+    released_revision: state.released_revision(id),
+    record: draft.record,
+  }
 }
 
 fn show(_: Cataloger, request: Request, id: Str) -> DraftReply {
@@ -64,6 +70,10 @@ fn revise(cataloger: Cataloger, request: Request, id: Str, revised: Revised) -> 
 fn delete(cataloger: Cataloger, request: Request, id: Str) -> Response {
   database.write(request, cataloger, (state, _) => {
     if not state.drafts.has(id) { fail error.not_found() }
+    if state.releases.has(id) {
+      fail error.conflict("withdraw its release first", code: "released")
+    }
+
     state.drafts.remove(id)
     http.empty(204)
   })

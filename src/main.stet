@@ -16,12 +16,14 @@ import ./access { Role }
 import ./accounts
 import ./catalog
 import ./regions
+import ./releases
 import ./state { database }
 
 fn add_routes(edit router: http.Router<Text>) {
   accounts.add_routes(edit router)
   regions.add_routes(edit router)
   catalog.add_routes(edit router)
+  releases.add_routes(edit router)
   router.health("/healthz", () => true)
 }
 

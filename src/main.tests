@@ -1,7 +1,7 @@
 // These tests run the real server. scenes.tests has their helpers.
 import tasks
 import server/scenarios { anonymous }
-import ./scenes { account, draft, europe, hire, log_in, poster, revised }
+import ./scenes { account, approve, draft, europe, hire, log_in, poster, revised }
 
 with scenarios
 
@@ -99,5 +99,47 @@ test "when two catalogers revise the same revision, one is told to look again" {
     })
 
     expect statuses.sorted() == [200, 409]
+  })
+}
+
+// ## Releases
+
+test "an officer approves the revision that they read, and any staff can withdraw it" {
+  with_server(() => {
+    (cato, olga) = (hire("cato", "cataloger"), hire("olga", "officer"))
+    id = draft(cato, poster)
+    expect approve(cato, id, 1).status() == 403
+    expect cato.put("/records/{id}", revised(1, poster)).status() == 200
+    expect approve(olga, id, 1).text_at("error") == "stale_revision"
+    expect approve(olga, id, 2).status() == 200
+    expect cato.get("/records").int_at("records.0.released_revision") == 2
+
+    expect cato.delete("/records/{id}").status() == 409
+    expect anonymous().delete("/records/{id}/release").status() == 401
+    expect cato.delete("/records/{id}/release").status() == 204
+    expect cato.get("/records/{id}/release").status() == 404
+    expect cato.delete("/records/{id}").status() == 204
+  })
+}
+
+test "an edit that races with an approval is never released by it" {
+  with_server(() => {
+    (cato, olga) = (hire("cato", "cataloger"), hire("olga", "officer"))
+    id = draft(cato, poster)
+    (edited, approved) = simulate(
+      only: [],
+      () => tasks.all(
+        () => cato.put("/records/{id}", revised(1, poster.replace("by Rail", "by Bus"))),
+        () => approve(olga, id, 1),
+      ),
+    )
+
+    expect edited.status() == 200
+    release = olga.get("/records/{id}/release")
+    if approved.status() == 200 {
+      expect release.text_at("record.title") == "See the Coast by Rail"
+    } else {
+      expect approved.status() == 409 and release.status() == 404
+    }
   })
 }

@@ -1,7 +1,7 @@
 // Helpers for the tests that run the real server on a simulated network, disk and clock. Each scene
 // starts on 2027-03-01, just after 09:00 UTC.
 import json
-import server/scenarios { TestClient, anonymous, as_user }
+import server/scenarios { Reply, TestClient, anonymous, as_user }
 
 pub const admin_settings: List<Text> = ["ADMIN_NAME=ada", "ADMIN_PASSWORD=ada password"]
 
@@ -36,4 +36,8 @@ pub fn revised(revision: Int, record: Str) -> Text {
 // Returns the new record's id.
 pub fn draft(cataloger: TestClient, record: Str) -> Text {
   cataloger.post("/records", record).text_at("id")
+}
+
+pub fn approve(officer: TestClient, id: Str, revision: Int) -> Reply {
+  officer.put("/records/{id}/release", json.object().put("revision", revision).finish())
 }

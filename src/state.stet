@@ -11,9 +11,13 @@ pub data Region { name: Line, periods: List<Period> }
 
 pub data Version { revision: Int, record: Record }
 
+// A copy of the version that was approved, so later edits of the draft don't reach visitors.
+pub data Release { version: Version, approved_by: Text, approved_at: Moment }
+
 pub type State {
-  pub regions: store.Table<Text, Region> = store.Table(),  // by code
-  pub drafts: store.Table<Text, Version> = store.Table(),  // by record id
+  pub regions: store.Table<Text, Region> = store.Table(),    // by code
+  pub drafts: store.Table<Text, Version> = store.Table(),    // by record id
+  pub releases: store.Table<Text, Release> = store.Table(),  // by record id
 }
 
 pub State is store.Tables
@@ -32,11 +36,16 @@ pub fn State.draft_at(self, id: Str, revision: Int) -> Version {
   draft
 }
 
+pub fn State.released_revision(self, id: Str) -> Int? {
+  @releases.read(id, release => release.version.revision)
+}
+
 pub State is saved_state.Stored {
   keeps_members = true
 
   fn rules(before: State, after: State, edit tx: Tx) {
-    State { regions, drafts } = after  // A new table won't compile until it's listed here.
+    // A new table won't compile until it's listed here.
+    State { regions, drafts, releases } = after
     is_officer = access.is_officer(tx.role)
 
     officer_sets_periods = regions.all_changes(before.regions, (_, _, _) => is_officer)
@@ -48,5 +57,23 @@ pub State is saved_state.Stored {
 
     kept_is_numbered = tx.keeps_rule("each edit of a draft makes a new revision", is_numbered)
     proved require kept_is_numbered
+
+    officer_approves = releases.all_changes(before.releases, (_, _, new_release) => {
+      new_release is not some(release) or (is_officer and release.approved_by == tx.user_id)
+    })
+
+    tx.guard_rule("only an officer approves a release", officer_approves)
+
+    is_the_draft = releases.all_changes(before.releases, (id, _, new_release) => {
+      new_release is not some(release) or before.drafts.get(id) == some(release.version)
+    })
+
+    kept_is_the_draft = tx.keeps_rule("a release is the draft as it stood", is_the_draft)
+    proved require kept_is_the_draft
+
+    stays_listed =
+      drafts.all_changes(before.drafts, (id, _, _) => drafts.has(id) or not releases.has(id))
+    kept_stays_listed = tx.keeps_rule("a released record stays in the catalog", stays_listed)
+    proved require kept_stays_listed
   }
 }

@@ -29,3 +29,29 @@ test "each edit of a draft makes a new revision" {
   expect is_allowed(with_draft(), :cataloger, state => state.drafts.put("a", version(2, "Shell")))
   expect not is_allowed(with_draft(), :officer, state => state.drafts.put("a", version(1, "Shell")))
 }
+
+fn release(edit state: State, take approved: Version, by: Str = "someone") {
+  state.releases.put("a", Release {
+    version: approved,
+    approved_by: by,
+    approved_at: Moment.epoch(),
+  })
+}
+
+test "only an officer approves a release, in their own name" {
+  fossil = version(1, "Fossil")
+  expect is_allowed(with_draft(), :officer, state => release(edit state, fossil))
+  expect not is_allowed(with_draft(), :cataloger, state => release(edit state, fossil))
+  expect not is_allowed(with_draft(), :officer, state => release(edit state, fossil, "another"))
+}
+
+test "a release is the draft as it stood" {
+  expect not is_allowed(with_draft(), :officer, state => release(edit state, version(1, "Shell")))
+}
+
+test "a released record stays in the catalog" {
+  var released = with_draft()
+  release(edit released, version(1, "Fossil"))
+  expect is_allowed(with_draft(), :cataloger, state => state.drafts.remove("a"))
+  expect not is_allowed(released, :officer, state => state.drafts.remove("a"))
+}
