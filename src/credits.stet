@@ -1,0 +1,60 @@
+// The credit lines that go with what's shown.
+import unicode
+import ./protection { could_be_protected }
+import ./rights { Layer, Occasion, surely_covers }
+
+// A layer's own credit is always due. A permission's is due while the work is used under it.
+pub spec fn is_due(line: Text, layer: Layer, occasion: Occasion) -> Bool {
+  layer.credit == some(line)
+    or (could_be_protected(layer.work, occasion.periods, occasion.day)
+      and any permission in layer.permissions {
+        permission.credit == some(line) and surely_covers(permission, occasion)
+      })
+}
+
+pub fn due_for(layers: [Layer], occasion: Occasion) -> List<Text> {
+  claim every line: Text {
+    result.has(line) == any layer in layers { is_due(line, layer, occasion) }
+  }
+
+  var lines = List<Text>()
+  for layer in layers { lines.append(due_for_layer(layer, occasion)) }
+
+  lines
+}
+
+fn due_for_layer(layer: Layer, occasion: Occasion) -> List<Text> {
+  claim every line: Text { result.has(line) == is_due(line, layer, occasion) }
+
+  var lines = List<Text>()
+  if layer.credit is some(line) { lines.push(line) }
+  if not layer.work.is_protected(occasion.periods, occasion.day) { return lines }
+  for permission in layer.permissions {
+    if permission.credit is some(line) and permission.covers(occasion) { lines.push(line) }
+  }
+
+  lines
+}
+
+// Two lines are the same credit if they differ only in capitals, spacing or how an accent was
+// typed.
+pub fn key(line: Str) -> Text { unicode.name_key(unicode.words(line).join(" ")) }
+
+// Keeps the first spelling of each credit.
+pub fn once_each(lines: [Text]) -> List<Text> {
+  claim every line in lines { result.count(kept => key(kept) == key(line)) == 1 }
+  claim every kept in result { lines.has(kept) }
+
+  var kept = List<Text>(), seen = Set<Text>()
+  for at, line in lines {
+    invariant every name: Text {
+      kept.count(each => key(each) == name) == if seen.has(name) { 1 } else { 0 }
+    }
+
+    invariant every earlier in lines[..at] { seen.has(key(earlier)) }
+
+    if seen.add(key(line)) { kept.push(line) }
+  }
+
+  kept
+}
