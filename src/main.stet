@@ -15,6 +15,7 @@ import server/saved_state
 import ./access { Role }
 import ./accounts
 import ./catalog
+import ./collection
 import ./regions
 import ./releases
 import ./state { database }
@@ -24,6 +25,7 @@ fn add_routes(edit router: http.Router<Text>) {
   regions.add_routes(edit router)
   catalog.add_routes(edit router)
   releases.add_routes(edit router)
+  collection.add_routes(edit router)
   router.health("/healthz", () => true)
 }
 

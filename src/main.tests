@@ -1,7 +1,8 @@
 // These tests run the real server. scenes.tests has their helpers.
 import tasks
-import server/scenarios { anonymous }
-import ./scenes { account, approve, draft, europe, hire, log_in, poster, revised }
+import time
+import server/scenarios { anonymous, move_clock }
+import ./scenes { account, approve, draft, europe, hire, log_in, poster, release, revised, visit }
 
 with scenarios
 
@@ -141,5 +142,87 @@ test "an edit that races with an approval is never released by it" {
     } else {
       expect approved.status() == 409 and release.status() == 404
     }
+  })
+}
+
+// ## Visitors
+
+test "a visitor gets the parts that their region and use allow, with their credits" {
+  with_server(() => {
+    id = release(poster)
+    shown = visit(id)
+    expect shown.json_at("photographs.0.size") == `{"up_to":800}`
+    expect shown.text_at("captions.0.text").starts_with("A railway poster")
+    expect shown.json_at("credits")
+      == `["City Museum","Design: Coast Railway","Courtesy of the Lind Estate"]`
+    expect shown.header("cache-control").contains("no-store") and not shown.contains("grantor")
+
+    expect log_in("ada").put("/regions/us", europe).status() == 200
+    for caption_only in [visit(id, use: "education"), visit(id, region: "us")] {
+      expect caption_only.int_at("photographs.size") == 0
+      expect caption_only.json_at("credits") == `["City Museum"]`
+    }
+
+    expect visit(id, use: "commercial").body == visit("nothing").body
+    expect visit(id, use: "commercial").status() == 404
+    expect visit(id, region: "mars").text_at("error") == "unknown_region"
+    expect anonymous().get("/collection/{id}?region=eu").status() == 400
+  })
+}
+
+fn set_clock(to: Str) {
+  moment = time.parse(to) else panic("that isn't a time")
+  move_clock(moment - Clock.now() + 999us)  // It rounds down to a whole millisecond.
+  expect moment <= Clock.now() < moment + 1ms
+}
+
+test "access stops the moment that a permission's last day ends" {
+  with_server(() => {
+    id = release(poster)
+    set_clock("2029-06-30T23:59:59Z")
+    expect visit(id).int_at("photographs.size") == 1
+    set_clock("2029-07-01T00:00:00Z")
+    expect visit(id).int_at("photographs.size") == 0 and not visit(id).contains("Lind Estate")
+    set_clock("2032-01-01T00:00:00Z")
+    expect visit(id).text_at("photographs.0.size") == "any_size"
+  })
+}
+
+test "new periods apply to released records at once" {
+  with_server(() => {
+    id = release(poster)
+    expect log_in("ada").put("/regions/eu", europe.replace("70", "50")).status() == 200
+    expect visit(id).text_at("photographs.0.size") == "any_size"
+    expect log_in("ada").put("/regions/eu", europe).status() == 200
+    expect visit(id).int_at("photographs.0.size.up_to") == 800
+  })
+}
+
+test "visitors get the approved revision, until it's replaced or withdrawn" {
+  with_server(() => {
+    (id, ada) = (release(poster), log_in("ada"))
+    expect visit(draft(ada, poster)).status() == 404
+    expect ada.put("/records/{id}", revised(1, poster.replace("800", "900"))).status() == 200
+    expect visit(id).int_at("photographs.0.size.up_to") == 800
+    expect approve(ada, id, 2).status() == 200
+    expect visit(id).int_at("photographs.0.size.up_to") == 900
+    expect ada.delete("/records/{id}/release").status() == 204
+    expect visit(id).status() == 404
+  })
+}
+
+test "the collection's pages skip what's withheld" {
+  with_server(() => {
+    closed = poster.replace(`"display"`, `"editorial"`)
+    ids = [poster, closed, poster, closed, poster].map(record => release(record))
+    path = "/collection?region=eu&use=display&limit=2"
+    first = anonymous().get(path)
+    second = anonymous().get("{path}&from={first.text_at("next")}")
+    expect first.int_at("records.size") == 2 and second.int_at("records.size") == 1
+    expect [
+      first.text_at("records.0.id"),
+      first.text_at("records.1.id"),
+      second.text_at("records.0.id"),
+    ] == [ids[0], ids[2], ids[4]]
   })
 }

@@ -30,4 +30,7 @@ pub data Record {
 
 pub Record is Json
 
+// A photograph reproduces the object, so the object's layers are in it too.
+pub fn Record.layers_in(self, photograph: Photograph) -> List<Layer> { photograph.layers + @object }
+
 fn are_distinct(names: [Code]) -> Bool { Set.of(names).size == names.size }

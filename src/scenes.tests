@@ -41,3 +41,16 @@ pub fn draft(cataloger: TestClient, record: Str) -> Text {
 pub fn approve(officer: TestClient, id: Str, revision: Int) -> Reply {
   officer.put("/records/{id}/release", json.object().put("revision", revision).finish())
 }
+
+// Sets up Europe and releases the record, as the admin. Returns the record's id.
+pub fn release(record: Str) -> Text {
+  ada = log_in("ada")
+  expect ada.put("/regions/eu", europe).status() == 200
+  id = draft(ada, record)
+  expect approve(ada, id, 1).status() == 200
+  id
+}
+
+pub fn visit(id: Str, region: Str = "eu", use: Str = "display") -> Reply {
+  anonymous().get("/collection/{id}?region={region}&use={use}")
+}

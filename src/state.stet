@@ -24,6 +24,11 @@ pub State is store.Tables
 
 pub const database = saved_state.Database<State>.new()
 
+pub fn State.periods_in(self, region: Str) -> List<Period> {
+  @regions.get(region)?.periods
+    else fail error.bad_request("no such region", code: "unknown_region")
+}
+
 // Fails unless the draft is still at the revision that the caller saw.
 pub fn State.draft_at(self, id: Str, revision: Int) -> Version {
   claim if succeeds { result.revision == revision }

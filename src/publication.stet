@@ -1,0 +1,136 @@
+// Which parts of a record may be shown on one occasion, and with what credits.
+import ./credits
+import ./names { Code }
+import ./record { Caption, Photograph, Record }
+import ./rights { Allowance, Layer, Occasion, Pixels, fits, permits }
+
+pub data ShownPhotograph { name: Code, size: Allowance }
+pub data ShownCaption { name: Code, text: Text }
+
+pub data Publication {
+  photographs: List<ShownPhotograph>,
+  captions: List<ShownCaption>,
+  credits: List<Text>,
+}
+
+// ## The rule, as the claims state it
+
+pub spec fn may_show(
+  record: Record,
+  photograph: Photograph,
+  occasion: Occasion,
+  pixels: Int,
+) -> Bool {
+  (every layer in photograph.layers { permits(layer, occasion, pixels) })
+    and every layer in record.object { permits(layer, occasion, pixels) }
+}
+
+// Text has no size, so permission at the smallest size is enough.
+pub spec fn may_quote(caption: Caption, occasion: Occasion) -> Bool {
+  every layer in caption.layers { permits(layer, occasion, 1) }
+}
+
+// True if the layer is in one of the parts that may be shown.
+spec fn is_on_view(layer: Layer, record: Record, occasion: Occasion) -> Bool {
+  (any photograph in record.photographs {
+    may_show(record, photograph, occasion, 1)
+      and (photograph.layers.has(layer) or record.object.has(layer))
+  })
+    or any caption in record.captions { may_quote(caption, occasion) and caption.layers.has(layer) }
+}
+
+spec fn is_required(line: Text, record: Record, occasion: Occasion) -> Bool {
+  any layer: Layer {
+    is_on_view(layer, record, occasion) and credits.is_due(line, layer, occasion)
+  }
+}
+
+// ## Working it out
+
+pub fn publish(record: Record, occasion: Occasion) -> Publication {
+  // **Only what's permitted,** and at just the sizes that are.
+  claim every shown in result.photographs {
+    shown.size is not :nothing and any photograph in record.photographs {
+      photograph.name == shown.name and every pixels: Pixels {
+        fits(pixels, shown.size) == may_show(record, photograph, occasion, pixels)
+      }
+    }
+  }
+
+  claim every shown in result.captions {
+    any caption in record.captions {
+      caption.name == shown.name and caption.text == shown.text and may_quote(caption, occasion)
+    }
+  }
+
+  // **All that's permitted.**
+  claim every photograph in record.photographs {
+    if may_show(record, photograph, occasion, 1) {
+      any shown in result.photographs { shown.name == photograph.name }
+    }
+  }
+
+  claim every caption in record.captions {
+    if may_quote(caption, occasion) {
+      any shown in result.captions { shown.name == caption.name }
+    }
+  }
+
+  // **Each required credit exactly once,** and none that gives away a withheld part.
+  claim every line: Text {
+    if is_required(line, record, occasion) {
+      result.credits.count(given => credits.key(given) == credits.key(line)) == 1
+    }
+  }
+
+  claim every line in result.credits { is_required(line, record, occasion) }
+
+  photographs =
+    record.photographs.filter(photograph => size_of(record, photograph, occasion) is not :nothing)
+  captions = record.captions.filter(caption => is_quotable(caption, occasion))
+  layers = layers_of(record, photographs, captions)
+  prove every layer: Layer { layers.has(layer) == is_on_view(layer, record, occasion) }
+  lines = credits.due_for(layers, occasion)
+  prove every line: Text { lines.has(line) == is_required(line, record, occasion) }
+  Publication {
+    photographs: photographs.map(photograph => {
+      ShownPhotograph { name: photograph.name, size: size_of(record, photograph, occasion) }
+    }),
+    captions: captions.map(caption => ShownCaption { name: caption.name, text: caption.text }),
+    credits: credits.once_each(lines),
+  }
+}
+
+pub fn Publication.is_empty(self) -> Bool { @photographs.is_empty() and @captions.is_empty() }
+
+fn size_of(record: Record, photograph: Photograph, occasion: Occasion) -> Allowance {
+  claim every pixels: Pixels {
+    fits(pixels, result) == may_show(record, photograph, occasion, pixels)
+  }
+
+  claim (result is not :nothing) == may_show(record, photograph, occasion, 1)
+
+  rights.allowance(record.layers_in(photograph), occasion)
+}
+
+fn is_quotable(caption: Caption, occasion: Occasion) -> Bool {
+  claim result == may_quote(caption, occasion)
+
+  rights.allowance(caption.layers, occasion) is not :nothing
+}
+
+fn layers_of(record: Record, photographs: [Photograph], captions: [Caption]) -> List<Layer> {
+  claim every layer: Layer {
+    result.has(layer)
+      == ((any photograph in photographs {
+        photograph.layers.has(layer) or record.object.has(layer)
+      }) or any caption in captions { caption.layers.has(layer) })
+  }
+
+  var layers = List<Layer>()
+  for photograph in photographs { layers.extend(photograph.layers) }
+  if not photographs.is_empty() { layers.extend(record.object) }
+  for caption in captions { layers.extend(caption.layers) }
+
+  layers
+}
