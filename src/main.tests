@@ -51,6 +51,17 @@ test "a region's periods are set by an officer, and checked" {
   })
 }
 
+test "anyone can list the regions, and nothing is shown in one that's been removed" {
+  with_server(() => {
+    id = release(poster)
+    expect anonymous().get("/regions").text_at("regions.0.code") == "eu"
+    expect hire("cato", "cataloger").delete("/regions/eu").status() == 403
+    expect log_in("ada").delete("/regions/eu").status() == 204
+    expect anonymous().get("/regions").int_at("regions.size") == 0
+    expect visit(id).status() == 400
+  })
+}
+
 // ## Drafts
 
 test "a cataloger drafts, revises and deletes a record, which visitors can't read" {
