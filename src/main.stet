@@ -16,6 +16,7 @@ import ./access { Role }
 import ./accounts
 import ./catalog
 import ./collection
+import ./preview
 import ./regions
 import ./releases
 import ./state { database }
@@ -24,6 +25,7 @@ fn add_routes(edit router: http.Router<Text>) {
   accounts.add_routes(edit router)
   regions.add_routes(edit router)
   catalog.add_routes(edit router)
+  preview.add_routes(edit router)
   releases.add_routes(edit router)
   collection.add_routes(edit router)
   router.health("/healthz", () => true)
