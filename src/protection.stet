@@ -62,6 +62,10 @@ pub fn Work.is_protected(self, periods: [Period], day: Date) -> Bool {
 
 // Returns the first day on which the work is certainly free, or none if there's no such day.
 pub fn Work.free_from(self, periods: [Period]) -> Date? {
+  claim every day: Date {
+    could_be_protected(self, periods, day) == (result is not some(first) or day < first)
+  }
+
   Date.of(@last_protected_year(periods) + 1, 1, 1)
 }
 

@@ -1,0 +1,30 @@
+import ./samples { about, layer, occasion, on, permission }
+
+fn listed(layers: [Layer], today: Str, last: Str) -> List<Text> {
+  changes(layers, occasion(today), on(last))
+    .map(change => "{change.day} {change.is_opening()}")
+    .sorted()
+}
+
+test "a permission's end and the end of protection are both listed, on the first day they apply" {
+  layers = [layer("1960", [permission(:any_size, "2027-06-30")])]
+  expect listed(layers, "2027-06-30", "2031-01-01") == ["2027-07-01 false", "2031-01-01 true"]
+  expect listed(layers, "2027-07-01", "2030-12-31") == []
+}
+
+test "a change that another layer hides isn't listed" {
+  expect listed([layer("1960"), layer("1970")], "2027-03-01", "9999-12-31") == ["2041-01-01 true"]
+}
+
+test "a permission that's renewed without a gap doesn't expire" {
+  renewal = Permission { ..permission(:any_size, "9999-12-31"), starts: about("2027-07-01") }
+  layers = [layer("unknown", [permission(:any_size, "2027-06-30"), renewal])]
+  expect listed(layers, "2027-03-01", "9999-12-31") == []
+}
+
+test "a drop to a smaller size is an expiration, and is listed once" {
+  permissions = [permission(:any_size, "2027-06-30"), permission(:up_to(400), "2040")]
+  layers = [layer("unknown", permissions), layer("unknown", permissions)]
+  expect changes(layers, occasion("2027-03-01"), on("2028-01-01"))
+    == [Change { day: on("2027-07-01"), before: :any_size, after: :up_to(400) }]
+}
