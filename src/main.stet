@@ -20,6 +20,7 @@ import ./preview
 import ./regions
 import ./releases
 import ./state { database }
+import ./upcoming
 
 fn add_routes(edit router: http.Router<Text>) {
   accounts.add_routes(edit router)
@@ -28,6 +29,7 @@ fn add_routes(edit router: http.Router<Text>) {
   preview.add_routes(edit router)
   releases.add_routes(edit router)
   collection.add_routes(edit router)
+  upcoming.add_routes(edit router)
   router.health("/healthz", () => true)
 }
 

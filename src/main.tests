@@ -91,6 +91,7 @@ test "a draft that's unclear about a right is refused" {
       (`["display"]`, `[]`),
       (`["eu"]`, `["EU"]`),
       (`800`, `0`),
+      (`"any_size", "starts": "2021"`, `{"up_to": 9}, "starts": "2021"`),
       (`"label"`, `"front"`),
       (`"credit"`, `"credits"`),
     ] {
@@ -253,5 +254,57 @@ test "the collection's pages skip what's withheld" {
       first.text_at("records.1.id"),
       second.text_at("records.0.id"),
     ] == [ids[0], ids[2], ids[4]]
+  })
+}
+
+// ## Openings and expirations
+
+fn events(reply: scenarios.Reply) -> List<Text> {
+  List.filled_by(reply.int_at("events.size"), i => {
+    ["on", "kind", "part", "region", "use"]
+      .map(field => reply.text_at("events.{i}.{field}"))
+      .join(" ")
+  })
+}
+
+test "staff see what's ahead for released records, soonest first" {
+  with_server(() => {
+    (id, cato) = (release(poster), hire("cato", "cataloger"))
+    _ = draft(cato, poster)
+    expect anonymous().get("/upcoming").status() == 401
+    expect events(cato.get("/upcoming")) == []
+
+    ahead = cato.get("/upcoming?through=2040-01-01")
+    expect events(ahead) == [
+      "2029-07-01 expiration front eu display",
+      "2032-01-01 opening front eu display",
+      "2032-01-01 opening front eu education",
+    ]
+    expect ahead.text_at("events.0.record") == id and ahead.int_at("events.0.before.up_to") == 800
+    expect cato.get("/upcoming?through=2040-01-01&use=education").int_at("events.size") == 1
+    expect cato.get("/upcoming?region=mars").status() == 400
+
+    set_clock("2028-07-01T00:00:00Z")
+    expect events(log_in("cato").get("/upcoming")) == ["2029-07-01 expiration front eu display"]
+  })
+}
+
+test "pages of events add up to the whole list" {
+  with_server(() => {
+    for year in ["2030", "2028", "2029", "2028"] { _ = release(poster.replace("2029", year)) }
+
+    ada = log_in("ada")
+    expect ada.put("/regions/us", europe.replace("70", "68")).status() == 200
+    path = "/upcoming?through=2040-01-01"
+    whole = ada.get(path)
+    expect whole.int_at("events.size") == 20
+    expect events(whole).map(event => event.first_bytes(10)).is_sorted()
+
+    var cursor = ""
+    for i in 0..20 {
+      page = ada.get("{path}&limit=1&from={cursor}")
+      expect page.json_at("events.0") == whole.json_at("events.{i}")
+      if i < 19 { cursor = page.text_at("next") } else { expect not page.contains(`"next"`) }
+    }
   })
 }

@@ -25,7 +25,7 @@ pub spec fn may_show(
     and every layer in record.object { permits(layer, occasion, pixels) }
 }
 
-// Text has no size, so permission at the smallest size is enough.
+// A caption's permissions are all for any size, so one size stands for the rest.
 pub spec fn may_quote(caption: Caption, occasion: Occasion) -> Bool {
   every layer in caption.layers { permits(layer, occasion, 1) }
 }

@@ -12,7 +12,10 @@ pub type CaptionText = Text
     "must be 1 to 10,000 characters"
 
 pub data Photograph { name: Code, layers: OwnLayers }
+
 pub data Caption { name: Code, text: CaptionText, layers: OwnLayers }
+  where layers.all(layer => layer.permissions.all(permission => permission.size is :any_size)),
+    "text has no pixels, so a caption's permissions have to be for any_size"
 
 // `object` is the works in the object itself, such as a poster's design and a painting within it.
 // It's empty for a thing that nobody authored, such as a fossil.
@@ -32,5 +35,14 @@ pub Record is Json
 
 // A photograph reproduces the object, so the object's layers are in it too.
 pub fn Record.layers_in(self, photograph: Photograph) -> List<Layer> { photograph.layers + @object }
+
+// The name of each photograph and caption, with all of the layers that it depends on.
+pub fn Record.parts(self) -> List<(Code, List<Layer>)> {
+  var parts = List<(Code, List<Layer>)>()
+  for photograph in @photographs { parts.push((photograph.name, @layers_in(photograph))) }
+  for caption in @captions { parts.push((caption.name, caption.layers)) }
+
+  parts
+}
 
 fn are_distinct(names: [Code]) -> Bool { Set.of(names).size == names.size }
