@@ -39,3 +39,11 @@ pub fn permission(size: Allowance, through: Str) -> Permission {
 pub fn layer(died: Str, take permissions: List<Permission> = []) -> Layer {
   Layer { name: "A painting", work: painting([died]), permissions }
 }
+
+// As much of a PNG file as says its size.
+pub fn png(width: u32, height: u32) -> List<u8> {
+  var bytes: List<u8> = [0x89, 'P', 'N', 'G', 13, 10, 26, 10, 0, 0, 0, 13, 'I', 'H', 'D', 'R']
+  bytes.put_be32(width)
+  bytes.put_be32(height)
+  bytes
+}
