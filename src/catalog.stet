@@ -31,15 +31,30 @@ fn list(_: Cataloger, request: Request, wanted: Wanted) -> ListReply {
   })
 }
 
-data DraftReply is Json { id: Text, revision: Int, released_revision: Int?, record: Record }
+data ImageReply { photograph: Text, width: Int, height: Int }
 
-fn reply(state: State, id: Str) -> DraftReply {
+pub data DraftReply is Json {
+  id: Text,
+  revision: Int,
+  released_revision: Int?,
+  record: Record,
+  images: List<ImageReply>,
+}
+
+pub fn reply(state: State, id: Str) -> DraftReply {
   draft = error.found(state.drafts.get(id))
   DraftReply {
     id,
     revision: draft.revision,
     released_revision: state.released_revision(id),
     record: draft.record,
+    images: draft.images.map(image => {
+      ImageReply {
+        photograph: image.photograph,
+        width: image.picture.width,
+        height: image.picture.height,
+      }
+    }),
   }
 }
 
@@ -62,7 +77,8 @@ data Revised is Json { revision: Int, record: Record }
 fn revise(cataloger: Cataloger, request: Request, id: Str, revised: Revised) -> Response {
   database.write(request, cataloger, (state, _) => {
     draft = state.draft_at(id, revised.revision)
-    state.drafts.put(id, Version { revision: draft.revision + 1, record: revised.record })
+    images = draft.images.filter(image => revised.record.has_photograph(image.photograph))
+    state.drafts.put(id, Version { revision: draft.revision + 1, record: revised.record, images })
     http.json_of(200, reply(state, id))
   })
 }

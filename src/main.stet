@@ -16,6 +16,7 @@ import ./access { Role }
 import ./accounts
 import ./catalog
 import ./collection
+import ./images
 import ./preview
 import ./regions
 import ./releases
@@ -26,6 +27,7 @@ fn add_routes(edit router: http.Router<Text>) {
   accounts.add_routes(edit router)
   regions.add_routes(edit router)
   catalog.add_routes(edit router)
+  images.add_routes(edit router)
   preview.add_routes(edit router)
   releases.add_routes(edit router)
   collection.add_routes(edit router)
@@ -49,7 +51,7 @@ fn main() {
 
   // Check the settings first, since opening the data may upgrade it, and that can't be undone.
   http_config.validate(host)
-  with saved_state.Store = database.open() {
+  with saved_state.Store = database.open(saved_state.Options { files: images.quota }) {
     members.add_admin_from_env("ADMIN_NAME", "ADMIN_PASSWORD", database, Role.admin.rank)
     cores.each(config.core_count(port), _ => {
       http.serve(

@@ -2,7 +2,10 @@
 import tasks
 import time
 import server/scenarios { anonymous, move_clock }
-import ./scenes { account, approve, draft, europe, hire, log_in, poster, release, revised, visit }
+import ./samples { png }
+import ./scenes {
+  account, approve, draft, europe, hire, log_in, poster, release, revised, upload, visit,
+}
 
 with scenarios
 
@@ -306,5 +309,41 @@ test "pages of events add up to the whole list" {
       expect page.json_at("events.0") == whole.json_at("events.{i}")
       if i < 19 { cursor = page.text_at("next") } else { expect not page.contains(`"next"`) }
     }
+  })
+}
+
+// ## Images
+
+test "a photograph has one image of each size, and each change to them is a revision" {
+  with_server(() => {
+    cato = hire("cato", "cataloger")
+    id = draft(cato, poster)
+    path = "/records/{id}/photographs/front/images"
+    expect upload(anonymous(), id, 600, 800).status() == 401
+    expect cato.call_with_bytes("POST", path, "GIF89a").status() == 415
+    expect cato.call_with_bytes("POST", path.replace("front", "label"), png(1, 1)).status() == 404
+
+    expect upload(cato, id, 600, 800).int_at("revision") == 2
+    expect upload(cato, id, 640, 800).int_at("images.size") == 1
+    expect cato.get("{path}/800").bytes() == png(640, 800)
+    expect anonymous().get("{path}/800").status() == 401
+    expect cato.delete("{path}/800").int_at("revision") == 4
+    expect cato.get("{path}/800").status() == 404 and cato.delete("{path}/800").status() == 404
+
+    for side in 1..=10 { expect upload(cato, id, u32(side), 1).status() == 201 }
+
+    expect upload(cato, id, 11, 1).status() == 409 and upload(cato, id, 10, 2).status() == 201
+  })
+}
+
+test "images stay through an edit, and go with their photograph" {
+  with_server(() => {
+    cato = hire("cato", "cataloger")
+    id = draft(cato, poster)
+    expect upload(cato, id, 600, 800).status() == 201
+    expect cato.put("/records/{id}", revised(2, poster)).int_at("images.size") == 1
+    expect cato.put("/records/{id}", revised(3, poster.replace("front", "back")))
+        .int_at("images.size")
+      == 0
   })
 }

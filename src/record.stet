@@ -33,6 +33,10 @@ pub data Record {
 
 pub Record is Json
 
+pub fn Record.has_photograph(self, name: Str) -> Bool {
+  @photographs.any(photograph => photograph.name == name)
+}
+
 // A photograph reproduces the object, so the object's layers are in it too.
 pub fn Record.layers_in(self, photograph: Photograph) -> List<Layer> { photograph.layers + @object }
 

@@ -2,6 +2,7 @@
 // starts on 2027-03-01, just after 09:00 UTC.
 import json
 import server/scenarios { Reply, TestClient, anonymous, as_user }
+import ./samples
 
 pub const admin_settings: List<Text> = ["ADMIN_NAME=ada", "ADMIN_PASSWORD=ada password"]
 
@@ -53,4 +54,10 @@ pub fn release(record: Str) -> Text {
 
 pub fn visit(id: Str, region: Str = "eu", use: Str = "display") -> Reply {
   anonymous().get("/collection/{id}?region={region}&use={use}")
+}
+
+// Adds an image to the poster's photograph.
+pub fn upload(cataloger: TestClient, id: Str, width: u32, height: u32) -> Reply {
+  path = "/records/{id}/photographs/front/images"
+  cataloger.call_with_bytes("POST", path, samples.png(width, height))
 }

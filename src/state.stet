@@ -1,15 +1,30 @@
 // The stored data, and the rules that every change to it follows.
 import error
+import server/attachments
 import server/saved_state { Tx }
 import server/store
 import ./access
-import ./names { Line }
+import ./names { Code, Line }
+import ./pictures { Picture }
 import ./protection { Period }
 import ./record { Record }
+import ./rights { Pixels }
 
 pub data Region { name: Line, periods: List<Period> }
 
-pub data Version { revision: Int, record: Record }
+// One size of a photograph.
+pub data Image { photograph: Code, picture: Picture, file: attachments.File }
+
+pub fn Image.is_at(self, photograph: Str, pixels: Pixels) -> Bool {
+  @photograph == photograph and @picture.longer_side() == pixels
+}
+
+// The images are part of a revision, so a new one needs an officer's approval too.
+pub data Version { revision: Int, record: Record, images: List<Image> = [] }
+
+pub fn Version.image(self, photograph: Str, pixels: Pixels) -> Image? {
+  @images.first_where(image => image.is_at(photograph, pixels))
+}
 
 // A copy of the version that was approved, so later edits of the draft don't reach visitors.
 pub data Release { version: Version, approved_by: Text, approved_at: Moment }
@@ -47,6 +62,7 @@ pub fn State.released_revision(self, id: Str) -> Int? {
 
 pub State is saved_state.Stored {
   keeps_members = true
+  keeps_files = true
 
   fn rules(before: State, after: State, edit tx: Tx) {
     // A new table won't compile until it's listed here.
