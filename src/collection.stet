@@ -4,23 +4,28 @@ import json { Json }
 import time { Date }
 import server/http { Anyone, Request, Response }
 import server/verbs { Verbs }
+import ./images
 import ./names { Code, PageSize }
-import ./publication { ShownCaption, ShownPhotograph }
-import ./rights { Occasion, Use }
-import ./state { database, Version }
+import ./publication { ShownCaption, ShownPhotograph, may_show }
+import ./rights { Allowance, Occasion, Pixels, Use }
+import ./state { database, Image, Version }
 
 pub fn add_routes(edit router: http.Router<Text>) {
   router.read("GET /collection", list)
   router.read("GET /collection/:id", show)
+  router.stream("GET /collection/:id/photographs/:name/images/:pixels", download)
 }
 
 data Purpose is http.Query { region: Code, use: Use }
 data Wanted is http.Query { from: Text = "", limit: PageSize = 50 }
 
+data ImageReply { width: Int, height: Int, url: Text }
+data PhotographReply { name: Text, size: Allowance, images: List<ImageReply> }
+
 data RecordReply is Json {
   id: Text,
   title: Text,
-  photographs: List<ShownPhotograph>,
+  photographs: List<PhotographReply>,
   captions: List<ShownCaption>,
   credits: List<Text>,
 }
@@ -34,10 +39,33 @@ fn reply(id: Str, version: Version, occasion: Occasion) -> RecordReply? {
   RecordReply {
     id,
     title: version.record.title,
-    photographs: shown.photographs,
+    photographs: shown.photographs.map(
+      photograph => photograph_reply(id, version, photograph, occasion)
+    ),
     captions: shown.captions,
     credits: shown.credits,
   }
+}
+
+fn photograph_reply(
+  id: Str,
+  version: Version,
+  shown: ShownPhotograph,
+  occasion: Occasion,
+) -> PhotographReply {
+  path = "/collection/{id}/photographs/{shown.name}/images"
+  query = "region={occasion.region}&use={occasion.use.name}"
+  links = version.images.filter(image => is_within(image, shown)).map(image => ImageReply {
+    width: image.picture.width,
+    height: image.picture.height,
+    url: "{path}/{image.picture.longer_side()}?{query}",
+  })
+
+  PhotographReply { name: shown.name, size: shown.size, images: links }
+}
+
+fn is_within(image: Image, shown: ShownPhotograph) -> Bool {
+  image.photograph == shown.name and shown.size.admits(image.picture.longer_side())
 }
 
 fn list(_: Anyone, request: Request, purpose: Purpose, wanted: Wanted) -> Response {
@@ -63,6 +91,41 @@ fn show(_: Anyone, request: Request, id: Str, purpose: Purpose) -> Response {
   })
 
   uncached(http.json_of(200, record))
+}
+
+fn download(
+  _: Anyone,
+  edit out: http.Stream,
+  request: Request,
+  id: Str,
+  name: Code,
+  pixels: Pixels,
+  purpose: Purpose,
+) {
+  day = time.date(Clock.now())
+  image = database.read(request, state => {
+    periods = state.periods_in(purpose.region)
+    occasion = Occasion { region: purpose.region, periods, use: purpose.use, day }
+    release = error.found(state.releases.get(id))
+    error.found(permitted_image(release.version, name, pixels, occasion))
+  })
+
+  images.send(request, image, edit out)
+}
+
+fn permitted_image(version: Version, name: Str, pixels: Pixels, occasion: Occasion) -> Image? {
+  // **No file too large.** Every layer of its photograph permits both its width and its height.
+  claim if result is some(image) {
+    any photograph in version.record.photographs {
+      photograph.name == image.photograph
+        and may_show(version.record, photograph, occasion, image.picture.width)
+        and may_show(version.record, photograph, occasion, image.picture.height)
+    }
+  }
+
+  image = try version.image(name, pixels)
+  photographs = publication.publish(version.record, occasion).photographs
+  if photographs.any(shown => is_within(image, shown)) { image } else { none }
 }
 
 // A cached copy would outlive an expired permission.

@@ -347,3 +347,44 @@ test "images stay through an edit, and go with their photograph" {
       == 0
   })
 }
+
+// Returns the id of a released poster, whose permission is for up to 800 pixels.
+fn release_with_images() -> Text {
+  (id, ada) = (release(poster), log_in("ada"))
+  for (width, height) in [(600, 800), (801, 600), (600, 802)] {
+    expect upload(ada, id, u32(width), u32(height)).status() == 201
+  }
+
+  expect visit(id).int_at("photographs.0.images.size") == 0
+  expect approve(ada, id, 4).status() == 200
+  id
+}
+
+test "a visitor gets approved images up to the permitted size, and no others" {
+  with_server(() => {
+    id = release_with_images()
+    expect visit(id).int_at("photographs.0.images.size") == 1
+    url = visit(id).text_at("photographs.0.images.0.url")
+    expect anonymous().get(url).header("content-type") == "image/png"
+    for (allowed, refused) in [("/800?", "/801?"), ("/800?", "/802?"), ("display", "education")] {
+      expect anonymous().get(url.replace(allowed, refused)).status() == 404
+    }
+
+    ada = log_in("ada")
+    expect upload(ada, id, 700, 800).status() == 201
+    expect anonymous().get(url).bytes() == png(600, 800)
+    expect ada.delete("/records/{id}/release").status() == 204
+    expect anonymous().get(url).status() == 404
+  })
+}
+
+test "an image's link stops working when its permission expires, even for a cached copy" {
+  with_server(() => {
+    url = visit(release_with_images()).text_at("photographs.0.images.0.url")
+    set_clock("2029-06-30T23:59:59Z")
+    sent = anonymous().get(url)
+    expect sent.header("cache-control").contains("no-cache")
+    set_clock("2029-07-01T00:00:00Z")
+    expect anonymous().with_header("if-none-match", sent.header("etag")).get(url).status() == 404
+  })
+}

@@ -109,6 +109,12 @@ pub fn Permission.covers(self, occasion: Occasion) -> Bool {
   is_in_region and @uses.has(occasion.use) and @starts.latest <= occasion.day and not has_ended
 }
 
+pub fn Allowance.admits(self, pixels: Pixels) -> Bool {
+  claim result == fits(pixels, self)
+
+  not Allowance.up_to(pixels).exceeds(self)
+}
+
 pub fn Allowance.exceeds(self, other: Allowance) -> Bool {
   match (self, other) {
     (:nothing, _) | (_, :any_size) => false
