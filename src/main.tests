@@ -1,7 +1,10 @@
 // These tests run the real server. scenes.tests has their helpers.
 import tasks
 import time
+import server/access_test { Customer }
+import server/request_search
 import server/scenarios { anonymous, move_clock }
+import server/two_worlds
 import ./samples { png }
 import ./scenes {
   account, approve, draft, europe, hire, log_in, poster, release, revised, upload, visit,
@@ -386,5 +389,83 @@ test "an image's link stops working when its permission expires, even for a cach
     expect sent.header("cache-control").contains("no-cache")
     set_clock("2029-07-01T00:00:00Z")
     expect anonymous().with_header("if-none-match", sent.header("etag")).get(url).status() == 404
+  })
+}
+
+// ## The whole server
+
+test "whatever fails, what was acknowledged is kept, and a retry doesn't draft a record twice" {
+  set_time_limit(5m)
+  with_server(() => {
+    (id, ada) = (release(poster), log_in("ada"))
+    keyed = ada.with_header("idempotency-key", "second-poster")
+    (uploaded, withdrawn, _) = simulate(() => {
+      (
+        upload(ada, id, 600, 800),
+        ada.delete("/records/{id}/release"),
+        keyed.post("/records", poster),
+      )
+    })
+
+    if uploaded.end is :status(201) {
+      expect ada.get("/records/{id}/photographs/front/images/800").bytes() == png(600, 800)
+    }
+
+    if withdrawn.end is :status(204) { expect visit(id).status() == 404 }
+    expect keyed.post("/records", poster).status() == 201
+    expect ada.get("/records").int_at("records.size") == 2
+  })
+}
+
+// All of the staff share one catalog, so these two tests are about roles and visitors.
+fn set_up_staff(name: Str) -> Customer {
+  (ada, officer, cataloger) = (log_in("ada"), hire("{name}-o", "officer"), hire(name, "cataloger"))
+  expect officer.put("/regions/eu", europe).status() == 200
+  password = "\{\"old_password\": \"{name}-p password\", \"new_password\": \"another password\"}"
+  expect hire("{name}-p", "cataloger").put("/me/password", password).status() == 200
+  id = draft(cataloger, poster)
+  expect cataloger.put("/records/{id}", revised(1, poster)).status() == 200
+  expect upload(cataloger, id, 600, 800).status() == 201
+  expect approve(officer, id, 3).status() == 200
+  expect anonymous().get(visit(id).text_at("photographs.0.images.0.url")).status() == 200
+  expect cataloger.get("/records/{id}/photographs/front/images/800").status() == 200
+  expect cataloger.get("/records/{id}/preview?region=eu&use=display").status() == 200
+  _ = draft(cataloger, poster.replace("See the Coast by Rail", "{name}'s unreleased poster"))
+  Customer {
+    people: [ada, officer, cataloger],
+    refused: [
+      (cataloger, "PUT DELETE /regions/*"),
+      (cataloger, "PUT /records/:id/release"),
+      (cataloger, "/staff/*"),
+      (officer, "/staff/*"),
+    ],
+  }
+}
+
+test "each route refuses the callers that it should" {
+  set_time_limit(5m)
+  access_test.run(with_server, set_up_staff, [:shared("/*")])
+}
+
+test "no sequence of requests breaks a rule" (seed: request_search.Seed) {
+  set_time_limit(5m)
+  request_search.run(with_server, seed, set_up_staff)
+}
+
+// This tries every word of the scene in every input of every route, so the scene has few words.
+test "a visitor can't tell that a record has been drafted" {
+  set_time_limit(5m)
+  region = `{"name": "eu", "periods": [{"kind": "text", "years": 1, "after": "creation", "anonymous": true}]}`
+  layer = `{"name": "text", "work": {"kind": "text", "authors": [], "created": "1900"}}`
+  record = `{"title": "text", "object": [], "captions": [{"name": "text", "text": "text", "layers": [LAYER]}]}`
+  two_worlds.run(with_server, worlds => {
+    ada = log_in("ada")
+    expect ada.put("/regions/eu", region).status() == 200
+    _ = worlds.secretly(
+      owner: ada,
+      outsiders: [anonymous()],
+      () => ada.post("/records", record.replace("LAYER", layer)),
+    )
+    worlds.also_get(["/collection?region=eu&use=display"])
   })
 }
