@@ -1,6 +1,6 @@
 #!/usr/bin/env python3
-"""Tries the built server on real sockets and files. PROGRAM is its path, and URL its address."""
-import json, os, subprocess, urllib.error, urllib.request
+"""Tries the built server on real sockets and files, at its largest sizes. PROGRAM is its path, and URL its address."""
+import datetime, json, os, struct, subprocess, urllib.error, urllib.request
 
 ADMIN = {"name": "ada", "password": "a long password"}
 
@@ -27,10 +27,50 @@ def call(method, path, body=None, token=None, status=200):
     return json.loads(content) if "json" in reply.headers.get("content-type", "") else content
 
 
+def largest_record():
+    """Has the most photographs, under as many object permissions as fit in a request."""
+    def layer(number, permissions):
+        work = {"kind": "artwork", "authors": [], "created": "1500" if not permissions else "unknown"}
+        return {"name": "A", "work": work, "credit": f"Credit {number}", "permissions": permissions}
+
+    def permission(number):  # Each is larger than the next, and ends sooner.
+        last_day = datetime.date.today() + datetime.timedelta(days=2 + number % 20 * 20 + number // 20)
+        return {"grantor": "A", "regions": "everywhere", "uses": ["display"], "starts": "2020",
+                "size": {"up_to": 9000 - number % 20 * 20 - number // 20},
+                "lasts": {"through": str(last_day)}}
+
+    return {
+        "title": "The largest record",
+        "object": [layer(i, [permission(i * 20 + j) for j in range(20)]) for i in range(20)],
+        "photographs": [{"name": f"p{i}", "layers": [layer(i, [])]} for i in range(50)],
+    }
+
+
+def png(size):
+    return (b"\x89PNG\r\n\x1a\n\0\0\0\rIHDR" + struct.pack(">II", 8000, 6000)).ljust(size, b"\0")
+
+
 server = start()
 try:
     token = call("POST", "/login", ADMIN)["token"]
-    call("PUT", "/regions/eu", {"name": "Europe", "periods": []}, token)
+    period = {"kind": "artwork", "years": 70, "after": "creation", "anonymous": True}
+    for number in range(10):
+        call("PUT", f"/regions/r{number}", {"name": "A region", "periods": [period] * 50}, token)
+
+    record_id = call("POST", "/records", largest_record(), token, 201)["id"]
+    path, purpose, image = f"/records/{record_id}", "region=r0&use=display", png(50_000_000)
+    call("POST", f"{path}/photographs/p0/images", image, token, 201)
+    call("PUT", f"{path}/release", {"revision": 2}, token)
+
+    server.kill()
+    server.wait()
+    server = start()
+
+    [shown] = call("GET", f"/collection?{purpose}")["records"]
+    assert len(shown["photographs"]) == 50 and len(shown["credits"]) == 50
+    assert call("GET", shown["photographs"][0]["images"][0]["url"]) == image
+    assert len(call("GET", f"{path}/preview?{purpose}", token=token)["layers"]) == 70
+    assert len(call("GET", "/upcoming?limit=200&through=9999-12-31", token=token)["events"]) == 200
 
     server.terminate()
     assert server.wait(10) == 0, "the server didn't stop cleanly"
