@@ -61,6 +61,12 @@ fn Soonest.page(self) -> ListReply {
   ListReply { events: @kept.first_items(@limit).map(((_, event)) => event), next }
 }
 
+// A cursor begins with its event's day, and the days before that were on earlier pages.
+fn search_after(cursor: Str, today: Date) -> Date {
+  eve = Date.parse(cursor.cut('.').0)?.plus_days(-1) else return today
+  if eve > today { eve } else { today }
+}
+
 fn list(_: Cataloger, request: Request, wanted: Wanted) -> ListReply {
   today = time.date(Clock.now())
   through = wanted.through else today.plus_months(12) else panic("the clock is past the year 9998")
@@ -71,7 +77,7 @@ fn list(_: Cataloger, request: Request, wanted: Wanted) -> ListReply {
     for (region, periods) in laws {
       for use in Use.all {
         if wanted.use is none or wanted.use == use {
-          occasions.push(Occasion { region, periods, use, day: today })
+          occasions.push(Occasion { region, periods, use, day: search_after(wanted.from, today) })
         }
       }
     }
