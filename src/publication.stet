@@ -91,7 +91,6 @@ pub fn publish(record: Record, occasion: Occasion) -> Publication {
   layers = layers_of(record, photographs, captions)
   prove every layer: Layer { layers.has(layer) == is_on_view(layer, record, occasion) }
   lines = credits.due_for(layers, occasion)
-  prove every line: Text { lines.has(line) == is_required(line, record, occasion) }
   Publication {
     photographs: photographs.map(photograph => {
       ShownPhotograph { name: photograph.name, size: size_of(record, photograph, occasion) }

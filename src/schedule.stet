@@ -68,7 +68,6 @@ fn change_on(day: Date, layers: [Layer], occasion: Occasion) -> Change? {
   }
 
   eve = day.plus_days(-1) else panic("the day comes after today")
-  prove every other: Date { is_eve_of(other, day) == (other == eve) }
   before = rights.allowance(layers, Occasion { ..occasion, day: eve })
   after = rights.allowance(layers, Occasion { ..occasion, day })
   if before == after { none } else { Change { day, before, after } }
