@@ -1,3 +1,98 @@
 # Collection Rights and Release
 
 An HTTP service that decides which parts of a museum's digitized records may be published.
+Catalogers draft records with their layers of rights. A rights officer sets each region's protection
+periods and approves releases. Visitors get the parts that their region and use allow, at the size
+that's allowed, with credits, and staff see what will open or expire.
+
+## Running it
+
+    stet build
+    ADMIN_NAME=ada ADMIN_PASSWORD='a long password' tmp/main
+
+It listens on 127.0.0.1:8080 and saves to data/, unless `HOST`, `PORT` or `DATA` says otherwise. Set
+`HOSTS` to its public names. This session releases [a poster](examples/poster.json), and needs a PNG
+or JPEG called front.jpg:
+
+```sh
+api=127.0.0.1:8080
+field() { python3 -c "import json, sys; print(json.load(sys.stdin)['$1'])"; }
+token=$(curl -s $api/login --json '{"name": "ada", "password": "a long password"}' | field token)
+staff() { curl -s -H "Authorization: Bearer $token" "$@"; }
+
+staff -X PUT $api/regions/eu --json '{"name": "Europe", "periods": [
+  {"kind": "artwork", "years": 70, "after": "death"},
+  {"kind": "design", "years": 70, "after": "publication", "anonymous": true}]}'
+id=$(staff $api/records --json @examples/poster.json | field id)
+staff $api/records/$id/photographs/front/images --data-binary @front.jpg
+staff -X PUT $api/records/$id/release --json '{"revision": 2}'
+
+curl -s "$api/collection?region=eu&use=display"    # the photograph up to 800 pixels, and its caption
+curl -s "$api/collection?region=eu&use=education"  # only the caption
+staff "$api/upcoming?through=2035-01-01"           # it closes in July 2029, and opens in 2032
+```
+
+## Records
+A record has **photographs** and **captions**, and each is shown or withheld by itself. A photograph
+depends on its own layers and on all of the **object's**. A caption depends only on its own.
+
+A **layer** is one work, with an optional `credit` and its permissions. It permits anything once its
+protection has ended, and until then, whatever one of its permissions does.
+
+| Field | Values |
+|-|-|
+| A work's `kind` | `artwork`, `design`, `photograph` or `text` |
+| A work's `authors` | Each has a `name` and `died`. An empty list means anonymous |
+| `died`, `created`, `published`, `starts` | `1923-05-17`, `1923-05`, `1923`, `192X`, `19XX`, `1920..1935`, `..1935`, `1920..` or `unknown`, which the first three are if left out |
+| A permission's `regions` | `"everywhere"` or `{"only": ["eu"]}` |
+| A permission's `uses` | Any of `display`, `education`, `editorial` and `commercial` |
+| A permission's `size` | `"any_size"`, or `{"up_to": 800}` pixels on the longer side. A caption's has to be `"any_size"` |
+| A permission's `lasts` | `"indefinitely"` or `{"through": DATE}`, which includes that day |
+| A period | A `kind`, and `years` `after` its `death`, `creation` or `publication`. It's for works with named authors, unless it's `anonymous` |
+
+## Routes
+Each role may also use the routes above it. The paged lists (`/collection`, `/records` and
+`/upcoming`) take `limit`, and `from` with the previous page's `next`.
+
+| Who | Route | |
+|-|-|-|
+| Anyone | `GET /collection`, `/collection/:id` | Both need `region` and `use`. Each photograph links to its permitted images |
+| | `GET /regions`, `/healthz`; `POST /login` | |
+| Cataloger | `GET`, `POST /records` | |
+| | `GET`, `PUT`, `DELETE /records/:id` | `PUT` takes the `record`, and the `revision` that it replaces |
+| | `POST /records/:id/photographs/:name/images` | The body is a PNG or JPEG. Upload one for each size, since nothing is scaled |
+| | `GET`, `DELETE /records/:id/photographs/:name/images/:pixels` | `:pixels` is the longer side |
+| | `GET /records/:id/preview` | What the draft would allow, layer by layer, for a `region` and `use`, today or `on` a date |
+| | `GET`, `DELETE /records/:id/release` | `DELETE` withdraws it |
+| | `GET /upcoming` | For a year or `through` a date, and optionally for one `region` or `use` |
+| | `PUT /me/password`; `POST /logout` | The first takes `old_password` and `new_password` |
+| Officer | `PUT /records/:id/release` | Approves the `revision`, if it's still the latest |
+| | `PUT`, `DELETE /regions/:code` | |
+| Admin | `GET`, `POST /staff`; `DELETE /staff/:id` | `POST` takes a `name`, a `password` and a `role`, `cataloger` or `officer`. `DELETE` disables the account |
+
+## What's proved, and what isn't
+Proved, for any record, periods, region, use and day:
+- A photograph or a caption is offered exactly when every one of its layers permits it, and a
+  photograph at exactly the sizes that they all permit. The image picked for a visitor's download is
+  within that size, going by its recorded width and height.
+- A work counts as protected if any reading of its dates leaves it so. A permission counts only if
+  it's in force on every reading, so an expired one allows nothing.
+- Each credit that's due for the offered parts appears exactly once, and no other does.
+- For a given stack of layers, the schedule has every day on which what's allowed changes, with the
+  right sizes, and no other day.
+
+Proved of every route, taking the store's own code on trust: a release is the draft as it stood, each
+edit makes a new revision, and a released record can't be deleted.
+
+Checked on every write, and tested: only an officer sets periods or approves a release.
+
+Only tested:
+- Reading dates from text, measuring image files, and which spellings count as the same credit.
+- That the visitors' routes use the approved revision, the region's current periods and today's date,
+  and send what was decided, with no caching.
+- How `/upcoming` gathers each part's layers, labels events and pages them.
+- Sign-in, who may call each route, simultaneous edits, and recovery from crashes and disk faults.
+
+With 100,000 released posters and 10 regions, the server took about 180 MB. A page of the collection
+took 2 ms, or 150 ms if everything was withheld, and `/upcoming`, which reads every release, took 1
+to 3 seconds.
