@@ -7,6 +7,7 @@ import server/verbs { Verbs }
 import ./images
 import ./names { Code, PageSize }
 import ./publication { ShownCaption, ShownPhotograph, may_show }
+import ./record { Record }
 import ./rights { Allowance, Occasion, Pixels, Use }
 import ./state { database, Image, Version }
 
@@ -113,13 +114,31 @@ fn download(
   images.send(request, image, edit out)
 }
 
+// True if every layer of the image's photograph permits both its width and its height.
+spec fn may_send(image: Image, record: Record, occasion: Occasion) -> Bool {
+  any photograph in record.photographs {
+    photograph.name == image.photograph
+      and may_show(record, photograph, occasion, image.picture.width)
+      and may_show(record, photograph, occasion, image.picture.height)
+  }
+}
+
+spec fn is_asked_for(image: Image, name: Str, pixels: Int) -> Bool {
+  image.photograph == name and max(image.picture.width, image.picture.height) == pixels
+}
+
 fn permitted_image(version: Version, name: Str, pixels: Pixels, occasion: Occasion) -> Image? {
-  // **No file too large.** Every layer of its photograph permits both its width and its height.
+  // **No file too large,** and none but the one of this version that was asked for.
   claim if result is some(image) {
-    any photograph in version.record.photographs {
-      photograph.name == image.photograph
-        and may_show(version.record, photograph, occasion, image.picture.width)
-        and may_show(version.record, photograph, occasion, image.picture.height)
+    version.images.has(image)
+      and is_asked_for(image, name, pixels)
+      and may_send(image, version.record, occasion)
+  }
+
+  // **No permitted file is refused.**
+  claim every image in version.images {
+    if is_asked_for(image, name, pixels) and may_send(image, version.record, occasion) {
+      result is not none
     }
   }
 

@@ -1,11 +1,12 @@
 // These tests run the real server. scenes.tests has their helpers.
+import json
 import tasks
 import time
 import server/access_test { Customer }
 import server/request_search
 import server/scenarios { anonymous, move_clock }
 import server/two_worlds
-import ./samples { png }
+import ./samples { png, vase }
 import ./scenes {
   account, approve, draft, europe, hire, log_in, poster, release, revised, upload, visit,
 }
@@ -378,6 +379,41 @@ test "a visitor gets approved images up to the permitted size, and no others" {
     expect anonymous().get(url).bytes() == png(600, 800)
     expect ada.delete("/records/{id}/release").status() == 204
     expect anonymous().get(url).status() == 404
+  })
+}
+
+// Each photograph has images of 400 and 900 pixels, whose heights say which one they're of.
+fn release_vase() -> Text {
+  (id, ada) = (release(json.encode(vase())), log_in("ada"))
+  for index, name in ["base", "front", "back"] {
+    for width in [400, 900] {
+      expect upload(ada, id, u32(width), u32(index + 1), name).status() == 201
+    }
+  }
+
+  expect approve(ada, id, 7).status() == 200
+  id
+}
+
+fn image_url(id: Str, name: Str, pixels: Int) -> Text {
+  "/collection/{id}/photographs/{name}/images/{pixels}?region=eu&use=display"
+}
+
+test "a download is the photograph and size that were asked for, under that photograph's rights" {
+  with_server(() => {
+    id = release_vase()
+    expect anonymous().get(image_url(id, "front", 400)).bytes() == png(400, 2)
+    expect anonymous().get(image_url(id, "front", 900)).bytes() == png(900, 2)
+    expect anonymous().get(image_url(id, "back", 400)).bytes() == png(400, 3)
+    for (name, pixels) in [
+      ("back", 900),
+      ("base", 400),
+      ("front", 500),
+      ("front", 2),
+      ("essay", 400),
+    ] {
+      expect anonymous().get(image_url(id, name, pixels)).status() == 404
+    }
   })
 }
 

@@ -25,6 +25,18 @@ pub spec fn may_show(
     and every layer in record.object { permits(layer, occasion, pixels) }
 }
 
+// True if `size` admits just the sizes at which the photograph may be shown.
+pub spec fn is_size_of(
+  size: Allowance,
+  record: Record,
+  photograph: Photograph,
+  occasion: Occasion,
+) -> Bool {
+  every pixels: Pixels {
+    fits(pixels, size) == may_show(record, photograph, occasion, pixels)
+  }
+}
+
 // A caption's permissions are all for any size, so one size stands for the rest.
 pub spec fn may_quote(caption: Caption, occasion: Occasion) -> Bool {
   every layer in caption.layers { permits(layer, occasion, 1) }
@@ -51,9 +63,7 @@ pub fn publish(record: Record, occasion: Occasion) -> Publication {
   // **Only what's permitted,** and at just the sizes that are.
   claim every shown in result.photographs {
     shown.size is not :nothing and any photograph in record.photographs {
-      photograph.name == shown.name and every pixels: Pixels {
-        fits(pixels, shown.size) == may_show(record, photograph, occasion, pixels)
-      }
+      photograph.name == shown.name and is_size_of(shown.size, record, photograph, occasion)
     }
   }
 
@@ -66,13 +76,15 @@ pub fn publish(record: Record, occasion: Occasion) -> Publication {
   // **All that's permitted.**
   claim every photograph in record.photographs {
     if may_show(record, photograph, occasion, 1) {
-      any shown in result.photographs { shown.name == photograph.name }
+      any shown in result.photographs {
+        shown.name == photograph.name and is_size_of(shown.size, record, photograph, occasion)
+      }
     }
   }
 
   claim every caption in record.captions {
     if may_quote(caption, occasion) {
-      any shown in result.captions { shown.name == caption.name }
+      any shown in result.captions { shown.name == caption.name and shown.text == caption.text }
     }
   }
 
@@ -103,10 +115,7 @@ pub fn publish(record: Record, occasion: Occasion) -> Publication {
 pub fn Publication.is_empty(self) -> Bool { @photographs.is_empty() and @captions.is_empty() }
 
 fn size_of(record: Record, photograph: Photograph, occasion: Occasion) -> Allowance {
-  claim every pixels: Pixels {
-    fits(pixels, result) == may_show(record, photograph, occasion, pixels)
-  }
-
+  claim is_size_of(result, record, photograph, occasion)
   claim (result is not :nothing) == may_show(record, photograph, occasion, 1)
 
   rights.allowance(record.layers_in(photograph), occasion)

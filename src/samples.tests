@@ -2,6 +2,7 @@
 import time { Date }
 import ./dates { UncertainDate }
 import ./protection { Author, Period, Work }
+import ./record { Caption, Photograph, Record }
 import ./rights { Allowance, Layer, Occasion, Permission }
 
 pub fn on(text: Str) -> Date { Date.parse(text) else panic("that isn't a date") }
@@ -38,6 +39,20 @@ pub fn permission(size: Allowance, through: Str) -> Permission {
 
 pub fn layer(died: Str, take permissions: List<Permission> = []) -> Layer {
   Layer { name: "A painting", work: painting([died]), permissions }
+}
+
+// In 2027, the front is free, the back is allowed up to 400 pixels, and the rest is withheld.
+pub fn vase() -> Record {
+  Record {
+    title: "A vase",
+    object: [layer("1900")],
+    photographs: [
+      Photograph { name: "base", layers: [layer("1990")] },
+      Photograph { name: "front", layers: [layer("1900")] },
+      Photograph { name: "back", layers: [layer("1990", [permission(:up_to(400), "2029-06-30")])] },
+    ],
+    captions: [Caption { name: "essay", text: "An essay", layers: [layer("1990")] }],
+  }
 }
 
 // As much of a PNG file as says its size.

@@ -56,8 +56,14 @@ pub fn visit(id: Str, region: Str = "eu", use: Str = "display") -> Reply {
   anonymous().get("/collection/{id}?region={region}&use={use}")
 }
 
-// Adds an image to the poster's photograph.
-pub fn upload(cataloger: TestClient, id: Str, width: u32, height: u32) -> Reply {
-  path = "/records/{id}/photographs/front/images"
+// Adds an image to a photograph, which is the poster's unless another is named.
+pub fn upload(
+  cataloger: TestClient,
+  id: Str,
+  width: u32,
+  height: u32,
+  name: Str = "front",
+) -> Reply {
+  path = "/records/{id}/photographs/{name}/images"
   cataloger.call_with_bytes("POST", path, samples.png(width, height))
 }
