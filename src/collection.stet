@@ -6,9 +6,11 @@ import server/http { Anyone, Request, Response }
 import server/verbs { Verbs }
 import ./images
 import ./names { Code, PageSize }
-import ./publication { ShownCaption, ShownPhotograph, may_show }
-import ./record { Record }
-import ./rights { Allowance, Occasion, Pixels, Use }
+import ./publication {
+  ShownCaption, ShownPhotograph, are_the_captions, are_the_credits, is_size_of, may_quote, may_show,
+}
+import ./record { Photograph, Record }
+import ./rights { Allowance, Occasion, Pixels, Use, fits }
 import ./state { database, Image, Version }
 
 pub fn add_routes(edit router: http.Router<Text>) {
@@ -33,8 +35,106 @@ data RecordReply is Json {
 
 data ListReply is Json { records: List<RecordReply>, next: Text? }
 
-// Returns none if no part may be shown.
+// ## The rule, as the claims state it
+
+spec fn is_wholly_withheld(record: Record, occasion: Occasion) -> Bool {
+  (every photograph in record.photographs { not may_show(record, photograph, occasion, 1) })
+    and every caption in record.captions { not may_quote(caption, occasion) }
+}
+
+// True if every layer of the image's photograph permits both its width and its height.
+spec fn may_send(image: Image, record: Record, occasion: Occasion) -> Bool {
+  any photograph in record.photographs {
+    photograph.name == image.photograph
+      and may_show(record, photograph, occasion, image.picture.width)
+      and may_show(record, photograph, occasion, image.picture.height)
+  }
+}
+
+spec fn is_asked_for(image: Image, name: Str, pixels: Int) -> Bool {
+  image.photograph == name and max(image.picture.width, image.picture.height) == pixels
+}
+
+spec fn links_to(link: ImageReply, image: Image, id: Str, occasion: Occasion) -> Bool {
+  link.width == image.picture.width
+    and link.height == image.picture.height
+    and link.url
+      == "/collection/{id}/photographs/{image.photograph}/images/{max(link.width, link.height)}"
+        + "?region={occasion.region}&use={occasion.use.name}"
+}
+
+// True if `listed` gives the photograph's permitted size, and links to just its images that are
+// permitted.
+spec fn describes(
+  listed: PhotographReply,
+  photograph: Photograph,
+  id: Str,
+  version: Version,
+  occasion: Occasion,
+) -> Bool {
+  listed.name == photograph.name
+    and is_size_of(listed.size, version.record, photograph, occasion)
+    and has_the_links(listed, id, version, occasion)
+}
+
+spec fn is_offered(image: Image, listed: PhotographReply) -> Bool {
+  image.photograph == listed.name
+    and fits(image.picture.width, listed.size)
+    and fits(image.picture.height, listed.size)
+}
+
+spec fn has_the_links(
+  listed: PhotographReply,
+  id: Str,
+  version: Version,
+  occasion: Occasion,
+) -> Bool {
+  (every link in listed.images {
+    any image in version.images {
+      is_offered(image, listed) and links_to(link, image, id, occasion)
+    }
+  })
+    and every image in version.images {
+      if is_offered(image, listed) {
+        any link in listed.images { links_to(link, image, id, occasion) }
+      }
+    }
+}
+
+// ## Working it out
+
 fn reply(id: Str, version: Version, occasion: Occasion) -> RecordReply? {
+  // **Not even a title** unless some part may be shown.
+  claim (result is none) == is_wholly_withheld(version.record, occasion)
+  claim if result is some(sent) { sent.id == id and sent.title == version.record.title }
+
+  // **Only the photographs that are permitted.**
+  claim if result is some(sent) {
+    every listed in sent.photographs {
+      any photograph in version.record.photographs {
+        may_show(version.record, photograph, occasion, 1)
+          and describes(listed, photograph, id, version, occasion)
+      }
+    }
+  }
+
+  // **All of those.**
+  claim every photograph in version.record.photographs {
+    if may_show(version.record, photograph, occasion, 1) {
+      result is some(sent)
+        and any listed in sent.photographs { describes(listed, photograph, id, version, occasion) }
+    }
+  }
+
+  claim if result is some(sent) { are_the_captions(sent.captions, version.record, occasion) }
+  claim if result is some(sent) { are_the_credits(sent.credits, version.record, occasion) }
+
+  // **No part twice.**
+  claim if result is some(sent) {
+    sent.photographs.all_distinct(part => part.name)
+      and sent.captions.all_distinct(part => part.name)
+  }
+
   shown = publication.publish(version.record, occasion)
   if shown.is_empty() { return none }
   RecordReply {
@@ -54,6 +154,10 @@ fn photograph_reply(
   shown: ShownPhotograph,
   occasion: Occasion,
 ) -> PhotographReply {
+  claim result.name == shown.name and result.size == shown.size
+  claim has_the_links(result, id, version, occasion)
+  claim result.images.size == version.images.count(image => is_offered(image, result))
+
   path = "/collection/{id}/photographs/{shown.name}/images"
   query = "region={occasion.region}&use={occasion.use.name}"
   links = version.images.filter(image => is_within(image, shown)).map(image => ImageReply {
@@ -114,19 +218,6 @@ fn download(
   images.send(request, image, edit out)
 }
 
-// True if every layer of the image's photograph permits both its width and its height.
-spec fn may_send(image: Image, record: Record, occasion: Occasion) -> Bool {
-  any photograph in record.photographs {
-    photograph.name == image.photograph
-      and may_show(record, photograph, occasion, image.picture.width)
-      and may_show(record, photograph, occasion, image.picture.height)
-  }
-}
-
-spec fn is_asked_for(image: Image, name: Str, pixels: Int) -> Bool {
-  image.photograph == name and max(image.picture.width, image.picture.height) == pixels
-}
-
 fn permitted_image(version: Version, name: Str, pixels: Pixels, occasion: Occasion) -> Image? {
   // **No file too large,** and none but the one of this version that was asked for.
   claim if result is some(image) {
@@ -145,6 +236,17 @@ fn permitted_image(version: Version, name: Str, pixels: Pixels, occasion: Occasi
   image = try version.image(name, pixels)
   photographs = publication.publish(version.record, occasion).photographs
   if photographs.any(shown => is_within(image, shown)) { image } else { none }
+}
+
+// **No dead link.** A record never lists an image that its download would refuse.
+pub proof fn listed_images_can_be_downloaded(id: Str, version: Version, occasion: Occasion) {
+  claim if reply(id, version, occasion) is some(sent) {
+    every listed in sent.photographs, link in listed.images, pixels: Pixels {
+      if pixels == max(link.width, link.height) {
+        permitted_image(version, listed.name, pixels, occasion) is not none
+      }
+    }
+  }
 }
 
 // A cached copy would outlive an expired permission.

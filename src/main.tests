@@ -417,6 +417,29 @@ test "a download is the photograph and size that were asked for, under that phot
   })
 }
 
+test "each photograph links to its own permitted images, and the reply has nothing more" {
+  with_server(() => {
+    id = release_vase()
+    expected = `
+      {"id": "ID", "title": "A vase", "photographs": [
+        {"name": "front", "size": "any_size", "images": [
+          {"width": 400, "height": 2, "url": "FRONT_400"},
+          {"width": 900, "height": 2, "url": "FRONT_900"}]},
+        {"name": "back", "size": {"up_to": 400}, "images": [
+          {"width": 400, "height": 3, "url": "BACK_400"}]}],
+       "captions": [], "credits": []}
+      `
+      .replace("ID", id)
+      .replace("FRONT_400", image_url(id, "front", 400))
+      .replace("FRONT_900", image_url(id, "front", 900))
+      .replace("BACK_400", image_url(id, "back", 400))
+    listed = anonymous().get("/collection?region=eu&use=display").json_at("records.0")
+    for sent in [visit(id).body, listed] {
+      expect json.decode<json.Tree>(sent) == json.decode<json.Tree>(expected)
+    }
+  })
+}
+
 test "an image's link stops working when its permission expires, even for a cached copy" {
   with_server(() => {
     url = visit(release_with_images()).text_at("photographs.0.images.0.url")

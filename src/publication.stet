@@ -57,6 +57,29 @@ spec fn is_required(line: Text, record: Record, occasion: Occasion) -> Bool {
   }
 }
 
+// True if `listed` has each caption that's permitted, and no other.
+pub spec fn are_the_captions(listed: [ShownCaption], record: Record, occasion: Occasion) -> Bool {
+  (every shown in listed {
+    any caption in record.captions {
+      caption.name == shown.name and caption.text == shown.text and may_quote(caption, occasion)
+    }
+  })
+    and every caption in record.captions {
+      if may_quote(caption, occasion) {
+        any shown in listed { shown.name == caption.name and shown.text == caption.text }
+      }
+    }
+}
+
+// True if `lines` has each required credit exactly once, and none that gives away a withheld part.
+pub spec fn are_the_credits(lines: [Text], record: Record, occasion: Occasion) -> Bool {
+  (every line: Text {
+    if is_required(line, record, occasion) {
+      lines.count(given => credits.key(given) == credits.key(line)) == 1
+    }
+  }) and every line in lines { is_required(line, record, occasion) }
+}
+
 // ## Working it out
 
 pub fn publish(record: Record, occasion: Occasion) -> Publication {
@@ -64,12 +87,6 @@ pub fn publish(record: Record, occasion: Occasion) -> Publication {
   claim every shown in result.photographs {
     shown.size is not :nothing and any photograph in record.photographs {
       photograph.name == shown.name and is_size_of(shown.size, record, photograph, occasion)
-    }
-  }
-
-  claim every shown in result.captions {
-    any caption in record.captions {
-      caption.name == shown.name and caption.text == shown.text and may_quote(caption, occasion)
     }
   }
 
@@ -82,20 +99,12 @@ pub fn publish(record: Record, occasion: Occasion) -> Publication {
     }
   }
 
-  claim every caption in record.captions {
-    if may_quote(caption, occasion) {
-      any shown in result.captions { shown.name == caption.name and shown.text == caption.text }
-    }
-  }
+  claim are_the_captions(result.captions, record, occasion)
+  claim are_the_credits(result.credits, record, occasion)
 
-  // **Each required credit exactly once,** and none that gives away a withheld part.
-  claim every line: Text {
-    if is_required(line, record, occasion) {
-      result.credits.count(given => credits.key(given) == credits.key(line)) == 1
-    }
-  }
-
-  claim every line in result.credits { is_required(line, record, occasion) }
+  // **No part twice.**
+  claim result.photographs.all_distinct(part => part.name)
+  claim result.captions.all_distinct(part => part.name)
 
   photographs =
     record.photographs.filter(photograph => size_of(record, photograph, occasion) is not :nothing)
