@@ -11,7 +11,7 @@ import ./publication {
 }
 import ./record { Photograph, Record }
 import ./rights { Allowance, Occasion, Pixels, Use, fits }
-import ./state { database, Image, Version }
+import ./state { database, Image, Region, State, Version }
 
 pub fn add_routes(edit router: http.Router<Text>) {
   router.read("GET /collection", list)
@@ -173,51 +173,6 @@ fn is_within(image: Image, shown: ShownPhotograph) -> Bool {
   image.photograph == shown.name and shown.size.admits(image.picture.longer_side())
 }
 
-fn list(_: Anyone, request: Request, purpose: Purpose, wanted: Wanted) -> Response {
-  day = time.date(Clock.now())
-  page = database.read(request, state => {
-    periods = state.periods_in(purpose.region)
-    occasion = Occasion { region: purpose.region, periods, use: purpose.use, day }
-    state.releases.all()
-      .page(wanted.from, wanted.limit, (id, release) => reply(id, release.version, occasion))
-  })
-
-  uncached(http.json_of(200, ListReply { records: page.items, next: page.next }))
-}
-
-// A record that's withheld gets the same 404 as one that doesn't exist.
-fn show(_: Anyone, request: Request, id: Str, purpose: Purpose) -> Response {
-  day = time.date(Clock.now())
-  record = database.read(request, state => {
-    periods = state.periods_in(purpose.region)
-    occasion = Occasion { region: purpose.region, periods, use: purpose.use, day }
-    release = error.found(state.releases.get(id))
-    error.found(reply(id, release.version, occasion))
-  })
-
-  uncached(http.json_of(200, record))
-}
-
-fn download(
-  _: Anyone,
-  edit out: http.Stream,
-  request: Request,
-  id: Str,
-  name: Code,
-  pixels: Pixels,
-  purpose: Purpose,
-) {
-  day = time.date(Clock.now())
-  image = database.read(request, state => {
-    periods = state.periods_in(purpose.region)
-    occasion = Occasion { region: purpose.region, periods, use: purpose.use, day }
-    release = error.found(state.releases.get(id))
-    error.found(permitted_image(release.version, name, pixels, occasion))
-  })
-
-  images.send(request, image, edit out)
-}
-
 fn permitted_image(version: Version, name: Str, pixels: Pixels, occasion: Occasion) -> Image? {
   // **No file too large,** and none but the one of this version that was asked for.
   claim if result is some(image) {
@@ -247,6 +202,97 @@ pub proof fn listed_images_can_be_downloaded(id: Str, version: Version, occasion
       }
     }
   }
+}
+
+// ## Looking it up in the store
+
+spec fn Purpose.under(self, region: Region, day: Date) -> Occasion {
+  Occasion { region: @region, periods: region.periods, use: @use, day }
+}
+
+fn find_page(state: State, wanted: Wanted, purpose: Purpose, day: Date) -> ListReply {
+  // **Only records that have been released,** and only in a region that's been set up.
+  // - That the pages have each of those as `find_record` gives it is only tested.
+  claim succeeds == (state.regions.row(purpose.region) is not none)
+  claim if succeeds {
+    every sent in result.records { state.releases.row(sent.id) is not none }
+  }
+
+  periods = state.periods_in(purpose.region)
+  occasion = Occasion { region: purpose.region, periods, use: purpose.use, day }
+  page = state.releases.all()
+    .page(wanted.from, wanted.limit, (id, release) => reply(id, release.version, occasion))
+  ListReply { records: page.items, next: page.next }
+}
+
+// A record that's withheld gets the same 404 as one that doesn't exist.
+fn find_record(state: State, id: Str, purpose: Purpose, day: Date) -> RecordReply {
+  // **Just what was approved,** under the region's current periods.
+  claim if state.regions.row(purpose.region) is some(region)
+      and state.releases.row(id) is some(release)
+      and reply(id, release.version, purpose.under(region, day)) is some(sent) {
+    succeeds and result == sent
+  } else {
+    fails
+  }
+
+  periods = state.periods_in(purpose.region)
+  occasion = Occasion { region: purpose.region, periods, use: purpose.use, day }
+  release = error.found(state.releases.get(id))
+  error.found(reply(id, release.version, occasion))
+}
+
+fn find_image(
+  state: State,
+  id: Str,
+  name: Str,
+  pixels: Pixels,
+  purpose: Purpose,
+  day: Date,
+) -> Image {
+  // **Just what was approved,** under the region's current periods.
+  claim if state.regions.row(purpose.region) is some(region)
+      and state.releases.row(id) is some(release)
+      and permitted_image(release.version, name, pixels, purpose.under(region, day))
+        is some(image) {
+    succeeds and result == image
+  } else {
+    fails
+  }
+
+  periods = state.periods_in(purpose.region)
+  occasion = Occasion { region: purpose.region, periods, use: purpose.use, day }
+  release = error.found(state.releases.get(id))
+  error.found(permitted_image(release.version, name, pixels, occasion))
+}
+
+// ## The handlers
+// They only pass their inputs on, since the proofs don't cover what they do.
+
+fn list(_: Anyone, request: Request, purpose: Purpose, wanted: Wanted) -> Response {
+  day = time.date(Clock.now())
+  page = database.read(request, state => find_page(state, wanted, purpose, day))
+  uncached(http.json_of(200, page))
+}
+
+fn show(_: Anyone, request: Request, id: Str, purpose: Purpose) -> Response {
+  day = time.date(Clock.now())
+  record = database.read(request, state => find_record(state, id, purpose, day))
+  uncached(http.json_of(200, record))
+}
+
+fn download(
+  _: Anyone,
+  edit out: http.Stream,
+  request: Request,
+  id: Str,
+  name: Code,
+  pixels: Pixels,
+  purpose: Purpose,
+) {
+  day = time.date(Clock.now())
+  image = database.read(request, state => find_image(state, id, name, pixels, purpose, day))
+  images.send(request, image, edit out)
 }
 
 // A cached copy would outlive an expired permission.

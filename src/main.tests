@@ -225,6 +225,18 @@ test "access stops the moment that a permission's last day ends" {
   })
 }
 
+test "the collection's list isn't cached, and drops a part the moment that it expires" {
+  with_server(() => {
+    _ = release(poster)
+    path = "/collection?region=eu&use=display"
+    set_clock("2029-06-30T23:59:59Z")
+    expect anonymous().get(path).int_at("records.0.photographs.size") == 1
+    expect anonymous().get(path).header("cache-control").contains("no-store")
+    set_clock("2029-07-01T00:00:00Z")
+    expect anonymous().get(path).int_at("records.0.photographs.size") == 0
+  })
+}
+
 test "new periods apply to released records at once" {
   with_server(() => {
     id = release(poster)
@@ -245,6 +257,22 @@ test "visitors get the approved revision, until it's replaced or withdrawn" {
     expect visit(id).int_at("photographs.0.size.up_to") == 900
     expect ada.delete("/records/{id}/release").status() == 204
     expect visit(id).status() == 404
+  })
+}
+
+test "the collection lists a record as it's shown by itself, for each region and use" {
+  with_server(() => {
+    (id, ada) = (release(poster), log_in("ada"))
+    expect ada.put("/regions/us", europe).status() == 200
+    expect ada.put("/regions/ca", europe.replace("70", "50")).status() == 200
+    expect ada.put("/records/{id}", revised(1, poster.replace("800", "900"))).status() == 200
+    for region in ["eu", "us", "ca"] {
+      for use in ["display", "education", "editorial", "commercial"] {
+        shown = visit(id, region, use)
+        listed = anonymous().get("/collection?region={region}&use={use}").json_at("records")
+        expect listed == if shown.status() == 404 { "[]" } else { "[{shown.body}]" }
+      }
+    }
   })
 }
 
