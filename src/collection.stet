@@ -1,4 +1,6 @@
 // The routes for visitors. They read only releases, and decide afresh on each request.
+part secrecy
+
 import error
 import json { Json }
 import time { Date }

@@ -144,10 +144,53 @@ fn layers_of(record: Record, photographs: [Photograph], captions: [Caption]) -> 
       }) or any caption in captions { caption.layers.has(layer) })
   }
 
+  claim result
+    == photographs.flat_map(photograph => photograph.layers)
+      + (if photographs.is_empty() { [] } else { record.object })
+      + captions.flat_map(caption => caption.layers)
+
   var layers = List<Layer>()
   for photograph in photographs { layers.extend(photograph.layers) }
   if not photographs.is_empty() { layers.extend(record.object) }
   for caption in captions { layers.extend(caption.layers) }
 
   layers
+}
+
+// True if the records have the same permitted parts. The object's layers are only part of those if
+// a photograph is.
+pub spec fn permit_the_same(one: Record, other: Record, occasion: Occasion) -> Bool {
+  photographs = one.photographs.filter(photograph => may_show(one, photograph, occasion, 1))
+  photographs == other.photographs.filter(photograph => may_show(other, photograph, occasion, 1))
+    and (photographs.size == 0 or one.object == other.object)
+    and one.captions.filter(caption => may_quote(caption, occasion))
+      == other.captions.filter(caption => may_quote(caption, occasion))
+}
+
+// A withheld part has no say even in the order or the spelling of the credits.
+pub proof fn withheld_parts_change_nothing(one: Record, other: Record, occasion: Occasion) {
+  require permit_the_same(one, other, occasion)
+  claim publish(one, occasion) == publish(other, occasion)
+
+  keeps_the_permitted(one, occasion)
+  keeps_the_permitted(other, occasion)
+  photographs =
+    one.photographs.filter(photograph => size_of(one, photograph, occasion) is not :nothing)
+  captions = one.captions.filter(caption => is_quotable(caption, occasion))
+  prove layers_of(one, photographs, captions) == layers_of(other, photographs, captions)
+  prove every photograph in photographs {
+    size_of(one, photograph, occasion) == size_of(other, photograph, occasion)
+  }
+
+  prove publish(one, occasion).captions == publish(other, occasion).captions
+  prove publish(one, occasion).photographs == publish(other, occasion).photographs
+  prove publish(one, occasion).credits == publish(other, occasion).credits
+}
+
+proof fn keeps_the_permitted(record: Record, occasion: Occasion) {
+  claim record.photographs.filter(
+    photograph => size_of(record, photograph, occasion) is not :nothing
+  ) == record.photographs.filter(photograph => may_show(record, photograph, occasion, 1))
+  claim record.captions.filter(caption => is_quotable(caption, occasion))
+    == record.captions.filter(caption => may_quote(caption, occasion))
 }
