@@ -6,6 +6,7 @@ The spec is silent on these. Each says what the service does for now.
 - **When does a day end?** At midnight UTC, in every region.
 - **What does "circa" mean?** Any margin that the service chose could be too short, so it refuses "c. 1920". The cataloger gives a range.
 - **Should editing a released record take it down?** It doesn't. Visitors get the approved revision until another is approved. If a cataloger finds a new claim to a work, they can withdraw the release at once.
+- **Are "Weiß" and "Weiss" one credit?** They may be two people, so both appear. The price is that "WEISS" isn't taken for "Weiß" in capitals, nor a ligature such as "ﬁ" for its two letters.
 
 ## Rules that must always hold
 1. Nothing is shown unless every layer in it permits that use, in that region, at that size.

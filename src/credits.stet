@@ -37,17 +37,30 @@ fn due_for_layer(layer: Layer, occasion: Occasion) -> List<Text> {
 }
 
 // Two lines are the same credit if they differ only in capitals, spacing or how an accent was
-// typed.
-pub fn key(line: Str) -> Text { unicode.name_key(unicode.words(line).join(" ")) }
+// typed. `unicode.name_key` won't do, since it makes one name of Weiß and Weiss.
+pub fn key(line: Str) -> List<Text> {
+  unicode.words(line).map(word => unicode.fold_simple(unicode.nfd(word)))
+}
+
+// **No credit is lost in another.** Lines share a key only if they match word for word.
+// - How the Unicode library finds words and compares letters is only tested.
+pub proof fn only_spellings_share_a_key(one: Str, other: Str) {
+  spec ones = unicode.words(one)
+  spec others = unicode.words(other)
+  claim (key(one) == key(other))
+    == (ones.size == others.size and every at, word in ones {
+      unicode.equals_no_case(unicode.nfd(word), unicode.nfd(others[at]))
+    })
+}
 
 // Keeps the first spelling of each credit.
 pub fn once_each(lines: [Text]) -> List<Text> {
   claim every line in lines { result.count(kept => key(kept) == key(line)) == 1 }
   claim every kept in result { lines.has(kept) }
 
-  var kept = List<Text>(), seen = Set<Text>()
+  var kept = List<Text>(), seen = Set<List<Text>>()
   for at, line in lines {
-    invariant every name: Text {
+    invariant every name: List<Text> {
       kept.count(each => key(each) == name) == if seen.has(name) { 1 } else { 0 }
     }
 

@@ -1,3 +1,4 @@
+import sim
 import ./rights { Permission }
 import ./samples { layer, occasion, permission }
 
@@ -8,6 +9,70 @@ test "a credit that's typed in several ways appears once, as it was first writte
 
 test "a credit that's part of another still appears" {
   lines: List<Text> = ["Lind Estate", "Lind", "Lind Estate, Oslo"]
+  expect once_each(lines) == lines
+}
+
+test "credits that could be for different people or works stay apart" {
+  pairs: List<List<Text>> = [
+    ["Foto: Anna Weiß", "Foto: Anna Weiss"],
+    ["Jan Müller", "Jan Muller"],
+    ["Jan Müller", "Jan Mueller"],
+    ["Ann Lee", "Lee Ann"],
+    ["Jo Anne Roy", "Joanne Roy"],
+    ["Li Li Wang", "Li Wang"],
+    ["© 2019 City Museum", "© 2020 City Museum"],
+    ["© City Museum", "City Museum"],
+    ["Lind, Roy", "Lind Roy"],
+    ["東京国立博物館", "京都国立博物館"],
+    ["a".repeat(499) + "b", "a".repeat(499) + "c"],
+    ["a ".repeat(249) + "b", "a ".repeat(249) + "c"],
+  ]
+  for lines in pairs { expect once_each(lines) == lines }
+}
+
+// Each is a different sign, with three ways to type it.
+table Sign | typed: [Str; 3] {
+  e        | ["e", "E", "e"]
+  e_acute  | ["é", "É", "e\u{301}"]
+  e_grave  | ["è", "È", "E\u{300}"]
+  s        | ["s", "S", "s"]
+  sharp_s  | ["ß", "ẞ", "ß"]
+  sigma    | ["σ", "Σ", "ς"]
+  two      | ["2", "2", "2"]
+  squared  | ["²", "²", "²"]
+  hyphen   | ["-", "-", "-"]
+}
+
+type Word = List<Sign> where 1 <= it.size <= 3
+type Credit = List<Word> where 1 <= it.size <= 3
+
+fn type_out(credit: Credit) -> Text {
+  var line: Text = sim.one_of(["", " "])
+  for word in credit {
+    for sign in word { line.add(sim.one_of(sign.typed)) }
+
+    line.add(sim.one_of([" ", "  ", "\n", "\u{a0}"]))
+  }
+
+  line
+}
+
+// This knows which lines are one credit from how it made them, and not from `key`.
+test "however credits are typed, each appears once" (credits: List<Credit>) {
+  twice = credits + credits
+  lines = twice.map(credit => type_out(credit))
+  var firsts = List<Text>()
+  for at, credit in twice {
+    if twice.find(credit) == at { firsts.push(lines[at]) }
+  }
+
+  expect once_each(lines) == firsts
+}
+
+test "no two words of up to three signs are taken for one credit" {
+  signs = Sign.all.map(sign => "{sign.typed[0]}")
+  pairs = signs.flat_map(first => signs.map(last => first + last))
+  lines = signs + pairs + pairs.flat_map(start => signs.map(last => start + last))
   expect once_each(lines) == lines
 }
 
