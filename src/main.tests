@@ -540,7 +540,8 @@ test "no sequence of requests breaks a rule" (seed: request_search.Seed) {
 }
 
 // ## Secrets
-// These try every word of the scene in every input of every route, so the scenes have few words.
+// These try every word of the scene in every input of every route, so the scenes reuse a few words
+// as names. With many more, the log of a failed run is too large for stet to report.
 
 // Anonymous text is free there a year after it's written.
 fn set_up_region() -> TestClient {
@@ -563,9 +564,9 @@ fn record_of(photographs: Str, captions: Str) -> Text {
 }
 
 const open_caption: Str = `{"name": "text", "text": "text", "layers": [OPEN]}`
-const secret_caption: Str = `{"name": "secret", "text": "secret", "layers": [SHUT]}`
-const open_photograph: Str = `{"name": "front", "layers": [OPEN]}`
-const secret_photograph: Str = `{"name": "front", "layers": [SHUT]}`
+const secret_caption: Str = `{"name": "eu", "text": "secret", "layers": [SHUT]}`
+const open_photograph: Str = `{"name": "secret", "layers": [OPEN]}`
+const secret_photograph: Str = `{"name": "secret", "layers": [SHUT]}`
 
 // The id, the name, the size, the region and the use all have to be right at once.
 fn visitor_paths(id: Str) -> List<Text> {
@@ -574,8 +575,8 @@ fn visitor_paths(id: Str) -> List<Text> {
     "/collection?region=eu&use=display&limit=1",
     "/collection/{id}?region=eu&use=display",
     "/collection/{id}?region=mars&use=display",
-    image_url(id, "front", 1),
-    image_url(id, "front", 2),
+    image_url(id, "secret", 1),
+    image_url(id, "secret", 2),
   ]
 }
 
@@ -601,7 +602,7 @@ test "a visitor can't tell that a released record has withheld parts" {
     approved = worlds.secretly(owner: ada, outsiders: [anonymous()], () => {
       fuller = record_of(secret_photograph, "{secret_caption}, {open_caption}")
       expect ada.put("/records/{id}", revised(1, fuller)).status() == 200
-      expect upload(ada, id, 1, 1).status() == 201
+      expect upload(ada, id, 1, 1, "secret").status() == 201
       approve(ada, id, 3)
     })
 
@@ -619,7 +620,7 @@ test "a visitor can't tell that a record has been released, if it's wholly withh
     expect approve(ada, draft(ada, record_of("", open_caption)), 1).status() == 200
     approved = worlds.secretly(owner: ada, outsiders: [anonymous()], () => {
       id = draft(ada, record_of(secret_photograph, secret_caption))
-      expect upload(ada, id, 1, 1).status() == 201
+      expect upload(ada, id, 1, 1, "secret").status() == 201
       approve(ada, id, 2)
     })
 
@@ -632,16 +633,17 @@ test "a visitor can't tell that a released record has an unapproved edit" {
   two_worlds.run(with_server, worlds => {
     ada = set_up_region()
     id = draft(ada, record_of(open_photograph, ""))
-    expect upload(ada, id, 2, 1).status() == 201 and approve(ada, id, 2).status() == 200
+    expect upload(ada, id, 2, 1, "secret").status() == 201 and approve(ada, id, 2).status() == 200
     saved = worlds.secretly(owner: ada, outsiders: [anonymous()], () => {
-      expect upload(ada, id, 2, 2).status() == 201 and upload(ada, id, 1, 1).status() == 201
+      expect upload(ada, id, 2, 2, "secret").status() == 201
+        and upload(ada, id, 1, 1, "secret").status() == 201
       edited =
         record_of(open_photograph, open_caption).replace(`"title": "text"`, `"title": "secret"`)
       ada.put("/records/{id}", revised(4, edited))
     })
 
     expect saved.status() == 200
-    expect anonymous().get(image_url(id, "front", 2)).bytes() == png(2, 1)
+    expect anonymous().get(image_url(id, "secret", 2)).bytes() == png(2, 1)
     worlds.also_get(visitor_paths(id))
   })
 }
