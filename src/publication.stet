@@ -2,7 +2,7 @@
 import ./credits
 import ./names { Code }
 import ./record { Caption, Photograph, Record }
-import ./rights { Allowance, Layer, Occasion, Pixels, fits, permits }
+import ./rights { Allowance, Layer, Occasion, Length, fits, permits }
 
 pub data ShownPhotograph { name: Code, size: Allowance }
 pub data ShownCaption { name: Code, text: Text }
@@ -32,7 +32,7 @@ pub spec fn is_size_of(
   photograph: Photograph,
   occasion: Occasion,
 ) -> Bool {
-  every pixels: Pixels {
+  every pixels: Length {
     fits(pixels, size) == may_show(record, photograph, occasion, pixels)
   }
 }

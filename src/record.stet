@@ -42,6 +42,10 @@ pub fn Record.layers_in(self, photograph: Photograph) -> List<Layer> { photograp
 
 // The name of each photograph and caption, with all of the layers that it depends on.
 pub fn Record.parts(self) -> List<(Code, List<Layer>)> {
+  claim result
+    == @photographs.map(photograph => (photograph.name, photograph.layers + @object))
+      + @captions.map(caption => (caption.name, caption.layers))
+
   var parts = List<(Code, List<Layer>)>()
   for photograph in @photographs { parts.push((photograph.name, @layers_in(photograph))) }
   for caption in @captions { parts.push((caption.name, caption.layers)) }

@@ -14,6 +14,9 @@ pub data Occasion { region: Str, periods: [Period], use: Use, day: Date }
 // The length of a picture's longer side.
 pub type Pixels = Int where 1 <= it <= 1_000_000
 
+// Claims range over these, since only a size beyond Pixels tells the largest limit from none.
+pub type Length = Int where it >= 1
+
 pub type Allowance = nothing | up_to(Pixels) | any_size
 pub Allowance is Json
 
@@ -72,7 +75,7 @@ pub spec fn permits(layer: Layer, occasion: Occasion, pixels: Int) -> Bool {
 
 pub fn allowance(layers: [Layer], occasion: Occasion) -> Allowance {
   // **Every layer has a say.** A size is allowed exactly when each of the layers permits it.
-  claim every pixels: Pixels {
+  claim every pixels: Length {
     fits(pixels, result) == every layer in layers { permits(layer, occasion, pixels) }
   }
 
@@ -86,7 +89,7 @@ pub fn allowance(layers: [Layer], occasion: Occasion) -> Allowance {
 }
 
 pub fn Layer.allowance(self, occasion: Occasion) -> Allowance {
-  claim every pixels: Pixels { fits(pixels, result) == permits(self, occasion, pixels) }
+  claim every pixels: Length { fits(pixels, result) == permits(self, occasion, pixels) }
 
   if not @work.is_protected(occasion.periods, occasion.day) { return :any_size }
   var widest = Allowance.nothing

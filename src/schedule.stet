@@ -1,12 +1,34 @@
 // The coming days on which a stack of layers will allow more, or less.
 import time { Date }
 import ./protection { could_be_protected }
-import ./rights { Allowance, Layer, Occasion, Permission, Pixels, fits, permits, surely_covers }
+import ./rights { Allowance, Layer, Occasion, Permission, Length, fits, permits, surely_covers }
 
 // `after` applies from the start of `day`.
 pub data Change { day: Date, before: Allowance, after: Allowance }
 
-pub fn Change.is_opening(self) -> Bool { @after.exceeds(@before) }
+pub fn Change.is_opening(self) -> Bool {
+  claim result == gains(@before, @after)
+
+  // **No loss passes for good news.**
+  claim if result { not gains(@after, @before) }
+
+  proof exceeding_is_gaining(@before, @after)
+  @after.exceeds(@before)
+}
+
+// True if some size is allowed after that wasn't before.
+pub spec fn gains(before: Allowance, after: Allowance) -> Bool {
+  any pixels: Length { fits(pixels, after) and not fits(pixels, before) }
+}
+
+proof fn exceeding_is_gaining(before: Allowance, after: Allowance) {
+  claim after.exceeds(before) == gains(before, after)
+
+  smallest_refused = if before is :up_to(limit) { limit + 1 } else { 1 }
+  prove if after.exceeds(before) {
+    fits(smallest_refused, after) and not fits(smallest_refused, before)
+  }
+}
 
 spec fn allows(layers: [Layer], occasion: Occasion, day: Date, pixels: Int) -> Bool {
   every layer in layers { permits(layer, Occasion { ..occasion, day }, pixels) }
@@ -16,19 +38,29 @@ spec fn is_eve_of(eve: Date, day: Date) -> Bool { time.days_between(eve, day) ==
 
 // True if the layers allow something on `day` that they didn't the day before, or the reverse.
 spec fn differs_on(day: Date, layers: [Layer], occasion: Occasion) -> Bool {
-  any eve: Date, pixels: Pixels {
+  any eve: Date, pixels: Length {
     is_eve_of(eve, day)
       and allows(layers, occasion, eve, pixels) != allows(layers, occasion, day, pixels)
   }
 }
 
-spec fn is_true(change: Change, layers: [Layer], occasion: Occasion) -> Bool {
-  change.before != change.after and every eve: Date, pixels: Pixels {
+pub spec fn is_true(change: Change, layers: [Layer], occasion: Occasion) -> Bool {
+  change.before != change.after and every eve: Date, pixels: Length {
     if is_eve_of(eve, change.day) {
       fits(pixels, change.before) == allows(layers, occasion, eve, pixels)
         and fits(pixels, change.after) == allows(layers, occasion, change.day, pixels)
     }
   }
+}
+
+// A change can't be true of a day that allows just what the day before did.
+pub proof fn a_true_change_differs(change: Change, layers: [Layer], occasion: Occasion) {
+  require occasion.day < change.day, is_true(change, layers, occasion)
+  claim differs_on(change.day, layers, occasion)
+
+  exceeding_is_gaining(change.before, change.after)
+  exceeding_is_gaining(change.after, change.before)
+  prove change.day.plus_days(-1) is some(eve) and is_eve_of(eve, change.day)
 }
 
 // Returns the changes after the occasion's day, up to and including `last`, in no particular order.
@@ -45,6 +77,9 @@ pub fn changes(layers: [Layer], occasion: Occasion, last: Date) -> List<Change> 
     occasion.day < change.day <= last and is_true(change, layers, occasion)
   }
 
+  // **No day twice.**
+  claim result.all_distinct(change => change.day)
+
   days = days_to_check(layers, occasion, last)
   var found = List<Change>()
   for at, day in days {
@@ -53,6 +88,9 @@ pub fn changes(layers: [Layer], occasion: Occasion, last: Date) -> List<Change> 
         any change in found { change.day == earlier }
       }
     }
+
+    invariant found.all_distinct(change => change.day)
+    invariant every change in found { days[..at].has(change.day) }
 
     if change_on(day, layers, occasion) is some(change) { found.push(change) }
   }
@@ -74,6 +112,7 @@ fn change_on(day: Date, layers: [Layer], occasion: Occasion) -> Change? {
 }
 
 fn days_to_check(layers: [Layer], occasion: Occasion, last: Date) -> List<Date> {
+  claim result.all_distinct(day => day)
   claim every day in result { occasion.day < day <= last }
   claim every day: Date {
     if occasion.day < day <= last and differs_on(day, layers, occasion) { result.has(day) }
@@ -92,7 +131,7 @@ fn days_to_check(layers: [Layer], occasion: Occasion, last: Date) -> List<Date> 
 }
 
 spec fn layer_differs_on(day: Date, layer: Layer, occasion: Occasion) -> Bool {
-  any eve: Date, pixels: Pixels {
+  any eve: Date, pixels: Length {
     is_eve_of(eve, day)
       and permits(layer, Occasion { ..occasion, day: eve }, pixels)
         != permits(layer, Occasion { ..occasion, day }, pixels)

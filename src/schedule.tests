@@ -28,3 +28,9 @@ test "a drop to a smaller size is an expiration, and is listed once" {
   expect changes(layers, occasion("2027-03-01"), on("2028-01-01"))
     == [Change { day: on("2027-07-01"), before: :any_size, after: :up_to(400) }]
 }
+
+test "a rise to a larger size is an opening, even from the largest limit" {
+  larger = Permission { ..permission(:any_size, "2040"), starts: about("2027-07-01") }
+  layers = [layer("unknown", [permission(:up_to(each(400, 1_000_000)), "2040"), larger])]
+  expect listed(layers, "2027-03-01", "2028-01-01") == ["2027-07-01 true"]
+}
