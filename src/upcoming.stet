@@ -1,13 +1,16 @@
 // The route that shows staff the openings and expirations ahead for released records.
+part proofs/upcoming
+
 import time { Date }
 import server/http { Request }
 import server/verbs { Verbs }
 import ./access { Cataloger }
-import ./events { Event, Page, Soonest, search_after }
+import ./events { Event, Page, Soonest, position_of, search_after }
 import ./names { Code, PageSize }
+import ./protection { Period }
 import ./record { Record }
-import ./rights { Occasion, Use }
-import ./schedule
+import ./rights { Layer, Occasion, Use }
+import ./schedule { Change, gains, is_true }
 import ./state { database, State }
 
 pub fn add_routes(edit router: http.Router<Text>) { router.read("GET /upcoming", list) }
@@ -21,46 +24,250 @@ data Wanted is http.Query {
   limit: PageSize = 50,
 }
 
+// ## The rule, as the claims state it
+
+// True if the event happens to the layers as it says, after the occasion's day and by `through`.
+spec fn happens(event: Event, layers: [Layer], occasion: Occasion, through: Date) -> Bool {
+  event.region == occasion.region
+    and event.use == occasion.use
+    and occasion.day < event.on <= through
+    and is_true(
+      Change { day: event.on, before: event.before, after: event.after },
+      layers,
+      occasion,
+    )
+    and (event.kind is :opening) == gains(event.before, event.after)
+}
+
+// True if it happens to the part that it names, which for a photograph includes the object.
+spec fn happens_to(event: Event, record: Record, occasion: Occasion, through: Date) -> Bool {
+  event.title == record.title
+    and ((any photograph in record.photographs {
+      event.part == photograph.name
+        and happens(event, photograph.layers + record.object, occasion, through)
+    })
+      or any caption in record.captions {
+        event.part == caption.name and happens(event, caption.layers, occasion, through)
+      })
+}
+
+spec fn Wanted.has_region(self, code: Str) -> Bool { @region is not some(only) or only == code }
+spec fn Wanted.has_use(self, use: Use) -> Bool { @use is not some(only) or only == use }
+
+// True if it's still to happen to a released record, in a region and for a use that are wanted.
+spec fn is_upcoming(
+  event: Event,
+  state: State,
+  wanted: Wanted,
+  today: Date,
+  through: Date,
+) -> Bool {
+  wanted.has_region(event.region)
+    and wanted.has_use(event.use)
+    and state.releases.row(event.record) is some(release)
+    and state.regions.row(event.region) is some(region)
+    and happens_to(
+      event,
+      release.version.record,
+      Occasion { region: event.region, periods: region.periods, use: event.use, day: today },
+      through,
+    )
+}
+
+// ## Working it out
+
 fn list(_: Cataloger, request: Request, wanted: Wanted) -> Page {
   today = time.date(Clock.now())
   through = wanted.through else today.plus_months(12) else panic("the clock is past the year 9998")
-  database.read(request, state => {
-    regions = if wanted.region is some(code) { [copy code] } else { state.regions.all().keys() }
-    laws = regions.map(code => (code, state.periods_in(code)))
-    var occasions = List<Occasion>()
-    for (region, periods) in laws {
-      for use in Use.all {
-        if wanted.use is none or wanted.use == use {
-          occasions.push(Occasion { region, periods, use, day: search_after(wanted.from, today) })
-        }
+  database.read(request, state => find_page(state, wanted, today, through))
+}
+
+fn find_page(state: State, wanted: Wanted, today: Date, through: Date) -> Page {
+  claim fails == (wanted.region is some(code) and state.regions.row(code) is none)
+
+  // **No surprises.** Each event is on this page, unless it's before the cursor or after `next`.
+  claim if succeeds {
+    every event: Event {
+      if is_upcoming(event, state, wanted, today, through) {
+        result.accounts_for(position_of(event), wanted.from)
+      }
+    }
+  }
+
+  // **No false alarms.** Each one that's listed happens as it's described.
+  claim if succeeds {
+    every event in result.events { is_upcoming(event, state, wanted, today, through) }
+  }
+
+  // **Soonest first, and none twice.**
+  claim if succeeds { result.is_in_order(wanted.from, wanted.limit) }
+
+  laws = laws_of(state, wanted)
+  start = search_after(wanted.from, today)
+  occasions = occasions_under(laws, wanted, start)
+  soonest = search_releases(state, wanted, occasions, through)
+  prove every event: Event {
+    is_of_release(event, state, occasions, through)
+      == (start < event.on and is_upcoming(event, state, wanted, today, through))
+  } by {
+    searches_what_is_wanted(event, state, wanted, laws, occasions, today, start, through)
+  }
+
+  soonest.page()
+}
+
+data Law { region: Text, periods: List<Period> }
+
+fn laws_of(state: State, wanted: Wanted) -> List<Law> {
+  claim fails == (wanted.region is some(code) and state.regions.row(code) is none)
+  claim if succeeds { are_the_laws(result, state, wanted) }
+
+  if wanted.region is some(region) { return [Law { region, periods: state.periods_in(region) }] }
+  state.regions.all()
+    .to_list()
+    .map(((code, region)) => Law { region: code, periods: region.periods })
+}
+
+fn occasions_under(laws: [Law], wanted: Wanted, day: Date) -> List<Occasion> {
+  claim are_the_occasions(result, laws, wanted, day)
+
+  var occasions = List<Occasion>()
+  for law in laws {
+    for use in Use.all {
+      if wanted.use is none or wanted.use == use {
+        occasions.push(Occasion { region: law.region, periods: law.periods, use, day })
+      }
+    }
+  }
+
+  occasions
+}
+
+fn search_releases(state: State, wanted: Wanted, occasions: [Occasion], through: Date) -> Soonest {
+  claim result.cursor == wanted.from and result.limit == wanted.limit
+  claim every event: Event {
+    if is_of_release(event, state, occasions, through) { result.accounts_for(position_of(event)) }
+  }
+
+  claim every (_, event) in result.kept { is_of_release(event, state, occasions, through) }
+
+  var soonest = Soonest(wanted.from, wanted.limit)
+  for row in state.releases.all() {
+    invariant every event: Event {
+      if is_of_release(event, state, occasions, through)
+          and not _rest.rows_left().has(event.record) {
+        soonest.accounts_for(position_of(event))
       }
     }
 
-    var soonest = Soonest(wanted.from, wanted.limit)
-    for row in state.releases.all() {
-      search(edit soonest, row.key(), row.value().version.record, occasions, through)
-    }
+    invariant every (_, event) in soonest.kept { is_of_release(event, state, occasions, through) }
 
-    soonest.page()
-  })
+    search(edit soonest, row.key(), row.value().version.record, occasions, through)
+  }
+
+  soonest
 }
 
 fn search(edit soonest: Soonest, id: Str, record: Record, occasions: [Occasion], through: Date) {
-  for (part, layers) in record.parts() {
-    for occasion in occasions {
-      for change in schedule.changes(layers, occasion, soonest.last_day(through)) {
-        soonest.offer(Event {
-          on: change.day,
-          kind: if change.is_opening() { :opening } else { :expiration },
-          record: id,
-          title: record.title,
-          part,
-          region: occasion.region,
-          use: occasion.use,
-          before: change.before,
-          after: change.after,
-        })
+  proved require every (_, event) in soonest.kept { event.on <= through }
+  claim every event: Event {
+    if (old soonest).accounts_for(position_of(event))
+        or is_of_record(event, id, record, occasions, through) {
+      soonest.accounts_for(position_of(event))
+    }
+  }
+
+  claim every entry in soonest.kept {
+    (old soonest.kept).has(entry) or is_of_record(entry.1, id, record, occasions, through)
+  }
+
+  parts = record.parts()
+  for done, (part, layers) in parts {
+    invariant every event: Event {
+      if (old soonest).accounts_for(position_of(event))
+          or any (name, stack) in parts[..done], occasion in occasions {
+            is_of_part(event, id, record.title, name, stack, occasion, through)
+          } {
+        soonest.accounts_for(position_of(event))
       }
     }
+
+    spec earlier = soonest
+    for at, occasion in occasions {
+      invariant every event: Event {
+        if earlier.accounts_for(position_of(event)) or any searched in occasions[..at] {
+          is_of_part(event, id, record.title, part, layers, searched, through)
+        } {
+          soonest.accounts_for(position_of(event))
+        }
+      }
+
+      search_part(edit soonest, id, record.title, part, layers, occasion, through)
+    }
+  }
+}
+
+fn search_part(
+  edit soonest: Soonest,
+  id: Str,
+  title: Str,
+  part: Code,
+  layers: [Layer],
+  occasion: Occasion,
+  through: Date,
+) {
+  proved require every (_, event) in soonest.kept { event.on <= through }
+  claim every event: Event {
+    if (old soonest).accounts_for(position_of(event))
+        or is_of_part(event, id, title, part, layers, occasion, through) {
+      soonest.accounts_for(position_of(event))
+    }
+  }
+
+  claim every entry in soonest.kept {
+    (old soonest.kept).has(entry) or is_of_part(entry.1, id, title, part, layers, occasion, through)
+  }
+
+  last = soonest.last_day(through)
+  changes = schedule.changes(layers, occasion, last)
+  prove every event: Event {
+    if happens(event, layers, occasion, last) {
+      any change in changes { change.day == event.on }
+    }
+  } by {
+    schedule.a_true_change_differs(
+      Change { day: event.on, before: event.before, after: event.after },
+      layers,
+      occasion,
+    )
+  }
+
+  for at, change in changes {
+    invariant every event: Event {
+      if (old soonest).accounts_for(position_of(event)) { soonest.accounts_for(position_of(event)) }
+    }
+
+    invariant every earlier in changes[..at], event: Event {
+      if event.on == earlier.day and is_of_part(event, id, title, part, layers, occasion, through) {
+        soonest.accounts_for(position_of(event))
+      }
+    }
+
+    invariant every entry in soonest.kept {
+      (old soonest.kept).has(entry)
+        or is_of_part(entry.1, id, title, part, layers, occasion, through)
+    }
+
+    soonest.offer(Event {
+      on: change.day,
+      kind: if change.is_opening() { :opening } else { :expiration },
+      record: id,
+      title,
+      part,
+      region: occasion.region,
+      use: occasion.use,
+      before: change.before,
+      after: change.after,
+    })
   }
 }
