@@ -55,6 +55,29 @@ pub fn vase() -> Record {
   }
 }
 
+// Its parts open and expire in the first days of March 2027, and then the whole object does.
+pub fn loan() -> Record {
+  later = Permission { ..permission(:any_size, "2040"), starts: about("2027-03-03") }
+  brief = Permission { ..permission(:any_size, "2027-03-02"), starts: about("2027-03-02") }
+  shrinking: List<Permission> = [
+    permission(:any_size, "2027-03-01"),
+    permission(:up_to(400), "2040"),
+  ]
+  Record {
+    title: "A loan",
+    object: [layer("1990", [permission(:up_to(900), "2027-03-04")])],
+    photographs: [
+      Photograph { name: "front", layers: [layer("1990", shrinking)] },
+      Photograph { name: "front-2", layers: [layer("1990", [later])] },
+      Photograph { name: "base", layers: [layer("1990", [permission(:any_size, "2027-02-28")])] },
+    ],
+    captions: [
+      Caption { name: "label", text: "A label", layers: [layer("1900")] },
+      Caption { name: "essay", text: "An essay", layers: [layer("1990", [brief])] },
+    ],
+  }
+}
+
 // As much of a PNG file as says its size.
 pub fn png(width: u32, height: u32) -> List<u8> {
   var bytes: List<u8> = [0x89, 'P', 'N', 'G', 13, 10, 26, 10, 0, 0, 0, 13, 'I', 'H', 'D', 'R']
