@@ -27,3 +27,34 @@ test "a range that's backward or malformed is refused" {
 }
 
 test "any text is read or refused" (text: Str) { _ = range(text) }
+
+// A day, and its month, year, decade and century.
+fn ways_to_write(day: Date) -> List<Text> {
+  full = "{day}"
+  [full, full[..7], full[..4], "{full[..3]}X", "{full[..2]}XX"]
+}
+
+fn read(text: Str) -> UncertainDate { UncertainDate.read(text) else panic("that isn't a date") }
+
+// A date could mean the days that begin with its digits.
+test "a date covers all of the days that it could mean, and no more" (day: Date) {
+  for text in ways_to_write(day) {
+    (date, digits) = (read(text), text.replace("X", ""))
+    expect date.earliest <= day <= date.latest
+    expect "{date.earliest}".starts_with(digits) and "{date.latest}".starts_with(digits)
+    for beyond in [date.earliest.plus_days(-1), date.latest.plus_days(1)] {
+      expect beyond is not some(outside) or not "{outside}".starts_with(digits)
+    }
+  }
+}
+
+test "a range reaches the far side of each of its ends" (one: Date, other: Date) {
+  (first, last) = if one <= other { (one, other) } else { (other, one) }
+  for start in ways_to_write(first) {
+    for end in ways_to_write(last) {
+      expect range("{start}..{end}") == "{read(start).earliest} {read(end).latest}"
+      expect range("{start}..") == "{read(start).earliest} 9999-12-31"
+      expect range("..{end}") == "0000-01-01 {read(end).latest}"
+    }
+  }
+}
