@@ -15,6 +15,16 @@ test "only an officer sets protection periods" {
   expect not is_allowed(State {}, :cataloger, state => state.regions.put("eu", region))
 }
 
+test "a cataloger can't change or remove a region either" {
+  var before = State {}
+  before.regions.put("eu", Region { name: "Europe", periods: [] })
+  shorter = Region { name: "Europe", periods: [Period { kind: :artwork, years: 0, after: :death }] }
+  role = each(Role.all)
+  expect is_allowed(before, role, state => state.regions.put("eu", shorter))
+    == (role is not :cataloger)
+  expect is_allowed(before, role, state => state.regions.remove("eu")) == (role is not :cataloger)
+}
+
 fn version(revision: Int, title: Line) -> Version {
   Version { revision, record: Record { title, object: [] } }
 }
@@ -47,6 +57,15 @@ test "only an officer approves a release, in their own name" {
 
 test "a release is the draft as it stood" {
   expect not is_allowed(with_draft(), :officer, state => release(edit state, version(1, "Shell")))
+}
+
+test "replacing a release takes an officer and the draft, as the first one did" {
+  var edited = with_draft()
+  release(edit edited, version(1, "Fossil"))
+  edited.drafts.put("a", version(2, "Shell"))
+  expect is_allowed(edited, :officer, state => release(edit state, version(2, "Shell")))
+  expect not is_allowed(edited, :cataloger, state => release(edit state, version(2, "Shell")))
+  expect not is_allowed(edited, :officer, state => release(edit state, version(2, "Stone")))
 }
 
 test "a released record stays in the catalog" {
