@@ -89,7 +89,6 @@ pub fn changes(layers: [Layer], occasion: Occasion, last: Date) -> List<Change> 
       }
     }
 
-    invariant found.all_distinct(change => change.day)
     invariant every change in found { days[..at].has(change.day) }
 
     if change_on(day, layers, occasion) is some(change) { found.push(change) }

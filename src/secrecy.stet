@@ -110,7 +110,10 @@ pub proof fn withheld_parts_change_no_download(
   claim permitted_image(one, name, pixels, occasion)
     == permitted_image(other, name, pixels, occasion)
 
+  // The first download is picked from its version's permitted images.
   picks_among_the_permitted(one, name, pixels, occasion)
+
+  // So is the second, and those are the same images.
   picks_among_the_permitted(other, name, pixels, occasion)
 }
 

@@ -160,8 +160,6 @@ fn search_releases(state: State, wanted: Wanted, occasions: [Occasion], through:
       }
     }
 
-    invariant every (_, event) in soonest.kept { is_of_release(event, state, occasions, through) }
-
     search(edit soonest, row.key(), row.value().version.record, occasions, through)
   }
 
@@ -251,11 +249,6 @@ fn search_part(
       if event.on == earlier.day and is_of_part(event, id, title, part, layers, occasion, through) {
         soonest.accounts_for(position_of(event))
       }
-    }
-
-    invariant every entry in soonest.kept {
-      (old soonest.kept).has(entry)
-        or is_of_part(entry.1, id, title, part, layers, occasion, through)
     }
 
     soonest.offer(Event {

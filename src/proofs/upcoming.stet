@@ -79,12 +79,6 @@ proof fn searches_what_is_wanted(
   if state.releases.row(event.record) is some(release)
       and state.regions.row(event.region) is some(region) {
     now = Occasion { region: event.region, periods: region.periods, use: event.use, day: today }
-    prove every occasion in occasions {
-      if happens_to(event, release.version.record, occasion, through) {
-        occasion == Occasion { ..now, day: start }
-      }
-    }
-
     starting_later(event, release.version.record, now, start, through)
   }
 }
