@@ -15,6 +15,7 @@ The spec is silent on these. Each says what the service does for now.
 4. Each required credit appears exactly once.
 5. Visitors get only what a rights officer approved, and only an officer sets the protection periods.
 6. No opening or expiration takes the staff by surprise.
+7. Nothing that a visitor is sent, even a refusal, depends on a draft or on what's withheld from them.
 
 ## Other rules
 - Protection runs to the end of its last calendar year. A joint work counts from its last author's death, and if several periods cover a work, the one that ends last counts.
@@ -26,7 +27,7 @@ The spec is silent on these. Each says what the service does for now.
 - A permitted photograph is listed, with its size and credits, even if none of its image files is small enough.
 - A layer's own credit is due even after its protection ends. Each permission in force for the region and use is credited while the work is protected.
 - Credits that differ only in capitals, spacing or how an accent was typed are one credit.
-- `/upcoming` covers released records only. It leaves out a change that another layer or permission hides, and counts a drop to a smaller size as an expiration. An event's date is the first day of the new state.
+- `/upcoming` covers released records only. It leaves out a change that another layer or permission hides, and counts a drop to a smaller size as an expiration. An event's date is the first day of the new state, so the list starts with tomorrow's. It includes those on the `through` day.
 - An officer may approve their own draft.
 - An image is sent as it was uploaded, with any metadata. A new one replaces the photograph's image with the same longer side, and renaming or removing a photograph drops its images from the draft.
 - Limits: 64 KiB for a record, 50 photographs, 50 captions, 20 layers for the object and for each part, 20 permissions for a layer, 50 periods for a region, 10 images for a photograph, and 50 MB for an image.

@@ -71,27 +71,43 @@ Each role may also use the routes above it. The paged lists (`/collection`, `/re
 | Admin | `GET`, `POST /staff`; `DELETE /staff/:id` | `POST` takes a `name`, a `password` and a `role`, `cataloger` or `officer`. `DELETE` disables the account |
 
 ## What's proved, and what isn't
-Proved, for any record, periods, region, use and day:
-- A photograph or a caption is offered exactly when every one of its layers permits it, and a
-  photograph at exactly the sizes that they all permit. The image picked for a visitor's download is
-  within that size, going by its recorded width and height.
+Proved of what a visitor gets, for any record, periods, region, use and day:
+- A photograph or a caption is listed, once, exactly when every one of its layers permits it, and a
+  photograph at exactly the sizes that they all permit. If no part is permitted, there's no record.
+- A photograph links to all of its images that are within that size, and to no others. A download is
+  an image of the name and size that were asked for, and is refused only if no such image is
+  permitted. Both go by the image's recorded width and height.
 - A work counts as protected if any reading of its dates leaves it so. A permission counts only if
   it's in force on every reading, so an expired one allows nothing.
-- Each credit that's due for the offered parts appears exactly once, and no other does.
-- For a given stack of layers, the schedule has every day on which what's allowed changes, with the
-  right sizes, and no other day.
+- Each credit that's due for the listed parts appears exactly once, and no other does. Two lines are
+  one credit only if they match word for word, as the Unicode library compares words.
+- Withheld photographs, captions and images make no difference to the record or the image that's
+  picked, even in the order or the spelling of the credits.
 
-Proved of every route, taking the store's own code on trust: a release is the draft as it stood, each
-edit makes a new revision, and a released record can't be deleted.
+Proved of the stored data, taking the store's own code on trust:
+- A record or an image that's asked for by its id comes from the approved revision, under the region's
+  current periods. The collection's list has only released records.
+- No draft, and so no unapproved edit, makes a difference to a visitor's list, record, image or
+  refusal. Asking for a wholly withheld record or its images is refused as if it had no release.
+- A page of `/upcoming` has every opening and expiration of a released photograph or caption, from
+  its cursor to its `next`, for the regions, uses and days that were asked for. It has no others and
+  none twice. They're soonest first, with the right kind and sizes, and following `next` skips none.
+- For every route, a release is the draft as it stood, each edit makes a new revision, and a released
+  record can't be deleted.
 
 Checked on every write, and tested: only an officer sets periods or approves a release.
 
 Only tested:
-- Reading dates from text, measuring image files, and which spellings count as the same credit.
-- That the visitors' routes use the approved revision, the region's current periods and today's date,
-  and send what was decided, with no caching.
-- How `/upcoming` gathers each part's layers, labels events and pages them.
+- Reading dates from text, measuring image files, and how the Unicode library treats spaces, capitals
+  and accents.
+- That the handlers pass on the request and today's date, and send what was decided, as JSON or the
+  file's bytes, with no caching. That `/upcoming` covers a year unless it's told otherwise.
+- That the collection's pages have each permitted record as it's shown by itself, and give no sign of
+  a withheld one. That refusing a withheld image of a record that's on view gives no sign of it.
 - Sign-in, who may call each route, simultaneous edits, and recovery from crashes and disk faults.
+
+Neither proved nor tested: what a reply's timing gives away. The list is slower when it skips many
+withheld records.
 
 With 100,000 released posters and 10 regions, the server took about 180 MB. A page of the collection
 took 2 ms, or 150 ms if everything was withheld, and `/upcoming`, which reads every release, took 1
