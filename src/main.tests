@@ -1,10 +1,12 @@
 // These tests run the real server. scenes.tests has their helpers.
+import error
 import json
+import net
 import tasks
 import time
 import server/access_test { Customer }
 import server/request_search
-import server/scenarios { TestClient, anonymous, move_clock }
+import server/scenarios { TestClient, anonymous, move_clock, wait }
 import server/two_worlds
 import ./samples { loan, png, vase }
 import ./scenes {
@@ -575,6 +577,48 @@ test "an image's link stops working when its permission expires, even for a cach
     expect sent.header("cache-control").contains("no-cache")
     set_clock("2029-07-01T00:00:00Z")
     expect anonymous().with_header("if-none-match", sent.header("etag")).get(url).status() == 404
+  })
+}
+
+// Far more than the network holds for a client that isn't reading.
+const large_image_bytes = 8_000_000
+
+// Returns the id of a released poster, with a large file of 800 pixels.
+fn release_with_large_image() -> Text {
+  (id, ada) = (release(poster), log_in("ada"))
+  var image = png(600, 800)
+  image.grow_to(large_image_bytes, 0)
+  expect ada.call_with_bytes("POST", "/records/{id}/photographs/front/images", image).status()
+    == 201
+  expect approve(ada, id, 2).status() == 200
+  id
+}
+
+// A visitor begins to download it, and pauses. Returns true if they then get the rest.
+fn can_finish_download(id: Str, meanwhile: fn()) -> Bool {
+  connection = net.connect("127.0.0.1", scenarios.port)
+  connection.add(
+    "GET {image_url(id, "front", 800)} HTTP/1.1\r\nhost: localhost\r\nconnection: close\r\n\r\n"
+  )
+  head = connection.next() else panic("the server didn't answer")
+  expect head.starts_with("HTTP/1.1 200")
+
+  meanwhile()
+  wait(2s)
+  var received = head.size
+  while (connection.next() catch error.Error { cause: :gone, .. } { none }) is some(chunk) {
+    received += chunk.size
+  }
+
+  received > large_image_bytes
+}
+
+test "a download that's under way is cut off when its permission expires" {
+  with_server(() => {
+    id = release_with_large_image()
+    set_clock("2029-06-30T23:59:50Z")
+    expect can_finish_download(id, () => {})
+    expect not can_finish_download(id, () => wait(8s))
   })
 }
 
