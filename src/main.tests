@@ -622,6 +622,41 @@ test "a download that's under way is cut off when its permission expires" {
   })
 }
 
+table StaffAction      | keeps_access: Bool {
+  edit_draft           | true
+  approve_new_title    | true
+  shorten_periods      | true
+  approve_smaller_size | false
+  approve_another_file | false
+  withdraw             | false
+  remove_region        | false
+}
+
+fn StaffAction.carry_out(self, id: Str) {
+  (ada, path) = (log_in("ada"), "/records/{id}")
+  done = match self {
+    :edit_draft | :approve_smaller_size => ada.put(path, revised(2, poster.replace("800", "799")))
+    :approve_new_title => ada.put(path, revised(2, poster.replace("by Rail", "by Bus")))
+    :approve_another_file => upload(ada, id, 600, 800)
+    :shorten_periods => ada.put("/regions/eu", europe.replace("70", "50"))
+    :withdraw => ada.delete("{path}/release")
+    :remove_region => ada.delete("/regions/eu")
+  }
+
+  expect done.status() < 300
+  if self is :approve_new_title | :approve_smaller_size | :approve_another_file {
+    expect approve(ada, id, 3).status() == 200
+  }
+}
+
+test "whatever the staff do, a download that's under way lasts just while its file is permitted" {
+  action = each(StaffAction.all)
+  with_server(() => {
+    id = release_with_large_image()
+    expect can_finish_download(id, () => action.carry_out(id)) == action.keeps_access
+  })
+}
+
 // ## The whole server
 
 test "whatever fails, what was acknowledged is kept, and a retry doesn't draft a record twice" {
