@@ -23,6 +23,7 @@ The spec is silent on these. Each says what the service does for now.
 - A permission starts on the last day that its start could be, and lasts through the first day that its end could be. So "through 2030" ends with 1 January 2030.
 - A permission may name a region that hasn't been set up. Nothing is shown in a region until it is, even under a permission for everywhere.
 - A change to a region's periods applies to released records at once.
+- A visitor's download that's under way is checked each second, and is cut off once its file is no longer approved and permitted.
 - A record's title is shown when any of its parts is. A record with nothing to show gets the same 404 as one that doesn't exist.
 - A permitted photograph is listed, with its size and credits, even if none of its image files is small enough.
 - A layer's own credit is due even after its protection ends. Each permission in force for the region and use is credited while the work is protected.

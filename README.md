@@ -104,6 +104,7 @@ Only tested:
   file's bytes, with no caching. That `/upcoming` covers a year unless it's told otherwise.
 - That the collection's pages have each permitted record as it's shown by itself, and give no sign of
   a withheld one. That refusing a withheld image of a record that's on view gives no sign of it.
+- That a download that's under way is cut off when its file is no longer approved and permitted.
 - Sign-in, who may call each route, simultaneous edits, and recovery from crashes and disk faults.
 
 Neither proved nor tested: what a reply's timing gives away. The list is slower when it skips many

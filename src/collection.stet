@@ -294,7 +294,31 @@ fn download(
 ) {
   day = time.date(Clock.now())
   image = database.read(request, state => find_image(state, id, name, pixels, purpose, day))
-  images.send(request, image, edit out)
+
+  // The visitor sets the pace, so a download could otherwise outlast its permission by hours.
+  out.abort_unless(
+    1s,
+    () => is_still_permitted(image, id, purpose),
+    stream => images.send(request, image, edit stream),
+  ) catch error.Error { status: 401, .. } {
+    fail error.not_found()
+  }
+}
+
+fn is_still_permitted(image: Image, id: Str, purpose: Purpose) -> Bool {
+  (pixels, day) = (image.picture.longer_side(), time.date(Clock.now()))
+  current = find_image(
+    database.state(),
+    id,
+    image.photograph,
+    pixels,
+    purpose,
+    day,
+  ) catch error.Error { status: 400 | 404, .. } {
+    return false
+  }
+
+  current == image
 }
 
 // A cached copy would outlive an expired permission.
