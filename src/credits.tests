@@ -7,6 +7,12 @@ test "a credit that's typed in several ways appears once, as it was first writte
   expect once_each(lines) == ["Musée Lind", "City Museum"]
 }
 
+test "a credit that's pasted from a web page or a PDF is the one that it looks like" {
+  pasted = each("Post Office\u{200b}", "\u{feff}Post Of\u{ad}fice", "Post Ofﬁce")
+  lines: List<Text> = ["Post Office", pasted]
+  expect once_each(lines) == ["Post Office"]
+}
+
 test "a credit that's part of another still appears" {
   lines: List<Text> = ["Lind Estate", "Lind", "Lind Estate, Oslo"]
   expect once_each(lines) == lines
