@@ -30,6 +30,8 @@ test "credits that could be for different people or works stay apart" {
     ["© City Museum", "City Museum"],
     ["Lind, Roy", "Lind Roy"],
     ["東京国立博物館", "京都国立博物館"],
+    ["葛城", "葛\u{e0100}城"],     // The selector picks another form of the name's first character.
+    ["نامهای", "نامه\u{200c}ای"],  // The non-joiner makes it another word.
     ["a".repeat(499) + "b", "a".repeat(499) + "c"],
     ["a ".repeat(249) + "b", "a ".repeat(249) + "c"],
   ]
@@ -43,6 +45,7 @@ table Sign | typed: [Str; 3] {
   e_grave  | ["è", "È", "E\u{300}"]
   s        | ["s", "S", "s"]
   sharp_s  | ["ß", "ẞ", "ß"]
+  ffi      | ["ffi", "ﬃ", "Fﬁ"]
   sigma    | ["σ", "Σ", "ς"]
   two      | ["2", "2", "2"]
   squared  | ["²", "²", "²"]
@@ -52,10 +55,26 @@ table Sign | typed: [Str; 3] {
 type Word = List<Sign> where 1 <= it.size <= 3
 type Credit = List<Word> where 1 <= it.size <= 3
 
+// Marks that come along with pasted text, and that a reader doesn't see.
+fn stray_mark() -> Str {
+  sim.one_of([
+    "",
+    "",
+    "\u{ad}",
+    "\u{200b}",
+    "\u{200e}",
+    "\u{202c}",
+    "\u{2060}",
+    "\u{2069}",
+    "\u{fe0f}",
+    "\u{feff}",
+  ])
+}
+
 fn type_out(credit: Credit) -> Text {
-  var line: Text = sim.one_of(["", " "])
+  var line = stray_mark() + sim.one_of(["", " "])
   for word in credit {
-    for sign in word { line.add(sim.one_of(sign.typed)) }
+    for sign in word { line.add(sim.one_of(sign.typed) + stray_mark()) }
 
     line.add(sim.one_of([" ", "  ", "\n", "\u{a0}"]))
   }
@@ -80,6 +99,16 @@ test "no two words of up to three signs are taken for one credit" {
   pairs = signs.flat_map(first => signs.map(last => first + last))
   lines = signs + pairs + pairs.flat_map(start => signs.map(last => start + last))
   expect once_each(lines) == lines
+}
+
+test "no character that a reader can see is ignored" {
+  for code in 0..0x2_0000 {
+    sign = Char.of(u32(code)) else continue
+    if not sign.is_space() and not unicode.is_default_ignorable(sign) {
+      lines: List<Text> = ["a", "a{sign}"]
+      expect once_each(lines) == lines
+    }
+  }
 }
 
 test "a permission is credited only while it's needed and in force" {
