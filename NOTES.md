@@ -6,7 +6,7 @@ The spec is silent on these. Each says what the service does for now.
 - **When does a day end?** At midnight UTC, in every region.
 - **What does "circa" mean?** Any margin that the service chose could be too short, so it refuses "c. 1920". The cataloger gives a range.
 - **Should editing a released record take it down?** It doesn't. Visitors get the approved revision until another is approved. If a cataloger finds a new claim to a work, they can withdraw the release at once.
-- **Are "Weiß" and "Weiss" one credit?** They may be two people, so both appear. The price is that "WEISS" isn't taken for "Weiß" in capitals, nor a ligature such as "ﬁ" for its two letters.
+- **Are "Weiß" and "Weiss" one credit?** They may be two people, so both appear. The price is that "WEISS" isn't taken for "Weiß" in capitals.
 
 ## Rules that must always hold
 1. Nothing is shown unless every layer in it permits that use, in that region, at that size.
@@ -27,7 +27,7 @@ The spec is silent on these. Each says what the service does for now.
 - A record's title is shown when any of its parts is. A record with nothing to show gets the same 404 as one that doesn't exist.
 - A permitted photograph is listed, with its size and credits, even if none of its image files is small enough.
 - A layer's own credit is due even after its protection ends. Each permission in force for the region and use is credited while the work is protected.
-- Credits that differ only in capitals, spacing or how an accent was typed are one credit.
+- Credits are one credit if they differ only in capitals, the amount of space between words, how an accent was typed, a ligature such as "ﬁ", or an invisible mark that leaves the letters as they are, such as a soft hyphen.
 - `/upcoming` covers released records only. It leaves out a change that another layer or permission hides, and counts a drop to a smaller size as an expiration. An event's date is the first day of the new state, so the list starts with tomorrow's. It includes those on the `through` day.
 - An officer may approve their own draft.
 - An image is sent as it was uploaded, with any metadata. A new one replaces the photograph's image with the same longer side, and renaming or removing a photograph drops its images from the draft.

@@ -80,7 +80,8 @@ Proved of what a visitor gets, for any record, periods, region, use and day:
 - A work counts as protected if any reading of its dates leaves it so. A permission counts only if
   it's in force on every reading, so an expired one allows nothing.
 - Each credit that's due for the listed parts appears exactly once, and no other does. Two lines are
-  one credit only if they match word for word, as the Unicode library compares words.
+  one credit only if they match word for word, as the Unicode library compares words, once invisible
+  marks are dropped and ligatures are spelled out.
 - Withheld photographs, captions and images make no difference to the record or the image that's
   picked, even in the order or the spelling of the credits.
 
@@ -98,8 +99,8 @@ Proved of the stored data, taking the store's own code on trust:
 Checked on every write, and tested: only an officer sets periods or approves a release.
 
 Only tested:
-- Reading dates from text, measuring image files, and how the Unicode library treats spaces, capitals
-  and accents.
+- Reading dates from text, measuring image files, dropping a credit's invisible marks and spelling out
+  its ligatures, and how the Unicode library treats spaces, capitals and accents.
 - That the handlers pass on the request and today's date, and send what was decided, as JSON or the
   file's bytes, with no caching. That `/upcoming` covers a year unless it's told otherwise.
 - That the collection's pages have each permitted record as it's shown by itself, and give no sign of

@@ -36,17 +36,41 @@ fn due_for_layer(layer: Layer, occasion: Occasion) -> List<Text> {
   lines
 }
 
-// Two lines are the same credit if they differ only in capitals, spacing or how an accent was
-// typed. `unicode.name_key` won't do, since it makes one name of Weiß and Weiss.
+// Two lines are the same credit if they differ only in capitals, spacing, stray marks or how a
+// letter was typed. `unicode.name_key` won't do, since it makes one name of Weiß and Weiss.
 pub fn key(line: Str) -> List<Text> {
-  unicode.words(line).map(word => unicode.fold_simple(unicode.nfd(word)))
+  unicode.words(plain(line)).map(word => unicode.fold_simple(unicode.nfd(word)))
+}
+
+// The line without its stray marks, and with each ligature spelled out.
+fn plain(line: Str) -> Text {
+  var letters = ""
+  for sign in line.chars {
+    if sign is 'ﬀ'..='ﬆ' {
+      letters.add(unicode.nfkd("{sign}"))
+    } else if not is_stray_mark(sign) {
+      letters.push_char(sign)
+    }
+  }
+
+  letters
+}
+
+// These come along unseen with pasted text. Joiners and the selectors of a letter's form are
+// invisible too, but they can tell two names apart.
+fn is_stray_mark(sign: Char) -> Bool {
+  is_break_hint = sign is '\u{ad}' | '\u{200b}' | '\u{2060}' | '\u{feff}'
+  is_direction_hint =
+    sign is '\u{61c}' | '\u{200e}' | '\u{200f}' | '\u{202a}'..='\u{202c}' | '\u{2066}'..='\u{2069}'
+  is_emoji_style = sign is '\u{fe0e}' | '\u{fe0f}'  // as a phone adds to ©
+  is_break_hint or is_direction_hint or is_emoji_style
 }
 
 // **No credit is lost in another.** Lines share a key only if they match word for word.
-// - How the Unicode library finds words and compares letters is only tested.
+// - What `plain` changes, and how the Unicode library finds and compares words, is only tested.
 pub proof fn only_spellings_share_a_key(one: Str, other: Str) {
-  spec ones = unicode.words(one)
-  spec others = unicode.words(other)
+  spec ones = unicode.words(plain(one))
+  spec others = unicode.words(plain(other))
   claim (key(one) == key(other))
     == (ones.size == others.size and every at, word in ones {
       unicode.equals_no_case(unicode.nfd(word), unicode.nfd(others[at]))
