@@ -112,6 +112,22 @@ test "a draft that's unclear about a right is refused" {
   })
 }
 
+// It leaves out the authors' dates, which the service fills in when it sends the record back.
+fn with_authors(count: Int) -> Text {
+  `{"title":"A","object":[{"name":"A","work":{"kind":"text","authors":[AUTHORS]}}]}`.replace(
+    "AUTHORS",
+    `{"name":"A"},`.repeat(count).trim_suffix(","),
+  )
+}
+
+test "a large record can be read, and saved again" {
+  with_server(() => {
+    ada = log_in("ada")
+    path = "/records/{draft(ada, with_authors(5_035))}"  // just under 64 KiB
+    expect ada.put(path, revised(1, ada.get(path).json_at("record"))).status() == 200
+  })
+}
+
 test "when two catalogers revise the same revision, one is told to look again" {
   with_server(() => {
     staff = [hire("cato", "cataloger"), hire("cleo", "cataloger")]
