@@ -128,6 +128,44 @@ test "a large record can be read, and saved again" {
   })
 }
 
+// Each step makes it a few bytes longer, and the service has next to nothing to fill in.
+fn with_regions(count: Int) -> Text {
+  permission = `{"grantor":"A","regions":{"only":[CODES"a"]},"uses":["display"],"size":"any_size","starts":"2020","lasts":"indefinitely"}`
+  with_authors(0)
+    .replace("}}]", "},\"permissions\":[{permission}]}]")
+    .replace("CODES", `"a",`.repeat(count))
+}
+
+test "the largest record that either route accepts can be read, and sent to both" {
+  (grows, is_new) = (each(true, false), each(true, false))
+  with_server(() => {
+    ada = log_in("ada")
+    var fits = 0, too_many = 1 << 16, id = ""
+    while too_many - fits > 1 {
+      count = (fits + too_many) / 2
+      record = if grows { with_authors(count) } else { with_regions(count) }
+      saved = if is_new {
+        ada.post("/records", record)
+      } else {
+        ada.put("/records/{draft(ada, poster)}", revised(1, record))
+      }
+
+      if saved.status() == 413 {
+        too_many = count
+      } else {
+        fits = count
+        id = saved.text_at("id")
+      }
+    }
+
+    expect too_many < 1 << 16
+    largest = ada.get("/records/{id}")
+    (revision, record) = (largest.int_at("revision"), largest.json_at("record"))
+    expect ada.put("/records/{id}", revised(revision, record)).status() == 200
+    expect ada.post("/records", record).status() == 201
+  })
+}
+
 test "when two catalogers revise the same revision, one is told to look again" {
   with_server(() => {
     staff = [hire("cato", "cataloger"), hire("cleo", "cataloger")]
