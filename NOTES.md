@@ -31,4 +31,4 @@ The spec is silent on these. Each says what the service does for now.
 - `/upcoming` covers released records only. It leaves out a change that another layer or permission hides, and counts a drop to a smaller size as an expiration. An event's date is the first day of the new state, so the list starts with tomorrow's. It includes those on the `through` day.
 - An officer may approve their own draft.
 - An image is sent as it was uploaded, with any metadata. A new one replaces the photograph's image with the same longer side, and renaming or removing a photograph drops its images from the draft.
-- Limits: 64 KiB for a record, 50 photographs, 50 captions, 20 layers for the object and for each part, 20 permissions for a layer, 50 periods for a region, 10 images for a photograph, and 50 MB for an image.
+- Limits: 160 KiB for a record as the service sends it back, 1 MiB for the request that saves it, 50 photographs, 50 captions, 20 layers for the object and for each part, 20 permissions for a layer, 50 periods for a region, 10 images for a photograph, and 50 MB for an image.

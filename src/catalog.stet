@@ -8,12 +8,19 @@ import ./names { PageSize }
 import ./record { Record }
 import ./state { database, State, Version }
 
+// Room for any record that's sent in 64 KiB, once its unknown dates and empty lists are filled in.
+const max_record_bytes = 160 << 10
+
 pub fn add_routes(edit router: http.Router<Text>) {
   router.read("GET /records", list)
-  router.write("POST /records", create)
   router.read("GET /records/:id", show)
-  router.write("PUT /records/:id", revise)
   router.write("DELETE /records/:id", delete)
+
+  // A client's JSON may be several times as long as ours, with its indents and escapes.
+  router.with(http.Options { max_body: 1 << 20 }, group => {
+    group.write("POST /records", create)
+    group.write("PUT /records/:id", revise)
+  })
 }
 
 data Wanted is http.Query { from: Text = "", limit: PageSize = 50 }
@@ -62,7 +69,15 @@ fn show(_: Cataloger, request: Request, id: Str) -> DraftReply {
   database.read(request, state => reply(state, id))
 }
 
+// A record is measured as it's sent back, so that whatever can be read can be saved again.
+fn check_size(record: Record) {
+  if json.encode(record).size > max_record_bytes {
+    fail error.new(413, "a record takes at most 160 KiB", code: "too_large")
+  }
+}
+
 fn create(cataloger: Cataloger, request: Request, record: Record) -> Response {
+  check_size(record)
   database.write(request, cataloger, (state, tx) => {
     id = tx.new_id()
     state.drafts.insert(id, Version { revision: 1, record })
@@ -75,6 +90,7 @@ fn create(cataloger: Cataloger, request: Request, record: Record) -> Response {
 data Revised is Json { revision: Int, record: Record }
 
 fn revise(cataloger: Cataloger, request: Request, id: Str, revised: Revised) -> Response {
+  check_size(revised.record)
   database.write(request, cataloger, (state, _) => {
     draft = state.draft_at(id, revised.revision)
     images = draft.images.filter(image => revised.record.has_photograph(image.photograph))
