@@ -46,6 +46,27 @@ def largest_record():
     }
 
 
+def crowded_record(authors=1, codes=0, uses=1):
+    """Has 400 permissions that end on different days, but all are hidden by the object's last layer.
+    So no page of events fills up, and /upcoming has to search it to the end."""
+    record = largest_record()
+    for layer in record["object"]:
+        layer["work"]["authors"] = [{"name": "A"}] * authors
+        for permission in layer["permissions"]:
+            permission["uses"] = ["display"] * uses
+            if codes:
+                permission["regions"] = {"only": ["zz"] * codes + ["r0"]}
+    for permission in record["object"][-1]["permissions"]:
+        permission.update(size={"up_to": 100}, lasts="indefinitely")
+    return record
+
+
+def release(record, token):
+    path = "/records/" + call("POST", "/records", record, token, 201)["id"]
+    call("PUT", f"{path}/release", {"revision": 1}, token)
+    return path
+
+
 def png(size):
     return (b"\x89PNG\r\n\x1a\n\0\0\0\rIHDR" + struct.pack(">II", 8000, 6000)).ljust(size, b"\0")
 
@@ -53,9 +74,9 @@ def png(size):
 server = start()
 try:
     token = call("POST", "/login", ADMIN)["token"]
-    period = {"kind": "artwork", "years": 70, "after": "creation", "anonymous": True}
+    anonymous = {"kind": "artwork", "years": 70, "after": "creation", "anonymous": True}
     for number in range(10):
-        call("PUT", f"/regions/r{number}", {"name": "A region", "periods": [period] * 50}, token)
+        call("PUT", f"/regions/r{number}", {"name": "A region", "periods": [anonymous] * 50}, token)
 
     record_id = call("POST", "/records", largest_record(), token, 201)["id"]
     path, purpose, image = f"/records/{record_id}", "region=r0&use=display", png(50_000_000)
@@ -71,6 +92,14 @@ try:
     assert call("GET", shown["photographs"][0]["images"][0]["url"]) == image
     assert len(call("GET", f"{path}/preview?{purpose}", token=token)["layers"]) == 70
     assert len(call("GET", "/upcoming?limit=200&through=9999-12-31", token=token)["events"]) == 200
+
+    call("DELETE", f"{path}/release", token=token, status=204)
+    period = {"kind": "artwork", "years": 70, "after": "death"}
+    for number in range(10):
+        call("PUT", f"/regions/r{number}", {"name": "A region", "periods": [anonymous] + [period] * 49}, token)
+
+    release(crowded_record(authors=100), token)
+    assert call("GET", "/upcoming", token=token) == {"events": []}
 
     server.terminate()
     assert server.wait(10) == 0, "the server didn't stop cleanly"
