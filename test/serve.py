@@ -1,6 +1,6 @@
 #!/usr/bin/env python3
 """Tries the built server on real sockets and files, at its largest sizes. PROGRAM is its path, and URL its address."""
-import datetime, json, os, struct, subprocess, urllib.error, urllib.request
+import datetime, json, os, struct, subprocess, timeit, urllib.error, urllib.request
 
 ADMIN = {"name": "ada", "password": "a long password"}
 
@@ -67,6 +67,22 @@ def release(record, token):
     return path
 
 
+def seconds_to_get(paths, token):
+    """The best of many tries, so that a busy machine doesn't count."""
+    return min(timeit.repeat(lambda: [call("GET", path, token=token) for path in paths], number=1, repeat=15))
+
+
+def check_costs(record, token):
+    """Deciding on a record for one region and use costs about as much as fetching its draft, whatever fills it."""
+    paths = [release(record, token) for _ in range(10)]
+    budget = 4 * seconds_to_get(paths, token)
+    for route in ["/upcoming", "/collection"]:
+        took = seconds_to_get([f"{route}?region=r0&use=display"], token)
+        assert took < budget, f"{route} took {took:.3f} s, and may take {budget:.3f} s"
+    for path in paths:
+        call("DELETE", f"{path}/release", token=token, status=204)
+
+
 def png(size):
     return (b"\x89PNG\r\n\x1a\n\0\0\0\rIHDR" + struct.pack(">II", 8000, 6000)).ljust(size, b"\0")
 
@@ -97,6 +113,9 @@ try:
     period = {"kind": "artwork", "years": 70, "after": "death"}
     for number in range(10):
         call("PUT", f"/regions/r{number}", {"name": "A region", "periods": [anonymous] + [period] * 49}, token)
+
+    for lists in [{}, {"authors": 130}, {"codes": 40}, {"uses": 20}]:
+        check_costs(crowded_record(**lists), token)
 
     release(crowded_record(authors=100), token)
     assert call("GET", "/upcoming", token=token) == {"events": []}
