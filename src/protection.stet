@@ -45,10 +45,13 @@ pub spec fn could_happen_on(work: Work, event: Event, day: Date) -> Bool {
 // True if any way of reading the work's dates leaves it protected on `day`. If the officer has
 // given no period for such a work, nobody can say that it's free.
 pub spec fn could_be_protected(work: Work, periods: [Period], day: Date) -> Bool {
-  (every period in periods { not governs(period, work) }) or any period in periods {
-    governs(period, work) and any start: Date {
-      could_happen_on(work, period.after, start) and day.year <= start.year + period.years
-    }
+  (every period in periods { not governs(period, work) })
+    or any period in periods { could_protect(period, work, day) }
+}
+
+spec fn could_protect(period: Period, work: Work, day: Date) -> Bool {
+  governs(period, work) and any start: Date {
+    could_happen_on(work, period.after, start) and day.year <= start.year + period.years
   }
 }
 
@@ -72,22 +75,46 @@ pub fn Work.free_from(self, periods: [Period]) -> Date? {
 const last_year = 9999
 
 fn Work.last_protected_year(self, periods: [Period]) -> Int {
-  ends = periods
-    .filter(period => period.kind == @kind and period.anonymous == @authors.is_empty())
-    .map(period => @latest(period.after).year + period.years)
-  ends.max() else last_year
+  claim result >= 0
+  claim every day: Date {
+    could_be_protected(self, periods, day) == (day.year <= result)
+  }
+
+  // A work can have thousands of authors, so they aren't searched again for each period.
+  last_death = @last_death()
+  var longest: Int? = none
+  for at, period in periods {
+    invariant (longest is none) == every earlier in periods[..at] { not governs(earlier, self) }
+    invariant every day: Date {
+      (longest is some(year) and day.year <= year)
+        == any earlier in periods[..at] { could_protect(earlier, self, day) }
+    }
+
+    if period.kind != @kind or period.anonymous != @authors.is_empty() { continue }
+    start = match period.after {
+      :death => last_death else panic("only a work with authors has such a period")
+      :creation => @created.latest
+      :publication => @published.latest
+    }
+
+    prove could_happen_on(self, period.after, start)
+    prove every day: Date {
+      could_protect(period, self, day) == (day.year <= start.year + period.years)
+    }
+
+    longest = max(longest else 0, start.year + period.years)
+  }
+
+  longest else last_year
 }
 
-fn Work.latest(self, event: Event) -> Date {
-  require event is not :death or not @authors.is_empty()
-  claim could_happen_on(self, event, result)
-  claim every day: Date {
-    if could_happen_on(self, event, day) { day.year <= result.year }
+fn Work.last_death(self) -> Date? {
+  claim (result is none) == (@authors.size == 0)
+  claim if result is some(last) {
+    could_happen_on(self, :death, last) and every day: Date {
+      if could_happen_on(self, :death, day) { day.year <= last.year }
+    }
   }
 
-  match event {
-    :death => @authors.map(author => author.died.latest).max() else panic("the work has an author")
-    :creation => @created.latest
-    :publication => @published.latest
-  }
+  @authors.max_by(author => author.died.latest)?.died.latest
 }

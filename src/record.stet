@@ -40,17 +40,4 @@ pub fn Record.has_photograph(self, name: Str) -> Bool {
 // A photograph reproduces the object, so the object's layers are in it too.
 pub fn Record.layers_in(self, photograph: Photograph) -> List<Layer> { photograph.layers + @object }
 
-// The name of each photograph and caption, with all of the layers that it depends on.
-pub fn Record.parts(self) -> List<(Code, List<Layer>)> {
-  claim result
-    == @photographs.map(photograph => (photograph.name, photograph.layers + @object))
-      + @captions.map(caption => (caption.name, caption.layers))
-
-  var parts = List<(Code, List<Layer>)>()
-  for photograph in @photographs { parts.push((photograph.name, @layers_in(photograph))) }
-  for caption in @captions { parts.push((caption.name, caption.layers)) }
-
-  parts
-}
-
 fn are_distinct(names: [Code]) -> Bool { Set.of(names).size == names.size }

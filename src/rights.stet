@@ -80,10 +80,7 @@ pub fn allowance(layers: [Layer], occasion: Occasion) -> Allowance {
   }
 
   var narrowest = Allowance.any_size
-  for layer in layers {
-    allowed = layer.allowance(occasion)
-    if narrowest.exceeds(allowed) { narrowest = allowed }
-  }
+  for layer in layers { narrowest = narrowest.narrowed_by(layer.allowance(occasion)) }
 
   narrowest
 }
@@ -116,6 +113,14 @@ pub fn Allowance.admits(self, pixels: Pixels) -> Bool {
   claim result == fits(pixels, self)
 
   not Allowance.up_to(pixels).exceeds(self)
+}
+
+pub fn Allowance.narrowed_by(self, other: Allowance) -> Allowance {
+  claim every pixels: Length {
+    fits(pixels, result) == (fits(pixels, self) and fits(pixels, other))
+  }
+
+  if @exceeds(other) { other } else { self }
 }
 
 pub fn Allowance.exceeds(self, other: Allowance) -> Bool {

@@ -1,47 +1,14 @@
-// The coming days on which a stack of layers will allow more, or less.
+// The coming days on which a record's parts will allow more, or less.
 import time { Date }
-import ./protection { could_be_protected }
+import ./names { Code }
+import ./record { Record }
 import ./rights { Allowance, Layer, Occasion, Permission, Length, fits, permits, surely_covers }
+import ./timeline { Change, Timeline, in_order, is_eve_of }
 
-// `after` applies from the start of `day`.
-pub data Change { day: Date, before: Allowance, after: Allowance }
-
-pub fn Change.is_opening(self) -> Bool {
-  claim result == gains(@before, @after)
-
-  // **No loss passes for good news.**
-  claim if result { not gains(@after, @before) }
-
-  proof exceeding_is_gaining(@before, @after)
-  @after.exceeds(@before)
-}
-
-// True if some size is allowed after that wasn't before.
-pub spec fn gains(before: Allowance, after: Allowance) -> Bool {
-  any pixels: Length { fits(pixels, after) and not fits(pixels, before) }
-}
-
-proof fn exceeding_is_gaining(before: Allowance, after: Allowance) {
-  claim after.exceeds(before) == gains(before, after)
-
-  smallest_refused = if before is :up_to(limit) { limit + 1 } else { 1 }
-  prove if after.exceeds(before) {
-    fits(smallest_refused, after) and not fits(smallest_refused, before)
-  }
-}
+// ## The rule, as the claims state it
 
 spec fn allows(layers: [Layer], occasion: Occasion, day: Date, pixels: Int) -> Bool {
   every layer in layers { permits(layer, Occasion { ..occasion, day }, pixels) }
-}
-
-spec fn is_eve_of(eve: Date, day: Date) -> Bool { time.days_between(eve, day) == 1 }
-
-// True if the layers allow something on `day` that they didn't the day before, or the reverse.
-spec fn differs_on(day: Date, layers: [Layer], occasion: Occasion) -> Bool {
-  any eve: Date, pixels: Length {
-    is_eve_of(eve, day)
-      and allows(layers, occasion, eve, pixels) != allows(layers, occasion, day, pixels)
-  }
 }
 
 pub spec fn is_true(change: Change, layers: [Layer], occasion: Occasion) -> Bool {
@@ -53,129 +20,184 @@ pub spec fn is_true(change: Change, layers: [Layer], occasion: Occasion) -> Bool
   }
 }
 
-// A change can't be true of a day that allows just what the day before did.
-pub proof fn a_true_change_differs(change: Change, layers: [Layer], occasion: Occasion) {
-  require occasion.day < change.day, is_true(change, layers, occasion)
-  claim differs_on(change.day, layers, occasion)
-
-  exceeding_is_gaining(change.before, change.after)
-  exceeding_is_gaining(change.after, change.before)
-  prove change.day.plus_days(-1) is some(eve) and is_eve_of(eve, change.day)
+// True if it happens to the layers after the occasion's day, and by `last`.
+pub spec fn is_coming(change: Change, layers: [Layer], occasion: Occasion, last: Date) -> Bool {
+  occasion.day < change.day <= last and is_true(change, layers, occasion)
 }
 
-// Returns the changes after the occasion's day, up to and including `last`, in no particular order.
-pub fn changes(layers: [Layer], occasion: Occasion, last: Date) -> List<Change> {
-  // **No surprises.** Each day that allows something other than the day before is listed.
-  claim every day: Date {
-    if occasion.day < day <= last and differs_on(day, layers, occasion) {
-      any change in result { change.day == day }
+// True if it happens to the part of that name, which for a photograph includes the object.
+pub spec fn is_coming_to(
+  part: Str,
+  change: Change,
+  record: Record,
+  occasion: Occasion,
+  last: Date,
+) -> Bool {
+  (any photograph in record.photographs {
+    part == photograph.name and is_coming(change, photograph.layers + record.object, occasion, last)
+  })
+    or any caption in record.captions {
+      part == caption.name and is_coming(change, caption.layers, occasion, last)
     }
+}
+
+// True if the timeline gives what the layers allow, from the occasion's day through `last`.
+spec fn follows(allowed: Timeline, layers: [Layer], occasion: Occasion, last: Date) -> Bool {
+  (every change in allowed.changes { occasion.day < change.day <= last })
+    and every day: Date, pixels: Length {
+      if occasion.day <= day <= last {
+        fits(pixels, allowed.on(day)) == allows(layers, occasion, day, pixels)
+      }
+    }
+}
+
+// ## Working it out
+
+// Returns each change after the occasion's day, up to and including `last`, with its part's name.
+pub fn changes(record: Record, occasion: Occasion, last: Date) -> List<(Code, Change)> {
+  // **No surprises, and no false alarms.**
+  claim every part: Code, change: Change {
+    result.has((part, change)) == is_coming_to(part, change, record, occasion, last)
   }
 
-  // **No false alarms.** Each one that's listed happens on its day, as it's described.
-  claim every change in result {
-    occasion.day < change.day <= last and is_true(change, layers, occasion)
-  }
-
-  // **No day twice.**
-  claim result.all_distinct(change => change.day)
-
-  days = days_to_check(layers, occasion, last)
-  var found = List<Change>()
-  for at, day in days {
-    invariant every earlier in days[..at] {
-      if differs_on(earlier, layers, occasion) {
-        any change in found { change.day == earlier }
+  object = timeline_of(record.object, occasion, last)
+  var found = List<(Code, Change)>()
+  for at, photograph in record.photographs {
+    invariant every part: Code, change: Change {
+      found.has((part, change)) == any done in record.photographs[..at] {
+        part == done.name and is_coming(change, done.layers + record.object, occasion, last)
       }
     }
 
-    invariant every change in found { days[..at].has(change.day) }
+    allowed = timeline_of(photograph.layers, occasion, last).narrowed_by(object)
+    proof has_what_is_coming(allowed, photograph.layers + record.object, occasion, last)
+    found.append(allowed.changes.map(change => (photograph.name, change)))
+  }
 
-    if change_on(day, layers, occasion) is some(change) { found.push(change) }
+  spec of_photographs = found
+  for at, caption in record.captions {
+    invariant every part: Code, change: Change {
+      found.has((part, change))
+        == (of_photographs.has((part, change)) or any done in record.captions[..at] {
+          part == done.name and is_coming(change, done.layers, occasion, last)
+        })
+    }
+
+    allowed = timeline_of(caption.layers, occasion, last)
+    proof has_what_is_coming(allowed, caption.layers, occasion, last)
+    found.append(allowed.changes.map(change => (caption.name, change)))
   }
 
   found
 }
 
-fn change_on(day: Date, layers: [Layer], occasion: Occasion) -> Change? {
-  claim if result is some(change) {
-    change.day == day and is_true(change, layers, occasion)
-  } else {
-    not differs_on(day, layers, occasion)
+proof fn has_what_is_coming(allowed: Timeline, layers: [Layer], occasion: Occasion, last: Date) {
+  require follows(allowed, layers, occasion, last)
+  claim every change: Change {
+    allowed.changes.has(change) == is_coming(change, layers, occasion, last)
+  } by {
+    has_it_if_coming(change, allowed, layers, occasion, last)
   }
-
-  eve = day.plus_days(-1) else panic("the day comes after today")
-  before = rights.allowance(layers, Occasion { ..occasion, day: eve })
-  after = rights.allowance(layers, Occasion { ..occasion, day })
-  if before == after { none } else { Change { day, before, after } }
 }
 
-fn days_to_check(layers: [Layer], occasion: Occasion, last: Date) -> List<Date> {
-  claim result.all_distinct(day => day)
-  claim every day in result { occasion.day < day <= last }
-  claim every day: Date {
-    if occasion.day < day <= last and differs_on(day, layers, occasion) { result.has(day) }
+proof fn has_it_if_coming(
+  change: Change,
+  allowed: Timeline,
+  layers: [Layer],
+  occasion: Occasion,
+  last: Date,
+) {
+  require follows(allowed, layers, occasion, last)
+  claim allowed.changes.has(change) == is_coming(change, layers, occasion, last)
+
+  if change.day.plus_days(-1) is some(eve) {
+    timeline.lists_its_changes(allowed, change, eve)
+    same_sizes_are_equal(change.before, allowed.on(eve))
+    same_sizes_are_equal(change.after, allowed.on(change.day))
+  }
+}
+
+proof fn same_sizes_are_equal(one: Allowance, other: Allowance) {
+  claim (one == other) == every pixels: Length { fits(pixels, one) == fits(pixels, other) }
+
+  timeline.exceeding_is_gaining(one, other)
+  timeline.exceeding_is_gaining(other, one)
+}
+
+fn timeline_of(layers: [Layer], occasion: Occasion, last: Date) -> Timeline {
+  claim follows(result, layers, occasion, last)
+
+  var allowed = Timeline.always(:any_size)
+  for at, layer in layers {
+    invariant follows(allowed, layers[..at], occasion, last)
+
+    allowed = allowed.narrowed_by(timeline_of_layer(layer, occasion, last))
   }
 
-  var days = Set<Date>()
-  for at, layer in layers {
-    invariant every earlier in layers[..at], day: Date {
-      if occasion.day < day <= last and layer_differs_on(day, earlier, occasion) { days.has(day) }
+  allowed
+}
+
+fn timeline_of_layer(layer: Layer, occasion: Occasion, last: Date) -> Timeline {
+  claim every change in result.changes { occasion.day < change.day <= last }
+  claim every day: Date, pixels: Length {
+    if occasion.day <= day <= last {
+      fits(pixels, result.on(day)) == permits(layer, Occasion { ..occasion, day }, pixels)
+    }
+  }
+
+  days = in_order(turning_days(layer, occasion).filter(day => occasion.day < day <= last))
+  var allowed = Timeline.always(layer.allowance(occasion))
+  for at, turn in days {
+    invariant every change in allowed.changes { days[..at].has(change.day) }
+    invariant every day: Date, pixels: Length {
+      if occasion.day <= day <= last and (at == days.size or day < days[at]) {
+        fits(pixels, allowed.on(day)) == permits(layer, Occasion { ..occasion, day }, pixels)
+      }
     }
 
-    days.extend(turning_days(layer, occasion).filter(day => occasion.day < day <= last))
+    allowed.allow_from(turn, layer.allowance(Occasion { ..occasion, day: turn }))
   }
 
-  days.keys()
+  allowed
 }
 
-spec fn layer_differs_on(day: Date, layer: Layer, occasion: Occasion) -> Bool {
-  any eve: Date, pixels: Length {
-    is_eve_of(eve, day)
-      and permits(layer, Occasion { ..occasion, day: eve }, pixels)
-        != permits(layer, Occasion { ..occasion, day }, pixels)
-  }
-}
-
-// The only days on which the layer can allow something other than it did the day before.
+// The layer allows the same from one of these days until the next.
 fn turning_days(layer: Layer, occasion: Occasion) -> List<Date> {
-  claim every day: Date {
-    if layer_differs_on(day, layer, occasion) { result.has(day) }
+  claim every since: Date, day: Date, pixels: Length {
+    if is_quiet(since, day, result) {
+      permits(layer, Occasion { ..occasion, day: since }, pixels)
+        == permits(layer, Occasion { ..occasion, day }, pixels)
+    }
   }
 
   var days = List<Date>()
   for at, permission in layer.permissions {
-    invariant every earlier in layer.permissions[..at], day: Date {
-      if cover_differs_on(day, earlier, occasion) { days.has(day) }
-    }
+    invariant every earlier in layer.permissions[..at] { turns_only_on(days, earlier, occasion) }
 
     days.append(edges(permission, occasion))
   }
 
   if layer.work.free_from(occasion.periods) is some(day) { days.push(day) }
-  prove every eve: Date, day: Date {
-    if is_eve_of(eve, day) and not days.has(day) {
-      could_be_protected(layer.work, occasion.periods, eve)
-        == could_be_protected(layer.work, occasion.periods, day)
-    }
-  }
-
   days
 }
 
-spec fn cover_differs_on(day: Date, permission: Permission, occasion: Occasion) -> Bool {
-  any eve: Date {
-    is_eve_of(eve, day)
-      and surely_covers(permission, Occasion { ..occasion, day: eve })
-        != surely_covers(permission, Occasion { ..occasion, day })
+// True if none of the turns comes after `since`, and by `day`.
+spec fn is_quiet(since: Date, day: Date, turns: [Date]) -> Bool {
+  since <= day and every turn in turns { turn <= since or day < turn }
+}
+
+spec fn turns_only_on(turns: [Date], permission: Permission, occasion: Occasion) -> Bool {
+  every since: Date, day: Date {
+    if is_quiet(since, day, turns) {
+      surely_covers(permission, Occasion { ..occasion, day: since })
+        == surely_covers(permission, Occasion { ..occasion, day })
+    }
   }
 }
 
 // The first day that the permission covers, and the first that it no longer does.
 fn edges(permission: Permission, occasion: Occasion) -> List<Date> {
-  claim every day: Date {
-    if cover_differs_on(day, permission, occasion) { result.has(day) }
-  }
+  claim turns_only_on(result, permission, occasion)
 
   first = permission.starts.latest
   if permission.lasts is :through(end) and end.earliest.plus_days(1) is some(over) {

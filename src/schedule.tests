@@ -1,7 +1,7 @@
 import ./samples { about, layer, occasion, on, permission }
 
 fn listed(layers: [Layer], today: Str, last: Str) -> List<Text> {
-  changes(layers, occasion(today), on(last))
+  timeline_of(layers, occasion(today), on(last)).changes
     .map(change => "{change.day} {change.is_opening()}")
     .sorted()
 }
@@ -25,7 +25,7 @@ test "a permission that's renewed without a gap doesn't expire" {
 test "a drop to a smaller size is an expiration, and is listed once" {
   permissions = [permission(:any_size, "2027-06-30"), permission(:up_to(400), "2040")]
   layers = [layer("unknown", permissions), layer("unknown", permissions)]
-  expect changes(layers, occasion("2027-03-01"), on("2028-01-01"))
+  expect timeline_of(layers, occasion("2027-03-01"), on("2028-01-01")).changes
     == [Change { day: on("2027-07-01"), before: :any_size, after: :up_to(400) }]
 }
 
@@ -33,4 +33,30 @@ test "a rise to a larger size is an opening, even from the largest limit" {
   larger = Permission { ..permission(:any_size, "2040"), starts: about("2027-07-01") }
   layers = [layer("unknown", [permission(:up_to(each(400, 1_000_000)), "2040"), larger])]
   expect listed(layers, "2027-03-01", "2028-01-01") == ["2027-07-01 true"]
+}
+
+type DayOfMarch = Int where 1 <= it <= 8
+type Tier = Int where 1 <= it <= 3
+data Grant { first: DayOfMarch, last: DayOfMarch, tier: Tier }
+type Grants = List<Grant> where it.size <= 20
+
+fn march(day: Int) -> Text { "2027-03-0{day}" }
+
+fn Grant.permission(self) -> Permission {
+  Permission {
+    ..permission(:up_to(@tier * 100), march(max(@first, @last))),
+    starts: about(march(min(@first, @last))),
+  }
+}
+
+test "the changes are those found by asking about each day" (stack: List<Grants>) {
+  layers = stack.map(grants => layer("unknown", grants.map(grant => grant.permission())))
+  var expected = List<Change>()
+  for day in 3..=7 {
+    before = rights.allowance(layers, occasion(march(day - 1)))
+    after = rights.allowance(layers, occasion(march(day)))
+    if before != after { expected.push(Change { day: on(march(day)), before, after }) }
+  }
+
+  expect timeline_of(layers, occasion(march(2)), on(march(7))).changes == expected
 }

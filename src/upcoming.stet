@@ -10,7 +10,8 @@ import ./names { Code, PageSize }
 import ./protection { Period }
 import ./record { Record }
 import ./rights { Layer, Occasion, Use }
-import ./schedule { Change, gains, is_true }
+import ./schedule { is_true }
+import ./timeline { Change, gains }
 import ./state { database, State }
 
 pub fn add_routes(edit router: http.Router<Text>) { router.read("GET /upcoming", list) }
@@ -179,74 +180,50 @@ fn search(edit soonest: Soonest, id: Str, record: Record, occasions: [Occasion],
     (old soonest.kept).has(entry) or is_of_record(entry.1, id, record, occasions, through)
   }
 
-  parts = record.parts()
-  for done, (part, layers) in parts {
+  for at, occasion in occasions {
     invariant every event: Event {
       if (old soonest).accounts_for(position_of(event))
-          or any (name, stack) in parts[..done], occasion in occasions {
-            is_of_part(event, id, record.title, name, stack, occasion, through)
-          } {
+          or is_of_record(event, id, record, occasions[..at], through) {
         soonest.accounts_for(position_of(event))
       }
     }
 
-    spec earlier = soonest
-    for at, occasion in occasions {
-      invariant every event: Event {
-        if earlier.accounts_for(position_of(event)) or any searched in occasions[..at] {
-          is_of_part(event, id, record.title, part, layers, searched, through)
-        } {
-          soonest.accounts_for(position_of(event))
-        }
-      }
-
-      search_part(edit soonest, id, record.title, part, layers, occasion, through)
-    }
+    search_occasion(edit soonest, id, record, occasion, through)
   }
 }
 
-fn search_part(
+fn search_occasion(
   edit soonest: Soonest,
   id: Str,
-  title: Str,
-  part: Code,
-  layers: [Layer],
+  record: Record,
   occasion: Occasion,
   through: Date,
 ) {
   proved require every (_, event) in soonest.kept { event.on <= through }
   claim every event: Event {
     if (old soonest).accounts_for(position_of(event))
-        or is_of_part(event, id, title, part, layers, occasion, through) {
+        or (event.record == id and happens_to(event, record, occasion, through)) {
       soonest.accounts_for(position_of(event))
     }
   }
 
   claim every entry in soonest.kept {
-    (old soonest.kept).has(entry) or is_of_part(entry.1, id, title, part, layers, occasion, through)
+    (old soonest.kept).has(entry)
+      or (entry.1.record == id and happens_to(entry.1, record, occasion, through))
   }
 
-  last = soonest.last_day(through)
-  changes = schedule.changes(layers, occasion, last)
-  prove every event: Event {
-    if happens(event, layers, occasion, last) {
-      any change in changes { change.day == event.on }
-    }
-  } by {
-    schedule.a_true_change_differs(
-      Change { day: event.on, before: event.before, after: event.after },
-      layers,
-      occasion,
-    )
-  }
-
-  for at, change in changes {
+  changes = schedule.changes(record, occasion, soonest.last_day(through))
+  for at, (part, change) in changes {
     invariant every event: Event {
       if (old soonest).accounts_for(position_of(event)) { soonest.accounts_for(position_of(event)) }
     }
 
-    invariant every earlier in changes[..at], event: Event {
-      if event.on == earlier.day and is_of_part(event, id, title, part, layers, occasion, through) {
+    invariant every (name, earlier) in changes[..at], event: Event {
+      if event.on == earlier.day
+          and event.part == name
+          and event.record == id
+          and event.region == occasion.region
+          and event.use == occasion.use {
         soonest.accounts_for(position_of(event))
       }
     }
@@ -255,7 +232,7 @@ fn search_part(
       on: change.day,
       kind: if change.is_opening() { :opening } else { :expiration },
       record: id,
-      title,
+      title: record.title,
       part,
       region: occasion.region,
       use: occasion.use,

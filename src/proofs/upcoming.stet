@@ -45,21 +45,6 @@ spec fn is_of_record(
   event.record == id and any occasion in occasions { happens_to(event, record, occasion, through) }
 }
 
-spec fn is_of_part(
-  event: Event,
-  id: Str,
-  title: Str,
-  part: Code,
-  layers: [Layer],
-  occasion: Occasion,
-  through: Date,
-) -> Bool {
-  event.record == id
-    and event.title == title
-    and event.part == part
-    and happens(event, layers, occasion, through)
-}
-
 proof fn searches_what_is_wanted(
   event: Event,
   state: State,

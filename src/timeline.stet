@@ -1,0 +1,133 @@
+// What's allowed from day to day, kept as the days on which that changes.
+import time { Date }
+import ./rights { Allowance, Length, fits }
+
+// `after` applies from the start of `day`.
+pub data Change { day: Date, before: Allowance, after: Allowance }
+
+pub fn Change.is_opening(self) -> Bool {
+  claim result == gains(@before, @after)
+
+  // **No loss passes for good news.**
+  claim if result { not gains(@after, @before) }
+
+  proof exceeding_is_gaining(@before, @after)
+  @after.exceeds(@before)
+}
+
+// True if some size is allowed after that wasn't before.
+pub spec fn gains(before: Allowance, after: Allowance) -> Bool {
+  any pixels: Length { fits(pixels, after) and not fits(pixels, before) }
+}
+
+pub proof fn exceeding_is_gaining(before: Allowance, after: Allowance) {
+  claim after.exceeds(before) == gains(before, after)
+
+  smallest_refused = if before is :up_to(limit) { limit + 1 } else { 1 }
+  prove if after.exceeds(before) {
+    fits(smallest_refused, after) and not fits(smallest_refused, before)
+  }
+}
+
+pub type Timeline { first: Allowance, pub readonly changes: List<Change> = [] }
+  claim every later in 0..@changes.size, earlier in 0..later {
+    @changes[earlier].day < @changes[later].day
+  }
+  claim every at, change in @changes {
+    change.before != change.after
+      and change.before == if at == 0 { @first } else { @changes[at - 1].after }
+  }
+
+pub fn Timeline.always(allowed: Allowance) -> Timeline {
+  claim result.changes.size == 0
+  claim every day: Date { result.on(day) == allowed }
+
+  Timeline { first: allowed }
+}
+
+pub fn Timeline.on(self, day: Date) -> Allowance {
+  claim every past in 0..=@changes.size {
+    if @has_passed(past, day) {
+      result == if past == 0 { @first } else { @changes[past - 1].after }
+    }
+  }
+
+  claim if (every change in @changes { day < change.day }) { result == @first }
+  claim any past in 0..=@changes.size { @has_passed(past, day) }
+
+  passed = @changes.partition_point(change => change.day <= day)
+  if passed == 0 { @first } else { @changes[passed - 1].after }
+}
+
+// True if just that many of the changes have happened by the day.
+spec fn Timeline.has_passed(self, count: Int, day: Date) -> Bool {
+  every at, change in @changes { (change.day <= day) == (at < count) }
+}
+
+pub fn Timeline.allow_from(edit self, start: Date, allowed: Allowance) {
+  proved require every change in @changes { change.day < start }
+  claim every day: Date {
+    @on(day) == if day < start { (old self).on(day) } else { allowed }
+  }
+
+  claim every change in @changes { change.day == start or (old @changes).has(change) }
+
+  before = @changes.last()?.after else @first
+  if allowed != before { @changes.push(Change { day: start, before, after: allowed }) }
+}
+
+pub spec fn Timeline.turns_on(self, day: Date) -> Bool {
+  any change in @changes { change.day == day }
+}
+
+pub fn Timeline.narrowed_by(self, other: Timeline) -> Timeline {
+  claim every day: Date { result.on(day) == @on(day).narrowed_by(other.on(day)) }
+  claim every change in result.changes { @turns_on(change.day) or other.turns_on(change.day) }
+
+  days = in_order(@changes.map(change => change.day) + other.changes.map(change => change.day))
+  prove every change in @changes { days.has(change.day) }
+  prove every change in other.changes { days.has(change.day) }
+  prove every day in days { days[0] <= day and (@turns_on(day) or other.turns_on(day)) }
+  proof is_steady(self)
+  proof is_steady(other)
+  var both = Timeline.always(@first.narrowed_by(other.first))
+  for at, turn in days {
+    invariant every change in both.changes { days[..at].has(change.day) }
+    invariant every day: Date {
+      if at == days.size or day < days[at] { both.on(day) == @on(day).narrowed_by(other.on(day)) }
+    }
+
+    both.allow_from(turn, @on(turn).narrowed_by(other.on(turn)))
+  }
+
+  both
+}
+
+proof fn is_steady(timeline: Timeline) {
+  claim every since: Date, day: Date {
+    if since <= day
+        and every change in timeline.changes { change.day <= since or day < change.day } {
+      timeline.on(since) == timeline.on(day)
+    }
+  }
+}
+
+pub fn in_order(days: [Date]) -> List<Date> {
+  claim every day: Date { result.has(day) == days.has(day) }
+  claim every later in 0..result.size, earlier in 0..later { result[earlier] < result[later] }
+
+  var ordered = days.sorted()
+  ordered.dedup()
+  ordered
+}
+
+pub spec fn is_eve_of(eve: Date, day: Date) -> Bool { time.days_between(eve, day) == 1 }
+
+// **Just the days that differ** from the day before are listed.
+pub proof fn lists_its_changes(timeline: Timeline, change: Change, eve: Date) {
+  require is_eve_of(eve, change.day)
+  claim timeline.changes.has(change)
+    == (change.before != change.after
+      and timeline.on(eve) == change.before
+      and timeline.on(change.day) == change.after)
+}
