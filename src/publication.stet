@@ -106,15 +106,16 @@ pub fn publish(record: Record, occasion: Occasion) -> Publication {
   claim result.photographs.all_distinct(part => part.name)
   claim result.captions.all_distinct(part => part.name)
 
+  object = rights.allowance(record.object, occasion)
   photographs =
-    record.photographs.filter(photograph => size_of(record, photograph, occasion) is not :nothing)
+    record.photographs.filter(photograph => size_of(photograph, object, occasion) is not :nothing)
   captions = record.captions.filter(caption => is_quotable(caption, occasion))
   layers = layers_of(record, photographs, captions)
   prove every layer: Layer { layers.has(layer) == is_on_view(layer, record, occasion) }
   lines = credits.due_for(layers, occasion)
   Publication {
     photographs: photographs.map(photograph => {
-      ShownPhotograph { name: photograph.name, size: size_of(record, photograph, occasion) }
+      ShownPhotograph { name: photograph.name, size: size_of(photograph, object, occasion) }
     }),
     captions: captions.map(caption => ShownCaption { name: caption.name, text: caption.text }),
     credits: credits.once_each(lines),
@@ -123,11 +124,15 @@ pub fn publish(record: Record, occasion: Occasion) -> Publication {
 
 pub fn Publication.is_empty(self) -> Bool { @photographs.is_empty() and @captions.is_empty() }
 
-fn size_of(record: Record, photograph: Photograph, occasion: Occasion) -> Allowance {
-  claim is_size_of(result, record, photograph, occasion)
-  claim (result is not :nothing) == may_show(record, photograph, occasion, 1)
+// A photograph reproduces the object, so it's allowed no more than that is.
+fn size_of(photograph: Photograph, object: Allowance, occasion: Occasion) -> Allowance {
+  claim every pixels: Length {
+    fits(pixels, result)
+      == (fits(pixels, object)
+        and every layer in photograph.layers { permits(layer, occasion, pixels) })
+  }
 
-  rights.allowance(record.layers_in(photograph), occasion)
+  rights.allowance(photograph.layers, occasion).narrowed_by(object)
 }
 
 fn is_quotable(caption: Caption, occasion: Occasion) -> Bool {
@@ -174,22 +179,20 @@ pub proof fn withheld_parts_change_nothing(one: Record, other: Record, occasion:
 
   keeps_the_permitted(one, occasion)
   keeps_the_permitted(other, occasion)
+  object = rights.allowance(one.object, occasion)
   photographs =
-    one.photographs.filter(photograph => size_of(one, photograph, occasion) is not :nothing)
+    one.photographs.filter(photograph => size_of(photograph, object, occasion) is not :nothing)
   captions = one.captions.filter(caption => is_quotable(caption, occasion))
   prove layers_of(one, photographs, captions) == layers_of(other, photographs, captions)
-  prove every photograph in photographs {
-    size_of(one, photograph, occasion) == size_of(other, photograph, occasion)
-  }
-
   prove publish(one, occasion).captions == publish(other, occasion).captions
   prove publish(one, occasion).photographs == publish(other, occasion).photographs
   prove publish(one, occasion).credits == publish(other, occasion).credits
 }
 
 proof fn keeps_the_permitted(record: Record, occasion: Occasion) {
+  spec object = rights.allowance(record.object, occasion)
   claim record.photographs.filter(
-    photograph => size_of(record, photograph, occasion) is not :nothing
+    photograph => size_of(photograph, object, occasion) is not :nothing
   ) == record.photographs.filter(photograph => may_show(record, photograph, occasion, 1))
   claim record.captions.filter(caption => is_quotable(caption, occasion))
     == record.captions.filter(caption => may_quote(caption, occasion))

@@ -37,7 +37,4 @@ pub fn Record.has_photograph(self, name: Str) -> Bool {
   @photographs.any(photograph => photograph.name == name)
 }
 
-// A photograph reproduces the object, so the object's layers are in it too.
-pub fn Record.layers_in(self, photograph: Photograph) -> List<Layer> { photograph.layers + @object }
-
 fn are_distinct(names: [Code]) -> Bool { Set.of(names).size == names.size }
