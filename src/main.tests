@@ -6,7 +6,7 @@ import tasks
 import time
 import server/access_test { Customer }
 import server/request_search
-import server/scenarios { TestClient, anonymous, move_clock, wait }
+import server/scenarios { TestClient, anonymous, kill, move_clock, start, wait }
 import server/two_worlds
 import ./samples { loan, png, vase }
 import ./scenes {
@@ -213,6 +213,18 @@ test "an officer approves the revision that they read, and any staff can withdra
     expect cato.delete("/records/{id}/release").status() == 204
     expect cato.get("/records/{id}/release").status() == 404
     expect cato.delete("/records/{id}").status() == 204
+  })
+}
+
+test "a cataloger can withdraw a release when the disk is full" {
+  with_server(() => {
+    (id, cato) = (release(poster), hire("cato", "cataloger"))
+
+    // `set_disk_fault(:full)` would fail every write, even one to the store's reserved space.
+    scenarios.main_host().edit_disk(disk => disk.free_bytes = 0)
+    expect cato.post("/records", poster).status() == 507
+    expect cato.delete("/records/{id}/release").status() == 204
+    expect visit(id).status() == 404
   })
 }
 
@@ -562,6 +574,18 @@ test "a visitor gets approved images up to the permitted size, and no others" {
     expect anonymous().get(url).bytes() == png(600, 800)
     expect ada.delete("/records/{id}/release").status() == 204
     expect anonymous().get(url).status() == 404
+  })
+}
+
+test "a released image is kept after the draft has dropped it" {
+  with_server(() => {
+    id = release_with_images()
+    expect log_in("ada").delete("/records/{id}/photographs/front/images/800").status() == 200
+    wait(48h)
+    kill()
+    start([])
+    wait(1h)
+    expect anonymous().get(image_url(id, "front", 800)).bytes() == png(600, 800)
   })
 }
 

@@ -7,6 +7,14 @@ fn measure_hex(hex: Str) -> Picture? {
 
 const large_jpeg = Picture { format: :jpeg, width: 3000, height: 2000 }
 
+const real_png: [u8] = embed "../examples/strip.png"
+const real_jpeg: [u8] = embed "../examples/strip.jpg"
+
+test "whole files from a real encoder are measured" {
+  expect measure(real_png) == Picture { format: :png, width: 300, height: 8 }
+  expect measure(real_jpeg) == Picture { format: :jpeg, width: 300, height: 8 }
+}
+
 test "a PNG is measured by its header" {
   expect measure(png(600, 800)) == Picture { format: :png, width: 600, height: 800 }
   expect measure(png(each(0, 1_000_001, 0xffff_ffff), 800)) is none
