@@ -145,13 +145,30 @@ fn timeline_of_layer(layer: Layer, occasion: Occasion, last: Date) -> Timeline {
     }
   }
 
-  days = in_order(turning_days(layer, occasion).filter(day => occasion.day < day <= last))
+  turns = turning_days(layer, occasion)
+  days = in_order(turns.filter(day => occasion.day < day <= last))
+  prove every turn in turns {
+    if occasion.day < turn <= last { days.has(turn) and days[0] <= turn }
+  }
+
+  prove every day: Date {
+    if occasion.day <= day <= last and (days.size == 0 or day < days[0]) {
+      is_quiet(occasion.day, day, turns)
+    }
+  }
+
   var allowed = Timeline.always(layer.allowance(occasion))
   for at, turn in days {
     invariant every change in allowed.changes { days[..at].has(change.day) }
     invariant every day: Date, pixels: Length {
       if occasion.day <= day <= last and (at == days.size or day < days[at]) {
         fits(pixels, allowed.on(day)) == permits(layer, Occasion { ..occasion, day }, pixels)
+      }
+    }
+
+    prove every day: Date {
+      if turn <= day <= last and (at + 1 == days.size or day < days[at + 1]) {
+        is_quiet(turn, day, turns)
       }
     }
 
