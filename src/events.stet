@@ -57,6 +57,7 @@ pub proof fn earlier_days_come_first(one: Event, other: Event) {
   require one.on < other.on
   claim position_of(one) < position_of(other)
 
+  // Each position begins with its day.
   days_decide_the_order(position_of(one), one.on, position_of(other), other.on)
 }
 

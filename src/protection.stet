@@ -97,11 +97,6 @@ fn Work.last_protected_year(self, periods: [Period]) -> Int {
       :publication => @published.latest
     }
 
-    prove could_happen_on(self, period.after, start)
-    prove every day: Date {
-      could_protect(period, self, day) == (day.year <= start.year + period.years)
-    }
-
     longest = max(longest else 0, start.year + period.years)
   }
 

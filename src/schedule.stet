@@ -151,6 +151,7 @@ fn timeline_of_layer(layer: Layer, occasion: Occasion, last: Date) -> Timeline {
     if occasion.day < turn <= last { days.has(turn) and days[0] <= turn }
   }
 
+  // Nothing turns before the first of those days, or between one and the next.
   prove every day: Date {
     if occasion.day <= day <= last and (days.size == 0 or day < days[0]) {
       is_quiet(occasion.day, day, turns)
