@@ -6,7 +6,11 @@ The spec is silent on these. Each says what the service does for now.
 - **When does a day end?** At midnight UTC, in every region.
 - **What does "circa" mean?** Any margin that the service chose could be too short, so it refuses "c. 1920". The cataloger gives a range.
 - **Should editing a released record take it down?** It doesn't. Visitors get the approved revision until another is approved. If a cataloger finds a new claim to a work, they can withdraw the release at once.
-- **Are "Weiß" and "Weiss" one credit?** They may be two people, so both appear. The price is that "WEISS" isn't taken for "Weiß" in capitals.
+- **Are "Weiß" and "Weiss" one credit?** They may be two people, so both appear. The price is that "WEISS" isn't taken for "Weiß" in capitals. "IŞIK" and "Işık", Greek capitals without their accents, "©Tate" and "© Tate", and straight and curly apostrophes are two credits too. The alternative is a list of credits that catalogers pick from.
+- **Should an image's file be cleaned or checked?** It's sent as it was uploaded, and only its header is read. So a JPEG of 800 pixels can carry a larger picture past a size limit, in its metadata or after its end, and a file that's cut short is accepted. Re-encoding would stop both, but would also drop any copyright notice in the file.
+- **Is "1908-12" a month, or 1908 to 1912?** It's December 1908. If the cataloger meant the range, which is written `1908..1912`, the work opens four years early. The alternative is to refuse every month that could be a range, such as "2005-06".
+- **Should a permission that can never apply be refused?** One for `{"only": []}`, or from "2027" through "2027", is accepted and allows nothing. Only the preview shows that.
+- **Should an upload name the revision that it's for?** It doesn't, and it ignores an `idempotency-key`. So a late retry replaces a newer image of that size in the draft, as a new revision.
 
 ## Rules that must always hold
 1. Nothing is shown unless every layer in it permits that use, in that region, at that size.
@@ -30,5 +34,5 @@ The spec is silent on these. Each says what the service does for now.
 - Credits are one credit if they differ only in capitals, the amount of space between words, how an accent was typed, a ligature such as "ﬁ", or an invisible mark that leaves the letters as they are, such as a soft hyphen.
 - `/upcoming` covers released records only. It leaves out a change that another layer or permission hides, and counts a drop to a smaller size as an expiration. An event's date is the first day of the new state, so the list starts with tomorrow's. It includes those on the `through` day.
 - An officer may approve their own draft.
-- An image is sent as it was uploaded, with any metadata. A new one replaces the photograph's image with the same longer side, and renaming or removing a photograph drops its images from the draft.
+- A new image replaces the photograph's image with the same longer side, and renaming or removing a photograph drops its images from the draft.
 - Limits: 160 KiB for a record as the service sends it back, 1 MiB for the request that saves it, 50 photographs, 50 captions, 20 layers for the object and for each part, 20 permissions for a layer, 50 periods for a region, 10 images for a photograph, and 50 MB for an image.

@@ -106,11 +106,14 @@ Only tested:
 - That the collection's pages have each permitted record as it's shown by itself, and give no sign of
   a withheld one. That refusing a withheld image of a record that's on view gives no sign of it.
 - That a download that's under way is cut off when its file is no longer approved and permitted.
+- That a record that's been accepted can be read and saved again, and that the largest ones don't
+  stall the lists.
 - Sign-in, who may call each route, simultaneous edits, and recovery from crashes and disk faults.
 
 Neither proved nor tested: what a reply's timing gives away. The list is slower when it skips many
-withheld records.
+withheld records, and a withheld record's 404 takes a few microseconds longer than a missing one's.
 
 With 100,000 released posters and 10 regions, the server took about 180 MB. A page of the collection
-took 2 ms, or 150 ms if everything was withheld, and `/upcoming`, which reads every release, took 1
-to 3 seconds.
+took 2 ms, or 150 ms if everything was withheld. `/upcoming` reads every release for every region, and
+took 1 second, or 17 with 200 regions. A record with 50 photographs and hundreds of changes can add
+5 ms for each region. A request gets 30 seconds, so past that, ask for one `region` at a time.
