@@ -2,15 +2,9 @@
 
 ## Open questions
 The spec is silent on these. Each says what the service does for now.
-- **Who says where a visitor is?** The request names its region and use, and the service believes it. A site that has to enforce a region should set it in front of the service.
-- **When does a day end?** At midnight UTC, in every region.
-- **What does "circa" mean?** Any margin that the service chose could be too short, so it refuses "c. 1920". The cataloger gives a range.
-- **Should editing a released record take it down?** It doesn't. Visitors get the approved revision until another is approved. If a cataloger finds a new claim to a work, they can withdraw the release at once.
 - **Are "Weiß" and "Weiss" one credit?** They may be two people, so both appear. The price is that "WEISS" isn't taken for "Weiß" in capitals. "IŞIK" and "Işık", Greek capitals without their accents, "©Tate" and "© Tate", and straight and curly apostrophes are two credits too. The alternative is a list of credits that catalogers pick from.
 - **Should an image's file be cleaned or checked?** It's sent as it was uploaded, and only its header is read. So a JPEG of 800 pixels can carry a larger picture past a size limit, in its metadata or after its end, and a file that's cut short is accepted. Re-encoding would stop both, but would also drop any copyright notice in the file.
 - **Is "1908-12" a month, or 1908 to 1912?** It's December 1908. If the cataloger meant the range, which is written `1908..1912`, the work opens four years early. The alternative is to refuse every month that could be a range, such as "2005-06".
-- **Should a permission that can never apply be refused?** One for `{"only": []}`, or from "2027" through "2027", is accepted and allows nothing. Only the preview shows that.
-- **Should an upload name the revision that it's for?** It doesn't, and it ignores an `idempotency-key`. So a late retry replaces a newer image of that size in the draft, as a new revision.
 
 ## Rules that must always hold
 1. Nothing is shown unless every layer in it permits that use, in that region, at that size.
@@ -22,10 +16,15 @@ The spec is silent on these. Each says what the service does for now.
 7. Nothing that a visitor is sent, even a refusal, depends on a draft or on what's withheld from them.
 
 ## Other rules
+- The request names its region and use, and the service believes it. A site that has to enforce a region sets it in front of the service.
+- A day ends at midnight UTC, in every region.
+- A date such as "c. 1920" is refused, since any margin could be too short. The cataloger gives a range.
 - Protection runs to the end of its last calendar year. A joint work counts from its last author's death, and if several periods cover a work, the one that ends last counts.
 - A work stays protected without end if its region has no period for it, or if the date that a period counts from is unknown or open-ended.
 - A permission starts on the last day that its start could be, and lasts through the first day that its end could be. So "through 2030" ends with 1 January 2030.
 - A permission may name a region that hasn't been set up. Nothing is shown in a region until it is, even under a permission for everywhere.
+- A permission that can never apply, such as one for `{"only": []}` or from "2027" through "2027", is accepted and allows nothing.
+- Editing a released record doesn't take it down. Visitors get the approved revision until another is approved or the release is withdrawn.
 - A change to a region's periods applies to released records at once.
 - A visitor's download that's under way is checked each second, and is cut off once its file is no longer approved and permitted.
 - A record's title is shown when any of its parts is. A record with nothing to show gets the same 404 as one that doesn't exist.
@@ -35,4 +34,5 @@ The spec is silent on these. Each says what the service does for now.
 - `/upcoming` covers released records only. It leaves out a change that another layer or permission hides, and counts a drop to a smaller size as an expiration. An event's date is the first day of the new state, so the list starts with tomorrow's. It includes those on the `through` day.
 - An officer may approve their own draft.
 - A new image replaces the photograph's image with the same longer side, and renaming or removing a photograph drops its images from the draft.
+- An upload names no revision, and a retry is a new upload, even with an `idempotency-key`. So a late retry replaces a newer image of that size in the draft.
 - Limits: 160 KiB for a record as the service sends it back, 1 MiB for the request that saves it, 50 photographs, 50 captions, 20 layers for the object and for each part, 20 permissions for a layer, 50 periods for a region, 10 images for a photograph, and 50 MB for an image.
