@@ -8,7 +8,8 @@ import server/access_test { Customer }
 import server/request_search
 import server/scenarios { TestClient, anonymous, kill, move_clock, start, wait }
 import server/two_worlds
-import ./samples { loan, png, vase }
+import ./sample_files { chunk, png }
+import ./samples { loan, vase }
 import ./scenes {
   account, approve, draft, europe, hire, log_in, poster, release, revised, upload, visit,
 }
@@ -664,8 +665,7 @@ const large_image_bytes = 8_000_000
 // Returns the id of a released poster, with a large file of 800 pixels.
 fn release_with_large_image() -> Text {
   (id, ada) = (release(poster), log_in("ada"))
-  var image = png(600, 800)
-  image.grow_to(large_image_bytes, 0)
+  image = png(600, 800, chunk("IDAT", List.filled(large_image_bytes, u8(0))))
   expect ada.call_with_bytes("POST", "/records/{id}/photographs/front/images", image).status()
     == 201
   expect approve(ada, id, 2).status() == 200

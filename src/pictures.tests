@@ -1,5 +1,5 @@
 import codec
-import ./samples { png }
+import ./sample_files { png }
 
 fn measure_hex(hex: Str) -> Picture? {
   measure(codec.from_hex(hex.replace(" ", "")) else panic("that isn't hex"))

@@ -77,11 +77,3 @@ pub fn loan() -> Record {
     ],
   }
 }
-
-// As much of a PNG file as says its size.
-pub fn png(width: u32, height: u32) -> List<u8> {
-  var bytes: List<u8> = [0x89, 'P', 'N', 'G', 13, 10, 26, 10, 0, 0, 0, 13, 'I', 'H', 'D', 'R']
-  bytes.put_be32(width)
-  bytes.put_be32(height)
-  bytes
-}

@@ -2,7 +2,7 @@
 // starts on 2027-03-01, just after 09:00 UTC.
 import json
 import server/scenarios { Reply, TestClient, anonymous, as_user }
-import ./samples
+import ./sample_files
 
 pub const admin_settings: List<Text> = ["ADMIN_NAME=ada", "ADMIN_PASSWORD=ada password"]
 
@@ -65,5 +65,5 @@ pub fn upload(
   name: Str = "front",
 ) -> Reply {
   path = "/records/{id}/photographs/{name}/images"
-  cataloger.call_with_bytes("POST", path, samples.png(width, height))
+  cataloger.call_with_bytes("POST", path, sample_files.png(width, height))
 }

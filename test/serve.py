@@ -84,7 +84,11 @@ def check_costs(record, token):
 
 
 def png(size):
-    return (b"\x89PNG\r\n\x1a\n\0\0\0\rIHDR" + struct.pack(">II", 8000, 6000)).ljust(size, b"\0")
+    def chunk(kind, contents):
+        return struct.pack(">I", len(contents)) + kind + contents + b"csum"
+
+    head = b"\x89PNG\r\n\x1a\n" + chunk(b"IHDR", struct.pack(">II5B", 8000, 6000, 8, 0, 0, 0, 0))
+    return head + chunk(b"IDAT", bytes(size - len(head) - 24)) + chunk(b"IEND", b"")
 
 
 server = start()
