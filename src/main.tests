@@ -8,7 +8,7 @@ import server/access_test { Customer }
 import server/request_search
 import server/scenarios { TestClient, anonymous, kill, move_clock, start, wait }
 import server/two_worlds
-import ./sample_files { chunk, png }
+import ./sample_files { chunk, exif, jpeg, png, real_jpeg, real_png }
 import ./samples { loan, vase }
 import ./scenes {
   account, approve, draft, europe, hire, log_in, poster, release, revised, upload, visit,
@@ -533,6 +533,72 @@ test "a photograph has one image of each size, and each change to them is a revi
     for side in 1..=10 { expect upload(cato, id, u32(side), 1).status() == 201 }
 
     expect upload(cato, id, 11, 1).status() == 409 and upload(cato, id, 10, 2).status() == 201
+  })
+}
+
+// The upload is refused with these words, and the draft keeps the images that it had.
+fn expect_refused(files: [[u8]], words: Str) {
+  with_server(() => {
+    ada = log_in("ada")
+    id = draft(ada, poster)
+    for width in [100, 300, 800] { expect upload(ada, id, u32(width), 1).status() == 201 }
+
+    before = ada.get("/records/{id}").body
+    for file in files {
+      refusal = ada.call_with_bytes("POST", "/records/{id}/photographs/front/images", file)
+      expect refusal.status() == 415
+      expect refusal.text_at("message").contains(words)
+      expect ada.get("/records/{id}").body == before
+    }
+  })
+}
+
+fn with_thumbnail(side: u16, thumbnail_side: u16) -> List<u8> {
+  jpeg(side, 8, exif(jpeg(thumbnail_side, 8)))
+}
+
+fn without_last(file: [u8], count: Int) -> [u8] { file[..file.size - count] }
+
+test "a file that goes on after its picture is refused" {
+  expect_refused(
+    [png(800, 600) + png(3000, 2000), concat([real_jpeg, real_jpeg]), concat([real_jpeg, [0]])],
+    "after its picture's end",
+  )
+}
+
+test "a file that's cut short is refused, even if its thumbnail is whole" {
+  expect_refused(
+    [
+      real_png[..24],
+      without_last(real_png, 1),
+      without_last(real_jpeg, 2),
+      without_last(with_thumbnail(300, 160), 2),
+      without_last(with_thumbnail(300, 300), 2),
+    ],
+    "stops before its picture's end",
+  )
+}
+
+test "a file whose thumbnail is larger than its picture is refused" {
+  expect_refused([with_thumbnail(100, 300)], "thumbnail")
+}
+
+test "a file that's whole is listed at its own size, and sent byte for byte" {
+  with_server(() => {
+    (id, ada) = (release(poster), log_in("ada"))
+    files: List<List<u8>> = [
+      real_png,
+      real_jpeg,
+      with_thumbnail(300, 160),
+      with_thumbnail(300, 300),
+    ]
+    for file in files {
+      saved = ada.call_with_bytes("POST", "/records/{id}/photographs/front/images", file)
+      expect saved.status() == 201
+      expect approve(ada, id, saved.int_at("revision")).status() == 200
+      expect visit(id).int_at("photographs.0.images.0.width") == 300
+      expect anonymous().get(image_url(id, "front", 300)).bytes() == file
+    }
   })
 }
 

@@ -1,14 +1,11 @@
 import codec
-import ./sample_files { png }
+import ./sample_files { png, real_jpeg, real_png }
 
 fn measure_hex(hex: Str) -> Picture? {
   measure(codec.from_hex(hex.replace(" ", "")) else panic("that isn't hex"))
 }
 
 const large_jpeg = Picture { format: :jpeg, width: 3000, height: 2000 }
-
-const real_png: [u8] = embed "../examples/strip.png"
-const real_jpeg: [u8] = embed "../examples/strip.jpg"
 
 test "whole files from a real encoder are measured" {
   expect measure(real_png) == Picture { format: :png, width: 300, height: 8 }
