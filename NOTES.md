@@ -3,7 +3,6 @@
 ## Open questions
 The spec is silent on these. Each says what the service does for now.
 - **Are "Weiß" and "Weiss" one credit?** They may be two people, so both appear. The price is that "WEISS" isn't taken for "Weiß" in capitals. "IŞIK" and "Işık", Greek capitals without their accents, "©Tate" and "© Tate", and straight and curly apostrophes are two credits too. The alternative is a list of credits that catalogers pick from.
-- **Should an image's file be cleaned or checked?** It's sent as it was uploaded, and only its header is read. So a JPEG of 800 pixels can carry a larger picture past a size limit, in its metadata or after its end, and a file that's cut short is accepted. Re-encoding would stop both, but would also drop any copyright notice in the file.
 - **Is "1908-12" a month, or 1908 to 1912?** It's December 1908. If the cataloger meant the range, which is written `1908..1912`, the work opens four years early. The alternative is to refuse every month that could be a range, such as "2005-06".
 
 ## Rules that must always hold
@@ -14,6 +13,7 @@ The spec is silent on these. Each says what the service does for now.
 5. Visitors get only what a rights officer approved, and only an officer sets the protection periods.
 6. No opening or expiration takes the staff by surprise.
 7. Nothing that a visitor is sent, even a refusal, depends on a draft or on what's withheld from them.
+8. An accepted file ends exactly where its picture ends.
 
 ## Other rules
 - The request names its region and use, and the service believes it. A site that has to enforce a region sets it in front of the service.
@@ -34,5 +34,7 @@ The spec is silent on these. Each says what the service does for now.
 - `/upcoming` covers released records only. It leaves out a change that another layer or permission hides, and counts a drop to a smaller size as an expiration. An event's date is the first day of the new state, so the list starts with tomorrow's. It includes those on the `through` day.
 - An officer may approve their own draft.
 - A new image replaces the photograph's image with the same longer side, and renaming or removing a photograph drops its images from the draft.
+- Any JPEG in a JPEG's Exif data counts as a thumbnail, including a preview in the camera maker's notes.
+- A JPEG is also refused if it has a second frame, raises its height after a scan, or has stray bytes between its segments, and a PNG if its IEND chunk isn't empty. Each could hide a larger picture.
 - An upload names no revision, and a retry is a new upload, even with an `idempotency-key`. So a late retry replaces a newer image of that size in the draft.
 - Limits: 160 KiB for a record as the service sends it back, 1 MiB for the request that saves it, 50 photographs, 50 captions, 20 layers for the object and for each part, 20 permissions for a layer, 50 periods for a region, 10 images for a photograph, and 50 MB for an image.

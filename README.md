@@ -50,6 +50,21 @@ protection has ended, and until then, whatever one of its permissions does.
 | A permission's `lasts` | `"indefinitely"` or `{"through": DATE}`, which includes that day |
 | A period | A `kind`, and `years` `after` its `death`, `creation` or `publication`. It's for works with named authors, unless it's `anonymous` |
 
+## Images
+A PNG or a JPEG is sent byte for byte as it was uploaded, so its copyright notices survive. An upload
+that's refused for one of these reasons gets 415, and leaves the draft as it was.
+
+| `error` | The file |
+|-|-|
+| `cut_short` | stops before its picture's end: a PNG's whole IEND chunk, or a JPEG's own end marker after its picture data |
+| `trailing_bytes` | has any byte after that end |
+| `large_thumbnail` | is a JPEG whose Exif data holds a JPEG with a greater longer side than its own |
+| `bad_type` | isn't laid out as a PNG, or as a baseline, extended or progressive JPEG |
+
+Other metadata is sent unread, so it could still hold a larger picture. Pixels and checksums aren't
+read, so damage to them isn't noticed. Files that were uploaded before these checks were added weren't
+checked, and are still sent.
+
 ## Routes
 Each role may also use the routes above it. The paged lists (`/collection`, `/records` and
 `/upcoming`) take `limit`, and `from` with the previous page's `next`.
@@ -99,7 +114,8 @@ Proved of the stored data, taking the store's own code on trust:
 Checked on every write, and tested: only an officer sets periods or approves a release.
 
 Only tested:
-- Reading dates from text, measuring image files, dropping a credit's invisible marks and spelling out
+- Measuring image files, and refusing those that are cut short, go on or have a larger thumbnail.
+- Reading dates from text, dropping a credit's invisible marks and spelling out
   its ligatures, and how the Unicode library treats spaces, capitals and accents.
 - That the handlers pass on the request and today's date, and send what was decided, as JSON or the
   file's bytes, with no caching. That `/upcoming` covers a year unless it's told otherwise.

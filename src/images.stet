@@ -34,8 +34,10 @@ pub fn add_routes(edit router: http.Router<Text>) {
 
 // It replaces any image of the same size, so a request that's sent twice leaves one file.
 fn upload(cataloger: Cataloger, id: Str, name: Code, body: http.Body) -> Response {
-  picture =
-    pictures.measure(body.bytes) else fail error.new(415, "send a PNG or a JPEG", code: "bad_type")
+  picture = pictures.measure(body.bytes) catch flaw {
+    fail error.new(415, "{flaw.message}", code: "{flaw}")
+  }
+
   by = rules.caller(cataloger)
   attachments.create_many(
     by,

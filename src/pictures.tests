@@ -1,9 +1,12 @@
 import codec
 import ./sample_files { chunk, exif, frame, jpeg, jpeg_of, png, real_jpeg, real_png, scan, segment }
 
-fn measure_hex(hex: Str) -> Picture? {
+fn measure_hex(hex: Str) -> Picture {
   measure(codec.from_hex(hex.replace(" ", "")) else panic("that isn't hex"))
 }
+
+// What follows a frame's size: its components, a scan and the end marker.
+const rest: Str = "03 011100 021100 031100 ffda 0008 01 0100 003f00 2a ffd9"
 
 const large_jpeg = Picture { format: :jpeg, width: 3000, height: 2000 }
 
@@ -14,20 +17,78 @@ test "whole files from a real encoder are measured" {
 
 test "a PNG is measured by its header" {
   expect measure(png(600, 800)) == Picture { format: :png, width: 600, height: 800 }
-  expect measure(png(each(0, 1_000_001, 0xffff_ffff), 800)) is none
-  expect measure(png(600, 800)[..each(0..24)]) is none
+  expect measure(png(each(0, 1_000_001, 0xffff_ffff), 800)) fails :bad_type
+  expect measure(png(600, 800)[..each(0..8)]) fails :bad_type
+  expect measure(png(600, 800)[..each(8..24)]) fails :cut_short
 }
 
 test "a JPEG is measured by its own frame, and not by its thumbnail's" {
-  expect measure_hex("ffd8 ffc0 0011 08 07d0 0bb8") == large_jpeg
+  expect measure_hex("ffd8 ffc0 0011 08 07d0 0bb8 {rest}") == large_jpeg
   thumbnail = "ffe1 000d ffd8 ffc0 0011 08 0010 0010"
-  expect measure_hex("ffd8 {thumbnail} ff ffc2 0011 08 07d0 0bb8") == large_jpeg
+  expect measure_hex("ffd8 {thumbnail} ff ffc2 0011 08 07d0 0bb8 {rest}") == large_jpeg
 }
 
 test "a JPEG whose first frame may not give its size is refused" {
-  expect measure_hex("ffd8 ffc0 0011 08 0000 0bb8") is none            // Its height comes later.
-  expect measure_hex("ffd8 ffde 0002 ffc0 0011 08 0010 0010") is none  // Larger frames follow.
-  expect measure_hex(each("ffd8", "ffd8 ffe0 0000", "ffd8 ffe0 ffff", "ffd8 ffd9")) is none
+  // Its height comes later.
+  expect measure_hex("ffd8 ffc0 0011 08 0000 0bb8 {rest}") fails :bad_type
+
+  // Larger frames follow.
+  expect measure_hex("ffd8 ffde 0002 ffc0 0011 08 0010 0010 {rest}") fails :bad_type
+  expect measure_hex("ffd8 ffe0 0000") fails :bad_type
+  expect measure_hex(each("ffd8", "ffd8 ffe0 ffff", "ffd8 ffd9")) fails :cut_short
+}
+
+test "a JPEG's end marker counts only after its picture data" {
+  expect measure(jpeg_of([frame(8, 8)])) fails :cut_short
+  expect measure(jpeg_of([frame(8, 8), scan([])])) fails :cut_short
+  expect measure(jpeg_of([frame(8, 8), scan([0xff])])) fails :cut_short
+}
+
+test "a JPEG can't grow after its first scan, or end with another's end marker" {
+  start = frame(8, 8) + scan("pixels")
+  expect measure(jpeg_of([start, frame(3000, 2000), scan("pixels")])) fails :bad_type
+  expect measure(jpeg_of([start, segment(0xdc, [0, 9])])) fails :bad_type
+  expect measure(jpeg_of([start, segment(0xdc, [0, 8])])).height == 8
+  expect measure(concat([real_jpeg[..real_jpeg.size - 2], jpeg(3000, 2000)])) fails :cut_short
+}
+
+test "a PNG's end chunk can't hold a picture" {
+  file = concat([real_png[..real_png.size - 12], chunk("IEND", png(3000, 2000))])
+  expect measure(file) fails :trailing_bytes
+}
+
+fn bare_exif(contents: [u8]) -> List<u8> { segment(0xe1, concat(["Exif", [0, 0], contents])) }
+
+test "a larger thumbnail is found wherever the Exif data holds it" {
+  large = jpeg(8, 101)
+  var hiding_places: List<List<u8>> = [
+    exif(real_jpeg),
+    bare_exif(concat(["a maker's note", large])),
+    exif(jpeg(8, 8) + large),
+    exif(jpeg(8, 8, exif(large))),
+    exif(jpeg(8, 101, concat([[0xff], exif(jpeg(8, 8))]))),
+    exif(large[..large.size - 2]),
+    exif(jpeg_of([frame(8, 101, 0xc9), scan("pixels")])),
+  ]
+  for at in 0..large.size {
+    hiding_places.push(bare_exif(large[..at]) + bare_exif(large[at..]))
+  }
+
+  for segments in hiding_places {
+    expect measure(jpeg(100, 8, segments)) fails :large_thumbnail
+  }
+}
+
+test "Exif data that only resembles a thumbnail is accepted" {
+  lookalikes: List<List<u8>> = [
+    frame(3000, 2000),
+    [0xff, 0xd8],
+    // -40, -64, -63 and so on
+    [0xff, 0xd8, 0xff, 0xc0, 0xff, 0xc1, 0xff, 0xc2, 0xff, 0xc3, 0xff, 0xc4],
+  ]
+  for contents in lookalikes {
+    expect measure(jpeg(100, 8, bare_exif(contents))).width == 100
+  }
 }
 
 // ## Generated files
@@ -52,11 +113,13 @@ fn Contents.encode(self) -> List<u8> {
 // It's accepted as it is, but not with anything taken off its end or added there.
 fn expect_exact_end(file: [u8], picture: Picture, tail: Contents) {
   expect measure(file) == picture
-  for size in 0..file.size { expect measure(file[..size]) is none }
+  signature_size = if picture.format is :png { 8 } else { 2 }
+  for size in 0..signature_size { expect measure(file[..size]) fails :bad_type }
+  for size in signature_size..file.size { expect measure(file[..size]) fails :cut_short }
 
   tails: List<List<u8>> = [[0], [0xff], file, tail.encode()]
   for extra in tails {
-    if not extra.is_empty() { expect measure(concat([file, extra])) is none }
+    if not extra.is_empty() { expect measure(concat([file, extra])) fails :trailing_bytes }
   }
 }
 
@@ -159,7 +222,11 @@ test "any JPEG has to be as long as its largest thumbnail, on either side" (draw
       Jpeg { ..drawn, width: side, height: 1 },
       Jpeg { ..drawn, width: 1, height: side },
     ] {
-      expect (measure(plan.encode()) is none) == (side < needed)
+      if side < needed {
+        expect measure(plan.encode()) fails :large_thumbnail
+      } else {
+        expect measure(plan.encode()).longer_side() == side
+      }
     }
   }
 }

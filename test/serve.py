@@ -91,6 +91,18 @@ def png(size):
     return head + chunk(b"IDAT", bytes(size - len(head) - 24)) + chunk(b"IEND", b"")
 
 
+def slowest_jpegs(size):
+    """Each is filled with one of the things that take the longest to check."""
+    def segment(marker, contents):
+        return struct.pack(">BBH", 0xFF, marker, len(contents) + 2) + contents
+
+    head = b"\xff\xd8" + segment(0xC0, struct.pack(">BHH4B", 8, 6000, 8000, 1, 1, 0x11, 0))
+    head += segment(0xDA, bytes([1, 1, 0, 0, 63, 0])) + b"pixels"
+    nested_headers = segment(0xE1, b"Exif\0\0" + segment(0xFE, b"\xff\xd8") * 10_000)
+    for filler in [b"\xff", b"\xff\0", segment(0xFE, b""), segment(0xE1, b"Exif\0\0\xff"), nested_headers]:
+        yield head + filler * ((size - len(head) - 2) // len(filler)) + b"\xff\xd9"
+
+
 server = start()
 try:
     token = call("POST", "/login", ADMIN)["token"]
@@ -102,6 +114,8 @@ try:
     path, purpose, image = f"/records/{record_id}", "region=r0&use=display", png(50_000_000)
     call("POST", f"{path}/photographs/p0/images", image, token, 201)
     call("PUT", f"{path}/release", {"revision": 2}, token)
+    for jpeg in slowest_jpegs(50_000_000):
+        call("POST", f"{path}/photographs/p1/images", jpeg, token, 201)
 
     server.kill()
     server.wait()
