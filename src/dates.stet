@@ -48,3 +48,16 @@ fn read_period(text: Str) -> (Date, Date)? {
     try Date.parse("{digits.pad_end(4, '9')}-12-31"),
   )
 }
+
+// **Neither meaning of YYYY-MM is left out.** It covers the month, and the years from YYYY to a
+// later one in the same hundred that ends in MM. It covers no other day.
+pub proof fn covers_month_and_years(text: Str, typed: time.YearMonth, day: Date) {
+  require time.YearMonth.parse(text) == some(typed)
+
+  spec is_in_month = day.year == typed.year and day.month == typed.month
+  spec is_in_years = typed.month > typed.year % 100
+    and day.year / 100 == typed.year / 100
+    and typed.year % 100 <= day.year % 100 <= typed.month
+  claim UncertainDate.read(text) is some(date)
+    and date.could_be(day) == (is_in_month or is_in_years)
+}

@@ -1,4 +1,4 @@
-import ./samples { about, layer, occasion, permission }
+import ./samples { about, layer, occasion, on, permission }
 
 fn allowed(take permissions: List<Permission>, day: Str) -> Allowance {
   allowance([layer("1990", permissions)], occasion(day))
@@ -36,4 +36,32 @@ test "a region from one permission and a use from another don't add up" {
   wrong_use = Permission { ..base, regions: :only(["eu"]), uses: [:education] }
   expect allowed([wrong_region, wrong_use], "2027-03-01") == :nothing
   expect allowed([Permission { ..base, regions: :only(["us", "eu"]) }], "2027-03-01") == :any_size
+}
+
+// The date is an author's death, a permission's start, and a permission's end.
+fn layers_dated(date: Str) -> List<Layer> {
+  lasting = Permission { ..permission(:any_size, "9999"), starts: about("0000") }
+  [
+    layer(date),
+    layer("unknown", [Permission { ..lasting, starts: about(date) }]),
+    layer("unknown", [Permission { ..lasting, lasts: :through(about(date)) }]),
+  ]
+}
+
+test "a date that's a month or a range allows just what both of those would" {
+  for first in 2000..2012 {
+    for last in first + 1..=2012 {
+      typed = "{first}-{(last - 2000).zero_pad(2)}"
+      (as_month, as_years) = (layers_dated("{typed}..{typed}"), layers_dated("{first}..{last}"))
+      for at, dated in layers_dated(typed) {
+        for year in 1999..=2083 {
+          for day in ["01-01", "01-02", "12-30", "12-31"] {
+            then = occasion("{year}-{day}")
+            expect dated.allowance(then)
+              == as_month[at].allowance(then).narrowed_by(as_years[at].allowance(then))
+          }
+        }
+      }
+    }
+  }
 }
