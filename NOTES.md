@@ -3,11 +3,10 @@
 ## Open questions
 The spec is silent on these. Each says what the service does for now.
 - **Are "Weiß" and "Weiss" one credit?** They may be two people, so both appear. The price is that "WEISS" isn't taken for "Weiß" in capitals. "IŞIK" and "Işık", Greek capitals without their accents, "©Tate" and "© Tate", and straight and curly apostrophes are two credits too. The alternative is a list of credits that catalogers pick from.
-- **Is "1908-12" a month, or 1908 to 1912?** It's December 1908. If the cataloger meant the range, which is written `1908..1912`, the work opens four years early. The alternative is to refuse every month that could be a range, such as "2005-06".
 
 ## Rules that must always hold
 1. Nothing is shown unless every layer in it permits that use, in that region, at that size.
-2. However an uncertain date turns out, no work was shown too early or for too long.
+2. However an uncertain date turns out, no work was shown too early or for too long. That includes whether "1905-07" meant a month or a range.
 3. When a permission expires, access stops at once.
 4. Each required credit appears exactly once.
 5. Visitors get only what a rights officer approved, and only an officer sets the protection periods.

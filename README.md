@@ -50,6 +50,13 @@ protection has ended, and until then, whatever one of its permissions does.
 | A permission's `lasts` | `"indefinitely"` or `{"through": DATE}`, which includes that day |
 | A period | A `kind`, and `years` `after` its `death`, `creation` or `publication`. It's for works with named authors, unless it's `anonymous` |
 
+A date that's just `YYYY-MM`, with `MM` from 01 to 12 and greater than the year's last two digits, could
+be a month or a range of years, so it covers both. `1905-07` means what `1905..1907` does, for a work
+or a permission, whenever it was stored, and is sent back as it was typed.
+- For July 1905, write `1905-07..1905-07`. A month on either side of `..` is only a month.
+- Any other `YYYY-MM` is only a month too. So `1899-01` is January 1899, and not `1899..1901`, and
+  `1920-25` is refused.
+
 ## Images
 A PNG or a JPEG is sent byte for byte as it was uploaded, so its copyright notices survive. An upload
 that's refused for one of these reasons gets 415, and leaves the draft as it was.
@@ -94,6 +101,8 @@ Proved of what a visitor gets, for any record, periods, region, use and day:
   permitted. Both go by the image's recorded width and height.
 - A work counts as protected if any reading of its dates leaves it so. A permission counts only if
   it's in force on every reading, so an expired one allows nothing.
+- A date that's just `YYYY-MM` is read as every day of its month and of any range of years that it
+  could mean by the rule above, and no others. That trusts the time library to find its two numbers.
 - Each credit that's due for the listed parts appears exactly once, and no other does. Two lines are
   one credit only if they match word for word, as the Unicode library compares words, once invisible
   marks are dropped and ligatures are spelled out.
@@ -115,7 +124,7 @@ Checked on every write, and tested: only an officer sets periods or approves a r
 
 Only tested:
 - Measuring image files, and refusing those that are cut short, go on or have a larger thumbnail.
-- Reading dates from text, dropping a credit's invisible marks and spelling out
+- Reading other dates from text, dropping a credit's invisible marks and spelling out
   its ligatures, and how the Unicode library treats spaces, capitals and accents.
 - That the handlers pass on the request and today's date, and send what was decided, as JSON or the
   file's bytes, with no caching. That `/upcoming` covers a year unless it's told otherwise.

@@ -4,13 +4,31 @@ import time { Date }
 const first_day = Date { year: 0, month: 1, day: 1 }
 const last_day = Date { year: 9999, month: 12, day: 31 }
 
-// A day somewhere from `earliest` to `latest`. A side that's left open reaches the calendar's end.
-pub type UncertainDate { written: Text, pub readonly earliest: Date, pub readonly latest: Date }
-  claim @earliest <= @latest
+// A day somewhere from `earliest()` to `latest()`. An open side reaches the calendar's end.
+// A saved date has to read back with the same fields, so `first` and `last` take YYYY-MM for just a
+// month. The two methods add the years that it could also mean.
+pub type UncertainDate { written: Text, first: Date, last: Date }
+  claim @first <= @last
 
-pub const unknown = UncertainDate { written: "unknown", earliest: first_day, latest: last_day }
+pub const unknown = UncertainDate { written: "unknown", first: first_day, last: last_day }
 
-pub spec fn UncertainDate.could_be(self, day: Date) -> Bool { @earliest <= day <= @latest }
+pub fn UncertainDate.earliest(self) -> Date {
+  if @short_range_end() is none { @first } else { Date { year: @first.year, month: 1, day: 1 } }
+}
+
+pub fn UncertainDate.latest(self) -> Date {
+  if @short_range_end() is some(year) { Date { year, month: 12, day: 31 } } else { @last }
+}
+
+// Catalogers write 1905-07 both for July 1905 and for 1905 to 1907. Returns the last year of such a
+// range, or none if the date can't be one.
+fn UncertainDate.short_range_end(self) -> time.Year? {
+  if @written.size != "YYYY-MM".size { return none }  // No other form has that length.
+  year = @last.year / 100 * 100 + @last.month
+  if year > @last.year { year } else { none }
+}
+
+pub spec fn UncertainDate.could_be(self, day: Date) -> Bool { @earliest() <= day <= @latest() }
 
 pub UncertainDate is Shown {
   fn text(self) -> Text { @written }
@@ -20,9 +38,9 @@ pub UncertainDate is FromText {
   misfit = "must be a date such as 1923-05-17, 1923-05, 1923, 192X, 1920..1935, ..1935 or unknown"
 
   fn read(text: Str) -> UncertainDate? {
-    (earliest, latest) = try read_range(text)
-    if earliest > latest { return none }
-    UncertainDate { written: text, earliest, latest }
+    (first, last) = try read_range(text)
+    if first > last { return none }
+    UncertainDate { written: text, first, last }
   }
 }
 

@@ -1,7 +1,7 @@
 fn range(text: Str) -> Text {
   date = UncertainDate.read(text) else return "refused"
   expect "{date}" == text
-  "{date.earliest} {date.latest}"
+  "{date.earliest()} {date.latest()}"
 }
 
 test "each way of writing a date covers every day that it could mean" {
@@ -15,6 +15,18 @@ test "each way of writing a date covers every day that it could mean" {
   expect range("..0079") == "0000-01-01 0079-12-31"
   expect range("1920..") == "1920-01-01 9999-12-31"
   expect range("unknown") == "0000-01-01 9999-12-31"
+}
+
+test "a month that could be a later year in the same hundred covers those years, if it's alone" {
+  expect range("1905-07") == range("1905..1907")
+  expect range("1900-01") == "1900-01-01 1901-12-31"
+  expect range("1911-12") == "1911-01-01 1912-12-31"
+  expect range("1905-05") == "1905-05-01 1905-05-31"
+  expect range("1899-01") == "1899-01-01 1899-01-31"
+  expect range("1905-07..1905-07") == "1905-07-01 1905-07-31"
+  expect range("1905-07..") == "1905-07-01 9999-12-31"
+  expect range("..1905-07") == "0000-01-01 1905-07-31"
+  expect range(each("1920-25", "1905-13", "1999-00", "1905-7")) == "refused"
 }
 
 test "a date that would take a guess is refused" {
@@ -36,13 +48,19 @@ fn ways_to_write(day: Date) -> List<Text> {
 
 fn read(text: Str) -> UncertainDate { UncertainDate.read(text) else panic("that isn't a date") }
 
+// By itself, a month could be a range of years too.
+fn read_one_period(text: Str) -> UncertainDate {
+  could_be_years = text.size == 7 and text[5..] > text[2..4]
+  if could_be_years { read("{text}..{text}") } else { read(text) }
+}
+
 // A date could mean the days that begin with its digits.
 test "a date covers all of the days that it could mean, and no more" (day: Date) {
   for text in ways_to_write(day) {
-    (date, digits) = (read(text), text.replace("X", ""))
-    expect date.earliest <= day <= date.latest
-    expect "{date.earliest}".starts_with(digits) and "{date.latest}".starts_with(digits)
-    for beyond in [date.earliest.plus_days(-1), date.latest.plus_days(1)] {
+    (date, digits) = (read_one_period(text), text.replace("X", ""))
+    expect date.earliest() <= day <= date.latest()
+    expect "{date.earliest()}".starts_with(digits) and "{date.latest()}".starts_with(digits)
+    for beyond in [date.earliest().plus_days(-1), date.latest().plus_days(1)] {
       expect beyond is not some(outside) or not "{outside}".starts_with(digits)
     }
   }
@@ -52,9 +70,10 @@ test "a range reaches the far side of each of its ends" (one: Date, other: Date)
   (first, last) = if one <= other { (one, other) } else { (other, one) }
   for start in ways_to_write(first) {
     for end in ways_to_write(last) {
-      expect range("{start}..{end}") == "{read(start).earliest} {read(end).latest}"
-      expect range("{start}..") == "{read(start).earliest} 9999-12-31"
-      expect range("..{end}") == "0000-01-01 {read(end).latest}"
+      expect range("{start}..{end}")
+        == "{read_one_period(start).earliest()} {read_one_period(end).latest()}"
+      expect range("{start}..") == "{read_one_period(start).earliest()} 9999-12-31"
+      expect range("..{end}") == "0000-01-01 {read_one_period(end).latest()}"
     }
   }
 }

@@ -34,7 +34,7 @@ pub data Permission {
   credit: Line? = none,
 }
   where not uses.is_empty() and size is not :nothing, "a permission has to allow something",
-    lasts is not :through(end) or starts.earliest <= end.latest, "it ends before it starts"
+    lasts is not :through(end) or starts.earliest() <= end.latest(), "it ends before it starts"
 
 // One work in which someone may have rights, and the permissions that they've given.
 pub data Layer { name: Line, work: Work, credit: Line? = none, permissions: List<Permission> = [] }
@@ -105,8 +105,8 @@ pub fn Permission.covers(self, occasion: Occasion) -> Bool {
     :only(codes) => codes.any(code => code == occasion.region)
   }
 
-  has_ended = @lasts is :through(end) and end.earliest < occasion.day
-  is_in_region and @uses.has(occasion.use) and @starts.latest <= occasion.day and not has_ended
+  has_ended = @lasts is :through(end) and end.earliest() < occasion.day
+  is_in_region and @uses.has(occasion.use) and @starts.latest() <= occasion.day and not has_ended
 }
 
 pub fn Allowance.admits(self, pixels: Pixels) -> Bool {

@@ -217,8 +217,8 @@ spec fn turns_only_on(turns: [Date], permission: Permission, occasion: Occasion)
 fn edges(permission: Permission, occasion: Occasion) -> List<Date> {
   claim turns_only_on(result, permission, occasion)
 
-  first = permission.starts.latest
-  if permission.lasts is :through(end) and end.earliest.plus_days(1) is some(over) {
+  first = permission.starts.latest()
+  if permission.lasts is :through(end) and end.earliest().plus_days(1) is some(over) {
     [first, over]
   } else {
     [first]
