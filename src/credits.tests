@@ -28,6 +28,12 @@ test "credits that could be for different people or works stay apart" {
     ["Li Li Wang", "Li Wang"],
     ["© 2019 City Museum", "© 2020 City Museum"],
     ["© City Museum", "City Museum"],
+    ["the artist's estate", "the artists' estate"],
+    ["Tate", "© Tate"],
+    ["De Vries", "Devries"],
+    ["Weiß", "Weiss"],
+    ["IŞIK", "Işık"],
+    ["ΑΘΗΝΑ", "Αθήνα"],
     ["Lind, Roy", "Lind Roy"],
     ["東京国立博物館", "京都国立博物館"],
     ["葛城", "葛\u{e0100}城"],     // The selector picks another form of the name's first character.

@@ -8,8 +8,10 @@ import server/access_test { Customer }
 import server/request_search
 import server/scenarios { TestClient, anonymous, kill, move_clock, start, wait }
 import server/two_worlds
+import ./record { Record }
+import ./rights { Layer }
 import ./sample_files { chunk, exif, jpeg, png, real_jpeg, real_png }
-import ./samples { loan, vase }
+import ./samples { layer, loan, vase }
 import ./scenes {
   account, approve, draft, europe, hire, log_in, poster, release, revised, upload, visit,
 }
@@ -273,6 +275,22 @@ test "a visitor gets the parts that their region and use allow, with their credi
     expect visit(id, use: "commercial").status() == 404
     expect visit(id, region: "mars").text_at("error") == "unknown_region"
     expect anonymous().get("/collection/{id}?region=eu").status() == 400
+  })
+}
+
+test "a visitor gets a typed credit or its pasted twin, whichever comes first" {
+  with_server(() => {
+    lines: List<Text> = [
+      "Courtesy of the artist's estate",
+      "Courtesy of the artist’s estate",
+      "Photo©Tate",
+      "Photo © Tate",
+      "“Harbor”",
+      `"Harbor"`,
+    ]
+    object = lines.map(line => Layer { ..layer("1900"), credit: line })
+    id = release(json.encode(Record { ..vase(), object }))
+    expect json.decode<List<Text>>(visit(id).json_at("credits")) == [lines[0], lines[2], lines[4]]
   })
 }
 
