@@ -56,9 +56,12 @@ table Sign | typed: [Str; 3] {
   two      | ["2", "2", "2"]
   squared  | ["²", "²", "²"]
   hyphen   | ["-", "-", "-"]
+  single   | ["'", "‘", "’"]
+  double   | [`"`, "“", "”"]
 }
 
-type Word = List<Sign> where 1 <= it.size <= 3
+type Signs = List<Sign> where 1 <= it.size <= 3
+type Word = signs(Signs) | copyright
 type Credit = List<Word> where 1 <= it.size <= 3
 
 // Marks that come along with pasted text, and that a reader doesn't see.
@@ -79,9 +82,14 @@ fn stray_mark() -> Str {
 
 fn type_out(credit: Credit) -> Text {
   var line = stray_mark() + sim.one_of(["", " "])
-  for word in credit {
-    for sign in word { line.add(sim.one_of(sign.typed) + stray_mark()) }
+  for at, word in credit {
+    match word {
+      :signs(signs) => for sign in signs { line.add(sim.one_of(sign.typed) + stray_mark()) }
+      :copyright => line.add("©" + stray_mark())
+    }
 
+    is_space_optional = word is :copyright or credit.get(at + 1) is some(:copyright)
+    if is_space_optional and sim.one_of([true, false]) { continue }
     line.add(sim.one_of([" ", "  ", "\n", "\u{a0}"]))
   }
 
@@ -114,6 +122,22 @@ test "no character that a reader can see is ignored" {
       lines: List<Text> = ["a", "a{sign}"]
       expect once_each(lines) == lines
     }
+  }
+}
+
+fn is_one_credit(one: Str, other: Str) -> Bool {
+  lines: List<Text> = [one, other]
+  once_each(lines).size == 1
+}
+
+test "only the curly quotes count as straight ones, and only © makes the space beside it optional" {
+  for code in 0..0x2_0000 {
+    sign = Char.of(u32(code)) else continue
+    if sign.is_space() or unicode.is_default_ignorable(sign) { continue }
+    expect is_one_credit("{sign}", "'") == "'‘’".contains("{sign}")
+    expect is_one_credit("{sign}", `"`) == `"“”`.contains("{sign}")
+    expect is_one_credit("a{sign}", "a {sign}") == (sign == '©')
+    expect is_one_credit("{sign}a", "{sign} a") == (sign == '©')
   }
 }
 
