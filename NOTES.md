@@ -1,14 +1,13 @@
 # Notes
 
 ## Open questions
-The spec is silent on these. Each says what the service does for now.
-- **Are "Weiß" and "Weiss" one credit?** They may be two people, so both appear. The price is that "WEISS" isn't taken for "Weiß" in capitals. "IŞIK" and "Işık", Greek capitals without their accents, "©Tate" and "© Tate", and straight and curly apostrophes are two credits too. The alternative is a list of credits that catalogers pick from.
+None.
 
 ## Rules that must always hold
 1. Nothing is shown unless every layer in it permits that use, in that region, at that size.
 2. However an uncertain date turns out, no work was shown too early or for too long. That includes whether "1905-07" meant a month or a range.
 3. When a permission expires, access stops at once.
-4. Each required credit appears exactly once.
+4. Each required credit appears exactly once, and none is lost in another.
 5. Visitors get only what a rights officer approved, and only an officer sets the protection periods.
 6. No opening or expiration takes the staff by surprise.
 7. Nothing that a visitor is sent, even a refusal, depends on a draft or on what's withheld from them.
@@ -29,7 +28,6 @@ The spec is silent on these. Each says what the service does for now.
 - A record's title is shown when any of its parts is. A record with nothing to show gets the same 404 as one that doesn't exist.
 - A permitted photograph is listed, with its size and credits, even if none of its image files is small enough.
 - A layer's own credit is due even after its protection ends. Each permission in force for the region and use is credited while the work is protected.
-- Credits are one credit if they differ only in capitals, the amount of space between words, how an accent was typed, a ligature such as "ﬁ", or an invisible mark that leaves the letters as they are, such as a soft hyphen.
 - `/upcoming` covers released records only. It leaves out a change that another layer or permission hides, and counts a drop to a smaller size as an expiration. An event's date is the first day of the new state, so the list starts with tomorrow's. It includes those on the `through` day.
 - An officer may approve their own draft.
 - A new image replaces the photograph's image with the same longer side, and renaming or removing a photograph drops its images from the draft.

@@ -57,6 +57,15 @@ or a permission, whenever it was stored, and is sent back as it was typed.
 - Any other `YYYY-MM` is only a month too. So `1899-01` is January 1899, and not `1899..1901`, and
   `1920-25` is refused.
 
+## Credits
+Two lines are one credit if they differ only in capitals, the amount of space between words, space
+beside ©, straight or curly quotes (‘ and ’ for ', “ and ” for "), how an accent was typed, a ligature
+such as "ﬁ", or an invisible mark that leaves the letters as they are, such as a soft hyphen. The first
+spelling among what's shown is sent, as it was typed.
+
+Nothing else is evened out. "Weiß" and "Weiss" or "WEISS" are two credits, and so are the Turkish "Işık"
+and "IŞIK", and a Greek name and its capitals without their accents.
+
 ## Images
 A PNG or a JPEG is sent byte for byte as it was uploaded, so its copyright notices survive. An upload
 that's refused for one of these reasons gets 415, and leaves the draft as it was.
@@ -105,7 +114,7 @@ Proved of what a visitor gets, for any record, periods, region, use and day:
   could mean by the rule above, and no others. That trusts the time library to find its two numbers.
 - Each credit that's due for the listed parts appears exactly once, and no other does. Two lines are
   one credit only if they match word for word, as the Unicode library compares words, once invisible
-  marks are dropped and ligatures are spelled out.
+  marks are dropped, ligatures are spelled out, quotes are straightened and © is made a word.
 - Withheld photographs, captions and images make no difference to the record or the image that's
   picked, even in the order or the spelling of the credits.
 
@@ -124,8 +133,8 @@ Checked on every write, and tested: only an officer sets periods or approves a r
 
 Only tested:
 - Measuring image files, and refusing those that are cut short, go on or have a larger thumbnail.
-- Reading other dates from text, dropping a credit's invisible marks and spelling out
-  its ligatures, and how the Unicode library treats spaces, capitals and accents.
+- Reading other dates from text, evening out a credit's invisible marks, ligatures, quotes and ©, and
+  how the Unicode library treats spaces, capitals and accents.
 - That the handlers pass on the request and today's date, and send what was decided, as JSON or the
   file's bytes, with no caching. That `/upcoming` covers a year unless it's told otherwise.
 - That the collection's pages have each permitted record as it's shown by itself, and give no sign of

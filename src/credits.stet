@@ -37,19 +37,22 @@ fn due_for_layer(layer: Layer, occasion: Occasion) -> List<Text> {
 }
 
 // Two lines are the same credit if they differ only in capitals, spacing, stray marks or how a
-// letter was typed. `unicode.name_key` won't do, since it makes one name of Weiß and Weiss.
+// sign was typed. `unicode.name_key` won't do, since it makes one name of Weiß and Weiss.
 pub fn key(line: Str) -> List<Text> {
   unicode.words(plain(line)).map(word => unicode.fold_simple(unicode.nfd(word)))
 }
 
-// The line without its stray marks, and with each ligature spelled out.
+// The line without its stray marks, and with each ligature spelled out, each quote straight, and
+// each © a word by itself.
 fn plain(line: Str) -> Text {
   var letters = ""
   for sign in line.chars {
-    if sign is 'ﬀ'..='ﬆ' {
-      letters.add(unicode.nfkd("{sign}"))
-    } else if not is_stray_mark(sign) {
-      letters.push_char(sign)
+    match sign {
+      'ﬀ'..='ﬆ' => letters.add(unicode.nfkd("{sign}"))
+      '‘' | '’' => letters.add("'")
+      '“' | '”' => letters.add(`"`)
+      '©' => letters.add(" © ")
+      else => if not is_stray_mark(sign) { letters.push_char(sign) }
     }
   }
 
