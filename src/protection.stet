@@ -103,6 +103,7 @@ fn Work.last_protected_year(self, periods: [Period]) -> Int {
   longest else last_year
 }
 
+// Periods count whole years, so any death in the last of those will do.
 fn Work.last_death(self) -> Date? {
   claim (result is none) == (@authors.size == 0)
   claim if result is some(last) {
@@ -111,5 +112,5 @@ fn Work.last_death(self) -> Date? {
     }
   }
 
-  @authors.max_by(author => author.died.latest())?.died.latest()
+  @authors.max_by(author => author.died.latest().year)?.died.latest()
 }
