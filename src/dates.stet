@@ -13,6 +13,8 @@ pub type UncertainDate { written: Text, first: Date, last: Date }
 pub const unknown = UncertainDate { written: "unknown", first: first_day, last: last_day }
 
 pub fn UncertainDate.earliest(self) -> Date {
+  claim result <= @latest()
+
   if @short_range_end() is none { @first } else { Date { year: @first.year, month: 1, day: 1 } }
 }
 
