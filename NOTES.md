@@ -8,10 +8,13 @@ None.
 2. However an uncertain date turns out, no work was shown too early or for too long. That includes whether "1905-07" meant a month or a range.
 3. When a permission expires, access stops at once.
 4. Each required credit appears exactly once, and none is lost in another.
-5. Visitors get only what a rights officer approved, and only an officer sets the protection periods.
+5. Visitors get only what a rights officer approved, and only an officer sets the protection periods, saves or deletes an agreement, or lifts its suspension.
 6. No opening or expiration takes the staff by surprise.
 7. Nothing that a visitor is sent, even a refusal, depends on a draft or on what's withheld from them.
 8. An accepted file ends exactly where its picture ends.
+9. Every record follows its agreements as they stand now. None is ever shown under terms that were replaced or are suspended.
+10. No draft or release ever names an agreement that doesn't exist.
+11. Nothing that a cataloger does shows visitors a withheld part, or a larger size.
 
 ## Other rules
 - The request names its region and use, and the service believes it. A site that has to enforce a region sets it in front of the service.
@@ -29,9 +32,13 @@ None.
 - A permitted photograph is listed, with its size and credits, even if none of its image files is small enough.
 - A layer's own credit is due even after its protection ends. Each permission in force for the region and use is credited while the work is protected.
 - `/upcoming` covers released records only. It leaves out a change that another layer or permission hides, and counts a drop to a smaller size as an expiration. An event's date is the first day of the new state, so the list starts with tomorrow's. It includes those on the `through` day.
+- Visitors are sent nothing of an agreement but the credits that are due.
+- Deleting an agreement deletes its suspension too. One that's saved under that code later is new, and starts at revision 1.
+- A layer that leaves out `agreements` is sent back without it, and one with an empty list is sent back with that.
+- An event lists an agreement even if one of its permissions ends just as another starts. A permission that can never apply neither starts nor ends.
 - An officer may approve their own draft.
 - A new image replaces the photograph's image with the same longer side, and renaming or removing a photograph drops its images from the draft.
 - Any JPEG in a JPEG's Exif data counts as a thumbnail, including a preview in the camera maker's notes.
 - A JPEG is also refused if it has a second frame, raises its height after a scan, or has stray bytes between its segments, and a PNG if its IEND chunk isn't empty. Each could hide a larger picture.
 - An upload names no revision, and a retry is a new upload, even with an `idempotency-key`. So a late retry replaces a newer image of that size in the draft.
-- Limits: 160 KiB for a record as the service sends it back, 1 MiB for the request that saves it, 50 photographs, 50 captions, 20 layers for the object and for each part, 20 permissions for a layer, 50 periods for a region, 10 images for a photograph, and 50 MB for an image.
+- Limits: 160 KiB for a record as the service sends it back, 1 MiB for the request that saves it or an agreement, 50 photographs, 50 captions, 20 layers for the object and for each part, 20 permissions for a layer or an agreement, 5 agreements for a layer, 50 periods for a region, 10 images for a photograph, and 50 MB for an image.
