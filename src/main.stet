@@ -14,6 +14,7 @@ import server/members
 import server/saved_state
 import ./access { Role }
 import ./accounts
+import ./agreements
 import ./catalog
 import ./collection
 import ./images
@@ -26,6 +27,7 @@ import ./upcoming
 fn add_routes(edit router: http.Router<Text>) {
   accounts.add_routes(edit router)
   regions.add_routes(edit router)
+  agreements.add_routes(edit router)
   catalog.add_routes(edit router)
   images.add_routes(edit router)
   preview.add_routes(edit router)

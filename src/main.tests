@@ -3,7 +3,6 @@ import error
 import json
 import net
 import tasks
-import time
 import server/access_test { Customer }
 import server/request_search
 import server/scenarios { TestClient, anonymous, kill, move_clock, start, wait }
@@ -13,7 +12,8 @@ import ./rights { Layer }
 import ./sample_files { chunk, exif, jpeg, png, real_jpeg, real_png }
 import ./samples { layer, loan, vase }
 import ./scenes {
-  account, approve, draft, europe, hire, log_in, poster, release, revised, upload, visit,
+  account, approve, draft, europe, hire, lind_permission, log_in, poster, release, revised,
+  save_agreement, set_clock, upload, visit,
 }
 
 with scenarios
@@ -292,12 +292,6 @@ test "a visitor gets a typed credit or its pasted twin, whichever comes first" {
     id = release(json.encode(Record { ..vase(), object }))
     expect json.decode<List<Text>>(visit(id).json_at("credits")) == [lines[0], lines[2], lines[4]]
   })
-}
-
-fn set_clock(to: Str) {
-  moment = time.parse(to) else panic("that isn't a time")
-  move_clock(moment - Clock.now() + 999us)  // It rounds down to a whole millisecond.
-  expect moment <= Clock.now() < moment + 1ms
 }
 
 test "access stops the moment that a permission's last day ends" {
@@ -913,6 +907,7 @@ test "whatever fails, what was acknowledged is kept, and a retry doesn't draft a
 fn set_up_staff(name: Str) -> Customer {
   (ada, officer, cataloger) = (log_in("ada"), hire("{name}-o", "officer"), hire(name, "cataloger"))
   expect officer.put("/regions/eu", europe).status() == 200
+  expect save_agreement(officer, name, 0, [lind_permission]).status() == 200
   password = "\{\"old_password\": \"{name}-p password\", \"new_password\": \"another password\"}"
   expect hire("{name}-p", "cataloger").put("/me/password", password).status() == 200
   id = draft(cataloger, poster)
@@ -927,6 +922,7 @@ fn set_up_staff(name: Str) -> Customer {
     people: [ada, officer, cataloger],
     refused: [
       (cataloger, "PUT DELETE /regions/*"),
+      (cataloger, "PUT DELETE /agreements/:code"),
       (cataloger, "PUT /records/:id/release"),
       (cataloger, "/staff/*"),
       (officer, "/staff/*"),

@@ -1,7 +1,8 @@
 // Helpers for the tests that run the real server on a simulated network, disk and clock. Each scene
 // starts on 2027-03-01, just after 09:00 UTC.
 import json
-import server/scenarios { Reply, TestClient, anonymous, as_user }
+import time
+import server/scenarios { Reply, TestClient, anonymous, as_user, move_clock }
 import ./sample_files
 
 pub const admin_settings: List<Text> = ["ADMIN_NAME=ada", "ADMIN_PASSWORD=ada password"]
@@ -66,4 +67,24 @@ pub fn upload(
 ) -> Reply {
   path = "/records/{id}/photographs/{name}/images"
   cataloger.call_with_bytes("POST", path, sample_files.png(width, height))
+}
+
+pub fn set_clock(to: Str) {
+  moment = time.parse(to) else panic("that isn't a time")
+  move_clock(moment - Clock.now() + 999us)  // It rounds down to a whole millisecond.
+  expect moment <= Clock.now() < moment + 1ms
+}
+
+// The Lind Estate's permission, as the poster has it.
+pub const lind_permission: Str = `
+  {"grantor": "Lind Estate", "regions": {"only": ["eu"]}, "uses": ["display"],
+   "size": {"up_to": 800}, "starts": "2020-01-01", "lasts": {"through": "2029-06-30"},
+   "credit": "Courtesy of the Lind Estate"}
+  `
+
+pub fn save_agreement(officer: TestClient, code: Str, revision: Int, permissions: [Str]) -> Reply {
+  body = `{"name": "A licence", "permissions": [PERMISSIONS], "revision": REVISION}`
+    .replace("PERMISSIONS", permissions.join(","))
+    .replace("REVISION", "{revision}")
+  officer.put("/agreements/{code}", body)
 }

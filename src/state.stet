@@ -4,6 +4,7 @@ import server/attachments
 import server/saved_state { Tx }
 import server/store
 import ./access
+import ./agreement { Agreements }
 import ./names { Code, Line }
 import ./pictures { Picture }
 import ./protection { Period }
@@ -33,6 +34,7 @@ pub type State {
   pub regions: store.Table<Text, Region> = store.Table(),    // by code
   pub drafts: store.Table<Text, Version> = store.Table(),    // by record id
   pub releases: store.Table<Text, Release> = store.Table(),  // by record id
+  pub agreements: Agreements = Agreements {},
 }
 
 pub State is store.Tables
@@ -66,11 +68,15 @@ pub State is saved_state.Stored {
 
   fn rules(before: State, after: State, edit tx: Tx) {
     // A new table won't compile until it's listed here.
-    State { regions, drafts, releases } = after
+    State { regions, drafts, releases, agreements } = after
     is_officer = access.is_officer(tx.role)
 
     officer_sets_periods = regions.all_changes(before.regions, (_, _, _) => is_officer)
     tx.guard_rule("only an officer sets protection periods", officer_sets_periods)
+
+    officer_sets_terms =
+      agreements.terms.all_changes(before.agreements.terms, (_, _, _) => is_officer)
+    tx.guard_rule("only an officer saves or deletes an agreement", officer_sets_terms)
 
     is_numbered = drafts.all_changes(before.drafts, (_, old_draft, new_draft) => {
       new_draft is not some(draft) or draft.revision - 1 == (old_draft?.revision else 0)

@@ -1,6 +1,7 @@
 // These tests break each rule in `State.rules` on purpose. The routes never do, so nothing else
 // would notice if a rule were weakened or removed.
 import ./access { Role }
+import ./agreement { Agreement }
 
 fn is_allowed(before: State, role: Role, make_edit: fn(edit State)) -> Bool {
   var after = copy before, tx = saved_state.fake_tx("someone", Moment.epoch(), role.rank)
@@ -73,4 +74,26 @@ test "a released record stays in the catalog" {
   release(edit released, version(1, "Fossil"))
   expect is_allowed(with_draft(), :cataloger, state => state.drafts.remove("a"))
   expect not is_allowed(released, :officer, state => state.drafts.remove("a"))
+}
+
+fn save_lind(edit state: State, revision: Int) {
+  state.agreements.terms.put("lind", Frozen.of(Agreement {
+    name: "Lind",
+    permissions: [],
+    revision,
+  }))
+}
+
+fn with_lind() -> State {
+  var state = State {}
+  save_lind(edit state, 1)
+  state
+}
+
+test "only an officer saves or deletes an agreement" {
+  role = each(Role.all)
+  is_officer = role is not :cataloger
+  expect is_allowed(State {}, role, state => save_lind(edit state, 1)) == is_officer
+  expect is_allowed(with_lind(), role, state => save_lind(edit state, 2)) == is_officer
+  expect is_allowed(with_lind(), role, state => state.agreements.terms.remove("lind")) == is_officer
 }

@@ -1,0 +1,73 @@
+// The routes by which staff keep the agreements that records share.
+import error
+import json { Json }
+import server/http { Request, Response }
+import server/verbs { Verbs }
+import ./access { Cataloger, Officer }
+import ./agreement { Agreement }
+import ./names { Code, Line, PageSize }
+import ./rights { Permission }
+import ./state { database, State }
+
+pub fn add_routes(edit router: http.Router<Text>) {
+  router.read("GET /agreements", list)
+  router.read("GET /agreements/:code", show)
+  router.write("DELETE /agreements/:code", delete)
+
+  // As much as for a record, so that any layer's permissions can be moved to an agreement.
+  router.with(http.Options { max_body: 1 << 20 }, group => {
+    group.write("PUT /agreements/:code", save)
+  })
+}
+
+data AgreementReply is Json { code: Text, name: Text, permissions: List<Permission>, revision: Int }
+
+fn reply(state: State, code: Str) -> AgreementReply {
+  terms = error.found(state.agreements.terms.get(code))
+  AgreementReply {
+    code,
+    name: terms.name,
+    permissions: terms.permissions,
+    revision: terms.revision,
+  }
+}
+
+fn show(_: Cataloger, request: Request, code: Code) -> AgreementReply {
+  database.read(request, state => reply(state, code))
+}
+
+data Wanted is http.Query { from: Text = "", limit: PageSize = 50 }
+data ListReply is Json { agreements: List<AgreementReply>, next: Text? }
+
+fn list(_: Cataloger, request: Request, wanted: Wanted) -> ListReply {
+  database.read(request, state => {
+    page =
+      state.agreements.terms.all().page(wanted.from, wanted.limit, (code, _) => reply(state, code))
+    ListReply { agreements: page.items, next: page.next }
+  })
+}
+
+// `revision` is the one that it replaces, or 0 if it's new.
+data Revised is Json { name: Line, permissions: List<Permission>, revision: Int }
+  where permissions.size <= 20, "an agreement has at most 20 permissions"
+
+fn save(officer: Officer, request: Request, code: Code, revised: Revised) -> Response {
+  Revised { name, permissions, revision } = revised
+  database.write(request, officer, (state, _) => {
+    if revision != (state.agreements.terms.get(code)?.revision else 0) {
+      fail error.conflict("that isn't the agreement's latest revision", code: "stale_revision")
+    }
+
+    terms = Agreement { name, permissions, revision: revision + 1 }
+    state.agreements.terms.put(code, Frozen.of(terms))
+    http.json_of(200, reply(state, code))
+  })
+}
+
+fn delete(officer: Officer, request: Request, code: Code) -> Response {
+  database.write(request, officer, (state, _) => {
+    if not state.agreements.terms.has(code) { fail error.not_found() }
+    state.agreements.terms.remove(code)
+    http.empty(204)
+  })
+}

@@ -1,0 +1,97 @@
+// These tests run the real server. scenes.tests has their helpers.
+import json
+import tasks
+import server/scenarios { Reply, TestClient, anonymous }
+import ./main
+import ./scenes { hire, lind_permission, log_in, save_agreement, set_clock }
+
+with scenarios
+
+// Each scene starts on 2027-01-08, with the agreement `lind` at revision 1. It's given an officer
+// and a cataloger.
+fn with_lind(scene: fn(TestClient, TestClient)) {
+  scenarios.run(main.main, settings: scenes.admin_settings, () => {
+    set_clock("2027-01-08T12:00:00Z")
+    (olga, cato) = (hire("olga", "officer"), hire("cato", "cataloger"))
+    expect save_agreement(olga, "lind", 0, [lind_permission]).int_at("revision") == 1
+    scene(olga, cato)
+  })
+}
+
+fn is_refused(reply: Reply, status: Int, code: Str) -> Bool {
+  reply.status() == status and reply.text_at("error") == code
+}
+
+// ## Keeping one
+
+test "an agreement is sent back as it was saved, to the staff alone" {
+  with_lind((olga, cato) => {
+    expected =
+      `{"code": "lind", "name": "A licence", "permissions": [LIND], "revision": 2}`.replace(
+        "LIND",
+        lind_permission,
+      )
+    for sent in [
+      save_agreement(olga, "lind", 1, [lind_permission]).body,
+      cato.get("/agreements/lind").body,
+      cato.get("/agreements").json_at("agreements.0"),
+    ] {
+      expect json.decode<json.Tree>(sent) == json.decode<json.Tree>(expected)
+    }
+
+    for path in ["/agreements", "/agreements/lind"] { expect anonymous().get(path).status() == 401 }
+  })
+}
+
+test "only an officer saves or deletes an agreement, and a refusal changes nothing" {
+  with_lind((olga, cato) => {
+    before = cato.get("/agreements").body
+    expect save_agreement(cato, "lind", 1, []).status() == 403
+    expect cato.delete("/agreements/lind").status() == 403
+    for (code, revision) in [("lind", 0), ("lind", 2), ("new", 1), ("new", -1)] {
+      expect is_refused(save_agreement(olga, code, revision, []), 409, "stale_revision")
+    }
+
+    expect save_agreement(olga, "LIND", 0, []).status() == 404
+    expect save_agreement(olga, "lind", 1, List.filled(21, lind_permission)).status() == 400
+    ends_too_soon = lind_permission.replace("2029", "2019")
+    expect save_agreement(olga, "lind", 1, [ends_too_soon]).status() == 400
+    expect olga.put("/agreements/lind", `{"name": "Lind", "revision": 1}`).status() == 400
+    expect cato.get("/agreements").body == before
+
+    expect olga.delete("/agreements/lind").status() == 204
+    expect cato.get("/agreements/lind").status() == 404
+    expect olga.delete("/agreements/lind").status() == 404
+  })
+}
+
+test "an agreement can have 20 permissions with the longest lines" {
+  with_lind((olga, _) => {
+    longest = lind_permission.replace("Lind Estate", `\ud840\udc00`.repeat(484))
+    saved = save_agreement(olga, "lind", 1, List.filled(20, longest[..]))
+    expect saved.int_at("permissions.size") == 20
+  })
+}
+
+test "agreements are listed in pages, in order of code" {
+  with_lind((olga, cato) => {
+    for code in ["roy", "coast"] { expect save_agreement(olga, code, 0, []).status() == 200 }
+
+    first = cato.get("/agreements?limit=2")
+    second = cato.get("/agreements?limit=2&from={first.text_at("next")}")
+    expect first.text_at("agreements.0.code") == "coast"
+    expect first.text_at("agreements.1.code") == "lind"
+    expect second.text_at("agreements.0.code") == "roy" and not second.contains(`"next"`)
+  })
+}
+
+test "when two officers replace the same revision, one is told to look again" {
+  with_lind((olga, _) => {
+    officers = [olga, log_in("ada")]
+    statuses = simulate(only: [], () => {
+      tasks.map_index(2, i => save_agreement(officers[i], "lind", 1, []).status())
+    })
+
+    expect statuses.sorted() == [200, 409]
+  })
+}
