@@ -12,6 +12,7 @@ import ./state { database, State }
 pub fn add_routes(edit router: http.Router<Text>) {
   router.read("GET /agreements", list)
   router.read("GET /agreements/:code", show)
+  router.read("GET /agreements/:code/records", list_records)
   router.write("DELETE /agreements/:code", delete)
 
   // As much as for a record, so that any layer's permissions can be moved to an agreement.
@@ -47,6 +48,32 @@ fn list(_: Cataloger, request: Request, wanted: Wanted) -> ListReply {
   })
 }
 
+data RecordReply { id: Text, title: Text, in_draft: Bool, in_release: Bool }
+data RecordsReply is Json { records: List<RecordReply>, next: Text? }
+
+// The cursor is the last id on a page.
+fn list_records(_: Cataloger, request: Request, code: Code, wanted: Wanted) -> RecordsReply {
+  Wanted { from, limit } = wanted
+  database.read(request, state => {
+    if not state.agreements.terms.has(code) { fail error.not_found() }
+
+    // One more than a page tells whether another follows.
+    drafts = state.drafts.all_with_key(it => it.agreement, code).after(from).limit(limit + 1).keys()
+    releases =
+      state.releases.all_with_key(it => it.agreement, code).after(from).limit(limit + 1).keys()
+    ids = Set.of(drafts + releases).keys().sorted()
+    records = ids.first_items(limit).map(id => RecordReply {
+      id,
+      title: state.drafts.read(id, draft => draft.record.title)
+        else panic("a released record stays in the catalog"),
+      in_draft: drafts.has(id),
+      in_release: releases.has(id),
+    })
+
+    RecordsReply { records, next: if ids.size > limit { ids[limit - 1] } else { none } }
+  })
+}
+
 // `revision` is the one that it replaces, or 0 if it's new.
 data Revised is Json { name: Line, permissions: List<Permission>, revision: Int }
   where permissions.size <= 20, "an agreement has at most 20 permissions"
@@ -67,6 +94,10 @@ fn save(officer: Officer, request: Request, code: Code, revised: Revised) -> Res
 fn delete(officer: Officer, request: Request, code: Code) -> Response {
   database.write(request, officer, (state, _) => {
     if not state.agreements.terms.has(code) { fail error.not_found() }
+    if state.is_in_use(code) {
+      fail error.conflict("a draft or a release still names it", code: "in_use")
+    }
+
     state.agreements.terms.remove(code)
     http.empty(204)
   })

@@ -1,9 +1,12 @@
 // These tests run the real server. scenes.tests has their helpers.
 import json
 import tasks
-import server/scenarios { Reply, TestClient, anonymous }
+import server/scenarios { Reply, TestClient, anonymous, kill, start }
 import ./main
-import ./scenes { hire, lind_permission, log_in, save_agreement, set_clock }
+import ./scenes {
+  approve, draft, hire, lind_permission, log_in, poster, poster_under, release, revised,
+  save_agreement, set_clock,
+}
 
 with scenarios
 
@@ -17,6 +20,8 @@ fn with_lind(scene: fn(TestClient, TestClient)) {
     scene(olga, cato)
   })
 }
+
+fn lind_poster() -> Text { json.encode(poster_under("lind")) }
 
 fn is_refused(reply: Reply, status: Int, code: Str) -> Bool {
   reply.status() == status and reply.text_at("error") == code
@@ -93,5 +98,108 @@ test "when two officers replace the same revision, one is told to look again" {
     })
 
     expect statuses.sorted() == [200, 409]
+  })
+}
+
+// ## Naming one
+
+test "any layer can name up to five different agreements, and gets them back as written" {
+  with_lind((olga, cato) => {
+    for code in ["a", "b", "c", "d", "e"] {
+      expect save_agreement(olga, code, 0, []).status() == 200
+    }
+
+    for (name, path) in [
+      (`"Poster design"`, "object.0"),
+      (`"Studio photograph"`, "photographs.0.layers.0"),
+      (`"Gallery label"`, "captions.0.layers.0"),
+    ] {
+      record = poster.replace(name, "{name}, \"agreements\": CODES")
+      for codes in [`["lind","d","a","c","b"]`, "[]"] {
+        saved = cato.post("/records", record.replace("CODES", codes))
+        expect saved.json_at("record.{path}.agreements") == codes
+      }
+
+      for codes in [`["lind","a","b","c","d","e"]`, `["a","b","a"]`] {
+        expect cato.post("/records", record.replace("CODES", codes)).status() == 400
+      }
+
+      unknown = cato.post("/records", record.replace("CODES", `["a","nobody"]`))
+      expect is_refused(unknown, 400, "unknown_agreement")
+    }
+
+    expect cato.get("/agreements/a/records").int_at("records.size") == 3
+    expect not cato.post("/records", poster).contains("agreements")
+  })
+}
+
+test "an agreement is in use until both the draft and the release have dropped it" {
+  with_lind((olga, cato) => {
+    id = release(lind_poster())
+    dropped = lind_poster().replace(`["lind"]`, "[]")
+    expect cato.put("/records/{id}", revised(1, dropped)).status() == 200
+    kill()
+    start([])
+    expect cato.get("/agreements/lind/records").json_at("records")
+      == `[{"id":"ID","title":"See the Coast by Rail","in_draft":false,"in_release":true}]`.replace(
+        "ID",
+        id,
+      )
+    expect is_refused(olga.delete("/agreements/lind"), 409, "in_use")
+
+    expect approve(olga, id, 2).status() == 200
+    expect cato.get("/agreements/lind/records").body == `{"records":[]}`
+    expect olga.delete("/agreements/lind").status() == 204
+    expect cato.get("/agreements/lind/records").status() == 404
+    expect is_refused(
+      cato.put("/records/{id}", revised(2, lind_poster())),
+      400,
+      "unknown_agreement",
+    )
+    expect cato.get("/records/{id}").int_at("revision") == 2
+  })
+}
+
+test "an agreement's records come once each, in pages, under their drafts' titles" {
+  with_lind((_, cato) => {
+    var expected = List<RecordReply>()
+    for number in 0..8 {
+      (in_draft, in_release) = (number % 2 == 0, number % 4 < 2)
+      id = release(if in_release { lind_poster() } else { poster })
+      edited = (if in_draft { lind_poster() } else { poster }).replace("by Rail", "by Bus")
+      expect cato.put("/records/{id}", revised(1, edited)).status() == 200
+      if in_draft or in_release {
+        expected.push(RecordReply { id, title: "See the Coast by Bus", in_draft, in_release })
+      }
+    }
+
+    expect anonymous().get("/agreements/lind/records").status() == 401
+    for limit in 1..=7 {
+      var cursor: Text? = ""
+      for records in expected.chunks(limit) {
+        from = cursor else panic("the pages ended early")
+        sent = cato.get("/agreements/lind/records?limit={limit}&from={from}")
+        page = json.decode<RecordsReply>(sent.body)
+        expect page.records == records
+        cursor = page.next
+      }
+
+      expect cursor is none
+    }
+  })
+}
+
+test "when an agreement is named just as it's deleted, only one of the two succeeds" {
+  with_lind((olga, cato) => {
+    path = "/records/{draft(cato, poster)}"
+    statuses = simulate(
+      only: [],
+      () => tasks.all(
+        () => cato.put(path, revised(1, lind_poster())).status(),
+        () => olga.delete("/agreements/lind").status(),
+      ),
+    )
+
+    expect statuses is (200, 409) | (400, 204)
   })
 }

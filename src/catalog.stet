@@ -6,7 +6,7 @@ import server/verbs { Verbs }
 import ./access { Cataloger }
 import ./names { PageSize }
 import ./record { Record }
-import ./state { database, State, Version }
+import ./state { database, State, Version, unknown_agreement }
 
 // Room for any record that's sent in 64 KiB, once its unknown dates and empty lists are filled in.
 const max_record_bytes = 160 << 10
@@ -79,6 +79,7 @@ fn check_size(record: Record) {
 fn create(cataloger: Cataloger, request: Request, record: Record) -> Response {
   check_size(record)
   database.write(request, cataloger, (state, tx) => {
+    if not state.has_agreements_of(record) { fail unknown_agreement() }
     id = tx.new_id()
     state.drafts.insert(id, Version { revision: 1, record })
     Created(reply(state, id)).respond()
@@ -93,6 +94,7 @@ fn revise(cataloger: Cataloger, request: Request, id: Str, revised: Revised) -> 
   check_size(revised.record)
   database.write(request, cataloger, (state, _) => {
     draft = state.draft_at(id, revised.revision)
+    if not state.has_agreements_of(revised.record) { fail unknown_agreement() }
     images = draft.images.filter(image => revised.record.has_photograph(image.photograph))
     state.drafts.put(id, Version { revision: draft.revision + 1, record: revised.record, images })
     http.json_of(200, reply(state, id))

@@ -37,4 +37,18 @@ pub fn Record.has_photograph(self, name: Str) -> Bool {
   @photographs.any(photograph => photograph.name == name)
 }
 
+// The agreements that any of its layers name.
+pub fn Record.codes(self) -> Set<Code> {
+  var codes = Set<Code>()
+  add_codes(edit codes, @object)
+  for photograph in @photographs { add_codes(edit codes, photograph.layers) }
+  for caption in @captions { add_codes(edit codes, caption.layers) }
+
+  codes
+}
+
+fn add_codes(edit codes: Set<Code>, layers: [Layer]) {
+  for layer in layers { codes.extend(layer.codes()) }
+}
+
 fn are_distinct(names: [Code]) -> Bool { Set.of(names).size == names.size }

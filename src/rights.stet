@@ -36,11 +36,24 @@ pub data Permission {
   where not uses.is_empty() and size is not :nothing, "a permission has to allow something",
     lasts is not :through(end) or starts.earliest() <= end.latest(), "it ends before it starts"
 
+pub type AgreementCodes = List<Code>
+  where it.size <= 5 and Set.of(it).size == it.size, "must be at most five different codes"
+
 // One work in which someone may have rights, and the permissions that they've given.
-pub data Layer { name: Line, work: Work, credit: Line? = none, permissions: List<Permission> = [] }
-  where permissions.size <= 20, "a layer has at most 20 permissions"
+pub data Layer {
+  name: Line,
+  work: Work,
+  credit: Line? = none,
+  permissions: List<Permission> = [],
+  // A default of [] would be sent back, and could take a stored record over its size limit.
+  agreements: AgreementCodes? = none,
+} where permissions.size <= 20, "a layer has at most 20 permissions"
 
 pub Layer is Json
+
+pub fn Layer.codes(self) -> [Code] {
+  if @agreements is some(codes) { codes } else { [] }
+}
 
 // ## The rule, as the claims state it
 

@@ -3,6 +3,7 @@
 import json
 import time
 import server/scenarios { Reply, TestClient, anonymous, as_user, move_clock }
+import ./record { Record }
 import ./sample_files
 
 pub const admin_settings: List<Text> = ["ADMIN_NAME=ada", "ADMIN_PASSWORD=ada password"]
@@ -87,4 +88,12 @@ pub fn save_agreement(officer: TestClient, code: Str, revision: Int, permissions
     .replace("PERMISSIONS", permissions.join(","))
     .replace("REVISION", "{revision}")
   officer.put("/agreements/{code}", body)
+}
+
+// The poster, except that its painting names the agreement in place of its own permission.
+pub fn poster_under(code: Str) -> Record {
+  var record = json.decode<Record>(poster)
+  record.object[1].permissions = []
+  record.object[1].agreements = [code]
+  record
 }

@@ -30,10 +30,28 @@ pub fn Version.image(self, photograph: Str, pixels: Pixels) -> Image? {
 // A copy of the version that was approved, so later edits of the draft don't reach visitors.
 pub data Release { version: Version, approved_by: Text, approved_at: Moment }
 
+pub data DraftIndexes { agreement: store.Index<Text> }
+pub data ReleaseIndexes { agreement: store.Index<Text> }
+
+pub DraftIndexes is store.Indexes<Text, Version> {
+  fn add_keys(edit self, _id: Text, draft: Version) { add_codes(edit @agreement, draft.record) }
+}
+
+pub ReleaseIndexes is store.Indexes<Text, Release> {
+  fn add_keys(edit self, _id: Text, release: Release) {
+    add_codes(edit @agreement, release.version.record)
+  }
+}
+
+fn add_codes(edit index: store.Index<Text>, record: Record) {
+  for code in record.codes() { index.add(code) }
+}
+
+// Regions are kept by code, and drafts and releases by record id.
 pub type State {
-  pub regions: store.Table<Text, Region> = store.Table(),    // by code
-  pub drafts: store.Table<Text, Version> = store.Table(),    // by record id
-  pub releases: store.Table<Text, Release> = store.Table(),  // by record id
+  pub regions: store.Table<Text, Region> = store.Table(),
+  pub drafts: store.Table<Text, Version, store.InMemory, DraftIndexes> = store.Table(),
+  pub releases: store.Table<Text, Release, store.InMemory, ReleaseIndexes> = store.Table(),
   pub agreements: Agreements = Agreements {},
 }
 
@@ -44,6 +62,10 @@ pub const database = saved_state.Database<State>.new()
 pub fn State.periods_in(self, region: Str) -> List<Period> {
   @regions.get(region)?.periods
     else fail error.bad_request("no such region", code: "unknown_region")
+}
+
+pub fn unknown_agreement() -> error.Error {
+  error.bad_request("no such agreement", code: "unknown_agreement")
 }
 
 // Fails unless the draft is still at the revision that the caller saw.
@@ -60,6 +82,15 @@ pub fn State.draft_at(self, id: Str, revision: Int) -> Version {
 
 pub fn State.released_revision(self, id: Str) -> Int? {
   @releases.read(id, release => release.version.revision)
+}
+
+pub fn State.has_agreements_of(self, record: Record) -> Bool {
+  record.codes().all(code => @agreements.terms.has(code))
+}
+
+// True if a draft or a release names the agreement.
+pub fn State.is_in_use(self, code: Str) -> Bool {
+  @drafts.count_by(it => it.agreement, code) > 0 or @releases.count_by(it => it.agreement, code) > 0
 }
 
 pub State is saved_state.Stored {
@@ -102,5 +133,18 @@ pub State is saved_state.Stored {
       drafts.all_changes(before.drafts, (id, _, _) => drafts.has(id) or not releases.has(id))
     kept_stays_listed = tx.keeps_rule("a released record stays in the catalog", stays_listed)
     proved require kept_stays_listed
+
+    // A release was a draft, so these two cover it as well.
+    names_exist = drafts.all_changes(before.drafts, (_, _, new_draft) => {
+      new_draft is not some(draft) or after.has_agreements_of(draft.record)
+    })
+
+    tx.guard_rule("a draft names only agreements that exist", names_exist)
+
+    named_stay = agreements.terms.all_changes(before.agreements.terms, (code, _, new_terms) => {
+      new_terms is not none or not after.is_in_use(code)
+    })
+
+    tx.guard_rule("an agreement stays while it's named", named_stay)
   }
 }

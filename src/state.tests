@@ -2,6 +2,7 @@
 // would notice if a rule were weakened or removed.
 import ./access { Role }
 import ./agreement { Agreement }
+import ./scenes { poster_under }
 
 fn is_allowed(before: State, role: Role, make_edit: fn(edit State)) -> Bool {
   var after = copy before, tx = saved_state.fake_tx("someone", Moment.epoch(), role.rank)
@@ -96,4 +97,17 @@ test "only an officer saves or deletes an agreement" {
   expect is_allowed(State {}, role, state => save_lind(edit state, 1)) == is_officer
   expect is_allowed(with_lind(), role, state => save_lind(edit state, 2)) == is_officer
   expect is_allowed(with_lind(), role, state => state.agreements.terms.remove("lind")) == is_officer
+}
+
+test "a draft names only agreements that exist" {
+  named = Version { revision: 1, record: poster_under("lind") }
+  expect is_allowed(with_lind(), :cataloger, state => state.drafts.put("a", named))
+  expect not is_allowed(State {}, :officer, state => state.drafts.put("a", named))
+}
+
+test "an agreement stays while a draft or a release names it" {
+  named = Version { revision: 1, record: poster_under("lind") }
+  var before = with_lind()
+  if each(true, false) { before.drafts.put("a", named) } else { release(edit before, named) }
+  expect not is_allowed(before, :officer, state => state.agreements.terms.remove("lind"))
 }
