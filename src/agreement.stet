@@ -1,7 +1,7 @@
 // Permissions that are kept once, for all of the layers that name them.
 import server/store
 import ./names { Line }
-import ./rights { Permission }
+import ./rights { Allowance, Length, Occasion, Permission, fits, surely_covers }
 
 pub data Agreement { name: Line, permissions: List<Permission>, revision: Int }
 
@@ -12,3 +12,47 @@ pub data Agreements {
 }
 
 pub Agreements is store.Tables
+
+// ## The rule, as the claims state it
+
+// The terms that layers follow, as they stand now.
+pub spec fn Agreements.standing(self, code: Str) -> Frozen<Agreement>? { @terms.row(code) }
+
+// True if an agreement's permission counts on the occasion.
+pub spec fn is_in_force(permission: Permission, occasion: Occasion) -> Bool {
+  surely_covers(permission, occasion) and not (occasion.is_caption and permission.size is :up_to(_))
+}
+
+pub spec fn grants(code: Str, occasion: Occasion, pixels: Int) -> Bool {
+  occasion.agreements.standing(code) is some(terms) and any permission in terms.permissions {
+    is_in_force(permission, occasion) and fits(pixels, permission.size)
+  }
+}
+
+// ## Working it out
+
+pub fn Agreements.current(self, code: Str) -> Frozen<Agreement>? {
+  claim result == @standing(code)
+
+  @terms.get(code)
+}
+
+pub fn allowance(code: Str, occasion: Occasion) -> Allowance {
+  claim every pixels: Length { fits(pixels, result) == grants(code, occasion, pixels) }
+
+  terms = occasion.agreements.current(code) else return :nothing
+  var widest = Allowance.nothing
+  for permission in terms.permissions {
+    if permission.size.exceeds(widest) and applies(permission, occasion) {
+      widest = permission.size
+    }
+  }
+
+  widest
+}
+
+pub fn applies(permission: Permission, occasion: Occasion) -> Bool {
+  claim result == is_in_force(permission, occasion)
+
+  (permission.size is :any_size or not occasion.is_caption) and permission.covers(occasion)
+}

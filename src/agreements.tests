@@ -3,9 +3,12 @@ import json
 import tasks
 import server/scenarios { Reply, TestClient, anonymous, kill, start }
 import ./main
+import ./record { Record }
+import ./rights { Layer }
 import ./scenes {
-  approve, draft, hire, lind_permission, log_in, poster, poster_under, release, revised,
-  save_agreement, set_clock,
+  approve, can_finish_download, draft, events, hire, image_url, lind_permission, log_in, poster,
+  poster_under, release, release_with_large_image, revised, save_agreement, set_clock, upload,
+  visit,
 }
 
 with scenarios
@@ -25,6 +28,12 @@ fn lind_poster() -> Text { json.encode(poster_under("lind")) }
 
 fn is_refused(reply: Reply, status: Int, code: Str) -> Bool {
   reply.status() == status and reply.text_at("error") == code
+}
+
+fn is_caption_alone(shown: Reply) -> Bool {
+  shown.int_at("photographs.size") == 0
+    and shown.int_at("captions.size") == 1
+    and shown.json_at("credits") == `["City Museum"]`
 }
 
 // ## Keeping one
@@ -146,8 +155,10 @@ test "an agreement is in use until both the draft and the release have dropped i
         id,
       )
     expect is_refused(olga.delete("/agreements/lind"), 409, "in_use")
+    expect visit(id).int_at("photographs.size") == 1
 
     expect approve(olga, id, 2).status() == 200
+    expect is_caption_alone(visit(id))
     expect cato.get("/agreements/lind/records").body == `{"records":[]}`
     expect olga.delete("/agreements/lind").status() == 204
     expect cato.get("/agreements/lind/records").status() == 404
@@ -201,5 +212,94 @@ test "when an agreement is named just as it's deleted, only one of the two succe
     )
 
     expect statuses is (200, 409) | (400, 204)
+  })
+}
+
+// ## Following one
+
+// Returns the id of the released record, which has images of 800 and 2,000 pixels.
+fn release_with_images(record: Str) -> Text {
+  (id, ada) = (release(record), log_in("ada"))
+  for width in [800, 2_000] { expect upload(ada, id, u32(width), 600).status() == 201 }
+
+  expect approve(ada, id, 3).status() == 200
+  id
+}
+
+const upcoming: Str = "/upcoming?through=2035-01-01"
+
+test "visitors can't tell a shared permission from a layer's own" {
+  with_lind((_, _) => {
+    (id, unchanged) = (release_with_images(lind_poster()), release_with_images(poster))
+    expect visit(id).int_at("photographs.0.size.up_to") == 800
+    for use in ["display", "education", "commercial"] {
+      expect visit(id, use: use).body == visit(unchanged, use: use).body.replace(unchanged, id)
+    }
+  })
+}
+
+test "a renewal applies to every release at once, with no new revision, and outlasts a restart" {
+  with_lind((olga, cato) => {
+    ids = [release_with_images(lind_poster()), release_with_images(lind_poster())]
+    expect anonymous().get(image_url(ids[0], "front", 2_000)).status() == 404
+    renewed =
+      lind_permission.replace(`{"up_to": 800}`, `"any_size"`).replace("2029-06-30", "2031-12-31")
+    expect save_agreement(olga, "lind", 1, [renewed]).int_at("revision") == 2
+    expect save_agreement(olga, "lind", 1, [renewed]).status() == 409
+    for _ in 0..2 {
+      for id in ids {
+        expect anonymous().get(image_url(id, "front", 2_000)).status() == 200
+        expect cato.get("/records/{id}").int_at("revision") == 3
+      }
+
+      expect events(cato.get(upcoming)) == List.filled(2, "2032-01-01 opening front eu education")
+      kill()
+      start([])
+    }
+  })
+}
+
+test "a caption ignores an agreement's permission that has a pixel limit, and its credit too" {
+  with_lind((olga, cato) => {
+    var record = poster_under("lind")
+    label = record.captions[0].layers[0]
+    record.captions[0].layers = [Layer { ..label, permissions: [], agreements: ["lind"] }]
+    id = release_with_images(json.encode(record))
+    displayed = visit(id)
+    expect displayed.int_at("photographs.size") == 1 and displayed.int_at("captions.size") == 0
+    preview = cato.get("/records/{id}/preview?region=eu&use=display")
+    expect preview.int_at("layers.1.allows.up_to") == 800
+    expect preview.text_at("layers.3.allows") == "nothing"
+
+    teaching = `
+      {"grantor": "Lind Estate", "regions": "everywhere", "uses": ["education"], "size": "any_size",
+       "starts": "2020-01-01", "lasts": "indefinitely", "credit": "Lind Estate, for teaching"}
+      `
+    expect save_agreement(olga, "lind", 1, [lind_permission, teaching]).status() == 200
+    expect visit(id).body == displayed.body
+    taught = visit(id, use: "education")
+    expect taught.text_at("photographs.0.size") == "any_size"
+      and taught.int_at("captions.size") == 1
+    expect taught.json_at("credits")
+      == `["City Museum","Design: Coast Railway","Lind Estate, for teaching"]`
+
+    caption_alone = release(json.encode(Record { ..record, photographs: [] }))
+    unlimited = teaching.replace("education", "display")
+    expect save_agreement(olga, "lind", 2, [lind_permission, unlimited]).status() == 200
+    expect visit(caption_alone).json_at("credits") == `["City Museum","Lind Estate, for teaching"]`
+  })
+}
+
+test "a download that's under way lasts just while the agreement's terms permit it" {
+  with_lind((olga, _) => {
+    id = release_with_large_image(lind_poster())
+    for (revision, limit) in [(1, 900), (2, 799)] {
+      terms = lind_permission.replace("800", "{limit}")
+      finished = can_finish_download(id, () => {
+        expect save_agreement(olga, "lind", revision, [terms]).status() == 200
+      })
+
+      expect finished == (limit >= 800)
+    }
   })
 }

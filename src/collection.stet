@@ -208,8 +208,14 @@ pub proof fn listed_images_can_be_downloaded(id: Str, version: Version, occasion
 
 // ## Looking it up in the store
 
-spec fn Purpose.under(self, region: Region, day: Date) -> Occasion {
-  Occasion { region: @region, periods: region.periods, use: @use, day }
+spec fn Purpose.under(self, region: Region, state: State, day: Date) -> Occasion {
+  Occasion {
+    region: @region,
+    periods: region.periods,
+    agreements: state.agreements,
+    use: @use,
+    day,
+  }
 }
 
 fn find_page(state: State, wanted: Wanted, purpose: Purpose, day: Date) -> ListReply {
@@ -221,7 +227,7 @@ fn find_page(state: State, wanted: Wanted, purpose: Purpose, day: Date) -> ListR
   }
 
   periods = state.periods_in(purpose.region)
-  occasion = Occasion { region: purpose.region, periods, use: purpose.use, day }
+  occasion = state.occasion(purpose.region, periods, purpose.use, day)
   page = state.releases.all()
     .page(wanted.from, wanted.limit, (id, release) => reply(id, release.version, occasion))
   ListReply { records: page.items, next: page.next }
@@ -229,17 +235,17 @@ fn find_page(state: State, wanted: Wanted, purpose: Purpose, day: Date) -> ListR
 
 // A record that's withheld gets the same 404 as one that doesn't exist.
 fn find_record(state: State, id: Str, purpose: Purpose, day: Date) -> RecordReply {
-  // **Just what was approved,** under the region's current periods.
+  // **Just what was approved,** under the current periods and agreements.
   claim if state.regions.row(purpose.region) is some(region)
       and state.releases.row(id) is some(release)
-      and reply(id, release.version, purpose.under(region, day)) is some(sent) {
+      and reply(id, release.version, purpose.under(region, state, day)) is some(sent) {
     succeeds and result == sent
   } else {
     fails
   }
 
   periods = state.periods_in(purpose.region)
-  occasion = Occasion { region: purpose.region, periods, use: purpose.use, day }
+  occasion = state.occasion(purpose.region, periods, purpose.use, day)
   release = error.found(state.releases.get(id))
   error.found(reply(id, release.version, occasion))
 }
@@ -252,10 +258,10 @@ fn find_image(
   purpose: Purpose,
   day: Date,
 ) -> Image {
-  // **Just what was approved,** under the region's current periods.
+  // **Just what was approved,** under the current periods and agreements.
   claim if state.regions.row(purpose.region) is some(region)
       and state.releases.row(id) is some(release)
-      and permitted_image(release.version, name, pixels, purpose.under(region, day))
+      and permitted_image(release.version, name, pixels, purpose.under(region, state, day))
         is some(image) {
     succeeds and result == image
   } else {
@@ -263,7 +269,7 @@ fn find_image(
   }
 
   periods = state.periods_in(purpose.region)
-  occasion = Occasion { region: purpose.region, periods, use: purpose.use, day }
+  occasion = state.occasion(purpose.region, periods, purpose.use, day)
   release = error.found(state.releases.get(id))
   error.found(permitted_image(release.version, name, pixels, occasion))
 }

@@ -1,5 +1,6 @@
 // The credit lines that go with what's shown.
 import unicode
+import ./agreement { is_in_force }
 import ./protection { could_be_protected }
 import ./rights { Layer, Occasion, surely_covers }
 
@@ -7,9 +8,15 @@ import ./rights { Layer, Occasion, surely_covers }
 pub spec fn is_due(line: Text, layer: Layer, occasion: Occasion) -> Bool {
   layer.credit == some(line)
     or (could_be_protected(layer.work, occasion.periods, occasion.day)
-      and any permission in layer.permissions {
+      and ((any permission in layer.permissions {
         permission.credit == some(line) and surely_covers(permission, occasion)
-      })
+      }) or any code in layer.codes() { is_due_under(line, code, occasion) }))
+}
+
+spec fn is_due_under(line: Text, code: Str, occasion: Occasion) -> Bool {
+  occasion.agreements.standing(code) is some(terms) and any permission in terms.permissions {
+    permission.credit == some(line) and is_in_force(permission, occasion)
+  }
 }
 
 pub fn due_for(layers: [Layer], occasion: Occasion) -> List<Text> {
@@ -31,6 +38,22 @@ fn due_for_layer(layer: Layer, occasion: Occasion) -> List<Text> {
   if not layer.work.is_protected(occasion.periods, occasion.day) { return lines }
   for permission in layer.permissions {
     if permission.credit is some(line) and permission.covers(occasion) { lines.push(line) }
+  }
+
+  for code in layer.codes() { lines.append(due_under(code, occasion)) }
+
+  lines
+}
+
+fn due_under(code: Str, occasion: Occasion) -> List<Text> {
+  claim every line: Text { result.has(line) == is_due_under(line, code, occasion) }
+
+  terms = occasion.agreements.current(code) else return []
+  var lines = List<Text>()
+  for permission in terms.permissions {
+    if permission.credit is some(line) and agreement.applies(permission, occasion) {
+      lines.push(line)
+    }
   }
 
   lines

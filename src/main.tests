@@ -1,19 +1,18 @@
 // These tests run the real server. scenes.tests has their helpers.
-import error
 import json
-import net
 import tasks
 import server/access_test { Customer }
 import server/request_search
-import server/scenarios { TestClient, anonymous, kill, move_clock, start, wait }
+import server/scenarios { TestClient, anonymous, kill, start, wait }
 import server/two_worlds
 import ./record { Record }
 import ./rights { Layer }
-import ./sample_files { chunk, exif, jpeg, png, real_jpeg, real_png }
+import ./sample_files { exif, jpeg, png, real_jpeg, real_png }
 import ./samples { layer, loan, vase }
 import ./scenes {
-  account, approve, draft, europe, hire, lind_permission, log_in, poster, release, revised,
-  save_agreement, set_clock, upload, visit,
+  account, approve, can_finish_download, draft, europe, events, hire, image_url, lind_permission,
+  log_in, poster, poster_under, release, release_with_large_image, revised, save_agreement,
+  set_clock, upload, visit,
 }
 
 with scenarios
@@ -374,14 +373,6 @@ test "the collection's pages skip what's withheld" {
 }
 
 // ## Openings and expirations
-
-fn events(reply: scenarios.Reply) -> List<Text> {
-  List.filled_by(reply.int_at("events.size"), i => {
-    ["on", "kind", "part", "region", "use"]
-      .map(field => reply.text_at("events.{i}.{field}"))
-      .join(" ")
-  })
-}
 
 test "staff see what's ahead for released records, soonest first" {
   with_server(() => {
@@ -746,10 +737,6 @@ fn release_vase() -> Text {
   id
 }
 
-fn image_url(id: Str, name: Str, pixels: Int) -> Text {
-  "/collection/{id}/photographs/{name}/images/{pixels}?region=eu&use=display"
-}
-
 test "a download is the photograph and size that were asked for, under that photograph's rights" {
   with_server(() => {
     id = release_vase()
@@ -800,38 +787,6 @@ test "an image's link stops working when its permission expires, even for a cach
     set_clock("2029-07-01T00:00:00Z")
     expect anonymous().with_header("if-none-match", sent.header("etag")).get(url).status() == 404
   })
-}
-
-// Far more than the network holds for a client that isn't reading.
-const large_image_bytes = 8_000_000
-
-// Returns the id of a released poster, with a large file of 800 pixels.
-fn release_with_large_image() -> Text {
-  (id, ada) = (release(poster), log_in("ada"))
-  image = png(600, 800, chunk("IDAT", List.filled(large_image_bytes, u8(0))))
-  expect ada.call_with_bytes("POST", "/records/{id}/photographs/front/images", image).status()
-    == 201
-  expect approve(ada, id, 2).status() == 200
-  id
-}
-
-// A visitor begins to download it, and pauses. Returns true if they then get the rest.
-fn can_finish_download(id: Str, meanwhile: fn()) -> Bool {
-  connection = net.connect("127.0.0.1", scenarios.port)
-  connection.add(
-    "GET {image_url(id, "front", 800)} HTTP/1.1\r\nhost: localhost\r\nconnection: close\r\n\r\n"
-  )
-  head = connection.next() else panic("the server didn't answer")
-  expect head.starts_with("HTTP/1.1 200")
-
-  meanwhile()
-  wait(2s)
-  var received = head.size
-  while (connection.next() catch error.Error { cause: :gone, .. } { none }) is some(chunk) {
-    received += chunk.size
-  }
-
-  received > large_image_bytes
 }
 
 test "a download that's under way is cut off when its permission expires" {
@@ -911,7 +866,7 @@ fn set_up_staff(name: Str) -> Customer {
   password = "\{\"old_password\": \"{name}-p password\", \"new_password\": \"another password\"}"
   expect hire("{name}-p", "cataloger").put("/me/password", password).status() == 200
   id = draft(cataloger, poster)
-  expect cataloger.put("/records/{id}", revised(1, poster)).status() == 200
+  expect cataloger.put("/records/{id}", revised(1, json.encode(poster_under(name)))).status() == 200
   expect upload(cataloger, id, 600, 800).status() == 201
   expect approve(officer, id, 3).status() == 200
   expect anonymous().get(visit(id).text_at("photographs.0.images.0.url")).status() == 200

@@ -23,11 +23,13 @@ fn show(_: Cataloger, request: Request, id: Str, question: Question) -> PreviewR
   database.read(request, state => {
     draft = error.found(state.drafts.get(id))
     periods = state.periods_in(question.region)
-    occasion = Occasion { region: question.region, periods, use: question.use, day }
+    occasion = state.occasion(question.region, periods, question.use, day)
 
     var layers = explain(none, draft.record.object, occasion)
     for part in draft.record.photographs { layers += explain(part.name, part.layers, occasion) }
-    for part in draft.record.captions { layers += explain(part.name, part.layers, occasion) }
+    for part in draft.record.captions {
+      layers += explain(part.name, part.layers, occasion.for_caption())
+    }
 
     shown = publication.publish(draft.record, occasion)
     PreviewReply { revision: draft.revision, on: day, shown, layers }

@@ -39,22 +39,29 @@ pub spec fn is_size_of(
 
 // A caption's permissions are all for any size, so one size stands for the rest.
 pub spec fn may_quote(caption: Caption, occasion: Occasion) -> Bool {
-  every layer in caption.layers { permits(layer, occasion, 1) }
+  every layer in caption.layers { permits(layer, occasion.for_caption(), 1) }
 }
 
-// True if the layer is in one of the parts that may be shown.
-spec fn is_on_view(layer: Layer, record: Record, occasion: Occasion) -> Bool {
-  (any photograph in record.photographs {
+// True if the layer is in a photograph that may be shown.
+spec fn is_pictured(layer: Layer, record: Record, occasion: Occasion) -> Bool {
+  any photograph in record.photographs {
     may_show(record, photograph, occasion, 1)
       and (photograph.layers.has(layer) or record.object.has(layer))
-  })
-    or any caption in record.captions { may_quote(caption, occasion) and caption.layers.has(layer) }
+  }
+}
+
+// True if the layer is in a caption that may be shown.
+spec fn is_quoted(layer: Layer, record: Record, occasion: Occasion) -> Bool {
+  any caption in record.captions { may_quote(caption, occasion) and caption.layers.has(layer) }
 }
 
 spec fn is_required(line: Text, record: Record, occasion: Occasion) -> Bool {
-  any layer: Layer {
-    is_on_view(layer, record, occasion) and credits.is_due(line, layer, occasion)
-  }
+  (any layer: Layer {
+    is_pictured(layer, record, occasion) and credits.is_due(line, layer, occasion)
+  })
+    or any layer: Layer {
+      is_quoted(layer, record, occasion) and credits.is_due(line, layer, occasion.for_caption())
+    }
 }
 
 // True if `listed` has each caption that's permitted, and no other.
@@ -110,9 +117,11 @@ pub fn publish(record: Record, occasion: Occasion) -> Publication {
   photographs =
     record.photographs.filter(photograph => size_of(photograph, object, occasion) is not :nothing)
   captions = record.captions.filter(caption => is_quotable(caption, occasion))
-  layers = layers_of(record, photographs, captions)
-  prove every layer: Layer { layers.has(layer) == is_on_view(layer, record, occasion) }
-  lines = credits.due_for(layers, occasion)
+  pictured = layers_of(record, photographs)
+  quoted = captions.flat_map(caption => caption.layers)
+  prove every layer: Layer { pictured.has(layer) == is_pictured(layer, record, occasion) }
+  prove every layer: Layer { quoted.has(layer) == is_quoted(layer, record, occasion) }
+  lines = credits.due_for(pictured, occasion) + credits.due_for(quoted, occasion.for_caption())
   Publication {
     photographs: photographs.map(photograph => {
       ShownPhotograph { name: photograph.name, size: size_of(photograph, object, occasion) }
@@ -138,26 +147,22 @@ fn size_of(photograph: Photograph, object: Allowance, occasion: Occasion) -> All
 fn is_quotable(caption: Caption, occasion: Occasion) -> Bool {
   claim result == may_quote(caption, occasion)
 
-  rights.allowance(caption.layers, occasion) is not :nothing
+  rights.allowance(caption.layers, occasion.for_caption()) is not :nothing
 }
 
-fn layers_of(record: Record, photographs: [Photograph], captions: [Caption]) -> List<Layer> {
+fn layers_of(record: Record, photographs: [Photograph]) -> List<Layer> {
   claim every layer: Layer {
     result.has(layer)
-      == ((any photograph in photographs {
-        photograph.layers.has(layer) or record.object.has(layer)
-      }) or any caption in captions { caption.layers.has(layer) })
+      == any photograph in photographs { photograph.layers.has(layer) or record.object.has(layer) }
   }
 
   claim result
     == photographs.flat_map(photograph => photograph.layers)
       + (if photographs.is_empty() { [] } else { record.object })
-      + captions.flat_map(caption => caption.layers)
 
   var layers = List<Layer>()
   for photograph in photographs { layers.extend(photograph.layers) }
   if not photographs.is_empty() { layers.extend(record.object) }
-  for caption in captions { layers.extend(caption.layers) }
 
   layers
 }
@@ -182,8 +187,7 @@ pub proof fn withheld_parts_change_nothing(one: Record, other: Record, occasion:
   object = rights.allowance(one.object, occasion)
   photographs =
     one.photographs.filter(photograph => size_of(photograph, object, occasion) is not :nothing)
-  captions = one.captions.filter(caption => is_quotable(caption, occasion))
-  prove layers_of(one, photographs, captions) == layers_of(other, photographs, captions)
+  prove layers_of(one, photographs) == layers_of(other, photographs)
   prove publish(one, occasion).captions == publish(other, occasion).captions
   prove publish(one, occasion).photographs == publish(other, occasion).photographs
   prove publish(one, occasion).credits == publish(other, occasion).credits

@@ -1,6 +1,7 @@
 // What a stack of layered rights allows.
 import json { Json }
 import time { Date }
+import ./agreement { Agreements, grants }
 import ./dates { UncertainDate }
 import ./names { Code, Line }
 import ./protection { Period, Work, could_be_protected }
@@ -9,7 +10,17 @@ pub type Use = display | education | editorial | commercial
 pub Use is Json
 
 // Where, why and when something would be shown. `periods` are the region's.
-pub data Occasion { region: Str, periods: [Period], use: Use, day: Date }
+pub data Occasion {
+  region: Str,
+  periods: [Period],
+  agreements: read Agreements,
+  use: Use,
+  day: Date,
+  is_caption: Bool = false,
+}
+
+// Text has no pixels, so a caption's layers ignore an agreement's permission that limits them.
+pub fn Occasion.for_caption(self) -> Occasion { Occasion { ..self, is_caption: true } }
 
 // The length of a picture's longer side.
 pub type Pixels = Int where 1 <= it <= 1_000_000
@@ -82,6 +93,7 @@ pub spec fn permits(layer: Layer, occasion: Occasion, pixels: Int) -> Bool {
     or any permission in layer.permissions {
       surely_covers(permission, occasion) and fits(pixels, permission.size)
     }
+    or any code in layer.codes() { grants(code, occasion, pixels) }
 }
 
 // ## Working it out
@@ -105,6 +117,10 @@ pub fn Layer.allowance(self, occasion: Occasion) -> Allowance {
   var widest = Allowance.nothing
   for permission in @permissions {
     if permission.covers(occasion) and permission.size.exceeds(widest) { widest = permission.size }
+  }
+
+  for code in @codes() {
+    widest = widest.widened_by(agreement.allowance(code, occasion))
   }
 
   widest
@@ -136,6 +152,14 @@ pub fn Allowance.narrowed_by(self, other: Allowance) -> Allowance {
   if @exceeds(other) { other } else { self }
 }
 
+pub fn Allowance.widened_by(self, other: Allowance) -> Allowance {
+  claim every pixels: Length {
+    fits(pixels, result) == (fits(pixels, self) or fits(pixels, other))
+  }
+
+  if other.exceeds(self) { other } else { self }
+}
+
 pub fn Allowance.exceeds(self, other: Allowance) -> Bool {
   match (self, other) {
     (:nothing, _) | (_, :any_size) => false
@@ -144,13 +168,20 @@ pub fn Allowance.exceeds(self, other: Allowance) -> Bool {
   }
 }
 
+spec fn may_have_ended(permission: Permission, day: Date) -> Bool {
+  permission.lasts is :through(end) and any last: Date { end.could_be(last) and last < day }
+}
+
 // **An expired permission opens nothing.** Once all of a protected layer's permissions may have run
-// out, nothing that contains the layer is shown, whatever the other layers allow.
+// out, and its agreements' too, nothing that contains the layer is shown, whatever the other layers
+// allow.
 pub proof fn expiry_stops_access(layers: [Layer], layer: Layer, occasion: Occasion) {
   require layers.has(layer), could_be_protected(layer.work, occasion.periods, occasion.day)
-  require every permission in layer.permissions {
-    permission.lasts is :through(end)
-      and any last: Date { end.could_be(last) and last < occasion.day }
+  require every permission in layer.permissions { may_have_ended(permission, occasion.day) }
+  require every code in layer.codes() {
+    if occasion.agreements.standing(code) is some(terms) {
+      every permission in terms.permissions { may_have_ended(permission, occasion.day) }
+    }
   }
 
   claim allowance(layers, occasion) is :nothing

@@ -1,5 +1,6 @@
 // Values that several modules' tests start from.
 import time { Date }
+import ./agreement { Agreements }
 import ./dates { UncertainDate }
 import ./protection { Author, Period, Work }
 import ./record { Caption, Photograph, Record }
@@ -20,9 +21,17 @@ pub fn painting(deaths: [Str]) -> Work {
   }
 }
 
+const no_agreements = Agreements {}
+
 // For display in Europe.
 pub fn occasion(day: Str) -> Occasion {
-  Occasion { region: "eu", periods: life_plus_70, use: :display, day: on(day) }
+  Occasion {
+    region: "eu",
+    periods: life_plus_70,
+    agreements: no_agreements,
+    use: :display,
+    day: on(day),
+  }
 }
 
 // For display anywhere, from 2020.

@@ -1,10 +1,12 @@
 // Helpers for the tests that run the real server on a simulated network, disk and clock. Each scene
 // starts on 2027-03-01, just after 09:00 UTC.
+import error
 import json
+import net
 import time
-import server/scenarios { Reply, TestClient, anonymous, as_user, move_clock }
+import server/scenarios { Reply, TestClient, anonymous, as_user, move_clock, wait }
 import ./record { Record }
-import ./sample_files
+import ./sample_files { chunk, png }
 
 pub const admin_settings: List<Text> = ["ADMIN_NAME=ada", "ADMIN_PASSWORD=ada password"]
 
@@ -67,7 +69,7 @@ pub fn upload(
   name: Str = "front",
 ) -> Reply {
   path = "/records/{id}/photographs/{name}/images"
-  cataloger.call_with_bytes("POST", path, sample_files.png(width, height))
+  cataloger.call_with_bytes("POST", path, png(width, height))
 }
 
 pub fn set_clock(to: Str) {
@@ -96,4 +98,48 @@ pub fn poster_under(code: Str) -> Record {
   record.object[1].permissions = []
   record.object[1].agreements = [code]
   record
+}
+
+pub fn events(reply: Reply) -> List<Text> {
+  List.filled_by(reply.int_at("events.size"), i => {
+    ["on", "kind", "part", "region", "use"]
+      .map(field => reply.text_at("events.{i}.{field}"))
+      .join(" ")
+  })
+}
+
+pub fn image_url(id: Str, name: Str, pixels: Int) -> Text {
+  "/collection/{id}/photographs/{name}/images/{pixels}?region=eu&use=display"
+}
+
+// Far more than the network holds for a client that isn't reading.
+const large_image_bytes = 8_000_000
+
+// Returns the id of a released poster, with a large file of 800 pixels.
+pub fn release_with_large_image(record: Str = poster) -> Text {
+  (id, ada) = (release(record), log_in("ada"))
+  image = png(600, 800, chunk("IDAT", List.filled(large_image_bytes, u8(0))))
+  expect ada.call_with_bytes("POST", "/records/{id}/photographs/front/images", image).status()
+    == 201
+  expect approve(ada, id, 2).status() == 200
+  id
+}
+
+// A visitor begins to download it, and pauses. Returns true if they then get the rest.
+pub fn can_finish_download(id: Str, meanwhile: fn()) -> Bool {
+  connection = net.connect("127.0.0.1", scenarios.port)
+  connection.add(
+    "GET {image_url(id, "front", 800)} HTTP/1.1\r\nhost: localhost\r\nconnection: close\r\n\r\n"
+  )
+  head = connection.next() else panic("the server didn't answer")
+  expect head.starts_with("HTTP/1.1 200")
+
+  meanwhile()
+  wait(2s)
+  var received = head.size
+  while (connection.next() catch error.Error { cause: :gone, .. } { none }) is some(chunk) {
+    received += chunk.size
+  }
+
+  received > large_image_bytes
 }

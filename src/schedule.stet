@@ -1,5 +1,6 @@
 // The coming days on which a record's parts will allow more, or less.
 import time { Date }
+import ./agreement { grants }
 import ./names { Code }
 import ./record { Record }
 import ./rights { Allowance, Layer, Occasion, Permission, Length, fits, permits, surely_covers }
@@ -37,7 +38,7 @@ pub spec fn is_coming_to(
     part == photograph.name and is_coming(change, photograph.layers + record.object, occasion, last)
   })
     or any caption in record.captions {
-      part == caption.name and is_coming(change, caption.layers, occasion, last)
+      part == caption.name and is_coming(change, caption.layers, occasion.for_caption(), last)
     }
 }
 
@@ -74,17 +75,18 @@ pub fn changes(record: Record, occasion: Occasion, last: Date) -> List<(Code, Ch
     found.append(allowed.changes.map(change => (photograph.name, change)))
   }
 
+  as_text = occasion.for_caption()
   spec of_photographs = found
   for at, caption in record.captions {
     invariant every part: Code, change: Change {
       found.has((part, change))
         == (of_photographs.has((part, change)) or any done in record.captions[..at] {
-          part == done.name and is_coming(change, done.layers, occasion, last)
+          part == done.name and is_coming(change, done.layers, as_text, last)
         })
     }
 
-    allowed = timeline_of(caption.layers, occasion, last)
-    proof has_what_is_coming(allowed, caption.layers, occasion, last)
+    allowed = timeline_of(caption.layers, as_text, last)
+    proof has_what_is_coming(allowed, caption.layers, as_text, last)
     found.append(allowed.changes.map(change => (caption.name, change)))
   }
 
@@ -188,14 +190,27 @@ fn turning_days(layer: Layer, occasion: Occasion) -> List<Date> {
     }
   }
 
+  var days = all_edges(layer.permissions, occasion)
+  for code in layer.codes() {
+    if occasion.agreements.current(code) is some(terms) {
+      days.append(all_edges(terms.permissions, occasion))
+    }
+  }
+
+  if layer.work.free_from(occasion.periods) is some(day) { days.push(day) }
+  days
+}
+
+fn all_edges(permissions: [Permission], occasion: Occasion) -> List<Date> {
+  claim every permission in permissions { turns_only_on(result, permission, occasion) }
+
   var days = List<Date>()
-  for at, permission in layer.permissions {
-    invariant every earlier in layer.permissions[..at] { turns_only_on(days, earlier, occasion) }
+  for at, permission in permissions {
+    invariant every earlier in permissions[..at] { turns_only_on(days, earlier, occasion) }
 
     days.append(edges(permission, occasion))
   }
 
-  if layer.work.free_from(occasion.periods) is some(day) { days.push(day) }
   days
 }
 

@@ -53,10 +53,10 @@ pub fn a_withheld_record_changes_no_reply(
   if visit.get is :page(_, _) { return proof_only(true) }
   release = state.releases.get(id) else return proof_only(true)
   periods = state.regions.get(visit.region)?.periods else []
-  occasion = Occasion { region: visit.region, periods, use: visit.use, day: visit.day }
   before = outcome(state, visit)
   state.releases.remove(id)
   after = outcome(state, visit)
+  occasion = state.occasion(visit.region, periods, visit.use, visit.day)
   proof_only(not is_wholly_withheld(release.version.record, occasion) or identical(before, after))
 }
 

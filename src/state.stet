@@ -1,5 +1,6 @@
 // The stored data, and the rules that every change to it follows.
 import error
+import time { Date }
 import server/attachments
 import server/saved_state { Tx }
 import server/store
@@ -9,7 +10,7 @@ import ./names { Code, Line }
 import ./pictures { Picture }
 import ./protection { Period }
 import ./record { Record }
-import ./rights { Pixels }
+import ./rights { Occasion, Pixels, Use }
 
 pub data Region { name: Line, periods: List<Period> }
 
@@ -62,6 +63,10 @@ pub const database = saved_state.Database<State>.new()
 pub fn State.periods_in(self, region: Str) -> List<Period> {
   @regions.get(region)?.periods
     else fail error.bad_request("no such region", code: "unknown_region")
+}
+
+pub fn State.occasion(self, region: Str, periods: [Period], use: Use, day: Date) -> Occasion {
+  Occasion { region, periods, agreements: @agreements, use, day }
 }
 
 pub fn unknown_agreement() -> error.Error {

@@ -48,7 +48,8 @@ spec fn happens_to(event: Event, record: Record, occasion: Occasion, through: Da
         and happens(event, photograph.layers + record.object, occasion, through)
     })
       or any caption in record.captions {
-        event.part == caption.name and happens(event, caption.layers, occasion, through)
+        event.part == caption.name
+          and happens(event, caption.layers, occasion.for_caption(), through)
       })
 }
 
@@ -70,7 +71,13 @@ spec fn is_upcoming(
     and happens_to(
       event,
       release.version.record,
-      Occasion { region: event.region, periods: region.periods, use: event.use, day: today },
+      Occasion {
+        region: event.region,
+        periods: region.periods,
+        agreements: state.agreements,
+        use: event.use,
+        day: today,
+      },
       through,
     )
 }
@@ -105,7 +112,7 @@ fn find_page(state: State, wanted: Wanted, today: Date, through: Date) -> Page {
 
   laws = laws_of(state, wanted)
   start = search_after(wanted.from, today)
-  occasions = occasions_under(laws, wanted, start)
+  occasions = occasions_under(laws, state, wanted, start)
   soonest = search_releases(state, wanted, occasions, through)
   prove every event: Event {
     is_of_release(event, state, occasions, through)
@@ -129,14 +136,14 @@ fn laws_of(state: State, wanted: Wanted) -> List<Law> {
     .map(((code, region)) => Law { region: code, periods: region.periods })
 }
 
-fn occasions_under(laws: [Law], wanted: Wanted, day: Date) -> List<Occasion> {
-  claim are_the_occasions(result, laws, wanted, day)
+fn occasions_under(laws: [Law], state: State, wanted: Wanted, day: Date) -> List<Occasion> {
+  claim are_the_occasions(result, laws, state, wanted, day)
 
   var occasions = List<Occasion>()
   for law in laws {
     for use in Use.all {
       if wanted.use is none or wanted.use == use {
-        occasions.push(Occasion { region: law.region, periods: law.periods, use, day })
+        occasions.push(state.occasion(law.region, law.periods, use, day))
       }
     }
   }

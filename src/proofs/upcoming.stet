@@ -17,15 +17,23 @@ spec fn are_the_laws(laws: [Law], state: State, wanted: Wanted) -> Bool {
 }
 
 // True if `occasions` pairs each of the laws with each use that's wanted, and has nothing else.
-spec fn are_the_occasions(occasions: [Occasion], laws: [Law], wanted: Wanted, day: Date) -> Bool {
+spec fn are_the_occasions(
+  occasions: [Occasion],
+  laws: [Law],
+  state: State,
+  wanted: Wanted,
+  day: Date,
+) -> Bool {
   (every occasion in occasions {
-    occasion.day == day and wanted.has_use(occasion.use) and any law in laws {
-      law.region == occasion.region and law.periods == occasion.periods
+    wanted.has_use(occasion.use) and any law in laws {
+      identical(occasion, state.occasion(law.region, law.periods, occasion.use, day))
     }
   })
     and every law in laws, use: Use {
       if wanted.has_use(use) {
-        occasions.has(Occasion { region: law.region, periods: law.periods, use, day })
+        any occasion in occasions {
+          identical(occasion, state.occasion(law.region, law.periods, use, day))
+        }
       }
     }
 }
@@ -56,14 +64,14 @@ proof fn searches_what_is_wanted(
   through: Date,
 ) {
   require are_the_laws(laws, state, wanted),
-    are_the_occasions(occasions, laws, wanted, start),
+    are_the_occasions(occasions, laws, state, wanted, start),
     today <= start
   claim is_of_release(event, state, occasions, through)
     == (start < event.on and is_upcoming(event, state, wanted, today, through))
 
   if state.releases.row(event.record) is some(release)
       and state.regions.row(event.region) is some(region) {
-    now = Occasion { region: event.region, periods: region.periods, use: event.use, day: today }
+    now = state.occasion(event.region, region.periods, event.use, today)
     starting_later(event, release.version.record, now, start, through)
   }
 }
