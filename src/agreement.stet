@@ -9,14 +9,18 @@ pub data Agreement { name: Line, permissions: List<Permission>, revision: Int }
 pub data Agreements {
   // These are read for each layer that names them, and a Frozen row isn't copied.
   terms: store.Table<Text, Frozen<Agreement>> = store.Table(),
+  // These are kept apart so that suspending a large agreement is still a small write.
+  suspended: store.Table<Text, ()> = store.Table(),
 }
 
 pub Agreements is store.Tables
 
 // ## The rule, as the claims state it
 
-// The terms that layers follow, as they stand now.
-pub spec fn Agreements.standing(self, code: Str) -> Frozen<Agreement>? { @terms.row(code) }
+// The terms that layers follow now. A suspended agreement has none.
+pub spec fn Agreements.standing(self, code: Str) -> Frozen<Agreement>? {
+  if @suspended.row(code) is none { @terms.row(code) } else { none }
+}
 
 // True if an agreement's permission counts on the occasion.
 pub spec fn is_in_force(permission: Permission, occasion: Occasion) -> Bool {
@@ -34,6 +38,7 @@ pub spec fn grants(code: Str, occasion: Occasion, pixels: Int) -> Bool {
 pub fn Agreements.current(self, code: Str) -> Frozen<Agreement>? {
   claim result == @standing(code)
 
+  if @suspended.has(code) { return none }
   @terms.get(code)
 }
 

@@ -14,6 +14,8 @@ pub fn add_routes(edit router: http.Router<Text>) {
   router.read("GET /agreements/:code", show)
   router.read("GET /agreements/:code/records", list_records)
   router.write("DELETE /agreements/:code", delete)
+  router.write("PUT /agreements/:code/suspension", suspend)
+  router.write("DELETE /agreements/:code/suspension", lift)
 
   // As much as for a record, so that any layer's permissions can be moved to an agreement.
   router.with(http.Options { max_body: 1 << 20 }, group => {
@@ -21,7 +23,13 @@ pub fn add_routes(edit router: http.Router<Text>) {
   })
 }
 
-data AgreementReply is Json { code: Text, name: Text, permissions: List<Permission>, revision: Int }
+data AgreementReply is Json {
+  code: Text,
+  name: Text,
+  permissions: List<Permission>,
+  revision: Int,
+  suspended: Bool,
+}
 
 fn reply(state: State, code: Str) -> AgreementReply {
   terms = error.found(state.agreements.terms.get(code))
@@ -30,6 +38,7 @@ fn reply(state: State, code: Str) -> AgreementReply {
     name: terms.name,
     permissions: terms.permissions,
     revision: terms.revision,
+    suspended: state.agreements.suspended.has(code),
   }
 }
 
@@ -99,6 +108,24 @@ fn delete(officer: Officer, request: Request, code: Code) -> Response {
     }
 
     state.agreements.terms.remove(code)
+    state.agreements.suspended.remove(code)
     http.empty(204)
+  })
+}
+
+// Like a withdrawal, it only takes things down, so it needn't wait for an officer or disk space.
+fn suspend(cataloger: Cataloger, request: Request, code: Code) -> Response {
+  database.write(request, cataloger, (state, tx) => {
+    tx.allow_when_full()
+    if not state.agreements.terms.has(code) { fail error.not_found() }
+    state.agreements.suspended.put(code, ())
+    http.json_of(200, reply(state, code))
+  })
+}
+
+fn lift(officer: Officer, request: Request, code: Code) -> Response {
+  database.write(request, officer, (state, _) => {
+    state.agreements.suspended.remove(code)
+    http.json_of(200, reply(state, code))
   })
 }

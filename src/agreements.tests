@@ -5,6 +5,7 @@ import server/scenarios { Reply, TestClient, anonymous, kill, start }
 import ./main
 import ./record { Record }
 import ./rights { Layer }
+import ./samples { permission }
 import ./scenes {
   approve, can_finish_download, draft, events, hire, image_url, lind_permission, log_in, poster,
   poster_under, release, release_with_large_image, revised, save_agreement, set_clock, upload,
@@ -40,11 +41,8 @@ fn is_caption_alone(shown: Reply) -> Bool {
 
 test "an agreement is sent back as it was saved, to the staff alone" {
   with_lind((olga, cato) => {
-    expected =
-      `{"code": "lind", "name": "A licence", "permissions": [LIND], "revision": 2}`.replace(
-        "LIND",
-        lind_permission,
-      )
+    form = `{"code":"lind","name":"A licence","permissions":[LIND],"revision":2,"suspended":false}`
+    expected = form.replace("LIND", lind_permission)
     for sent in [
       save_agreement(olga, "lind", 1, [lind_permission]).body,
       cato.get("/agreements/lind").body,
@@ -301,5 +299,107 @@ test "a download that's under way lasts just while the agreement's terms permit 
 
       expect finished == (limit >= 800)
     }
+  })
+}
+
+// ## Suspending one
+
+const suspension: Str = "/agreements/lind/suspension"
+
+const openings: List<Text> = [
+  "2032-01-01 opening front eu display",
+  "2032-01-01 opening front eu education",
+]
+
+// Its revision, and whether it's suspended.
+fn standing(agreement: Reply) -> (Int, Bool) {
+  sent = json.decode<AgreementReply>(agreement.body)
+  (sent.revision, sent.suspended)
+}
+
+test "a cataloger's suspension takes effect at once, and lasts until an officer lifts it" {
+  with_lind((olga, cato) => {
+    id = release_with_large_image(lind_poster())
+    expect anonymous().put(suspension, "").status() == 401
+    expect not can_finish_download(id, () => {
+      for _ in 0..2 { expect standing(cato.put(suspension, "")) == (1, true) }
+    })
+
+    expect is_caption_alone(visit(id))
+    expect events(cato.get(upcoming)) == openings
+    earlier = cato.get("/records/{id}/preview?region=eu&use=display&on=2021-01-01")
+    expect earlier.text_at("layers.1.allows") == "nothing"
+
+    expect standing(save_agreement(olga, "lind", 1, [lind_permission])) == (2, true)
+    expect cato.delete(suspension).status() == 403
+    another = release(lind_poster())
+    kill()
+    start([])
+    expect is_caption_alone(visit(id)) and is_caption_alone(visit(another))
+
+    for _ in 0..2 { expect standing(olga.delete(suspension)) == (2, false) }
+
+    expect visit(id).int_at("photographs.0.size.up_to") == 800
+  })
+}
+
+test "a layer's own permission is credited first, and outlasts a suspension" {
+  with_lind((_, cato) => {
+    own = Permission {
+      ..permission(:up_to(200), "2020"),
+      lasts: :indefinitely,
+      credit: "courtesy of the LIND estate",
+    }
+
+    var record = poster_under("lind")
+    record.object[1].permissions = [own]
+    id = release_with_images(json.encode(record))
+    expect visit(id).int_at("photographs.0.size.up_to") == 800
+    expect visit(id).json_at("credits")
+      == `["City Museum","Design: Coast Railway","courtesy of the LIND estate"]`
+    ahead = cato.get(upcoming)
+    expect events(ahead)[0] == "2029-07-01 expiration front eu display"
+    expect ahead.int_at("events.0.before.up_to") == 800
+      and ahead.int_at("events.0.after.up_to") == 200
+
+    expect cato.put(suspension, "").status() == 200
+    expect visit(id).int_at("photographs.0.size.up_to") == 200
+    expect events(cato.get(upcoming)) == openings
+  })
+}
+
+test "a cataloger can suspend an agreement when the disk is full" {
+  with_lind((_, cato) => {
+    id = release(lind_poster())
+    scenarios.main_host().edit_disk(disk => disk.free_bytes = 0)
+    expect cato.post("/records", poster).status() == 507
+    expect standing(cato.with_header("idempotency-key", "objection").put(suspension, ""))
+      == (1, true)
+    expect is_caption_alone(visit(id))
+  })
+}
+
+test "no suspension is kept for an agreement that doesn't exist" {
+  with_lind((olga, cato) => {
+    expect cato.put(suspension, "").status() == 200
+    expect olga.delete("/agreements/lind").status() == 204
+    expect olga.delete(suspension).status() == 404 and cato.put(suspension, "").status() == 404
+    expect standing(save_agreement(olga, "lind", 0, [])) == (1, false)
+  })
+}
+
+test "a suspension that races with a renewal and an approval is never lost" {
+  with_lind((olga, cato) => {
+    id = release(lind_poster())
+    statuses = simulate(only: [], () => tasks.map_index(3, i => {
+      match i {
+        0 => save_agreement(olga, "lind", 1, [lind_permission]).status()
+        1 => cato.put(suspension, "").status()
+        else => approve(olga, id, 1).status()
+      }
+    }))
+
+    expect statuses == [200, 200, 200]
+    expect standing(cato.get("/agreements/lind")) == (2, true) and is_caption_alone(visit(id))
   })
 }

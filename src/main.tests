@@ -878,6 +878,7 @@ fn set_up_staff(name: Str) -> Customer {
     refused: [
       (cataloger, "PUT DELETE /regions/*"),
       (cataloger, "PUT DELETE /agreements/:code"),
+      (cataloger, "DELETE /agreements/:code/suspension"),
       (cataloger, "PUT /records/:id/release"),
       (cataloger, "/staff/*"),
       (officer, "/staff/*"),

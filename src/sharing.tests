@@ -15,7 +15,7 @@ type Quirk = plain | credited | shouted | elsewhere | for_education | starts_vag
 data Grant { first: DayOfMarch, last: DayOfMarch, limit: Limit, quirk: Quirk }
 type Grants = List<Grant> where it.size <= 3
 
-data Licence { grants: Grants }
+data Licence { grants: Grants, is_suspended: Bool }
 data Stratum { is_free: Bool, own: Grant?, estates: List<Estate> }
 type Strata = List<Stratum> where 1 <= it.size <= 2
 
@@ -74,6 +74,7 @@ pub fn Sharing.agreements(self) -> Agreements {
   for estate in Estate.all {
     terms = Agreement { name: "A licence", permissions: @permissions(estate), revision: 1 }
     agreements.terms.put(estate.name, Frozen.of(terms))
+    if @licences[Int(estate)].is_suspended { agreements.suspended.put(estate.name, ()) }
   }
 
   agreements
@@ -108,6 +109,7 @@ fn Sharing.record_by(self, to_layer: fn(Stratum, Bool) -> Layer) -> Record {
 
 // The permissions that the agreement gives to a layer that names it.
 pub fn Sharing.given(self, estate: Estate, is_caption: Bool) -> List<Permission> {
+  if @licences[Int(estate)].is_suspended { return [] }
   @permissions(estate).filter(given => not (is_caption and given.size is :up_to(_)))
 }
 

@@ -114,6 +114,9 @@ pub State is saved_state.Stored {
       agreements.terms.all_changes(before.agreements.terms, (_, _, _) => is_officer)
     tx.guard_rule("only an officer saves or deletes an agreement", officer_sets_terms)
 
+    officer_lifts = agreements.suspended.all_old_rows(before.agreements.suspended, _ => is_officer)
+    tx.guard_rule("only an officer lifts a suspension", officer_lifts)
+
     is_numbered = drafts.all_changes(before.drafts, (_, old_draft, new_draft) => {
       new_draft is not some(draft) or draft.revision - 1 == (old_draft?.revision else 0)
     })

@@ -99,6 +99,18 @@ test "only an officer saves or deletes an agreement" {
   expect is_allowed(with_lind(), role, state => state.agreements.terms.remove("lind")) == is_officer
 }
 
+test "anyone suspends an agreement, but only an officer lifts that" {
+  var suspended = with_lind()
+  suspended.agreements.suspended.put("lind", ())
+  role = each(Role.all)
+  for before in [with_lind(), copy suspended] {
+    expect is_allowed(before, role, state => state.agreements.suspended.put("lind", ()))
+  }
+
+  expect is_allowed(suspended, role, state => state.agreements.suspended.remove("lind"))
+    == (role is not :cataloger)
+}
+
 test "a draft names only agreements that exist" {
   named = Version { revision: 1, record: poster_under("lind") }
   expect is_allowed(with_lind(), :cataloger, state => state.drafts.put("a", named))
