@@ -226,6 +226,11 @@ fn release_with_images(record: Str) -> Text {
 
 const upcoming: Str = "/upcoming?through=2035-01-01"
 
+// The agreements that each event lists, as JSON.
+fn listed(ahead: Reply) -> List<Text> {
+  List.filled_by(ahead.int_at("events.size"), i => ahead.json_at("events.{i}.agreements"))
+}
+
 test "visitors can't tell a shared permission from a layer's own" {
   with_lind((_, _) => {
     (id, unchanged) = (release_with_images(lind_poster()), release_with_images(poster))
@@ -251,6 +256,7 @@ test "a renewal applies to every release at once, with no new revision, and outl
       }
 
       expect events(cato.get(upcoming)) == List.filled(2, "2032-01-01 opening front eu education")
+      expect listed(cato.get(upcoming)) == ["[]", "[]"]
       kill()
       start([])
     }
@@ -359,6 +365,7 @@ test "a layer's own permission is credited first, and outlasts a suspension" {
       == `["City Museum","Design: Coast Railway","courtesy of the LIND estate"]`
     ahead = cato.get(upcoming)
     expect events(ahead)[0] == "2029-07-01 expiration front eu display"
+    expect ahead.json_at("events.0.agreements") == `["lind"]`
     expect ahead.int_at("events.0.before.up_to") == 800
       and ahead.int_at("events.0.after.up_to") == 200
 
@@ -401,5 +408,29 @@ test "a suspension that races with a renewal and an approval is never lost" {
 
     expect statuses == [200, 200, 200]
     expect standing(cato.get("/agreements/lind")) == (2, true) and is_caption_alone(visit(id))
+  })
+}
+
+// ## Seeing what's ending
+
+test "staff see which licence is ending, and can ask for just its events" {
+  with_lind((_, cato) => {
+    ids = [release_with_images(lind_poster()), release_with_images(lind_poster())]
+    expirations = List.filled(2, copy "2029-07-01 expiration front eu display")
+    expect events(cato.get(upcoming)) == expirations + openings + openings
+    expect listed(cato.get(upcoming)) == [`["lind"]`, `["lind"]`, "[]", "[]", "[]", "[]"]
+
+    _ = release(poster)
+    path = "{upcoming}&agreement=lind&limit=1"
+    first = cato.get(path)
+    second = cato.get("{path}&from={first.text_at("next")}")
+    expect events(first) + events(second) == expirations and not second.contains(`"next"`)
+    expect [first.text_at("events.0.record"), second.text_at("events.0.record")] == ids
+    expect cato.get("{path}&region=eu&use=display").body == first.body
+    expect events(cato.get("{path}&use=education")) == []
+    expect is_refused(cato.get("{upcoming}&agreement=nobody"), 400, "unknown_agreement")
+
+    expect cato.put(suspension, "").status() == 200
+    expect events(cato.get(path)) == []
   })
 }

@@ -16,6 +16,7 @@ pub data Event {
   use: Use,
   before: Allowance,
   after: Allowance,
+  agreements: List<Code>,
 }
 
 pub data Page is Json { events: List<Event>, next: Text? }

@@ -2,7 +2,7 @@
 import json { Json }
 import unicode
 import ./names { Code, Line }
-import ./rights { Layer }
+import ./rights { Layer, any_names }
 
 // A part with no layers would be open to everyone, so even the museum's own work has to be listed.
 pub type OwnLayers = List<Layer> where 1 <= it.size <= 20, "must have 1 to 20 layers"
@@ -37,17 +37,39 @@ pub fn Record.has_photograph(self, name: Str) -> Bool {
   @photographs.any(photograph => photograph.name == name)
 }
 
-// The agreements that any of its layers name.
+// True if any of its layers names the agreement.
+pub spec fn Record.names(self, code: Code) -> Bool {
+  any_names(@object, code)
+    or (any photograph in @photographs { any_names(photograph.layers, code) })
+    or any caption in @captions { any_names(caption.layers, code) }
+}
+
 pub fn Record.codes(self) -> Set<Code> {
+  claim every code: Code { result.has(code) == @names(code) }
+
+  @codes_of(_ => true)
+}
+
+// The agreements that are named by the object, or by a part whose name is wanted.
+pub fn Record.codes_of(self, is_wanted: fn(Code) -> Bool) -> Set<Code> {
   var codes = Set<Code>()
   add_codes(edit codes, @object)
-  for photograph in @photographs { add_codes(edit codes, photograph.layers) }
-  for caption in @captions { add_codes(edit codes, caption.layers) }
+  for photograph in @photographs {
+    if is_wanted(photograph.name) { add_codes(edit codes, photograph.layers) }
+  }
+
+  for caption in @captions {
+    if is_wanted(caption.name) { add_codes(edit codes, caption.layers) }
+  }
 
   codes
 }
 
 fn add_codes(edit codes: Set<Code>, layers: [Layer]) {
+  claim every code: Code {
+    codes.has(code) == ((old codes).has(code) or any_names(layers, code))
+  }
+
   for layer in layers { codes.extend(layer.codes()) }
 }
 

@@ -68,6 +68,10 @@ pub fn Layer.codes(self) -> [Code] {
 
 // ## The rule, as the claims state it
 
+pub spec fn any_names(layers: [Layer], code: Code) -> Bool {
+  any layer in layers { layer.codes().has(code) }
+}
+
 pub spec fn fits(pixels: Int, allowance: Allowance) -> Bool {
   match allowance {
     :nothing => false

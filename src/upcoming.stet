@@ -5,6 +5,7 @@ import time { Date }
 import server/http { Request }
 import server/verbs { Verbs }
 import ./access { Cataloger }
+import ./causes { are_the_causes }
 import ./events { Event, Page, Soonest, position_of, search_after }
 import ./names { Code, PageSize }
 import ./protection { Period }
@@ -12,14 +13,15 @@ import ./record { Record }
 import ./rights { Layer, Occasion, Use }
 import ./schedule { is_true }
 import ./timeline { Change, gains }
-import ./state { database, State }
+import ./state { database, State, unknown_agreement }
 
 pub fn add_routes(edit router: http.Router<Text>) { router.read("GET /upcoming", list) }
 
-// With no region or use, it covers them all. With no `through`, it covers a year.
+// With no region, use or agreement, it covers them all. With no `through`, it covers a year.
 data Wanted is http.Query {
   region: Code?,
   use: Use?,
+  agreement: Code?,
   through: Date?,
   from: Text = "",
   limit: PageSize = 50,
@@ -43,6 +45,7 @@ spec fn happens(event: Event, layers: [Layer], occasion: Occasion, through: Date
 // True if it happens to the part that it names, which for a photograph includes the object.
 spec fn happens_to(event: Event, record: Record, occasion: Occasion, through: Date) -> Bool {
   event.title == record.title
+    and are_the_causes(event.agreements, event.part, record, Occasion { ..occasion, day: event.on })
     and ((any photograph in record.photographs {
       event.part == photograph.name
         and happens(event, photograph.layers + record.object, occasion, through)
@@ -55,6 +58,10 @@ spec fn happens_to(event: Event, record: Record, occasion: Occasion, through: Da
 
 spec fn Wanted.has_region(self, code: Str) -> Bool { @region is not some(only) or only == code }
 spec fn Wanted.has_use(self, use: Use) -> Bool { @use is not some(only) or only == use }
+
+spec fn Wanted.has_agreement(self, event: Event) -> Bool {
+  @agreement is not some(only) or event.agreements.has(only)
+}
 
 // True if it's still to happen to a released record, in a region and for a use that are wanted.
 spec fn is_upcoming(
@@ -91,12 +98,14 @@ fn list(_: Cataloger, request: Request, wanted: Wanted) -> Page {
 }
 
 fn find_page(state: State, wanted: Wanted, today: Date, through: Date) -> Page {
-  claim fails == (wanted.region is some(code) and state.regions.row(code) is none)
+  claim fails
+    == ((wanted.region is some(region) and state.regions.row(region) is none)
+      or (wanted.agreement is some(code) and state.agreements.terms.row(code) is none))
 
   // **No surprises.** Each event is on this page, unless it's before the cursor or after `next`.
   claim if succeeds {
     every event: Event {
-      if is_upcoming(event, state, wanted, today, through) {
+      if is_upcoming(event, state, wanted, today, through) and wanted.has_agreement(event) {
         result.accounts_for(position_of(event), wanted.from)
       }
     }
@@ -104,13 +113,19 @@ fn find_page(state: State, wanted: Wanted, today: Date, through: Date) -> Page {
 
   // **No false alarms.** Each one that's listed happens as it's described.
   claim if succeeds {
-    every event in result.events { is_upcoming(event, state, wanted, today, through) }
+    every event in result.events {
+      is_upcoming(event, state, wanted, today, through) and wanted.has_agreement(event)
+    }
   }
 
   // **Soonest first, and none twice.**
   claim if succeeds { result.is_in_order(wanted.from, wanted.limit) }
 
   laws = laws_of(state, wanted)
+  if wanted.agreement is some(code) and not state.agreements.terms.has(code) {
+    fail unknown_agreement()
+  }
+
   start = search_after(wanted.from, today)
   occasions = occasions_under(laws, state, wanted, start)
   soonest = search_releases(state, wanted, occasions, through)
@@ -154,48 +169,63 @@ fn occasions_under(laws: [Law], state: State, wanted: Wanted, day: Date) -> List
 fn search_releases(state: State, wanted: Wanted, occasions: [Occasion], through: Date) -> Soonest {
   claim result.cursor == wanted.from and result.limit == wanted.limit
   claim every event: Event {
-    if is_of_release(event, state, occasions, through) { result.accounts_for(position_of(event)) }
+    if is_of_release(event, state, occasions, through) and wanted.has_agreement(event) {
+      result.accounts_for(position_of(event))
+    }
   }
 
-  claim every (_, event) in result.kept { is_of_release(event, state, occasions, through) }
+  claim every (_, event) in result.kept {
+    is_of_release(event, state, occasions, through) and wanted.has_agreement(event)
+  }
 
   var soonest = Soonest(wanted.from, wanted.limit)
   for row in state.releases.all() {
     invariant every event: Event {
       if is_of_release(event, state, occasions, through)
+          and wanted.has_agreement(event)
           and not _rest.rows_left().has(event.record) {
         soonest.accounts_for(position_of(event))
       }
     }
 
-    search(edit soonest, row.key(), row.value().version.record, occasions, through)
+    search(edit soonest, row.key(), row.value().version.record, wanted, occasions, through)
   }
 
   soonest
 }
 
-fn search(edit soonest: Soonest, id: Str, record: Record, occasions: [Occasion], through: Date) {
+fn search(
+  edit soonest: Soonest,
+  id: Str,
+  record: Record,
+  wanted: Wanted,
+  occasions: [Occasion],
+  through: Date,
+) {
   proved require every (_, event) in soonest.kept { event.on <= through }
   claim every event: Event {
     if (old soonest).accounts_for(position_of(event))
-        or is_of_record(event, id, record, occasions, through) {
+        or (is_of_record(event, id, record, occasions, through) and wanted.has_agreement(event)) {
       soonest.accounts_for(position_of(event))
     }
   }
 
   claim every entry in soonest.kept {
-    (old soonest.kept).has(entry) or is_of_record(entry.1, id, record, occasions, through)
+    (old soonest.kept).has(entry)
+      or (is_of_record(entry.1, id, record, occasions, through) and wanted.has_agreement(entry.1))
   }
 
+  if wanted.agreement is some(code) and not record.codes().has(code) { return }
   for at, occasion in occasions {
     invariant every event: Event {
       if (old soonest).accounts_for(position_of(event))
-          or is_of_record(event, id, record, occasions[..at], through) {
+          or (is_of_record(event, id, record, occasions[..at], through)
+            and wanted.has_agreement(event)) {
         soonest.accounts_for(position_of(event))
       }
     }
 
-    search_occasion(edit soonest, id, record, occasion, through)
+    search_occasion(edit soonest, id, record, wanted, occasion, through)
   }
 }
 
@@ -203,20 +233,25 @@ fn search_occasion(
   edit soonest: Soonest,
   id: Str,
   record: Record,
+  wanted: Wanted,
   occasion: Occasion,
   through: Date,
 ) {
   proved require every (_, event) in soonest.kept { event.on <= through }
   claim every event: Event {
     if (old soonest).accounts_for(position_of(event))
-        or (event.record == id and happens_to(event, record, occasion, through)) {
+        or (event.record == id
+          and happens_to(event, record, occasion, through)
+          and wanted.has_agreement(event)) {
       soonest.accounts_for(position_of(event))
     }
   }
 
   claim every entry in soonest.kept {
     (old soonest.kept).has(entry)
-      or (entry.1.record == id and happens_to(entry.1, record, occasion, through))
+      or (entry.1.record == id
+        and happens_to(entry.1, record, occasion, through)
+        and wanted.has_agreement(entry.1))
   }
 
   changes = schedule.changes(record, occasion, soonest.last_day(through))
@@ -230,11 +265,15 @@ fn search_occasion(
           and event.part == name
           and event.record == id
           and event.region == occasion.region
-          and event.use == occasion.use {
+          and event.use == occasion.use
+          and (wanted.agreement is not some(only)
+            or causes.is_cause(only, name, record, Occasion { ..occasion, day: earlier.day })) {
         soonest.accounts_for(position_of(event))
       }
     }
 
+    then = Occasion { ..occasion, day: change.day }
+    if wanted.agreement is some(code) and not causes.include(code, part, record, then) { continue }
     soonest.offer(Event {
       on: change.day,
       kind: if change.is_opening() { :opening } else { :expiration },
@@ -245,6 +284,7 @@ fn search_occasion(
       use: occasion.use,
       before: change.before,
       after: change.after,
+      agreements: causes.of(part, record, then),
     })
   }
 }
