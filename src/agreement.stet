@@ -1,9 +1,30 @@
 // Permissions that are kept once, for all of the layers that name them.
 import server/store
-import ./names { Line }
-import ./rights { Allowance, Length, Occasion, Permission, fits, surely_covers }
+import ./names { Code, Line }
+import ./rights { Allowance, Length, Occasion, Permission, Span, Use, fits, surely_covers }
 
-pub data Agreement { name: Line, permissions: List<Permission>, revision: Int }
+// One of an agreement's permissions. It's checked for every layer that names the agreement, so it
+// keeps its days, regions and uses in a form that's quick however long their lists were.
+pub type Clause {
+  pub readonly permission: Permission,
+  pub readonly span: Span,
+  regions: Set<Code>?,  // none for everywhere
+  uses: List<Use>,
+}
+
+pub fn Clause.new(take permission: Permission) -> Clause {
+  regions = if permission.regions is :only(codes) { some(Set.of(codes)) } else { none }
+  uses = Use.all.filter(use => permission.uses.has(use))
+  Clause { span: permission.span(), regions, uses, permission }
+}
+
+// It's saved and sent as just its permission.
+pub Clause is StandIn {
+  fn stand_in(self) -> Permission { @permission }
+  fn from_stand_in(take permission: Permission) -> Clause? { Clause(permission) }
+}
+
+pub data Agreement { name: Line, clauses: List<Clause>, revision: Int }
 
 // Every agreement, by code.
 pub data Agreements {
@@ -28,8 +49,8 @@ pub spec fn is_in_force(permission: Permission, occasion: Occasion) -> Bool {
 }
 
 pub spec fn grants(code: Str, occasion: Occasion, pixels: Int) -> Bool {
-  occasion.agreements.standing(code) is some(terms) and any permission in terms.permissions {
-    is_in_force(permission, occasion) and fits(pixels, permission.size)
+  occasion.agreements.standing(code) is some(terms) and any clause in terms.clauses {
+    is_in_force(clause.permission, occasion) and fits(pixels, clause.permission.size)
   }
 }
 
@@ -47,17 +68,23 @@ pub fn allowance(code: Str, occasion: Occasion) -> Allowance {
 
   terms = occasion.agreements.current(code) else return :nothing
   var widest = Allowance.nothing
-  for permission in terms.permissions {
-    if permission.size.exceeds(widest) and applies(permission, occasion) {
-      widest = permission.size
-    }
+  for clause in terms.clauses {
+    size = clause.permission.size
+    if size.exceeds(widest) and clause.covers(occasion) { widest = size }
   }
 
   widest
 }
 
-pub fn applies(permission: Permission, occasion: Occasion) -> Bool {
-  claim result == is_in_force(permission, occasion)
+pub fn Clause.covers(self, occasion: Occasion) -> Bool {
+  claim result == is_in_force(@permission, occasion)
 
-  (permission.size is :any_size or not occasion.is_caption) and permission.covers(occasion)
+  @span.has(occasion.day) and @is_for(occasion)
+}
+
+// True if it would cover the occasion on a day in its span.
+pub fn Clause.is_for(self, occasion: Occasion) -> Bool {
+  (@permission.size is :any_size or not occasion.is_caption)
+    and @uses.has(occasion.use)
+    and (@regions is not some(codes) or codes.has(occasion.region))
 }

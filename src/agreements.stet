@@ -4,9 +4,8 @@ import json { Json }
 import server/http { Request, Response }
 import server/verbs { Verbs }
 import ./access { Cataloger, Officer }
-import ./agreement { Agreement }
+import ./agreement { Agreement, Clause }
 import ./names { Code, Line, PageSize }
-import ./rights { Permission }
 import ./state { database, State }
 
 pub fn add_routes(edit router: http.Router<Text>) {
@@ -26,7 +25,7 @@ pub fn add_routes(edit router: http.Router<Text>) {
 data AgreementReply is Json {
   code: Text,
   name: Text,
-  permissions: List<Permission>,
+  permissions: List<Clause>,
   revision: Int,
   suspended: Bool,
 }
@@ -36,7 +35,7 @@ fn reply(state: State, code: Str) -> AgreementReply {
   AgreementReply {
     code,
     name: terms.name,
-    permissions: terms.permissions,
+    permissions: terms.clauses,
     revision: terms.revision,
     suspended: state.agreements.suspended.has(code),
   }
@@ -84,7 +83,7 @@ fn list_records(_: Cataloger, request: Request, code: Code, wanted: Wanted) -> R
 }
 
 // `revision` is the one that it replaces, or 0 if it's new.
-data Revised is Json { name: Line, permissions: List<Permission>, revision: Int }
+data Revised is Json { name: Line, permissions: List<Clause>, revision: Int }
   where permissions.size <= 20, "an agreement has at most 20 permissions"
 
 fn save(officer: Officer, request: Request, code: Code, revised: Revised) -> Response {
@@ -94,7 +93,7 @@ fn save(officer: Officer, request: Request, code: Code, revised: Revised) -> Res
       fail error.conflict("that isn't the agreement's latest revision", code: "stale_revision")
     }
 
-    terms = Agreement { name, permissions, revision: revision + 1 }
+    terms = Agreement { name, clauses: permissions, revision: revision + 1 }
     state.agreements.terms.put(code, Frozen.of(terms))
     http.json_of(200, reply(state, code))
   })

@@ -4,7 +4,7 @@ import tasks
 import server/scenarios { Reply, TestClient, anonymous, kill, start }
 import ./main
 import ./record { Record }
-import ./rights { Layer }
+import ./rights { Layer, Permission }
 import ./samples { permission }
 import ./scenes {
   approve, can_finish_download, draft, events, hire, image_url, lind_permission, log_in, poster,

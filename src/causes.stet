@@ -10,9 +10,9 @@ import ./rights { Layer, Occasion, any_names }
 spec fn turns(code: Str, occasion: Occasion) -> Bool {
   occasion.agreements.standing(code) is some(terms)
     and occasion.day.plus_days(-1) is some(eve)
-    and any permission in terms.permissions {
-      is_in_force(permission, Occasion { ..occasion, day: eve })
-        != is_in_force(permission, occasion)
+    and any clause in terms.clauses {
+      is_in_force(clause.permission, Occasion { ..occasion, day: eve })
+        != is_in_force(clause.permission, occasion)
     }
 }
 
@@ -65,8 +65,8 @@ fn is_turning(code: Str, occasion: Occasion) -> Bool {
   claim result == turns(code, occasion)
 
   terms = occasion.agreements.current(code) else return false
-  eve = Occasion { ..occasion, day: occasion.day.plus_days(-1) else return false }
-  terms.permissions.any(
-    permission => agreement.applies(permission, eve) != agreement.applies(permission, occasion)
-  )
+  eve = occasion.day.plus_days(-1) else return false
+  terms.clauses.any(clause => {
+    clause.span.has(eve) != clause.span.has(occasion.day) and clause.is_for(occasion)
+  })
 }

@@ -1,6 +1,7 @@
 // The credit lines that go with what's shown.
 import unicode
 import ./agreement { is_in_force }
+import ./names { Code }
 import ./protection { could_be_protected }
 import ./rights { Layer, Occasion, surely_covers }
 
@@ -14,8 +15,8 @@ pub spec fn is_due(line: Text, layer: Layer, occasion: Occasion) -> Bool {
 }
 
 spec fn is_due_under(line: Text, code: Str, occasion: Occasion) -> Bool {
-  occasion.agreements.standing(code) is some(terms) and any permission in terms.permissions {
-    permission.credit == some(line) and is_in_force(permission, occasion)
+  occasion.agreements.standing(code) is some(terms) and any clause in terms.clauses {
+    clause.permission.credit == some(line) and is_in_force(clause.permission, occasion)
   }
 }
 
@@ -24,14 +25,24 @@ pub fn due_for(layers: [Layer], occasion: Occasion) -> List<Text> {
     result.has(line) == any layer in layers { is_due(line, layer, occasion) }
   }
 
-  var lines = List<Text>()
-  for layer in layers { lines.append(due_for_layer(layer, occasion)) }
+  var lines = List<Text>(), credited = Set<Code>()
+  for layer in layers { lines.append(due_for_layer(layer, occasion, edit credited)) }
 
   lines
 }
 
-fn due_for_layer(layer: Layer, occasion: Occasion) -> List<Text> {
-  claim every line: Text { result.has(line) == is_due(line, layer, occasion) }
+spec fn is_credited(line: Text, credited: Set<Code>, occasion: Occasion) -> Bool {
+  any code: Code { credited.has(code) and is_due_under(line, code, occasion) }
+}
+
+// It skips the agreements that are already credited, since a thousand layers may name one.
+fn due_for_layer(layer: Layer, occasion: Occasion, edit credited: Set<Code>) -> List<Text> {
+  claim every line in result { is_due(line, layer, occasion) }
+  claim every line: Text {
+    if is_due(line, layer, occasion) or is_credited(line, credited, occasion) {
+      result.has(line) or is_credited(line, old credited, occasion)
+    }
+  }
 
   var lines = List<Text>()
   if layer.credit is some(line) { lines.push(line) }
@@ -40,7 +51,9 @@ fn due_for_layer(layer: Layer, occasion: Occasion) -> List<Text> {
     if permission.credit is some(line) and permission.covers(occasion) { lines.push(line) }
   }
 
-  for code in layer.codes() { lines.append(due_under(code, occasion)) }
+  for code in layer.codes() {
+    if credited.add(code) { lines.append(due_under(code, occasion)) }
+  }
 
   lines
 }
@@ -50,10 +63,8 @@ fn due_under(code: Str, occasion: Occasion) -> List<Text> {
 
   terms = occasion.agreements.current(code) else return []
   var lines = List<Text>()
-  for permission in terms.permissions {
-    if permission.credit is some(line) and agreement.applies(permission, occasion) {
-      lines.push(line)
-    }
+  for clause in terms.clauses {
+    if clause.permission.credit is some(line) and clause.covers(occasion) { lines.push(line) }
   }
 
   lines

@@ -133,13 +133,29 @@ pub fn Layer.allowance(self, occasion: Occasion) -> Allowance {
 pub fn Permission.covers(self, occasion: Occasion) -> Bool {
   claim result == surely_covers(self, occasion)
 
-  is_in_region = match @regions {
-    :everywhere => true
-    :only(codes) => codes.any(code => code == occasion.region)
-  }
+  @is_for(occasion.region, occasion.use) and @span().has(occasion.day)
+}
 
-  has_ended = @lasts is :through(end) and end.earliest() < occasion.day
-  is_in_region and @uses.has(occasion.use) and @starts.latest() <= occasion.day and not has_ended
+pub fn Permission.is_for(self, region: Str, use: Use) -> Bool {
+  @uses.has(use) and match @regions {
+    :everywhere => true
+    :only(codes) => codes.any(code => code == region)
+  }
+}
+
+// The days from `first` through `last`, or without end. There are none if `last` is the earlier.
+pub data Span { first: Date, last: Date? = none }
+
+pub fn Span.has(self, day: Date) -> Bool {
+  @first <= day and (@last is not some(last) or day <= last)
+}
+
+// The days that it covers however its dates are read.
+pub fn Permission.span(self) -> Span {
+  Span {
+    first: @starts.latest(),
+    last: if @lasts is :through(end) { end.earliest() } else { none },
+  }
 }
 
 pub fn Allowance.admits(self, pixels: Pixels) -> Bool {
@@ -184,7 +200,7 @@ pub proof fn expiry_stops_access(layers: [Layer], layer: Layer, occasion: Occasi
   require every permission in layer.permissions { may_have_ended(permission, occasion.day) }
   require every code in layer.codes() {
     if occasion.agreements.standing(code) is some(terms) {
-      every permission in terms.permissions { may_have_ended(permission, occasion.day) }
+      every clause in terms.clauses { may_have_ended(clause.permission, occasion.day) }
     }
   }
 

@@ -3,8 +3,8 @@ import time { Date }
 import ./agreement { grants }
 import ./names { Code }
 import ./record { Record }
-import ./rights { Allowance, Layer, Occasion, Permission, Length, fits, permits, surely_covers }
-import ./timeline { Change, Timeline, in_order, is_eve_of }
+import ./rights { Allowance, Layer, Occasion, Span, Length, fits, permits, surely_covers }
+import ./timeline { Change, Timeline, is_eve_of }
 
 // ## The rule, as the claims state it
 
@@ -61,7 +61,8 @@ pub fn changes(record: Record, occasion: Occasion, last: Date) -> List<(Code, Ch
     result.has((part, change)) == is_coming_to(part, change, record, occasion, last)
   }
 
-  object = timeline_of(record.object, occasion, last)
+  var known = Known()
+  object = timeline_of(record.object, occasion, last, edit known)
   var found = List<(Code, Change)>()
   for at, photograph in record.photographs {
     invariant every part: Code, change: Change {
@@ -70,11 +71,12 @@ pub fn changes(record: Record, occasion: Occasion, last: Date) -> List<(Code, Ch
       }
     }
 
-    allowed = timeline_of(photograph.layers, occasion, last).narrowed_by(object)
+    allowed = timeline_of(photograph.layers, occasion, last, edit known).narrowed_by(object)
     proof has_what_is_coming(allowed, photograph.layers + record.object, occasion, last)
     found.append(allowed.changes.map(change => (photograph.name, change)))
   }
 
+  known.clear()  // An agreement may allow less in a caption.
   as_text = occasion.for_caption()
   spec of_photographs = found
   for at, caption in record.captions {
@@ -85,7 +87,7 @@ pub fn changes(record: Record, occasion: Occasion, last: Date) -> List<(Code, Ch
         })
     }
 
-    allowed = timeline_of(caption.layers, as_text, last)
+    allowed = timeline_of(caption.layers, as_text, last, edit known)
     proof has_what_is_coming(allowed, caption.layers, as_text, last)
     found.append(allowed.changes.map(change => (caption.name, change)))
   }
@@ -126,20 +128,24 @@ proof fn same_sizes_are_equal(one: Allowance, other: Allowance) {
   timeline.exceeding_is_gaining(other, one)
 }
 
-fn timeline_of(layers: [Layer], occasion: Occasion, last: Date) -> Timeline {
+// What's allowed by each agreement, and each list of them, that has been met so far. A thousand
+// layers may name the same ones.
+type Known = Map<List<Code>, Timeline>
+
+fn timeline_of(layers: [Layer], occasion: Occasion, last: Date, edit known: Known) -> Timeline {
   claim follows(result, layers, occasion, last)
 
   var allowed = Timeline.always(:any_size)
   for at, layer in layers {
     invariant follows(allowed, layers[..at], occasion, last)
 
-    allowed = allowed.narrowed_by(timeline_of_layer(layer, occasion, last))
+    allowed = allowed.narrowed_by(timeline_of_layer(layer, occasion, last, edit known))
   }
 
   allowed
 }
 
-fn timeline_of_layer(layer: Layer, occasion: Occasion, last: Date) -> Timeline {
+fn timeline_of_layer(layer: Layer, occasion: Occasion, last: Date, edit known: Known) -> Timeline {
   claim every change in result.changes { occasion.day < change.day <= last }
   claim every day: Date, pixels: Length {
     if occasion.day <= day <= last {
@@ -147,95 +153,55 @@ fn timeline_of_layer(layer: Layer, occasion: Occasion, last: Date) -> Timeline {
     }
   }
 
-  turns = turning_days(layer, occasion)
-  days = in_order(turns.filter(day => occasion.day < day <= last))
-  prove every turn in turns {
-    if occasion.day < turn <= last { days.has(turn) and days[0] <= turn }
+  var allowed = Timeline.always(:nothing)
+  if layer.work.free_from(occasion.periods) is some(first) {
+    allowed = timeline_of_span(Span { first }, :any_size, occasion.day, last)
   }
 
-  // Nothing turns before the first of those days, or between one and the next.
-  prove every day: Date {
-    if occasion.day <= day <= last and (days.size == 0 or day < days[0]) {
-      is_quiet(occasion.day, day, turns)
-    }
+  for permission in layer.permissions {
+    if not permission.is_for(occasion.region, occasion.use) { continue }
+    allowed =
+      allowed.widened_by(timeline_of_span(permission.span(), permission.size, occasion.day, last))
   }
 
-  var allowed = Timeline.always(layer.allowance(occasion))
-  for at, turn in days {
-    invariant every change in allowed.changes { days[..at].has(change.day) }
-    invariant every day: Date, pixels: Length {
-      if occasion.day <= day <= last and (at == days.size or day < days[at]) {
-        fits(pixels, allowed.on(day)) == permits(layer, Occasion { ..occasion, day }, pixels)
-      }
-    }
+  if layer.codes().is_empty() { return allowed }
+  allowed.widened_by(timeline_of_codes(layer.codes(), occasion, last, edit known))
+}
 
-    prove every day: Date {
-      if turn <= day <= last and (at + 1 == days.size or day < days[at + 1]) {
-        is_quiet(turn, day, turns)
-      }
-    }
+fn timeline_of_codes(codes: [Code], occasion: Occasion, last: Date, edit known: Known) -> Timeline {
+  if known.get(codes) is some(found) { return found }
+  var allowed = Timeline.always(:nothing)
+  for code in codes {
+    alone: List<Code> = [code]
+    if not known.has(alone) { known[alone] = timeline_of_agreement(code, occasion, last) }
+    allowed = allowed.widened_by(known[alone])
+  }
 
-    allowed.allow_from(turn, layer.allowance(Occasion { ..occasion, day: turn }))
+  // If every layer has another list, keeping them all would double the time.
+  if known.size < 100 { known[codes] = allowed }
+  allowed
+}
+
+fn timeline_of_agreement(code: Str, occasion: Occasion, last: Date) -> Timeline {
+  var allowed = Timeline.always(:nothing)
+  terms = occasion.agreements.current(code) else return allowed
+  for clause in terms.clauses {
+    if not clause.is_for(occasion) { continue }
+    allowed =
+      allowed.widened_by(timeline_of_span(clause.span, clause.permission.size, occasion.day, last))
   }
 
   allowed
 }
 
-// The layer allows the same from one of these days until the next.
-fn turning_days(layer: Layer, occasion: Occasion) -> List<Date> {
-  claim every since: Date, day: Date, pixels: Length {
-    if is_quiet(since, day, result) {
-      permits(layer, Occasion { ..occasion, day: since }, pixels)
-        == permits(layer, Occasion { ..occasion, day }, pixels)
-    }
+// Allows the size during the span, and nothing on the other days from `today` through `last`.
+fn timeline_of_span(span: Span, size: Allowance, today: Date, last: Date) -> Timeline {
+  var allowed = Timeline.always(if span.has(today) { size } else { :nothing })
+  if not span.has(span.first) { return allowed }
+  if today < span.first <= last { allowed.allow_from(span.first, size) }
+  if span.last?.plus_days(1) is some(over) and today < over <= last {
+    allowed.allow_from(over, :nothing)
   }
 
-  var days = all_edges(layer.permissions, occasion)
-  for code in layer.codes() {
-    if occasion.agreements.current(code) is some(terms) {
-      days.append(all_edges(terms.permissions, occasion))
-    }
-  }
-
-  if layer.work.free_from(occasion.periods) is some(day) { days.push(day) }
-  days
-}
-
-fn all_edges(permissions: [Permission], occasion: Occasion) -> List<Date> {
-  claim every permission in permissions { turns_only_on(result, permission, occasion) }
-
-  var days = List<Date>()
-  for at, permission in permissions {
-    invariant every earlier in permissions[..at] { turns_only_on(days, earlier, occasion) }
-
-    days.append(edges(permission, occasion))
-  }
-
-  days
-}
-
-// True if none of the turns comes after `since`, and by `day`.
-spec fn is_quiet(since: Date, day: Date, turns: [Date]) -> Bool {
-  since <= day and every turn in turns { turn <= since or day < turn }
-}
-
-spec fn turns_only_on(turns: [Date], permission: Permission, occasion: Occasion) -> Bool {
-  every since: Date, day: Date {
-    if is_quiet(since, day, turns) {
-      surely_covers(permission, Occasion { ..occasion, day: since })
-        == surely_covers(permission, Occasion { ..occasion, day })
-    }
-  }
-}
-
-// The first day that the permission covers, and the first that it no longer does.
-fn edges(permission: Permission, occasion: Occasion) -> List<Date> {
-  claim turns_only_on(result, permission, occasion)
-
-  first = permission.starts.latest()
-  if permission.lasts is :through(end) and end.earliest().plus_days(1) is some(over) {
-    [first, over]
-  } else {
-    [first]
-  }
+  allowed
 }

@@ -1,9 +1,13 @@
+import ./rights { Permission }
 import ./samples { about, layer, occasion, on, permission }
 
+fn changes_to(layers: [Layer], today: Str, last: Str) -> List<Change> {
+  var known = Known()
+  timeline_of(layers, occasion(today), on(last), edit known).changes
+}
+
 fn listed(layers: [Layer], today: Str, last: Str) -> List<Text> {
-  timeline_of(layers, occasion(today), on(last)).changes
-    .map(change => "{change.day} {change.is_opening()}")
-    .sorted()
+  changes_to(layers, today, last).map(change => "{change.day} {change.is_opening()}").sorted()
 }
 
 test "a permission's end and the end of protection are both listed, on the first day they apply" {
@@ -25,7 +29,7 @@ test "a permission that's renewed without a gap doesn't expire" {
 test "a drop to a smaller size is an expiration, and is listed once" {
   permissions = [permission(:any_size, "2027-06-30"), permission(:up_to(400), "2040")]
   layers = [layer("unknown", permissions), layer("unknown", permissions)]
-  expect timeline_of(layers, occasion("2027-03-01"), on("2028-01-01")).changes
+  expect changes_to(layers, "2027-03-01", "2028-01-01")
     == [Change { day: on("2027-07-01"), before: :any_size, after: :up_to(400) }]
 }
 
@@ -58,5 +62,5 @@ test "the changes are those found by asking about each day" (stack: List<Grants>
     if before != after { expected.push(Change { day: on(march(day)), before, after }) }
   }
 
-  expect timeline_of(layers, occasion(march(2)), on(march(7))).changes == expected
+  expect changes_to(layers, march(2), march(7)) == expected
 }

@@ -1,5 +1,5 @@
 // A small generated record whose layers share agreements, and a plain model of what that means.
-import ./agreement { Agreement, Agreements }
+import ./agreement { Agreement, Agreements, Clause }
 import ./names { Code }
 import ./record { Caption, Photograph, Record }
 import ./rights { Allowance, Layer, Permission }
@@ -72,7 +72,8 @@ fn Sharing.permissions(self, estate: Estate) -> List<Permission> {
 pub fn Sharing.agreements(self) -> Agreements {
   var agreements = Agreements {}
   for estate in Estate.all {
-    terms = Agreement { name: "A licence", permissions: @permissions(estate), revision: 1 }
+    clauses = @permissions(estate).map(given => Clause(given))
+    terms = Agreement { name: "A licence", clauses, revision: 1 }
     agreements.terms.put(estate.name, Frozen.of(terms))
     if @licences[Int(estate)].is_suspended { agreements.suspended.put(estate.name, ()) }
   }

@@ -78,11 +78,7 @@ test "a released record stays in the catalog" {
 }
 
 fn save_lind(edit state: State, revision: Int) {
-  state.agreements.terms.put("lind", Frozen.of(Agreement {
-    name: "Lind",
-    permissions: [],
-    revision,
-  }))
+  state.agreements.terms.put("lind", Frozen.of(Agreement { name: "Lind", clauses: [], revision }))
 }
 
 fn with_lind() -> State {

@@ -55,8 +55,7 @@ pub fn Timeline.on(self, day: Date) -> Allowance {
   claim if (every change in @changes { day < change.day }) { result == @first }
   claim any past in 0..=@changes.size { @has_passed(past, day) }
 
-  passed = @changes.partition_point(change => change.day <= day)
-  if passed == 0 { @first } else { @changes[passed - 1].after }
+  @after(@changes.partition_point(change => change.day <= day))
 }
 
 // True if just that many of the changes have happened by the day.
@@ -84,41 +83,46 @@ pub fn Timeline.narrowed_by(self, other: Timeline) -> Timeline {
   claim every day: Date { result.on(day) == @on(day).narrowed_by(other.on(day)) }
   claim every change in result.changes { @turns_on(change.day) or other.turns_on(change.day) }
 
-  days = in_order(@changes.map(change => change.day) + other.changes.map(change => change.day))
-  prove every change in @changes { days.has(change.day) }
-  prove every change in other.changes { days.has(change.day) }
-  prove every day in days { days[0] <= day and (@turns_on(day) or other.turns_on(day)) }
-  proof is_steady(self)
-  proof is_steady(other)
-  var both = Timeline.always(@first.narrowed_by(other.first))
-  for at, turn in days {
-    invariant every change in both.changes { days[..at].has(change.day) }
-    invariant every day: Date {
-      if at == days.size or day < days[at] { both.on(day) == @on(day).narrowed_by(other.on(day)) }
-    }
+  if self == other { self } else { @merged(other, :narrower) }
+}
 
-    both.allow_from(turn, @on(turn).narrowed_by(other.on(turn)))
+pub fn Timeline.widened_by(self, other: Timeline) -> Timeline {
+  claim every day: Date { result.on(day) == @on(day).widened_by(other.on(day)) }
+  claim every change in result.changes { @turns_on(change.day) or other.turns_on(change.day) }
+
+  if self == Timeline.always(:nothing) { other } else { @merged(other, :wider) }
+}
+
+type Choice = narrower | wider
+
+fn Choice.of(self, one: Allowance, other: Allowance) -> Allowance {
+  match self {
+    :narrower => one.narrowed_by(other)
+    :wider => one.widened_by(other)
+  }
+}
+
+fn Timeline.merged(self, other: Timeline, choice: Choice) -> Timeline {
+  claim every day: Date { result.on(day) == choice.of(@on(day), other.on(day)) }
+  claim every change in result.changes { @turns_on(change.day) or other.turns_on(change.day) }
+
+  var both = Timeline.always(choice.of(@first, other.first))
+  var mine: Size = 0, theirs: Size = 0  // how many of each one's changes have passed
+  while mine < @changes.size or theirs < other.changes.size {
+    is_mine_next = theirs == other.changes.size
+      or (mine < @changes.size and @changes[mine].day <= other.changes[theirs].day)
+    turn = if is_mine_next { @changes[mine].day } else { other.changes[theirs].day }
+    if is_mine_next { mine += 1 }
+    if theirs < other.changes.size and other.changes[theirs].day == turn { theirs += 1 }
+    both.allow_from(turn, choice.of(@after(mine), other.after(theirs)))
   }
 
   both
 }
 
-proof fn is_steady(timeline: Timeline) {
-  claim every since: Date, day: Date {
-    if since <= day
-        and every change in timeline.changes { change.day <= since or day < change.day } {
-      timeline.on(since) == timeline.on(day)
-    }
-  }
-}
-
-pub fn in_order(days: [Date]) -> List<Date> {
-  claim every day: Date { result.has(day) == days.has(day) }
-  claim every later in 0..result.size, earlier in 0..later { result[earlier] < result[later] }
-
-  var ordered = days.sorted()
-  ordered.dedup()
-  ordered
+// What's allowed once that many of the changes have happened.
+fn Timeline.after(self, count: Size) -> Allowance {
+  if count == 0 { @first } else { @changes[count - 1].after }
 }
 
 pub spec fn is_eve_of(eve: Date, day: Date) -> Bool { time.days_between(eve, day) == 1 }

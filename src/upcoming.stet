@@ -272,6 +272,7 @@ fn search_occasion(
       }
     }
 
+    if change.day > soonest.last_day(through) { continue }  // The page has filled up since.
     then = Occasion { ..occasion, day: change.day }
     if wanted.agreement is some(code) and not causes.include(code, part, record, then) { continue }
     soonest.offer(Event {

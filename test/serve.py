@@ -1,30 +1,8 @@
 #!/usr/bin/env python3
 """Tries the built server on real sockets and files, at its largest sizes. PROGRAM is its path, and URL its address."""
-import datetime, json, os, struct, subprocess, timeit, urllib.error, urllib.request
+import datetime, itertools, random, struct, timeit
 
-ADMIN = {"name": "ada", "password": "a long password"}
-
-
-def start():
-    settings = {"ADMIN_NAME": ADMIN["name"], "ADMIN_PASSWORD": ADMIN["password"]}
-    server = subprocess.Popen([os.environ["PROGRAM"]], env=os.environ | settings, stdout=subprocess.PIPE)
-    assert server.stdout.readline(), "the server didn't start"
-    return server
-
-
-def call(method, path, body=None, token=None, status=200):
-    headers = {"authorization": f"Bearer {token}"} if token else {}
-    if isinstance(body, dict):
-        body = json.dumps(body, separators=(",", ":")).encode()
-        headers["content-type"] = "application/json"
-    request = urllib.request.Request(os.environ["URL"] + path, body, headers, method=method)
-    try:
-        reply = urllib.request.urlopen(request, timeout=60)
-    except urllib.error.HTTPError as refusal:
-        reply = refusal
-    content = reply.read()
-    assert reply.status == status, (method, path, reply.status, content[:300])
-    return json.loads(content) if "json" in reply.headers.get("content-type", "") else content
+from client import ADMIN, call, release, restart, save_agreement, start
 
 
 def largest_record():
@@ -61,10 +39,31 @@ def crowded_record(authors=1, codes=0, uses=1):
     return record
 
 
-def release(record, token):
-    path = "/records/" + call("POST", "/records", record, token, 201)["id"]
-    call("PUT", f"{path}/release", {"revision": 1}, token)
-    return path
+def crowded_terms(number):
+    """Has 20 permissions with long lists and credits. Each is larger than the next, and ends sooner."""
+    def permission(step):
+        last_day = datetime.date.today() + datetime.timedelta(days=2 + step)
+        return {"grantor": "A", "regions": {"only": [f"z{i}" for i in range(4_000)] + ["r0"]},
+                "uses": ["editorial"] * 1_000 + ["display"], "size": {"up_to": 9000 - step},
+                "starts": "2020", "lasts": {"through": str(last_day)}, "credit": f"{step}" + " é" * 245}
+
+    return [permission(i * 10 + number) for i in reversed(range(20))]
+
+
+def sharing_record(codes):
+    """Has over a thousand layers, and each names another five of the agreements. As in crowded_record,
+    the object hides all of their changes."""
+    choices = iter(random.Random(1).sample(list(itertools.permutations(codes, 5)), 1_019))
+
+    def layers(count):
+        return [{"name": "A", "work": {"kind": "text", "authors": []}, "agreements": next(choices)}
+                for _ in range(count)]
+
+    return {
+        "title": "A record that shares",
+        "object": layers(19) + crowded_record()["object"][-1:],
+        "photographs": [{"name": f"p{i}", "layers": layers(20)} for i in range(50)],
+    }
 
 
 def seconds_to_get(paths, token):
@@ -72,10 +71,10 @@ def seconds_to_get(paths, token):
     return min(timeit.repeat(lambda: [call("GET", path, token=token) for path in paths], number=1, repeat=15))
 
 
-def check_costs(record, token):
+def check_costs(record, token, times=4):
     """Deciding on a record for one region and use costs about as much as fetching its draft, whatever fills it."""
     paths = [release(record, token) for _ in range(10)]
-    budget = 4 * seconds_to_get(paths, token)
+    budget = times * seconds_to_get(paths, token)
     for route in ["/upcoming", "/collection"]:
         took = seconds_to_get([f"{route}?region=r0&use=display"], token)
         assert took < budget, f"{route} took {took:.3f} s, and may take {budget:.3f} s"
@@ -117,9 +116,7 @@ try:
     for jpeg in slowest_jpegs(50_000_000):
         call("POST", f"{path}/photographs/p1/images", jpeg, token, 201)
 
-    server.kill()
-    server.wait()
-    server = start()
+    server = restart(server)
 
     [shown] = call("GET", f"/collection?{purpose}")["records"]
     assert len(shown["photographs"]) == 50 and len(shown["credits"]) == 50
@@ -134,6 +131,10 @@ try:
 
     for lists in [{}, {"authors": 130}, {"codes": 40}, {"uses": 20}]:
         check_costs(crowded_record(**lists), token)
+
+    for number, code in enumerate("abcdefghij"):
+        save_agreement(code, crowded_terms(number), token)
+    check_costs(sharing_record("abcdefghij"), token, times=10)  # Its draft leaves out the agreements.
 
     release(crowded_record(authors=100), token)
     assert call("GET", "/upcoming", token=token) == {"events": []}
