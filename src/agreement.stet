@@ -1,7 +1,10 @@
 // Permissions that are kept once, for all of the layers that name them.
+import time { Date }
 import server/store
 import ./names { Code, Line }
-import ./rights { Allowance, Length, Occasion, Permission, Span, Use, fits, surely_covers }
+import ./rights {
+  Allowance, Layer, Length, Occasion, Permission, Span, Use, fits, permits, surely_covers,
+}
 
 // One of an agreement's permissions. It's checked for every layer that names the agreement, so it
 // keeps its days, regions and uses in a form that's quick however long their lists were.
@@ -11,6 +14,12 @@ pub type Clause {
   regions: Set<Code>?,  // none for everywhere
   uses: List<Use>,
 }
+  claim @span == @permission.span()
+  claim match @permission.regions {
+    :everywhere => @regions is none
+    :only(codes) => @regions is some(set) and every code: Code { set.has(code) == codes.has(code) }
+  }
+  claim every use: Use { @uses.has(use) == @permission.uses.has(use) }
 
 pub fn Clause.new(take permission: Permission) -> Clause {
   regions = if permission.regions is :only(codes) { some(Set.of(codes)) } else { none }
@@ -56,8 +65,14 @@ pub spec fn grants(code: Str, occasion: Occasion, pixels: Int) -> Bool {
 
 // ## Working it out
 
+pub fn Agreements.has(self, code: Str) -> Bool {
+  claim result == (@terms.row(code) is not none)
+
+  @terms.has(code)
+}
+
 pub fn Agreements.current(self, code: Str) -> Frozen<Agreement>? {
-  claim result == @standing(code)
+  claim identical(result, @standing(code))
 
   if @suspended.has(code) { return none }
   @terms.get(code)
@@ -84,7 +99,24 @@ pub fn Clause.covers(self, occasion: Occasion) -> Bool {
 
 // True if it would cover the occasion on a day in its span.
 pub fn Clause.is_for(self, occasion: Occasion) -> Bool {
+  claim every day: Date {
+    is_in_force(@permission, Occasion { ..occasion, day }) == (result and @span.has(day))
+  }
+
   (@permission.size is :any_size or not occasion.is_caption)
     and @uses.has(occasion.use)
     and (@regions is not some(codes) or codes.has(occasion.region))
+}
+
+pub fn Agreements.suspend(edit self, code: Str) {
+  claim @standing(code) is none
+
+  // **It opens nothing,** so a cataloger can be trusted with it.
+  claim every layer: Layer, occasion: Occasion, pixels: Length {
+    if permits(layer, Occasion { ..occasion, agreements: self }, pixels) {
+      permits(layer, Occasion { ..occasion, agreements: old self }, pixels)
+    }
+  }
+
+  @suspended.put(code, ())
 }

@@ -63,7 +63,7 @@ data RecordsReply is Json { records: List<RecordReply>, next: Text? }
 fn list_records(_: Cataloger, request: Request, code: Code, wanted: Wanted) -> RecordsReply {
   Wanted { from, limit } = wanted
   database.read(request, state => {
-    if not state.agreements.terms.has(code) { fail error.not_found() }
+    if not state.agreements.has(code) { fail error.not_found() }
 
     // One more than a page tells whether another follows.
     drafts = state.drafts.all_with_key(it => it.agreement, code).after(from).limit(limit + 1).keys()
@@ -101,7 +101,7 @@ fn save(officer: Officer, request: Request, code: Code, revised: Revised) -> Res
 
 fn delete(officer: Officer, request: Request, code: Code) -> Response {
   database.write(request, officer, (state, _) => {
-    if not state.agreements.terms.has(code) { fail error.not_found() }
+    if not state.agreements.has(code) { fail error.not_found() }
     if state.is_in_use(code) {
       fail error.conflict("a draft or a release still names it", code: "in_use")
     }
@@ -116,8 +116,8 @@ fn delete(officer: Officer, request: Request, code: Code) -> Response {
 fn suspend(cataloger: Cataloger, request: Request, code: Code) -> Response {
   database.write(request, cataloger, (state, tx) => {
     tx.allow_when_full()
-    if not state.agreements.terms.has(code) { fail error.not_found() }
-    state.agreements.suspended.put(code, ())
+    if not state.agreements.has(code) { fail error.not_found() }
+    state.agreements.suspend(code)
     http.json_of(200, reply(state, code))
   })
 }

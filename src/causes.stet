@@ -39,7 +39,18 @@ pub fn of(part: Str, record: Record, occasion: Occasion) -> List<Code> {
   claim are_the_causes(result, part, record, occasion)
 
   named = record.codes_of(name => name == part)
-  named.keys().filter(code => include(code, part, record, occasion)).sorted()
+  found = named.keys().filter(code => include(code, part, record, occasion))
+  prove every code: Code { found.has(code) == is_cause(code, part, record, occasion) }
+  in_order(found)
+}
+
+fn in_order(codes: [Code]) -> List<Code> {
+  claim every code: Code { result.has(code) == codes.has(code) }
+  claim every later in 0..result.size, earlier in 0..later { result[earlier] < result[later] }
+
+  var ordered = codes.sorted()
+  ordered.dedup()
+  ordered
 }
 
 pub fn include(code: Code, part: Str, record: Record, occasion: Occasion) -> Bool {

@@ -26,7 +26,17 @@ pub fn due_for(layers: [Layer], occasion: Occasion) -> List<Text> {
   }
 
   var lines = List<Text>(), credited = Set<Code>()
-  for layer in layers { lines.append(due_for_layer(layer, occasion, edit credited)) }
+  for at, layer in layers {
+    invariant every line: Text {
+      lines.has(line) == any done in layers[..at] { is_due(line, done, occasion) }
+    }
+
+    invariant every line: Text {
+      if is_credited(line, credited, occasion) { lines.has(line) }
+    }
+
+    lines.append(due_for_layer(layer, occasion, edit credited))
+  }
 
   lines
 }
@@ -39,7 +49,11 @@ spec fn is_credited(line: Text, credited: Set<Code>, occasion: Occasion) -> Bool
 fn due_for_layer(layer: Layer, occasion: Occasion, edit credited: Set<Code>) -> List<Text> {
   claim every line in result { is_due(line, layer, occasion) }
   claim every line: Text {
-    if is_due(line, layer, occasion) or is_credited(line, credited, occasion) {
+    if is_due(line, layer, occasion) { result.has(line) or is_credited(line, credited, occasion) }
+  }
+
+  claim every line: Text {
+    if is_credited(line, credited, occasion) {
       result.has(line) or is_credited(line, old credited, occasion)
     }
   }
@@ -51,7 +65,23 @@ fn due_for_layer(layer: Layer, occasion: Occasion, edit credited: Set<Code>) -> 
     if permission.credit is some(line) and permission.covers(occasion) { lines.push(line) }
   }
 
-  for code in layer.codes() {
+  spec own = lines
+  prove every line: Text {
+    if is_due(line, layer, occasion) {
+      own.has(line) or any code in layer.codes() { is_due_under(line, code, occasion) }
+    }
+  }
+
+  for at, code in layer.codes() {
+    invariant every line in lines { is_due(line, layer, occasion) }
+    invariant every line in own { lines.has(line) }
+    invariant every done in layer.codes()[..at] { credited.has(done) }
+    invariant every line: Text, done: Code {
+      if credited.has(done) and is_due_under(line, done, occasion) {
+        lines.has(line) or (old credited).has(done)
+      }
+    }
+
     if credited.add(code) { lines.append(due_under(code, occasion)) }
   }
 

@@ -117,11 +117,16 @@ pub fn publish(record: Record, occasion: Occasion) -> Publication {
   photographs =
     record.photographs.filter(photograph => size_of(photograph, object, occasion) is not :nothing)
   captions = record.captions.filter(caption => is_quotable(caption, occasion))
-  pictured = layers_of(record, photographs)
-  quoted = captions.flat_map(caption => caption.layers)
-  prove every layer: Layer { pictured.has(layer) == is_pictured(layer, record, occasion) }
-  prove every layer: Layer { quoted.has(layer) == is_quoted(layer, record, occasion) }
-  lines = credits.due_for(pictured, occasion) + credits.due_for(quoted, occasion.for_caption())
+  lines = credits_for(record, photographs, captions, occasion)
+  prove every layer: Layer {
+    photograph_layers(record, photographs).has(layer) == is_pictured(layer, record, occasion)
+  }
+
+  prove every layer: Layer {
+    caption_layers(captions).has(layer) == is_quoted(layer, record, occasion)
+  }
+
+  prove every line: Text { lines.has(line) == is_required(line, record, occasion) }
   Publication {
     photographs: photographs.map(photograph => {
       ShownPhotograph { name: photograph.name, size: size_of(photograph, object, occasion) }
@@ -150,7 +155,17 @@ fn is_quotable(caption: Caption, occasion: Occasion) -> Bool {
   rights.allowance(caption.layers, occasion.for_caption()) is not :nothing
 }
 
-fn layers_of(record: Record, photographs: [Photograph]) -> List<Layer> {
+fn credits_for(
+  record: Record,
+  photographs: [Photograph],
+  captions: [Caption],
+  occasion: Occasion,
+) -> List<Text> {
+  credits.due_for(photograph_layers(record, photographs), occasion)
+    + credits.due_for(caption_layers(captions), occasion.for_caption())
+}
+
+fn photograph_layers(record: Record, photographs: [Photograph]) -> List<Layer> {
   claim every layer: Layer {
     result.has(layer)
       == any photograph in photographs { photograph.layers.has(layer) or record.object.has(layer) }
@@ -165,6 +180,14 @@ fn layers_of(record: Record, photographs: [Photograph]) -> List<Layer> {
   if not photographs.is_empty() { layers.extend(record.object) }
 
   layers
+}
+
+fn caption_layers(captions: [Caption]) -> List<Layer> {
+  claim every layer: Layer {
+    result.has(layer) == any caption in captions { caption.layers.has(layer) }
+  }
+
+  captions.flat_map(caption => caption.layers)
 }
 
 // True if the records have the same permitted parts. The object's layers are only part of those if
@@ -187,7 +210,7 @@ pub proof fn withheld_parts_change_nothing(one: Record, other: Record, occasion:
   object = rights.allowance(one.object, occasion)
   photographs =
     one.photographs.filter(photograph => size_of(photograph, object, occasion) is not :nothing)
-  prove layers_of(one, photographs) == layers_of(other, photographs)
+  prove photograph_layers(one, photographs) == photograph_layers(other, photographs)
   prove publish(one, occasion).captions == publish(other, occasion).captions
   prove publish(one, occasion).photographs == publish(other, occasion).photographs
   prove publish(one, occasion).credits == publish(other, occasion).credits

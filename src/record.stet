@@ -52,6 +52,15 @@ pub fn Record.codes(self) -> Set<Code> {
 
 // The agreements that are named by the object, or by a part whose name is wanted.
 pub fn Record.codes_of(self, is_wanted: fn(Code) -> Bool) -> Set<Code> {
+  claim every code: Code {
+    result.has(code)
+      == (any_names(@object, code)
+        or (any photograph in @photographs {
+          is_wanted(photograph.name) and any_names(photograph.layers, code)
+        })
+        or any caption in @captions { is_wanted(caption.name) and any_names(caption.layers, code) })
+  }
+
   var codes = Set<Code>()
   add_codes(edit codes, @object)
   for photograph in @photographs {

@@ -133,13 +133,18 @@ pub fn Layer.allowance(self, occasion: Occasion) -> Allowance {
 pub fn Permission.covers(self, occasion: Occasion) -> Bool {
   claim result == surely_covers(self, occasion)
 
-  @is_for(occasion.region, occasion.use) and @span().has(occasion.day)
+  @is_for(occasion) and @span().has(occasion.day)
 }
 
-pub fn Permission.is_for(self, region: Str, use: Use) -> Bool {
-  @uses.has(use) and match @regions {
+// True if it would cover the occasion on a day in its span.
+pub fn Permission.is_for(self, occasion: Occasion) -> Bool {
+  claim every day: Date {
+    surely_covers(self, Occasion { ..occasion, day }) == (result and @span().has(day))
+  }
+
+  @uses.has(occasion.use) and match @regions {
     :everywhere => true
-    :only(codes) => codes.any(code => code == region)
+    :only(codes) => codes.any(code => code == occasion.region)
   }
 }
 

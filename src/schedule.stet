@@ -1,7 +1,8 @@
 // The coming days on which a record's parts will allow more, or less.
 import time { Date }
-import ./agreement { grants }
+import ./agreement { grants, is_in_force }
 import ./names { Code }
+import ./protection { could_be_protected }
 import ./record { Record }
 import ./rights { Allowance, Layer, Occasion, Span, Length, fits, permits, surely_covers }
 import ./timeline { Change, Timeline, is_eve_of }
@@ -132,12 +133,30 @@ proof fn same_sizes_are_equal(one: Allowance, other: Allowance) {
 // layers may name the same ones.
 type Known = Map<List<Code>, Timeline>
 
+spec fn is_right(known: Known, occasion: Occasion, last: Date) -> Bool {
+  every codes, allowed in known { follows_terms(allowed, codes, occasion, last) }
+}
+
+// True if the timeline gives what any of the agreements allow.
+spec fn follows_terms(allowed: Timeline, codes: [Code], occasion: Occasion, last: Date) -> Bool {
+  (every change in allowed.changes { occasion.day < change.day <= last })
+    and every day: Date, pixels: Length {
+      if occasion.day <= day <= last {
+        fits(pixels, allowed.on(day))
+          == any code in codes { grants(code, Occasion { ..occasion, day }, pixels) }
+      }
+    }
+}
+
 fn timeline_of(layers: [Layer], occasion: Occasion, last: Date, edit known: Known) -> Timeline {
+  proved require is_right(known, occasion, last)
+  claim is_right(known, occasion, last)
   claim follows(result, layers, occasion, last)
 
   var allowed = Timeline.always(:any_size)
   for at, layer in layers {
     invariant follows(allowed, layers[..at], occasion, last)
+    invariant is_right(known, occasion, last)
 
     allowed = allowed.narrowed_by(timeline_of_layer(layer, occasion, last, edit known))
   }
@@ -146,6 +165,8 @@ fn timeline_of(layers: [Layer], occasion: Occasion, last: Date, edit known: Know
 }
 
 fn timeline_of_layer(layer: Layer, occasion: Occasion, last: Date, edit known: Known) -> Timeline {
+  proved require is_right(known, occasion, last)
+  claim is_right(known, occasion, last)
   claim every change in result.changes { occasion.day < change.day <= last }
   claim every day: Date, pixels: Length {
     if occasion.day <= day <= last {
@@ -158,8 +179,19 @@ fn timeline_of_layer(layer: Layer, occasion: Occasion, last: Date, edit known: K
     allowed = timeline_of_span(Span { first }, :any_size, occasion.day, last)
   }
 
-  for permission in layer.permissions {
-    if not permission.is_for(occasion.region, occasion.use) { continue }
+  for at, permission in layer.permissions {
+    invariant every change in allowed.changes { occasion.day < change.day <= last }
+    invariant every day: Date, pixels: Length {
+      if occasion.day <= day <= last {
+        fits(pixels, allowed.on(day))
+          == (not could_be_protected(layer.work, occasion.periods, day)
+            or any done in layer.permissions[..at] {
+              surely_covers(done, Occasion { ..occasion, day }) and fits(pixels, done.size)
+            })
+      }
+    }
+
+    if not permission.is_for(occasion) { continue }
     allowed =
       allowed.widened_by(timeline_of_span(permission.span(), permission.size, occasion.day, last))
   }
@@ -169,9 +201,16 @@ fn timeline_of_layer(layer: Layer, occasion: Occasion, last: Date, edit known: K
 }
 
 fn timeline_of_codes(codes: [Code], occasion: Occasion, last: Date, edit known: Known) -> Timeline {
+  proved require is_right(known, occasion, last)
+  claim is_right(known, occasion, last)
+  claim follows_terms(result, codes, occasion, last)
+
   if known.get(codes) is some(found) { return found }
   var allowed = Timeline.always(:nothing)
-  for code in codes {
+  for at, code in codes {
+    invariant is_right(known, occasion, last)
+    invariant follows_terms(allowed, codes[..at], occasion, last)
+
     alone: List<Code> = [code]
     if not known.has(alone) { known[alone] = timeline_of_agreement(code, occasion, last) }
     allowed = allowed.widened_by(known[alone])
@@ -182,10 +221,22 @@ fn timeline_of_codes(codes: [Code], occasion: Occasion, last: Date, edit known: 
   allowed
 }
 
-fn timeline_of_agreement(code: Str, occasion: Occasion, last: Date) -> Timeline {
+fn timeline_of_agreement(code: Code, occasion: Occasion, last: Date) -> Timeline {
+  claim follows_terms(result, [code], occasion, last)
+
   var allowed = Timeline.always(:nothing)
   terms = occasion.agreements.current(code) else return allowed
-  for clause in terms.clauses {
+  for at, clause in terms.clauses {
+    invariant every change in allowed.changes { occasion.day < change.day <= last }
+    invariant every day: Date, pixels: Length {
+      if occasion.day <= day <= last {
+        fits(pixels, allowed.on(day)) == any done in terms.clauses[..at] {
+          is_in_force(done.permission, Occasion { ..occasion, day })
+            and fits(pixels, done.permission.size)
+        }
+      }
+    }
+
     if not clause.is_for(occasion) { continue }
     allowed =
       allowed.widened_by(timeline_of_span(clause.span, clause.permission.size, occasion.day, last))
@@ -196,6 +247,13 @@ fn timeline_of_agreement(code: Str, occasion: Occasion, last: Date) -> Timeline 
 
 // Allows the size during the span, and nothing on the other days from `today` through `last`.
 fn timeline_of_span(span: Span, size: Allowance, today: Date, last: Date) -> Timeline {
+  claim every change in result.changes { today < change.day <= last }
+  claim every day: Date {
+    if today <= day <= last {
+      result.on(day) == if span.has(day) { size } else { :nothing }
+    }
+  }
+
   var allowed = Timeline.always(if span.has(today) { size } else { :nothing })
   if not span.has(span.first) { return allowed }
   if today < span.first <= last { allowed.allow_from(span.first, size) }

@@ -45,7 +45,18 @@ pub ReleaseIndexes is store.Indexes<Text, Release> {
 }
 
 fn add_codes(edit index: store.Index<Text>, record: Record) {
-  for code in record.codes() { index.add(code) }
+  claim every code: Code {
+    index.has(code) == ((old index).has(code) or record.names(code))
+  }
+
+  codes = record.codes().keys()
+  for at, code in codes {
+    invariant every other: Code {
+      index.has(other) == ((old index).has(other) or codes[..at].has(other))
+    }
+
+    index.add(code)
+  }
 }
 
 // Regions are kept by code, and drafts and releases by record id.
@@ -90,11 +101,34 @@ pub fn State.released_revision(self, id: Str) -> Int? {
 }
 
 pub fn State.has_agreements_of(self, record: Record) -> Bool {
-  record.codes().all(code => @agreements.terms.has(code))
+  claim result == every code: Code {
+    if record.names(code) { @agreements.terms.row(code) is not none }
+  }
+
+  record.codes().all(code => @agreements.has(code))
 }
+
+// True if the record's draft or its release names the agreement.
+spec fn State.names(self, id: Str, code: Code) -> Bool {
+  (@drafts.row(id) is some(draft) and draft.record.names(code))
+    or (@releases.row(id) is some(release) and release.version.record.names(code))
+}
+
+// **No draft or release names an agreement that doesn't exist.**
+spec fn State.is_valid(self) -> Bool {
+  every id: Text, code: Code {
+    if @names(id, code) { @agreements.terms.row(code) is not none }
+  }
+}
+
+pub proof fn new_state_is_valid() { claim State {}.is_valid() }
 
 // True if a draft or a release names the agreement.
 pub fn State.is_in_use(self, code: Str) -> Bool {
+  claim every id: Text, named: Code {
+    if named == code and @names(id, named) { result }
+  }
+
   @drafts.count_by(it => it.agreement, code) > 0 or @releases.count_by(it => it.agreement, code) > 0
 }
 
@@ -154,5 +188,9 @@ pub State is saved_state.Stored {
     })
 
     tx.guard_rule("an agreement stays while it's named", named_stay)
+
+    if not tx.skips_proof {
+      proved require if before.is_valid() { after.is_valid() }
+    }
   }
 }

@@ -109,11 +109,27 @@ fn Timeline.merged(self, other: Timeline, choice: Choice) -> Timeline {
   var both = Timeline.always(choice.of(@first, other.first))
   var mine: Size = 0, theirs: Size = 0  // how many of each one's changes have passed
   while mine < @changes.size or theirs < other.changes.size {
+    invariant mine <= @changes.size and theirs <= other.changes.size
+    invariant mine == 0 or other.is_before(theirs, @changes[mine - 1].day)
+    invariant theirs == 0 or @is_before(mine, other.changes[theirs - 1].day)
+    invariant every change in both.changes {
+      @is_before(mine, change.day) and other.is_before(theirs, change.day)
+    }
+
+    invariant every change in both.changes { @turns_on(change.day) or other.turns_on(change.day) }
+    invariant every day: Date {
+      if @is_before(mine, day) and other.is_before(theirs, day) {
+        both.on(day) == choice.of(@on(day), other.on(day))
+      }
+    }
+
     is_mine_next = theirs == other.changes.size
       or (mine < @changes.size and @changes[mine].day <= other.changes[theirs].day)
     turn = if is_mine_next { @changes[mine].day } else { other.changes[theirs].day }
     if is_mine_next { mine += 1 }
     if theirs < other.changes.size and other.changes[theirs].day == turn { theirs += 1 }
+    proof is_steady(self, mine, turn)
+    proof is_steady(other, theirs, turn)
     both.allow_from(turn, choice.of(@after(mine), other.after(theirs)))
   }
 
@@ -123,6 +139,20 @@ fn Timeline.merged(self, other: Timeline, choice: Choice) -> Timeline {
 // What's allowed once that many of the changes have happened.
 fn Timeline.after(self, count: Size) -> Allowance {
   if count == 0 { @first } else { @changes[count - 1].after }
+}
+
+// True if the day comes before the change at that position, or there's none left.
+spec fn Timeline.is_before(self, next: Size, day: Date) -> Bool {
+  next >= @changes.size or day < @changes[next].day
+}
+
+proof fn is_steady(timeline: Timeline, count: Size, since: Date) {
+  require count <= timeline.changes.size, count == 0 or timeline.changes[count - 1].day <= since
+  claim every day: Date {
+    if since <= day and timeline.is_before(count, day) { timeline.on(day) == timeline.after(count) }
+  } by {
+    prove timeline.has_passed(count, day)
+  }
 }
 
 pub spec fn is_eve_of(eve: Date, day: Date) -> Bool { time.days_between(eve, day) == 1 }

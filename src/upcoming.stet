@@ -122,9 +122,7 @@ fn find_page(state: State, wanted: Wanted, today: Date, through: Date) -> Page {
   claim if succeeds { result.is_in_order(wanted.from, wanted.limit) }
 
   laws = laws_of(state, wanted)
-  if wanted.agreement is some(code) and not state.agreements.terms.has(code) {
-    fail unknown_agreement()
-  }
+  if wanted.agreement is some(code) and not state.agreements.has(code) { fail unknown_agreement() }
 
   start = search_after(wanted.from, today)
   occasions = occasions_under(laws, state, wanted, start)
