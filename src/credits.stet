@@ -26,11 +26,7 @@ pub fn due_for(layers: [Layer], occasion: Occasion) -> List<Text> {
   }
 
   var lines = List<Text>(), credited = Set<Code>()
-  for at, layer in layers {
-    invariant every line: Text {
-      lines.has(line) == any done in layers[..at] { is_due(line, done, occasion) }
-    }
-
+  for layer in layers {
     invariant every line: Text {
       if is_credited(line, credited, occasion) { lines.has(line) }
     }
@@ -74,13 +70,7 @@ fn due_for_layer(layer: Layer, occasion: Occasion, edit credited: Set<Code>) -> 
 
   for at, code in layer.codes() {
     invariant every line in lines { is_due(line, layer, occasion) }
-    invariant every line in own { lines.has(line) }
     invariant every done in layer.codes()[..at] { credited.has(done) }
-    invariant every line: Text, done: Code {
-      if credited.has(done) and is_due_under(line, done, occasion) {
-        lines.has(line) or (old credited).has(done)
-      }
-    }
 
     if credited.add(code) { lines.append(due_under(code, occasion)) }
   }

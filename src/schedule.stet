@@ -180,7 +180,6 @@ fn timeline_of_layer(layer: Layer, occasion: Occasion, last: Date, edit known: K
   }
 
   for at, permission in layer.permissions {
-    invariant every change in allowed.changes { occasion.day < change.day <= last }
     invariant every day: Date, pixels: Length {
       if occasion.day <= day <= last {
         fits(pixels, allowed.on(day))

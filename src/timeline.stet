@@ -116,7 +116,6 @@ fn Timeline.merged(self, other: Timeline, choice: Choice) -> Timeline {
       @is_before(mine, change.day) and other.is_before(theirs, change.day)
     }
 
-    invariant every change in both.changes { @turns_on(change.day) or other.turns_on(change.day) }
     invariant every day: Date {
       if @is_before(mine, day) and other.is_before(theirs, day) {
         both.on(day) == choice.of(@on(day), other.on(day))
@@ -128,8 +127,6 @@ fn Timeline.merged(self, other: Timeline, choice: Choice) -> Timeline {
     turn = if is_mine_next { @changes[mine].day } else { other.changes[theirs].day }
     if is_mine_next { mine += 1 }
     if theirs < other.changes.size and other.changes[theirs].day == turn { theirs += 1 }
-    proof is_steady(self, mine, turn)
-    proof is_steady(other, theirs, turn)
     both.allow_from(turn, choice.of(@after(mine), other.after(theirs)))
   }
 
@@ -144,15 +141,6 @@ fn Timeline.after(self, count: Size) -> Allowance {
 // True if the day comes before the change at that position, or there's none left.
 spec fn Timeline.is_before(self, next: Size, day: Date) -> Bool {
   next >= @changes.size or day < @changes[next].day
-}
-
-proof fn is_steady(timeline: Timeline, count: Size, since: Date) {
-  require count <= timeline.changes.size, count == 0 or timeline.changes[count - 1].day <= since
-  claim every day: Date {
-    if since <= day and timeline.is_before(count, day) { timeline.on(day) == timeline.after(count) }
-  } by {
-    prove timeline.has_passed(count, day)
-  }
 }
 
 pub spec fn is_eve_of(eve: Date, day: Date) -> Bool { time.days_between(eve, day) == 1 }

@@ -215,6 +215,7 @@ fn search(
 
   if wanted.agreement is some(code) and not record.codes().has(code) { return }
   for at, occasion in occasions {
+    // Each occasion adds its own events, and none that was accounted for is lost.
     invariant every event: Event {
       if (old soonest).accounts_for(position_of(event))
           or (is_of_record(event, id, record, occasions[..at], through)
