@@ -6,6 +6,7 @@ import server/verbs { Verbs }
 import ./access { Cataloger, Officer }
 import ./agreement { Agreement, Clause }
 import ./names { Code, Line, PageSize }
+import ./rights { Permission }
 import ./state { database, State }
 
 pub fn add_routes(edit router: http.Router<Text>) {
@@ -17,7 +18,7 @@ pub fn add_routes(edit router: http.Router<Text>) {
   router.write("DELETE /agreements/:code/suspension", lift)
 
   // As much as for a record, so that any layer's permissions can be moved to an agreement.
-  router.with(http.Options { max_body: 1 << 20 }, group => {
+  router.with(http.Options { max_body: 1 << 20, cpu: 2s }, group => {
     group.write("PUT /agreements/:code", save)
   })
 }
@@ -25,7 +26,7 @@ pub fn add_routes(edit router: http.Router<Text>) {
 data AgreementReply is Json {
   code: Text,
   name: Text,
-  permissions: List<Clause>,
+  permissions: List<Permission>,
   revision: Int,
   suspended: Bool,
 }
@@ -35,7 +36,7 @@ fn reply(state: State, code: Str) -> AgreementReply {
   AgreementReply {
     code,
     name: terms.name,
-    permissions: terms.clauses,
+    permissions: terms.clauses.map(clause => clause.permission),
     revision: terms.revision,
     suspended: state.agreements.suspended.has(code),
   }

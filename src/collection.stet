@@ -191,8 +191,7 @@ fn permitted_image(version: Version, name: Str, pixels: Pixels, occasion: Occasi
   }
 
   image = try version.image(name, pixels)
-  photographs = publication.publish(version.record, occasion).photographs
-  if photographs.any(shown => is_within(image, shown)) { image } else { none }
+  if publication.shows(version.record, name, pixels, occasion) { image } else { none }
 }
 
 // **No dead link.** A record never lists an image that its download would refuse.

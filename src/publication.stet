@@ -2,7 +2,7 @@
 import ./credits
 import ./names { Code }
 import ./record { Caption, Photograph, Record }
-import ./rights { Allowance, Layer, Occasion, Length, fits, permits }
+import ./rights { Allowance, Layer, Occasion, Length, Pixels, fits, permits }
 
 pub data ShownPhotograph { name: Code, size: Allowance }
 pub data ShownCaption { name: Code, text: Text }
@@ -134,6 +134,18 @@ pub fn publish(record: Record, occasion: Occasion) -> Publication {
     captions: captions.map(caption => ShownCaption { name: caption.name, text: caption.text }),
     credits: credits.once_each(lines),
   }
+}
+
+// For a download, which is checked each second and has no need of the other parts or the credits.
+pub fn shows(record: Record, name: Str, pixels: Pixels, occasion: Occasion) -> Bool {
+  claim result == any photograph in record.photographs {
+    photograph.name == name and may_show(record, photograph, occasion, pixels)
+  }
+
+  object = rights.allowance(record.object, occasion)
+  record.photographs.any(photograph => {
+    photograph.name == name and size_of(photograph, object, occasion).admits(pixels)
+  })
 }
 
 pub fn Publication.is_empty(self) -> Bool { @photographs.is_empty() and @captions.is_empty() }

@@ -1,6 +1,6 @@
 #!/usr/bin/env python3
 """Tries the built server on real sockets and files, at its largest sizes. PROGRAM is its path, and URL its address."""
-import datetime, itertools, random, struct, timeit
+import datetime, random, struct, timeit
 
 from client import ADMIN, call, release, restart, save_agreement, start
 
@@ -51,12 +51,12 @@ def crowded_terms(number):
 
 
 def sharing_record(codes):
-    """Has over a thousand layers, and each names another five of the agreements. As in crowded_record,
+    """Has over a thousand layers, and each names five of the agreements. As in crowded_record,
     the object hides all of their changes."""
-    choices = iter(random.Random(1).sample(list(itertools.permutations(codes, 5)), 1_019))
+    chooser = random.Random(1)
 
     def layers(count):
-        return [{"name": "A", "work": {"kind": "text", "authors": []}, "agreements": next(choices)}
+        return [{"name": "A", "work": {"kind": "text", "authors": []}, "agreements": chooser.sample(codes, 5)}
                 for _ in range(count)]
 
     return {
@@ -88,6 +88,23 @@ def png(size):
 
     head = b"\x89PNG\r\n\x1a\n" + chunk(b"IHDR", struct.pack(">II5B", 8000, 6000, 8, 0, 0, 0, 0))
     return head + chunk(b"IDAT", bytes(size - len(head) - 24)) + chunk(b"IEND", b"")
+
+
+def check_download_with_many_credits(token):
+    """Comparing these 10,000 long credits takes more CPU time than a download gets."""
+    codes, terms = [f"k{i}" for i in range(500)], crowded_terms(0)
+    for code in codes:
+        brief = {"regions": "everywhere", "uses": ["display"]}
+        save_agreement(code, [each | brief | {"credit": code + each["credit"]} for each in terms], token)
+
+    record = sharing_record(codes)
+    record["object"].pop()  # It allows only 100 pixels.
+    del record["photographs"][40:]  # to make room for the longer codes
+    record_id, image = call("POST", "/records", record, token, 201)["id"], png(1_000)
+    call("POST", f"/records/{record_id}/photographs/p0/images", image, token, 201)
+    call("PUT", f"/records/{record_id}/release", {"revision": 2}, token)
+    assert call("GET", f"/collection/{record_id}/photographs/p0/images/8000?region=r0&use=display") == image
+    call("DELETE", f"/records/{record_id}/release", token=token, status=204)
 
 
 def slowest_jpegs(size):
@@ -135,6 +152,7 @@ try:
     for number, code in enumerate("abcdefghij"):
         save_agreement(code, crowded_terms(number), token)
     check_costs(sharing_record("abcdefghij"), token, times=10)  # Its draft leaves out the agreements.
+    check_download_with_many_credits(token)
 
     release(crowded_record(authors=100), token)
     assert call("GET", "/upcoming", token=token) == {"events": []}
