@@ -36,8 +36,8 @@ staff "$api/upcoming?through=2035-01-01"           # it closes in July 2029, and
 A record has **photographs** and **captions**, and each is shown or withheld by itself. A photograph
 depends on its own layers and on all of the **object's**. A caption depends only on its own.
 
-A **layer** is one work, with an optional `credit` and its permissions. It permits anything once its
-protection has ended, and until then, whatever one of its permissions does.
+A **layer** is one work, with an optional `credit`, its `permissions` and any `agreements`. It permits
+anything once its protection has ended, and until then, whatever one of its or their permissions does.
 
 | Field | Values |
 |-|-|
@@ -56,6 +56,40 @@ or a permission, whenever it was stored, and is sent back as it was typed.
 - For July 1905, write `1905-07..1905-07`. A month on either side of `..` is only a month.
 - Any other `YYYY-MM` is only a month too. So `1899-01` is January 1899, and not `1899..1901`, and
   `1920-25` is refused.
+
+## Agreements
+An **agreement** keeps a licence once for all of the records that share it. It has a `code`, a `name`
+and up to 20 `permissions`. This goes on from the session above, to share a licence and then renew it:
+
+```sh
+licence() {  # the revision that it replaces, and its last day
+  staff -X PUT $api/agreements/lind --json '{"name": "Lind Estate", "revision": '$1', "permissions": [
+    {"grantor": "Lind Estate", "regions": {"only": ["eu"]}, "uses": ["display"], "size": {"up_to": 800},
+     "starts": "2020-01-01", "lasts": {"through": "'$2'"}, "credit": "Courtesy of the Lind Estate"}]}'
+}
+licence 0 2029-06-30
+shared=$(python3 -c "import json; poster = json.load(open('examples/poster.json'))
+poster['object'][1].update(permissions=[], agreements=['lind']); print(json.dumps(poster))")
+for copy in 1 2; do
+  id=$(staff $api/records --json "$shared" | field id)
+  staff -X PUT $api/records/$id/release --json '{"revision": 1}'
+done
+
+staff $api/agreements/lind/records                       # both posters
+staff "$api/upcoming?through=2035-01-01&agreement=lind"  # they close in July 2029
+licence 1 2031-12-31
+staff "$api/upcoming?through=2035-01-01&agreement=lind"  # now neither closes, with no edit or approval
+```
+
+- A layer names up to five different codes in `agreements`. It behaves as if their current permissions
+  were written after its own, in that order. A caption's layer ignores any that has a pixel limit.
+- Naming or dropping one is an edit, and needs approval. A change to the agreement itself applies to
+  every draft and release at once.
+- A **suspended** agreement has no permissions, on any day, until an officer lifts that. Saving new
+  terms doesn't. Any staff member may suspend one, even when the disk is full.
+- Each event in `/upcoming` has `agreements`: those that give one of the part's layers, protected or
+  not, a permission that comes into or goes out of force that day, for that region and use.
+- An unknown code in a record, or in `/upcoming?agreement=`, gets 400 `unknown_agreement`.
 
 ## Credits
 Two lines are one credit if they differ only in capitals, the amount of space between words, space
@@ -82,8 +116,8 @@ read, so damage to them isn't noticed. Files that were uploaded before these che
 checked, and are still sent.
 
 ## Routes
-Each role may also use the routes above it. The paged lists (`/collection`, `/records` and
-`/upcoming`) take `limit`, and `from` with the previous page's `next`.
+Each role may also use the routes above it. The paged lists (`/collection`, `/records`, `/upcoming`,
+`/agreements` and an agreement's records) take `limit`, and `from` with the previous page's `next`.
 
 | Who | Route | |
 |-|-|-|
@@ -95,14 +129,19 @@ Each role may also use the routes above it. The paged lists (`/collection`, `/re
 | | `GET`, `DELETE /records/:id/photographs/:name/images/:pixels` | `:pixels` is the longer side |
 | | `GET /records/:id/preview` | What the draft would allow, layer by layer, for a `region` and `use`, today or `on` a date |
 | | `GET`, `DELETE /records/:id/release` | `DELETE` withdraws it |
-| | `GET /upcoming` | For a year or `through` a date, and optionally for one `region` or `use` |
+| | `GET /upcoming` | For a year or `through` a date, and optionally for one `region`, `use` or `agreement` |
+| | `GET /agreements`, `/agreements/:code` | Each has its `revision`, and says whether it's `suspended` |
+| | `GET /agreements/:code/records` | The records that name it, with `in_draft` and `in_release` |
+| | `PUT /agreements/:code/suspension` | Suspends it |
 | | `PUT /me/password`; `POST /logout` | The first takes `old_password` and `new_password` |
 | Officer | `PUT /records/:id/release` | Approves the `revision`, if it's still the latest |
 | | `PUT`, `DELETE /regions/:code` | |
+| | `PUT`, `DELETE /agreements/:code` | `PUT` takes the `revision` that it replaces, or 0. `DELETE` gets 409 `in_use` while a draft or a release names it |
+| | `DELETE /agreements/:code/suspension` | Lifts its suspension |
 | Admin | `GET`, `POST /staff`; `DELETE /staff/:id` | `POST` takes a `name`, a `password` and a `role`, `cataloger` or `officer`. `DELETE` disables the account |
 
 ## What's proved, and what isn't
-Proved of what a visitor gets, for any record, periods, region, use and day:
+Proved of what a visitor gets, for any record, periods, agreements, region, use and day:
 - A photograph or a caption is listed, once, exactly when every one of its layers permits it, and a
   photograph at exactly the sizes that they all permit. If no part is permitted, there's no record.
 - A photograph links to all of its images that are within that size, and to no others. A download is
@@ -110,6 +149,9 @@ Proved of what a visitor gets, for any record, periods, region, use and day:
   permitted. Both go by the image's recorded width and height.
 - A work counts as protected if any reading of its dates leaves it so. A permission counts only if
   it's in force on every reading, so an expired one allows nothing.
+- A layer has the permissions of the agreements that it names, and owes their credits, except for
+  a suspended agreement's, and in a caption, those with a pixel limit.
+- Suspending an agreement never makes a layer permit a use or a size that it didn't.
 - A date that's just `YYYY-MM` is read as every day of its month and of any range of years that it
   could mean by the rule above, and no others. That trusts the time library to find its two numbers.
 - Each credit that's due for the listed parts appears exactly once, and no other does. Two lines are
@@ -120,16 +162,18 @@ Proved of what a visitor gets, for any record, periods, region, use and day:
 
 Proved of the stored data, taking the store's own code on trust:
 - A record or an image that's asked for by its id comes from the approved revision, under the region's
-  current periods. The collection's list has only released records.
+  current periods and the agreements as they stand. The collection's list has only released records.
 - No draft, and so no unapproved edit, makes a difference to a visitor's list, record, image or
   refusal. Asking for a wholly withheld record or its images is refused as if it had no release.
 - A page of `/upcoming` has every opening and expiration of a released photograph or caption, from
-  its cursor to its `next`, for the regions, uses and days that were asked for. It has no others and
-  none twice. They're soonest first, with the right kind and sizes, and following `next` skips none.
+  its cursor to its `next`, for the regions, uses, days and agreement that were asked for. It has no
+  others and none twice. They're soonest first, with the right kind, sizes and agreements, and
+  following `next` skips none.
 - For every route, a release is the draft as it stood, each edit makes a new revision, and a released
-  record can't be deleted.
+  record can't be deleted. No draft or release names an agreement that doesn't exist.
 
-Checked on every write, and tested: only an officer sets periods or approves a release.
+Checked on every write, and tested: only an officer sets periods, approves a release, saves or deletes
+an agreement, or lifts a suspension.
 
 Only tested:
 - Measuring image files, and refusing those that are cut short, go on or have a larger thumbnail.
@@ -139,6 +183,10 @@ Only tested:
   file's bytes, with no caching. That `/upcoming` covers a year unless it's told otherwise.
 - That the collection's pages have each permitted record as it's shown by itself, and give no sign of
   a withheld one. That refusing a withheld image of a record that's on view gives no sign of it.
+- Which spelling of a credit comes first, and that visitors get nothing of an agreement but credits.
+- An agreement's revisions and its list of records, that a suspension outlasts new terms, and that an
+  agreement that nothing names can be deleted.
+- That data from before agreements is read and saved as it was.
 - That a download that's under way is cut off when its file is no longer approved and permitted.
 - That a record that's been accepted can be read and saved again, and that the largest ones don't
   stall the lists.
@@ -151,3 +199,8 @@ With 100,000 released posters and 10 regions, the server took about 180 MB. A pa
 took 2 ms, or 150 ms if everything was withheld. `/upcoming` reads every release for every region, and
 took 1 second, or 17 with 200 regions. A record with 50 photographs and hundreds of changes can add
 5 ms for each region. A request gets 30 seconds, so past that, ask for one `region` at a time.
+
+Replacing or suspending an agreement takes a few milliseconds, however many records name it, which
+slow/many_posters.py tries with 10,000. A record with 1,000 layers that each name five agreements of 20
+permissions adds 10 to 20 ms to a page of the collection, or a few hundred if it owes thousands of long
+credits. It adds 5 ms to `/upcoming` for each region, or up to 45 ms if each layer names another five.
