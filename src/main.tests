@@ -862,7 +862,17 @@ test "whatever fails, what was acknowledged is kept, and a retry doesn't draft a
 fn set_up_staff(name: Str) -> Customer {
   (ada, officer, cataloger) = (log_in("ada"), hire("{name}-o", "officer"), hire(name, "cataloger"))
   expect officer.put("/regions/eu", europe).status() == 200
+
+  // The search takes four times as long if it has to find out how to make these routes save.
   expect save_agreement(officer, name, 0, [lind_permission]).status() == 200
+  expect cataloger.put("/agreements/{name}/suspension", "").status() == 200
+  expect officer.delete("/agreements/{name}/suspension").status() == 200
+  for code in ["{name}-spare", "{name}-gone"] {
+    expect save_agreement(officer, code, 0, []).status() == 200
+  }
+
+  expect officer.delete("/agreements/{name}-gone").status() == 204
+
   password = "\{\"old_password\": \"{name}-p password\", \"new_password\": \"another password\"}"
   expect hire("{name}-p", "cataloger").put("/me/password", password).status() == 200
   id = draft(cataloger, poster)
