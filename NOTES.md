@@ -1,7 +1,7 @@
 # Notes
 
 ## Open questions
-None.
+- Should a visitor find a record by the authors of its object, when none of its photographs is shown? The search was asked to be the same for both lists, but rule 7 outranks that, so for now they can't. Under education in `eu`, staff find the example poster by "mara", and visitors don't.
 
 ## Rules that must always hold
 1. Nothing is shown unless every layer in it permits that use, in that region, at that size.
@@ -15,6 +15,8 @@ None.
 9. Every record follows its agreements as they stand now. None is ever shown under terms that were replaced or are suspended.
 10. No draft or release ever names an agreement that doesn't exist.
 11. Nothing that a cataloger does shows visitors a withheld part, or a larger size.
+12. Following `next` gives each record that a search finds exactly once.
+13. A record that's found is sent just as the list would send it without a search.
 
 ## Other rules
 - The request names its region and use, and the service believes it. A site that has to enforce a region sets it in front of the service.
@@ -36,6 +38,10 @@ None.
 - Deleting an agreement deletes its suspension too. One that's saved under that code later is new, and starts at revision 1.
 - A layer that leaves out `agreements` is sent back without it, and one with an empty list is sent back with that.
 - An event lists an agreement even if one of its permissions ends just as another starts. A permission that can never apply neither starts nor ends.
+- A visitor's search looks only in the title and in the parts that are shown for their region and use. The object's authors count only while a photograph is shown. Otherwise a visitor could spell out a withheld caption by guessing.
+- A search's 100 characters are counted as they were sent, so white space counts, and so does an accent that's typed after its letter. 101 spaces get 400.
+- A term that's nothing but accents is ignored.
+- In a search, a sign that Unicode can write in two ways is one sign, and is never split. So "が" finds itself however it was typed, but "か" doesn't find it, nor "하" "한".
 - An officer may approve their own draft.
 - A new image replaces the photograph's image with the same longer side, and renaming or removing a photograph drops its images from the draft.
 - Any JPEG in a JPEG's Exif data counts as a thumbnail, including a preview in the camera maker's notes.
