@@ -6,6 +6,7 @@ import server/verbs { Verbs }
 import ./access { Cataloger }
 import ./names { PageSize }
 import ./record { Record }
+import ./search { Query, Search }
 import ./state { database, State, Version, unknown_agreement }
 
 // Room for any record that's sent in 64 KiB, once its unknown dates and empty lists are filled in.
@@ -23,13 +24,15 @@ pub fn add_routes(edit router: http.Router<Text>) {
   })
 }
 
-data Wanted is http.Query { from: Text = "", limit: PageSize = 50 }
+data Wanted is http.Query { from: Text = "", limit: PageSize = 50, q: Query = "" }
 data Summary is Json { id: Text, title: Text, revision: Int, released_revision: Int? }
 data ListReply is Json { records: List<Summary>, next: Text? }
 
 fn list(_: Cataloger, request: Request, wanted: Wanted) -> ListReply {
+  search = Search(wanted.q)
   database.read(request, state => {
     page = state.drafts.all().page(wanted.from, wanted.limit, (id, draft) => {
+      if not search.finds(draft.record) { return none }
       released_revision = state.released_revision(id)
       Summary { id, title: draft.record.title, revision: draft.revision, released_revision }
     })
