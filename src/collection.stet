@@ -13,6 +13,7 @@ import ./publication {
 }
 import ./record { Photograph, Record }
 import ./rights { Allowance, Occasion, Pixels, Use, fits }
+import ./search { Query, Search }
 import ./state { database, Image, Region, State, Version }
 
 pub fn add_routes(edit router: http.Router<Text>) {
@@ -22,7 +23,7 @@ pub fn add_routes(edit router: http.Router<Text>) {
 }
 
 data Purpose is http.Query { region: Code, use: Use }
-data Wanted is http.Query { from: Text = "", limit: PageSize = 50 }
+data Wanted is http.Query { from: Text = "", limit: PageSize = 50, q: Query = "" }
 
 data ImageReply { width: Int, height: Int, url: Text }
 data PhotographReply { name: Text, size: Allowance, images: List<ImageReply> }
@@ -150,6 +151,12 @@ fn reply(id: Str, version: Version, occasion: Occasion) -> RecordReply? {
   }
 }
 
+// A visitor who could search a withheld part could spell it out by guessing.
+fn reply_if_found(id: Str, version: Version, occasion: Occasion, search: Search) -> RecordReply? {
+  is_found = search.terms.is_empty() or search.finds(publication.on_view(version.record, occasion))
+  if is_found { reply(id, version, occasion) } else { none }
+}
+
 fn photograph_reply(
   id: Str,
   version: Version,
@@ -227,8 +234,11 @@ fn find_page(state: State, wanted: Wanted, purpose: Purpose, day: Date) -> ListR
 
   periods = state.periods_in(purpose.region)
   occasion = state.occasion(purpose.region, periods, purpose.use, day)
-  page = state.releases.all()
-    .page(wanted.from, wanted.limit, (id, release) => reply(id, release.version, occasion))
+  search = Search(wanted.q)
+  page = state.releases.all().page(wanted.from, wanted.limit, (id, release) => {
+    reply_if_found(id, release.version, occasion, search)
+  })
+
   ListReply { records: page.items, next: page.next }
 }
 

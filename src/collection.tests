@@ -4,6 +4,7 @@ import ./state { Release }
 type Holding = vase | loan | nothing_to_show
 type Limit = Int where 1 <= it <= 4
 type DayOfMarch = Int where 1 <= it <= 6
+type Term = vase | loan | fossil | essay | painter
 
 fn Holding.release(self) -> Release {
   record = match self {
@@ -19,12 +20,20 @@ fn Holding.release(self) -> Release {
   }
 }
 
-test "the pages add up to the records that can be asked for by id" (
+// This goes by what the visitor is sent. Every layer of every holding is by "A painter".
+fn Term.is_in(self, sent: RecordReply) -> Bool {
+  self is :painter
+    or sent.title.contains(@name)
+    or sent.captions.any(caption => caption.text.contains(@name))
+}
+
+test "the pages add up to the records that can be asked for by id, and that a search finds" (
   holdings: List<Holding>,
   limit: Limit,
   use: Use,
   march: DayOfMarch,
 ) {
+  term: Term? = each(none, :vase, :loan, :fossil, :essay, :painter)
   (purpose, day) = (Purpose { region: "eu", use }, on("2027-03-0{march}"))
   var stored = State {}
   stored.regions.put("eu", Region { name: "Europe", periods: life_plus_70 })
@@ -36,14 +45,15 @@ test "the pages add up to the records that can be asked for by id" (
       continue
     }
 
-    expected.push(record)
+    if term is not some(wanted) or wanted.is_in(record) { expected.push(record) }
   }
 
-  var page = find_page(stored, Wanted { limit }, purpose, day)
+  q = term?.name else ""
+  var page = find_page(stored, Wanted { limit, q }, purpose, day)
   while page.next is some(from) {
     expect expected.size > limit and page.records == expected[..limit]
     expected.remove_range(0, limit)
-    page = find_page(stored, Wanted { from, limit }, purpose, day)
+    page = find_page(stored, Wanted { from, limit, q }, purpose, day)
   }
 
   expect expected.size <= limit and page.records == expected

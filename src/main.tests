@@ -940,6 +940,8 @@ fn visitor_paths(id: Str) -> List<Text> {
   [
     "/collection?region=eu&use=display",
     "/collection?region=eu&use=display&limit=1",
+    "/collection?region=eu&use=display&q=secret",
+    "/collection?region=eu&use=display&q=text&limit=1",
     "/collection/{id}?region=eu&use=display",
     "/collection/{id}?region=mars&use=display",
     image_url(id, "secret", 1),
@@ -956,7 +958,9 @@ test "a visitor can't tell that a record has been drafted" {
       outsiders: [anonymous()],
       () => ada.post("/records", record_of("", open_caption)),
     )
-    worlds.also_get(["/collection?region=eu&use=display"])
+    worlds.also_get([
+      "/collection?region=eu&use=display", "/collection?region=eu&use=display&q=text",
+    ])
   })
 }
 

@@ -148,6 +148,19 @@ pub fn shows(record: Record, name: Str, pixels: Pixels, occasion: Occasion) -> B
   })
 }
 
+// The record without what's withheld. The object's layers go with the last photograph.
+pub fn on_view(record: Record, occasion: Occasion) -> Record {
+  object = rights.allowance(record.object, occasion)
+  photographs =
+    record.photographs.filter(photograph => size_of(photograph, object, occasion) is not :nothing)
+  Record {
+    title: record.title,
+    object: if photographs.is_empty() { [] } else { record.object },
+    photographs,
+    captions: record.captions.filter(caption => is_quotable(caption, occasion)),
+  }
+}
+
 pub fn Publication.is_empty(self) -> Bool { @photographs.is_empty() and @captions.is_empty() }
 
 // A photograph reproduces the object, so it's allowed no more than that is.
