@@ -13,7 +13,7 @@ import ./publication {
 }
 import ./record { Photograph, Record }
 import ./rights { Allowance, Occasion, Pixels, Use, fits }
-import ./search { Query, Search }
+import ./search { Query, Search, is_in_authors, is_in_caption, is_in_text }
 import ./state { database, Image, Region, State, Version }
 
 pub fn add_routes(edit router: http.Router<Text>) {
@@ -104,6 +104,18 @@ spec fn has_the_links(
     }
 }
 
+// True if the term is in the title, or in a part that may be shown.
+spec fn is_on_view(term: Str, record: Record, occasion: Occasion) -> Bool {
+  is_in_text(term, record.title)
+    or (any photograph in record.photographs {
+      may_show(record, photograph, occasion, 1)
+        and (is_in_authors(term, photograph.layers) or is_in_authors(term, record.object))
+    })
+    or any caption in record.captions {
+      may_quote(caption, occasion) and is_in_caption(term, caption)
+    }
+}
+
 // ## Working it out
 
 fn reply(id: Str, version: Version, occasion: Occasion) -> RecordReply? {
@@ -152,9 +164,11 @@ fn reply(id: Str, version: Version, occasion: Occasion) -> RecordReply? {
 }
 
 // A visitor who could search a withheld part could spell it out by guessing.
-fn reply_if_found(id: Str, version: Version, occasion: Occasion, search: Search) -> RecordReply? {
-  is_found = search.terms.is_empty() or search.finds(publication.on_view(version.record, occasion))
-  if is_found { reply(id, version, occasion) } else { none }
+fn is_found(record: Record, occasion: Occasion, search: Search) -> Bool {
+  // **Found by all that's on view,** and by nothing else.
+  claim result == every term in search.terms { is_on_view(term, record, occasion) }
+
+  search.terms.is_empty() or search.finds(publication.on_view(record, occasion))
 }
 
 fn photograph_reply(
@@ -226,7 +240,7 @@ spec fn Purpose.under(self, region: Region, state: State, day: Date) -> Occasion
 
 fn find_page(state: State, wanted: Wanted, purpose: Purpose, day: Date) -> ListReply {
   // **Only records that have been released,** and only in a region that's been set up.
-  // - That the pages have each of those as `find_record` gives it is only tested.
+  // - That the pages have each that's found, as `find_record` gives it, is only tested.
   claim succeeds == (state.regions.row(purpose.region) is not none)
   claim if succeeds {
     every sent in result.records { state.releases.row(sent.id) is not none }
@@ -236,7 +250,8 @@ fn find_page(state: State, wanted: Wanted, purpose: Purpose, day: Date) -> ListR
   occasion = state.occasion(purpose.region, periods, purpose.use, day)
   search = Search(wanted.q)
   page = state.releases.all().page(wanted.from, wanted.limit, (id, release) => {
-    reply_if_found(id, release.version, occasion, search)
+    if not is_found(release.version.record, occasion, search) { return none }
+    reply(id, release.version, occasion)
   })
 
   ListReply { records: page.items, next: page.next }

@@ -150,6 +150,13 @@ pub fn shows(record: Record, name: Str, pixels: Pixels, occasion: Occasion) -> B
 
 // The record without what's withheld. The object's layers go with the last photograph.
 pub fn on_view(record: Record, occasion: Occasion) -> Record {
+  claim result.title == record.title
+  claim result.photographs
+    == record.photographs.filter(photograph => may_show(record, photograph, occasion, 1))
+  claim result.captions == record.captions.filter(caption => may_quote(caption, occasion))
+  claim result.object == if result.photographs.size == 0 { [] } else { record.object }
+
+  proof keeps_the_permitted(record, occasion)
   object = rights.allowance(record.object, occasion)
   photographs =
     record.photographs.filter(photograph => size_of(photograph, object, occasion) is not :nothing)

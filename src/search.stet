@@ -1,6 +1,6 @@
 // Looks for the words that someone typed in a record's texts.
 import unicode
-import ./record { Record }
+import ./record { Caption, Photograph, Record }
 import ./rights { Layer }
 
 pub type Query = Text where it.char_count() <= 100, "must be at most 100 characters"
@@ -12,31 +12,70 @@ pub fn Search.new(query: Str) -> Search {
   Search { terms: unicode.words(query).map(word => fold(word)) }
 }
 
+// ## The rule, as the claims state it
+
+pub spec fn is_in_text(term: Str, text: Str) -> Bool { fold(text).contains(term) }
+
+pub spec fn is_in_authors(term: Str, layers: [Layer]) -> Bool {
+  any layer in layers, author in layer.work.authors { is_in_text(term, author.name) }
+}
+
+pub spec fn is_in_caption(term: Str, caption: Caption) -> Bool {
+  is_in_text(term, caption.text) or is_in_authors(term, caption.layers)
+}
+
+pub spec fn is_in_record(term: Str, record: Record) -> Bool {
+  is_in_text(term, record.title)
+    or is_in_authors(term, record.object)
+    or (any photograph in record.photographs { is_in_authors(term, photograph.layers) })
+    or any caption in record.captions { is_in_caption(term, caption) }
+}
+
+// ## Working it out
+
 pub fn Search.finds(self, record: Record) -> Bool {
-  @terms.is_empty() or @is_found_in(texts_of(record))
+  claim result == every term in @terms { is_in_record(term, record) }
+
+  if @terms.is_empty() { return true }
+  texts = folded_texts(record)
+  @terms.all(term => is_in_any(term, texts))
 }
 
-fn Search.is_found_in(self, texts: [Str]) -> Bool {
-  folded = texts.map(text => fold(text))
-  @terms.all(term => folded.any(text => text.contains(term)))
-}
+fn is_in_any(term: Str, texts: [Text]) -> Bool { texts.any(text => text.contains(term)) }
 
-fn texts_of(record: Record) -> List<Str> {
-  var texts: List<Str> = [record.title]
-  texts.append(authors_of(record.object))
-  for photograph in record.photographs { texts.append(authors_of(photograph.layers)) }
-  for caption in record.captions {
-    texts.push(caption.text)
-    texts.append(authors_of(caption.layers))
-  }
+fn folded_texts(record: Record) -> List<Text> {
+  claim every term: Text { is_in_any(term, result) == is_in_record(term, record) }
 
+  var texts: List<Text> = [fold(record.title)]
+  texts.append(folded_authors(record.object))
+  texts.append(folded_photographs(record.photographs))
+  texts.append(folded_captions(record.captions))
   texts
 }
 
-fn authors_of(layers: [Layer]) -> List<Str> {
-  var names = List<Str>()
+fn folded_photographs(photographs: [Photograph]) -> List<Text> {
+  claim every term: Text {
+    is_in_any(term, result)
+      == any photograph in photographs { is_in_authors(term, photograph.layers) }
+  }
+
+  photographs.flat_map(photograph => folded_authors(photograph.layers))
+}
+
+fn folded_captions(captions: [Caption]) -> List<Text> {
+  claim every term: Text {
+    is_in_any(term, result) == any caption in captions { is_in_caption(term, caption) }
+  }
+
+  captions.flat_map(caption => folded_authors(caption.layers) + [fold(caption.text)])
+}
+
+fn folded_authors(layers: [Layer]) -> List<Text> {
+  claim every term: Text { is_in_any(term, result) == is_in_authors(term, layers) }
+
+  var names = List<Text>()
   for layer in layers {
-    for author in layer.work.authors { names.push(author.name) }
+    for author in layer.work.authors { names.push(fold(author.name)) }
   }
 
   names

@@ -98,6 +98,24 @@ pub proof fn withheld_parts_change_no_reply(
   }
 }
 
+// **Withheld parts are secret,** from a visitor who guesses at their words.
+pub proof fn withheld_parts_change_no_search(
+  one: Version,
+  other: Version,
+  occasion: Occasion,
+  search: Search,
+) {
+  require look_the_same(one, other, occasion)
+  claim if is_found(one.record, occasion, search) returns first
+      and is_found(other.record, occasion, search) returns second {
+    first == second
+  }
+
+  prove every term in search.terms {
+    is_on_view(term, one.record, occasion) == is_on_view(term, other.record, occasion)
+  }
+}
+
 // **Withheld parts are secret,** from a visitor who guesses at links.
 pub proof fn withheld_parts_change_no_download(
   name: Str,
