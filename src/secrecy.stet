@@ -110,10 +110,6 @@ pub proof fn withheld_parts_change_no_search(
       and is_found(other.record, occasion, search) returns second {
     first == second
   }
-
-  prove every term in search.terms {
-    is_on_view(term, one.record, occasion) == is_on_view(term, other.record, occasion)
-  }
 }
 
 // **Withheld parts are secret,** from a visitor who guesses at links.
