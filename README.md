@@ -91,6 +91,26 @@ staff "$api/upcoming?through=2035-01-01&agreement=lind"  # now neither closes, w
   not, a permission that comes into or goes out of force that day, for that region and use.
 - An unknown code in a record, or in `/upcoming?agreement=`, gets 400 `unknown_agreement`.
 
+## Searching
+`GET /records` searches the drafts, and `GET /collection` the releases, if they're given a `q` of up to
+100 characters. A longer one gets 400. This goes on from the sessions above:
+
+```sh
+staff "$api/records?q=mara+lind"                             # the drafts with her painting
+curl -s "$api/collection?region=eu&use=display&q=RAIL+mara"  # the released posters
+curl -s "$api/collection?region=eu&use=education&q=mara"     # none, since her painting is withheld
+```
+
+- `q` is split at white space, and a record is listed if every term is found in its **title**, the
+  **text of a caption** or the **name of an author**. Credits and the names of layers and parts aren't
+  searched. A blank `q` is like none.
+- A term may be any part of one of those texts, so "rail" finds "railway".
+- Capitals, straight or curly quotes, and accents (U+0300 to U+036F) make no difference, so "durer"
+  finds "Dürer". Every other sign stands for itself, including "ø", "ß", "ﬁ" and "*".
+- A visitor searches only the title and the parts that they're shown. That includes those parts'
+  authors, and the object's if a photograph is shown, though the reply doesn't name them.
+- Records come in the usual order and form. Send the same `q` with each page.
+
 ## Credits
 Two lines are one credit if they differ only in capitals, the amount of space between words, space
 beside ©, straight or curly quotes (‘ and ’ for ', “ and ” for "), how an accent was typed, a ligature
@@ -121,9 +141,9 @@ Each role may also use the routes above it. The paged lists (`/collection`, `/re
 
 | Who | Route | |
 |-|-|-|
-| Anyone | `GET /collection`, `/collection/:id` | Both need `region` and `use`. Each photograph links to its permitted images |
+| Anyone | `GET /collection`, `/collection/:id` | Both need `region` and `use`. Each photograph links to its permitted images. The list takes `q` |
 | | `GET /regions`, `/healthz`; `POST /login` | |
-| Cataloger | `GET`, `POST /records` | |
+| Cataloger | `GET`, `POST /records` | `GET` takes `q` |
 | | `GET`, `PUT`, `DELETE /records/:id` | `PUT` takes the `record`, and the `revision` that it replaces |
 | | `POST /records/:id/photographs/:name/images` | The body is a PNG or JPEG. Upload one for each size, since nothing is scaled |
 | | `GET`, `DELETE /records/:id/photographs/:name/images/:pixels` | `:pixels` is the longer side |
@@ -159,12 +179,14 @@ Proved of what a visitor gets, for any record, periods, agreements, region, use 
   marks are dropped, ligatures are spelled out, quotes are straightened and © is made a word.
 - Withheld photographs, captions and images make no difference to the record or the image that's
   picked, even in the order or the spelling of the credits.
+- A record matches a search exactly when each term is in its title or in a part that's shown, once
+  both are evened out. So withheld parts make no difference to that. For staff, every part counts.
 
 Proved of the stored data, taking the store's own code on trust:
 - A record or an image that's asked for by its id comes from the approved revision, under the region's
   current periods and the agreements as they stand. The collection's list has only released records.
-- No draft, and so no unapproved edit, makes a difference to a visitor's list, record, image or
-  refusal. Asking for a wholly withheld record or its images is refused as if it had no release.
+- No draft, and so no unapproved edit, makes a difference to a visitor's list, search, record,
+  image or refusal. Asking for a wholly withheld record or its images is refused as if it had no release.
 - A page of `/upcoming` has every opening and expiration of a released photograph or caption, from
   its cursor to its `next`, for the regions, uses, days and agreement that were asked for. It has no
   others and none twice. They're soonest first, with the right kind, sizes and agreements, and
@@ -183,6 +205,8 @@ Only tested:
   file's bytes, with no caching. That `/upcoming` covers a year unless it's told otherwise.
 - That the collection's pages have each permitted record as it's shown by itself, and give no sign of
   a withheld one. That refusing a withheld image of a record that's on view gives no sign of it.
+- Splitting a search into terms, and evening out its capitals, accents and quotes. That a search's pages
+  have just the records that match, each once, and as they're sent without a search.
 - Which spelling of a credit comes first, and that visitors get nothing of an agreement but credits.
 - An agreement's revisions and its list of records, that a suspension outlasts new terms, and that an
   agreement that nothing names can be deleted.
@@ -199,6 +223,9 @@ With 100,000 released posters and 10 regions, the server took about 180 MB. A pa
 took 2 ms, or 150 ms if everything was withheld. `/upcoming` reads every release for every region, and
 took 1 second, or 17 with 200 regions. A record with 50 photographs and hundreds of changes can add
 5 ms for each region. A request gets 30 seconds, so past that, ask for one `region` at a time.
+
+A search has no index, and reads records until its page is full. One that finds nothing took 20 ms with
+10,000 posters, and 200 ms with 100,000. A record with 160 KiB of text that isn't ASCII adds up to 5 ms.
 
 Replacing or suspending an agreement takes a few milliseconds, however many records name it, which
 slow/many_posters.py tries with 10,000. A record with 1,000 layers that each name five agreements of 20
