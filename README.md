@@ -161,57 +161,60 @@ Each role may also use the routes above it. The paged lists (`/collection`, `/re
 | Admin | `GET`, `POST /staff`; `DELETE /staff/:id` | `POST` takes a `name`, a `password` and a `role`, `cataloger` or `officer`. `DELETE` disables the account |
 
 ## What's proved, and what isn't
-Proved of what a visitor gets, for any record, periods, agreements, region, use and day:
+The proofs cover how the service decides. Reading the request and today's date, and sending the answer
+as JSON or a file with no caching, are only tested. The store's own code is taken on trust.
+
+Proved of a record or an image that a visitor asks for by its id, for any region, use and day:
+- It comes from the approved revision, under the region's current periods and the agreements as they
+  stand.
 - A photograph or a caption is listed, once, exactly when every one of its layers permits it, and a
-  photograph at exactly the sizes that they all permit. If no part is permitted, there's no record.
-- A photograph links to all of its images that are within that size, and to no others. A download is
-  an image of the name and size that were asked for, and is refused only if no such image is
-  permitted. Both go by the image's recorded width and height.
+  photograph at exactly the sizes that they all permit. If no part is permitted, the visitor is
+  refused as if the record had never been released.
+- A photograph links to all of its images that are within that size, and to no others. Just those can
+  be downloaded. Both go by the width and height that were measured at the upload.
 - A work counts as protected if any reading of its dates leaves it so. A permission counts only if
   it's in force on every reading, so an expired one allows nothing.
-- A layer has the permissions of the agreements that it names, and owes their credits, except for
-  a suspended agreement's, and in a caption, those with a pixel limit.
-- Suspending an agreement never makes a layer permit a use or a size that it didn't.
-- A date that's just `YYYY-MM` is read as every day of its month and of any range of years that it
-  could mean by the rule above, and no others. That trusts the time library to find its two numbers.
-- Each credit that's due for the listed parts appears exactly once, and no other does. Two lines are
-  one credit only if they match word for word, as the Unicode library compares words, once invisible
-  marks are dropped, ligatures are spelled out, quotes are straightened and © is made a word.
+- A date that's just `YYYY-MM` means every day of its month and of its range of years, if it could be
+  one, and no others. Which days any other date means is only tested.
+- A layer has the permissions of the agreements that it names, with their credits. Those of a suspended
+  agreement don't count, and nor, in a caption, do those with a pixel limit. Suspending an agreement
+  never opens anything.
+- Each credit that's due for the listed parts appears exactly once, and no other does. Telling whether
+  two spellings are the same credit is only tested, and REVIEWS.md has some that appear twice.
 - Withheld photographs, captions and images make no difference to the record or the image that's
-  picked, even in the order or the spelling of the credits.
-- A record matches a search exactly when each term is in its title or in a part that's shown, once
-  both are evened out. So withheld parts make no difference to that. For staff, every part counts.
+  sent, even in the order or the spelling of the credits.
 
-Proved of the stored data, taking the store's own code on trust:
-- A record or an image that's asked for by its id comes from the approved revision, under the region's
-  current periods and the agreements as they stand. The collection's list has only released records.
-- No draft, and so no unapproved edit, makes a difference to a visitor's list, search, record,
-  image or refusal. Asking for a wholly withheld record or its images is refused as if it had no release.
-- A page of `/upcoming` has every opening and expiration of a released photograph or caption, from
-  its cursor to its `next`, for the regions, uses, days and agreement that were asked for. It has no
-  others and none twice. They're soonest first, with the right kind, sizes and agreements, and
-  following `next` skips none.
-- For every route, a release is the draft as it stood, each edit makes a new revision, and a released
-  record can't be deleted. No draft or release names an agreement that doesn't exist.
+Proved of the lists and searches:
+- No draft, and so no unapproved edit, makes a difference to a visitor's list, search, record, image
+  or refusal.
+- The collection's list has only released records. **That it follows the rules above is only tested:**
+  that it has each permitted record as it's shown by itself, and gives no sign of a withheld one.
+- A record matches a search exactly when each term is in its title, a caption's text or an author's
+  name. For a visitor, only the parts that they're shown count. That the two lists then have just the
+  matches, each once and as they're sent without a search, is only tested.
+- The pages of `/upcoming` have every opening and expiration of a released photograph or caption, for
+  the regions, uses, days and agreement that were asked for. They have no others and none twice. Events
+  come soonest first, with the right kind, sizes and agreements.
 
-Checked on every write, and tested: only an officer sets periods, approves a release, saves or deletes
-an agreement, or lifts a suspension.
+Proved of every route that writes: a release is the draft as it stood, each edit makes a new revision,
+and a released record can't be deleted.
 
-Only tested:
+Checked on every write, which is refused if it breaks one of these, and tested:
+- Only an officer sets periods, approves a release, saves or deletes an agreement, or lifts a suspension.
+- No draft or release names an agreement that doesn't exist. It's proved that the checks are enough to
+  keep that true.
+
+Also only tested:
 - Measuring image files, and refusing those that are cut short, go on or have a larger thumbnail.
-- Reading other dates from text, evening out a credit's invisible marks, ligatures, quotes and ©, and
-  how the Unicode library treats spaces, capitals and accents.
-- That the handlers pass on the request and today's date, and send what was decided, as JSON or the
-  file's bytes, with no caching. That `/upcoming` covers a year unless it's told otherwise.
-- That the collection's pages have each permitted record as it's shown by itself, and give no sign of
-  a withheld one. That refusing a withheld image of a record that's on view gives no sign of it.
-- Splitting a search into terms, and evening out its capitals, accents and quotes. That a search's pages
-  have just the records that match, each once, and as they're sent without a search.
+- That what's released is the revision that the officer named, and that a withdrawal takes it down.
+- That a download that's under way is cut off when its file is no longer approved and permitted.
+- That refusing a withheld image of a record that's on view gives no sign of it.
+- Splitting a search into terms, and ignoring capitals, accents and the style of quotes in a search.
 - Which spelling of a credit comes first, and that visitors get nothing of an agreement but credits.
 - An agreement's revisions and its list of records, that a suspension outlasts new terms, and that an
   agreement that nothing names can be deleted.
+- What a preview says, and that `/upcoming` covers a year unless it's told otherwise.
 - That data from before agreements is read and saved as it was.
-- That a download that's under way is cut off when its file is no longer approved and permitted.
 - That a record that's been accepted can be read and saved again, and that the largest ones don't
   stall the lists.
 - Sign-in, who may call each route, simultaneous edits, and recovery from crashes and disk faults.
