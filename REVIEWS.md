@@ -55,3 +55,68 @@ Each starts from examples/poster.json and README.md's region `eu`. Visitors ask 
   31 regions, which took under a second.
 
 I didn't try a full disk, or midnight on the running server.
+
+## 2027-01-08, a second look, at 4f88ff5
+Three more bugs. The first can publish a withheld image after an ordinary edit, and the others are
+small. The code hasn't changed since the review above, so its findings are still open.
+
+### Bugs, worst first
+Each starts from examples/poster.json and README.md's region `eu`. Visitors ask for display there.
+
+**1. A withheld image is published under another photograph's rights, if that one takes its name.**
+- Input: give the poster two photographs. `p1` has one layer, a photograph by a living author with no
+  permissions. `p2` has the layers of the example's `front`. Upload a different 800 by 600 PNG to each,
+  and release it. `p1`'s image gets 404, as it should. Now, in one edit, remove `p1` and rename `p2` to
+  `p1`. Approve that revision.
+- Right answer: a draft with no images, and still 404. NOTES.md says that "renaming or removing a
+  photograph drops its images from the draft", and nobody has permitted the first file.
+- It kept the removed photograph's image, and dropped the other. A visitor was sent the withheld file,
+  credited to "City Museum". It takes an officer's approval, but the draft's layers are all correct,
+  and it lists just `p1`, 800 by 600, so only opening the file would show the mistake.
+- The same happened on renaming `front` to `old-front` and `spare` to `front` in one edit.
+
+**2. One stray byte gets a larger Exif thumbnail past the check.** It takes a handmade or damaged file.
+- Input: an 800 by 600 JPEG whose Exif directory names a 2,000 by 1,500 JPEG as its thumbnail, with one
+  zero byte added after the thumbnail's first segment. Upload it as `front`, and release it.
+- Right answer: 415 `large_thumbnail`, as it gets without that byte. README.md refuses a JPEG "whose
+  Exif data holds a JPEG with a greater longer side", and `front` is permitted only up to 800.
+- It answered 201 and sent a visitor the file. Go's standard decoder read the thumbnail from that
+  download at 2,000 by 1,500. The bytes FF D0 or FF 01 before a thumbnail's frame got 201 too.
+
+**3. A credit is lost in another whose name has a different form of a kanji.**
+- Input: set the photograph layer's credit to `"\u585a本 一"`, and the caption layer's to
+  `"\ufa10本 一"`. Those are two forms of 塚, which Japanese names tell apart.
+- Right answer: four credits. README.md lists the differences that make no new credit, and then says
+  "Nothing else is evened out". This isn't a capital, an accent, a ligature or an invisible mark.
+- It sent three, without the caption's. "神田" and `"\ufa19田"` became one too, as did "Θρᾴκη" and
+  "Θράικη". Unicode counts those kanji as equivalent, so the owner may prefer to widen the rule.
+
+### Gaps that could hurt, for the owner to decide
+- **One officer can undo another's periods, with no warning.** A region has no revision, as records and
+  agreements have. One request raised a region's period for artworks from 50 years to 70. Another, made
+  from an older copy just to change the region's name, got 200, and opened the poster at any size.
+- **A late lift undoes a newer suspension.** Suspend an agreement, lift that, and suspend it again. The
+  same lift, sent again with no `idempotency-key`, gets 200 and ends the second suspension.
+- **Old terms can replace a new agreement's.** Once an agreement has been deleted and another saved
+  under its code, a `PUT` that names the first one's revision 1 gets 200, and replaces the second's terms.
+- **A huge agreement can't always be suspended when memory is full.** With `STET_MEMORY=200M` used up,
+  suspending one of 620 KB got 507, even for the admin, and its photograph stayed on view. One of 140 KB
+  worked, and so did both with 1 GB used up.
+
+### What I tried, with nothing else found
+- Full memory: reading, signing in, withdrawing, setting periods and disabling an account all worked,
+  and a restart had every record that had been acknowledged.
+- A journal that was cut short in four places or had a bit flipped, and a second server on the same
+  data. Each refused to start, so no withdrawal was undone. Data reached through a link worked.
+- Downloads of 49 MB that took six minutes, from records of up to 1,000 layers, and a request for a range.
+- Pages of a search, while four callers withdrew and released its records, and pages that end early
+  because their records are large. No record came twice, and none that stayed released was missed.
+- 24 uploads to one photograph at once, a chunked upload, one that broke off, and the same file in two
+  records, of which one was deleted before a restart.
+- About 40 near misses of a size, a term, a territory or a date, such as `{"any_size": false}` and a
+  repeated field. A repeated `region`, very long ids and cursors, and 230 staff accounts.
+- Searches in Greek, Turkish, Vietnamese, Georgian and Japanese, and captions of 10,000 combining marks.
+
+I didn't try midnight on the running server, or a disk that's really full. With a limit on file size in
+its place, nothing was lost, but a suspension and a withdrawal got 507. That doesn't test README.md's
+promise, since under such a limit the store can't use the disk space that it keeps in reserve.
