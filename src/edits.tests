@@ -137,3 +137,34 @@ test "an edit that adds a photograph may change all but the layers of those with
     r.expect_images(["p1", "p2"])
   })
 }
+
+// ## Generated edits
+
+type Name = p1 | p2 | p3
+type Shots = List<(Name, Shot)> where it.size <= 4
+type Edits = List<Shots> where it.size <= 4
+
+// This knows whose each file is from how it made the records, and not from their layers.
+test "whatever the edits, an image changes hands only in a correction" (edits: Edits) {
+  with_draft(r => {
+    var names: List<Code> = ["p1", "p2"]
+    var files: List<(Code, Shot)> = [("p1", :strangers), ("p2", :museums)]
+    for drawn in edits {
+      var shots = List<(Code, Shot)>()
+      for (name, shot) in drawn {
+        if not shots.any(earlier => earlier.0 == name.name) { shots.push((name.name, shot)) }
+      }
+
+      listed = shots.map(shot => shot.0)
+      after = shots.filter(shot => files.any(file => file.0 == shot.0))
+      is_allowed = listed == names or after.all(file => files.has(file))
+      expect r.save(poster_with(shots)).status() == if is_allowed { 200 } else { 409 }
+      if is_allowed {
+        names = listed
+        files = after
+      }
+
+      r.expect_images(files.map(file => file.0))
+    }
+  })
+}

@@ -37,6 +37,14 @@ pub fn Record.has_photograph(self, name: Str) -> Bool {
   @photographs.any(photograph => photograph.name == name)
 }
 
+pub fn Record.photograph_names(self) -> List<Code> {
+  @photographs.map(photograph => photograph.name)
+}
+
+pub fn Record.photograph(self, name: Str) -> read Photograph? {
+  @photographs.first_where(photograph => photograph.name == name)
+}
+
 // True if any of its layers names the agreement.
 pub spec fn Record.names(self, code: Code) -> Bool {
   any_names(@object, code)

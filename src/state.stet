@@ -158,6 +158,20 @@ pub State is saved_state.Stored {
     kept_is_numbered = tx.keeps_rule("each edit of a draft makes a new revision", is_numbered)
     proved require kept_is_numbered
 
+    // An edit that leaves the names alone is a correction, and may change any layers.
+    images_keep_layers = drafts.all_changes(before.drafts, (_, old_draft, new_draft) => {
+      (some(was), some(draft)) = (old_draft, new_draft) else return true
+      draft.record.photograph_names() == was.record.photograph_names()
+        or draft.images.all(image => {
+          was.images.has(image)
+            and draft.record.photograph(image.photograph) == was.record.photograph(image.photograph)
+        })
+    })
+
+    kept_images_keep_layers =
+      tx.keeps_rule("an image keeps its layers when the names change", images_keep_layers)
+    proved require kept_images_keep_layers
+
     officer_approves = releases.all_changes(before.releases, (_, _, new_release) => {
       new_release is not some(release) or (is_officer and release.approved_by == tx.user_id)
     })

@@ -2,6 +2,7 @@
 // would notice if a rule were weakened or removed.
 import ./access { Role }
 import ./agreement { Agreement }
+import ./samples { vase }
 import ./scenes { poster_under }
 
 fn is_allowed(before: State, role: Role, make_edit: fn(edit State)) -> Bool {
@@ -40,6 +41,30 @@ fn with_draft() -> State {
 test "each edit of a draft makes a new revision" {
   expect is_allowed(with_draft(), :cataloger, state => state.drafts.put("a", version(2, "Shell")))
   expect not is_allowed(with_draft(), :officer, state => state.drafts.put("a", version(1, "Shell")))
+}
+
+fn image_of(photograph: Code, contents: Str) -> Image {
+  picture = Picture { format: :png, width: 800, height: 600 }
+  Image { photograph, picture, file: attachments.fake_file(contents) }
+}
+
+test "an image keeps its layers when the names change" {
+  images: List<Image> = [image_of("base", "withheld")]
+  var before = State {}
+  before.drafts.put("a", Version { revision: 1, record: vase(), images })
+  for changes_names in [true, false] {
+    var record = vase()
+    if changes_names { record.photographs.swap(1, 2) }
+    kept = Version { revision: 2, record, images }
+    moved = Version { ..kept, images: [image_of("front", "withheld")] }
+    record.photographs[0].layers = vase().photographs[1].layers
+    relayered = Version { ..kept, record }
+
+    expect is_allowed(before, :cataloger, state => state.drafts.put("a", kept))
+    for edited in [moved, relayered] {
+      expect is_allowed(before, :officer, state => state.drafts.put("a", edited)) != changes_names
+    }
+  }
 }
 
 fn release(edit state: State, take approved: Version, by: Str = "someone") {
