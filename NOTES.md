@@ -17,6 +17,7 @@
 11. Nothing that a cataloger does shows visitors a withheld part, or a larger size.
 12. Following `next` gives each record that a search finds exactly once.
 13. A record that's found is sent just as the list would send it without a search.
+14. After an edit that changes the list of photographs' names, each image that remains has the same photograph layers as before.
 
 ## Other rules
 - The request names its region and use, and the service believes it. A site that has to enforce a region sets it in front of the service.
@@ -43,7 +44,8 @@
 - A term that's nothing but accents is ignored.
 - In a search, a sign that Unicode can write in two ways is one sign, and is never split. So "が" finds itself however it was typed, but "か" doesn't find it, nor "하" "한".
 - An officer may approve their own draft.
-- A new image replaces the photograph's image with the same longer side, and renaming or removing a photograph drops its images from the draft.
+- A new image replaces the photograph's image with the same longer side.
+- For `ambiguous_edit`, layers have changed if they'd be sent back any differently, even in their order or in how a date is written. If several photographs are at fault, the message names the one with the oldest image.
 - Any JPEG in a JPEG's Exif data counts as a thumbnail, including a preview in the camera maker's notes.
 - A JPEG is also refused if it has a second frame, raises its height after a scan, or has stray bytes between its segments, and a PNG if its IEND chunk isn't empty. Each could hide a larger picture.
 - An upload names no revision, and a retry is a new upload, even with an `idempotency-key`. So a late retry replaces a newer image of that size in the draft.

@@ -121,6 +121,12 @@ Nothing else is evened out. "Weiß" and "Weiss" or "WEISS" are two credits, and 
 and "IŞIK", and a Greek name and its capitals without their accents.
 
 ## Images
+A photograph's images go with its name, so removing or renaming it drops them from the draft. An edit
+that adds, removes, renames or reorders photographs may not also change the layers under a name that
+has images. It gets 409 `ambiguous_edit` and changes nothing, so make separate edits. **An edit that
+leaves the list of names alone counts as a correction, and keeps the images,** whatever it does to the
+layers. To put another photograph under a name, delete that name's images first.
+
 A PNG or a JPEG is sent byte for byte as it was uploaded, so its copyright notices survive. An upload
 that's refused for one of these reasons gets 415, and leaves the draft as it was.
 
@@ -196,8 +202,12 @@ Proved of the lists and searches:
   the regions, uses, days and agreement that were asked for. They have no others and none twice. Events
   come soonest first, with the right kind, sizes and agreements.
 
-Proved of every route that writes: a release is the draft as it stood, each edit makes a new revision,
-and a released record can't be deleted.
+Proved of every route that writes:
+- A release is the draft as it stood, each edit makes a new revision, and a released record can't be
+  deleted.
+- After an edit that changes the list of photographs' names, each image that remains is under the same
+  name and the same photograph layers as before. That other edits are accepted, and which images
+  remain, is only tested.
 
 Checked on every write, which is refused if it breaks one of these, and tested:
 - Only an officer sets periods, approves a release, saves or deletes an agreement, or lifts a suspension.

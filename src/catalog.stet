@@ -4,10 +4,10 @@ import json { Json }
 import server/http { Created, Reply, Request, Response }
 import server/verbs { Verbs }
 import ./access { Cataloger }
-import ./names { PageSize }
+import ./names { Code, PageSize }
 import ./record { Record }
 import ./search { Query, Search }
-import ./state { database, State, Version, unknown_agreement }
+import ./state { database, Image, State, Version, unknown_agreement }
 
 // Room for any record that's sent in 64 KiB, once its unknown dates and empty lists are filled in.
 const max_record_bytes = 160 << 10
@@ -98,10 +98,31 @@ fn revise(cataloger: Cataloger, request: Request, id: Str, revised: Revised) -> 
   database.write(request, cataloger, (state, _) => {
     draft = state.draft_at(id, revised.revision)
     if not state.has_agreements_of(revised.record) { fail unknown_agreement() }
-    images = draft.images.filter(image => revised.record.has_photograph(image.photograph))
+    images = kept_images(draft, revised.record)
     state.drafts.put(id, Version { revision: draft.revision + 1, record: revised.record, images })
     http.json_of(200, reply(state, id))
   })
+}
+
+// Images go with their photograph's name. If the list of names changes, other layers under one of
+// them could be a correction or another photograph, so the edit is refused.
+fn kept_images(draft: Version, record: Record) -> List<Image> {
+  images = draft.images.filter(image => record.has_photograph(image.photograph))
+  if record.photograph_names() == draft.record.photograph_names() { return images }
+  for image in images {
+    name = image.photograph
+    if record.photograph(name) != draft.record.photograph(name) { fail ambiguous_edit(name) }
+  }
+
+  images
+}
+
+// The message is logged too, which is safe since a name is only a short code.
+fn ambiguous_edit(name: Code) -> error.Error {
+  message = error.any_text(
+    "photograph {name} has images, so make separate edits for its layers and for the list of names"
+  )
+  error.conflict(message, code: "ambiguous_edit")
 }
 
 fn delete(cataloger: Cataloger, request: Request, id: Str) -> Response {

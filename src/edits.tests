@@ -7,7 +7,9 @@ import ./protection { Author, Work }
 import ./record { Photograph, Record }
 import ./rights { Layer }
 import ./sample_files { chunk, png }
-import ./scenes { approve, draft, europe, image_url, log_in, poster, revised, set_clock, visit }
+import ./scenes {
+  approve, draft, europe, image_url, log_in, poster, revised, set_clock, upload, visit,
+}
 
 with scenarios
 
@@ -109,6 +111,15 @@ test "an edit can't change both the list of names and the layers under one that 
       poster_with([("p1", :strangers), ("p2", :recredited), ("p3", :museums)]),
       "p2",
     )
+  })
+}
+
+test "a refusal names the photograph as it was typed" {
+  name: Code = each("-", "7", "a-".repeat(20))
+  with_draft(r => {
+    expect r.save(poster_with([(name, :strangers)])).status() == 200
+    expect upload(r.staff, r.id, 800, 600, name).status() == 201
+    r.expect_ambiguous(poster_with([(name, :museums), ("p1", :museums)]), " {name} ")
   })
 }
 

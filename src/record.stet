@@ -38,10 +38,16 @@ pub fn Record.has_photograph(self, name: Str) -> Bool {
 }
 
 pub fn Record.photograph_names(self) -> List<Code> {
+  claim result.size == @photographs.size
+  claim every at, photograph in @photographs { result[at] == photograph.name }
+
   @photographs.map(photograph => photograph.name)
 }
 
 pub fn Record.photograph(self, name: Str) -> read Photograph? {
+  claim (result is not none) == @has_photograph(name)
+  claim if result is some(found) { found.name == name and @photographs.has(found) }
+
   @photographs.first_where(photograph => photograph.name == name)
 }
 
