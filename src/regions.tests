@@ -1,0 +1,81 @@
+// These tests run the real server. scenes.tests has their helpers.
+import tasks
+import server/scenarios { Reply, TestClient, anonymous, kill, start }
+import ./main
+import ./scenes { hire, log_in, poster, release, set_clock, visit }
+
+with scenarios
+
+// Each scene starts on 2027-01-08, and is given an officer and the id of the released poster.
+fn with_poster(scene: fn(TestClient, Str)) {
+  scenarios.run(main.main, settings: scenes.admin_settings, () => {
+    set_clock("2027-01-08T12:00:00Z")
+    scene(hire("olga", "officer"), release(poster))
+  })
+}
+
+// Its one period is for artworks, and counts from the author's death.
+fn save_years(officer: TestClient, code: Str, years: Int, revision: Int?) -> Reply {
+  named = if revision is some(number) { ", \"revision\": {number}" } else { "" }
+  body = `{"name": "A", "periods": [{"kind": "artwork", "years": YEARS, "after": "death"}]NAMED}`
+  officer.put("/regions/{code}", body.replace("YEARS", "{years}").replace("NAMED", named))
+}
+
+fn is_stale(reply: Reply) -> Bool {
+  reply.status() == 409 and reply.text_at("error") == "stale_revision"
+}
+
+test "a save that doesn't know of a region's periods can't undo them" {
+  with_poster((olga, id) => {
+    expect save_years(olga, "ca", 70, none).status() == 200
+    refusal = save_years(olga, "ca", 50, none)
+    expect visit(id, "ca").int_at("photographs.size") == 0
+    expect is_stale(refusal)
+  })
+}
+
+test "a save replaces only the latest revision, which outlasts a restart" {
+  with_poster((olga, id) => {
+    expect save_years(olga, "ca", 50, none).int_at("revision") == 1
+    expect visit(id, "ca").text_at("photographs.0.size") == "any_size"
+    expect save_years(olga, "ca", 70, 1).int_at("revision") == 2
+
+    revisions: List<Int?> = [1, 0, 3, none, -1, Int.max_value()]
+    for revision in revisions {
+      expect is_stale(save_years(olga, "ca", 50, revision))
+      shown = visit(id, "ca")
+      expect shown.int_at("photographs.size") == 0 and shown.int_at("captions.size") == 1
+    }
+
+    kill()
+    start([])
+    listed = anonymous().get("/regions")
+    expect listed.text_at("regions.0.code") == "ca" and listed.int_at("regions.0.revision") == 2
+  })
+}
+
+test "a new region starts at revision 1, and so does one that's set up again" {
+  with_poster((olga, _) => {
+    for _ in 0..2 {
+      for revision in 1..=2 { expect is_stale(save_years(olga, "jp", 70, revision)) }
+
+      expect save_years(olga, "jp", 70, 0).int_at("revision") == 1
+      expect save_years(olga, "jp", 70, 1).int_at("revision") == 2
+      expect olga.delete("/regions/jp").status() == 204
+    }
+  })
+}
+
+test "of 16 simultaneous saves of one revision, just one is kept" {
+  with_poster((olga, _) => {
+    officers = [olga, log_in("ada")]
+    replies = simulate(only: [], () => {
+      tasks.map_index(16, i => save_years(officers[i % 2], "eu", i, 1))
+    })
+
+    expect replies.count(reply => is_stale(reply)) == 15
+    listed = anonymous().get("/regions")
+    expect listed.int_at("regions.0.revision") == 2
+    expect replies[listed.int_at("regions.0.periods.0.years")].status() == 200
+  })
+}
