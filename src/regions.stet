@@ -6,7 +6,7 @@ import server/verbs { Verbs }
 import ./access { Officer }
 import ./names { Code, Line }
 import ./protection { Period }
-import ./state { database, Region }
+import ./state { database, Region, State }
 
 pub fn add_routes(edit router: http.Router<Text>) {
   router.read("GET /regions", list)
@@ -14,7 +14,10 @@ pub fn add_routes(edit router: http.Router<Text>) {
   router.write("DELETE /regions/:code", delete)
 }
 
-data RegionInput is Json { name: Line, periods: List<Period> } where periods.size <= 50
+// `revision` is the one that it replaces, or 0 if it's new.
+data RegionInput is Json { name: Line, periods: List<Period>, revision: Int = 0 }
+  where periods.size <= 50
+
 data RegionReply is Json { code: Text, name: Text, periods: List<Period> }
 
 fn reply(code: Str, region: Region) -> RegionReply {
@@ -32,10 +35,21 @@ fn list(_: Anyone, request: Request) -> ListReply {
 
 fn put(officer: Officer, request: Request, code: Code, input: RegionInput) -> Response {
   database.write(request, officer, (state, _) => {
-    region = Region { name: input.name, periods: input.periods }
-    state.regions.put(code, region)
-    http.json_of(200, reply(code, region))
+    http.json_of(200, reply(code, save(edit state, code, input)))
   })
+}
+
+// **A save replaces only the revision that it names,** so nobody undoes periods they haven't seen.
+fn save(edit state: State, code: Code, input: RegionInput) -> Region {
+  claim succeeds == (input.revision == ((old state).regions.row(code)?.revision else 0))
+  claim if succeeds { result.name == input.name and result.periods == input.periods }
+  claim if succeeds { state.regions.row(code) == some(result) }
+  claim state.regions.differs_only_at((old state).regions, code)
+  claim if fails { identical(state, old state) }
+
+  region = Region { name: input.name, periods: input.periods }
+  state.regions.put(code, region)
+  region
 }
 
 fn delete(officer: Officer, request: Request, code: Code) -> Response {

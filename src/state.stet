@@ -12,7 +12,8 @@ import ./protection { Period }
 import ./record { Record }
 import ./rights { Occasion, Pixels, Use }
 
-pub data Region { name: Line, periods: List<Period> }
+// One that was stored before regions had revisions is at the first.
+pub data Region { name: Line, periods: List<Period>, revision: Int = 1 }
 
 // One size of a photograph.
 pub data Image { photograph: Code, picture: Picture, file: attachments.File }
@@ -143,6 +144,14 @@ pub State is saved_state.Stored {
 
     officer_sets_periods = regions.all_changes(before.regions, (_, _, _) => is_officer)
     tx.guard_rule("only an officer sets protection periods", officer_sets_periods)
+
+    regions_count_up = regions.all_changes(before.regions, (_, old_region, new_region) => {
+      new_region is not some(region) or region.revision - 1 == (old_region?.revision else 0)
+    })
+
+    kept_regions_count_up =
+      tx.keeps_rule("each save of a region makes a new revision", regions_count_up)
+    proved require kept_regions_count_up
 
     officer_sets_terms =
       agreements.terms.all_changes(before.agreements.terms, (_, _, _) => is_officer)

@@ -21,11 +21,21 @@ test "only an officer sets protection periods" {
 test "a cataloger can't change or remove a region either" {
   var before = State {}
   before.regions.put("eu", Region { name: "Europe", periods: [] })
-  shorter = Region { name: "Europe", periods: [Period { kind: :artwork, years: 0, after: :death }] }
+  periods: List<Period> = [Period { kind: :artwork, years: 0, after: :death }]
+  shorter = Region { name: "Europe", periods, revision: 2 }
   role = each(Role.all)
   expect is_allowed(before, role, state => state.regions.put("eu", shorter))
     == (role is not :cataloger)
   expect is_allowed(before, role, state => state.regions.remove("eu")) == (role is not :cataloger)
+}
+
+test "each save of a region makes a new revision" {
+  var before = State {}
+  before.regions.put("eu", Region { name: "Europe", periods: [], revision: 2 })
+  revision = each(0..=4)
+  saved = Region { name: "Renamed", periods: [], revision }
+  expect is_allowed(before, :officer, state => state.regions.put("eu", saved)) == (revision == 3)
+  expect is_allowed(before, :officer, state => state.regions.put("jp", saved)) == (revision == 1)
 }
 
 fn version(revision: Int, title: Line) -> Version {
