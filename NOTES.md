@@ -18,6 +18,7 @@
 12. Following `next` gives each record that a search finds exactly once.
 13. A record that's found is sent just as the list would send it without a search.
 14. After an edit that changes the list of photographs' names, each image that remains has the same photograph layers as before.
+15. A save of a region replaces only the revision that it names.
 
 ## Other rules
 - The request names its region and use, and the service believes it. A site that has to enforce a region sets it in front of the service.
@@ -30,6 +31,7 @@
 - A permission that can never apply, such as one for `{"only": []}` or from "2027" through "2027", is accepted and allows nothing.
 - Editing a released record doesn't take it down. Visitors get the approved revision until another is approved or the release is withdrawn.
 - A change to a region's periods applies to released records at once.
+- Deleting a region names no revision. If it's set up again, a save from an old copy is accepted when their revisions happen to be equal.
 - A visitor's download that's under way is checked each second, and is cut off once its file is no longer approved and permitted.
 - A record's title is shown when any of its parts is. A record with nothing to show gets the same 404 as one that doesn't exist.
 - A permitted photograph is listed, with its size and credits, even if none of its image files is small enough.

@@ -57,6 +57,12 @@ or a permission, whenever it was stored, and is sent back as it was typed.
 - Any other `YYYY-MM` is only a month too. So `1899-01` is January 1899, and not `1899..1901`, and
   `1920-25` is refused.
 
+## Regions
+A region is sent with its `revision`, which starts at 1 and grows by one with each save. A save names
+the one that it replaces. Any other save gets 409 `stale_revision` and changes nothing, so read the
+region again. One that was stored before regions had revisions is at 1, and so is one that's deleted
+and set up again.
+
 ## Agreements
 An **agreement** keeps a licence once for all of the records that share it. It has a `code`, a `name`
 and up to 20 `permissions`. This goes on from the session above, to share a licence and then renew it:
@@ -161,7 +167,7 @@ Each role may also use the routes above it. The paged lists (`/collection`, `/re
 | | `PUT /agreements/:code/suspension` | Suspends it |
 | | `PUT /me/password`; `POST /logout` | The first takes `old_password` and `new_password` |
 | Officer | `PUT /records/:id/release` | Approves the `revision`, if it's still the latest |
-| | `PUT`, `DELETE /regions/:code` | |
+| | `PUT`, `DELETE /regions/:code` | `PUT` takes the `revision` that it replaces. For a new region that's 0, or left out |
 | | `PUT`, `DELETE /agreements/:code` | `PUT` takes the `revision` that it replaces, or 0. `DELETE` gets 409 `in_use` while a draft or a release names it |
 | | `DELETE /agreements/:code/suspension` | Lifts its suspension |
 | Admin | `GET`, `POST /staff`; `DELETE /staff/:id` | `POST` takes a `name`, a `password` and a `role`, `cataloger` or `officer`. `DELETE` disables the account |
@@ -208,6 +214,11 @@ Proved of every route that writes:
 - After an edit that changes the list of photographs' names, each image that remains is under the same
   name and the same photograph layers as before. That other edits are accepted, and which images
   remain, is only tested.
+- Each save of a region adds one to its revision.
+
+Proved of the route that saves a region: it replaces the revision that it names, and no other region.
+It's refused as stale, with nothing changed, exactly when that isn't the latest. That the refusal is a
+409 `stale_revision` is only tested.
 
 Checked on every write, which is refused if it breaks one of these, and tested:
 - Only an officer sets periods, approves a release, saves or deletes an agreement, or lifts a suspension.
@@ -224,7 +235,7 @@ Also only tested:
 - An agreement's revisions and its list of records, that a suspension outlasts new terms, and that an
   agreement that nothing names can be deleted.
 - What a preview says, and that `/upcoming` covers a year unless it's told otherwise.
-- That data from before agreements is read and saved as it was.
+- That data from before agreements is read and saved as it was, with each region at revision 1.
 - That a record that's been accepted can be read and saved again, and that the largest ones don't
   stall the lists.
 - Sign-in, who may call each route, simultaneous edits, and recovery from crashes and disk faults.

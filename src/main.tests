@@ -12,7 +12,7 @@ import ./samples { layer, loan, vase }
 import ./scenes {
   account, approve, can_finish_download, draft, europe, events, hire, image_url, lind_permission,
   log_in, poster, poster_under, release, release_with_large_image, revised, save_agreement,
-  set_clock, upload, visit,
+  save_europe, set_clock, upload, visit,
 }
 
 with scenarios
@@ -320,9 +320,9 @@ test "the collection's list isn't cached, and drops a part the moment that it ex
 test "new periods apply to released records at once" {
   with_server(() => {
     id = release(poster)
-    expect log_in("ada").put("/regions/eu", europe.replace("70", "50")).status() == 200
+    expect save_europe(log_in("ada"), europe.replace("70", "50")).status() == 200
     expect visit(id).text_at("photographs.0.size") == "any_size"
-    expect log_in("ada").put("/regions/eu", europe).status() == 200
+    expect save_europe(log_in("ada")).status() == 200
     expect visit(id).int_at("photographs.0.size.up_to") == 800
   })
 }
@@ -535,7 +535,7 @@ fn artwork(created: Str, starts: Str = "2020") -> Text {
 fn release_artwork(created: Str, starts: Str = "2020") -> Text {
   id = release(artwork(created, starts))
   region = `{"name": "Europe", "periods": [{"kind": "artwork", "years": 120, "after": "creation", "anonymous": true}]}`
-  expect log_in("ada").put("/regions/eu", region).status() == 200
+  expect save_europe(log_in("ada"), region).status() == 200
   id
 }
 
@@ -814,7 +814,7 @@ fn StaffAction.carry_out(self, id: Str) {
     :edit_draft | :approve_smaller_size => ada.put(path, revised(2, poster.replace("800", "799")))
     :approve_new_title => ada.put(path, revised(2, poster.replace("by Rail", "by Bus")))
     :approve_another_file => upload(ada, id, 600, 800)
-    :shorten_periods => ada.put("/regions/eu", europe.replace("70", "50"))
+    :shorten_periods => save_europe(ada, europe.replace("70", "50"))
     :withdraw => ada.delete("{path}/release")
     :remove_region => ada.delete("/regions/eu")
   }
@@ -861,7 +861,7 @@ test "whatever fails, what was acknowledged is kept, and a retry doesn't draft a
 // All of the staff share one catalog, so these two tests are about roles and visitors.
 fn set_up_staff(name: Str) -> Customer {
   (ada, officer, cataloger) = (log_in("ada"), hire("{name}-o", "officer"), hire(name, "cataloger"))
-  expect officer.put("/regions/eu", europe).status() == 200
+  expect save_europe(officer).status() == 200
 
   // The search takes four times as long if it has to find out how to make these routes save.
   expect save_agreement(officer, name, 0, [lind_permission]).status() == 200

@@ -18,10 +18,10 @@ pub fn add_routes(edit router: http.Router<Text>) {
 data RegionInput is Json { name: Line, periods: List<Period>, revision: Int = 0 }
   where periods.size <= 50
 
-data RegionReply is Json { code: Text, name: Text, periods: List<Period> }
+data RegionReply is Json { code: Text, name: Text, periods: List<Period>, revision: Int }
 
 fn reply(code: Str, region: Region) -> RegionReply {
-  RegionReply { code, name: region.name, periods: region.periods }
+  RegionReply { code, name: region.name, periods: region.periods, revision: region.revision }
 }
 
 data ListReply is Json { regions: List<RegionReply> }
@@ -42,12 +42,19 @@ fn put(officer: Officer, request: Request, code: Code, input: RegionInput) -> Re
 // **A save replaces only the revision that it names,** so nobody undoes periods they haven't seen.
 fn save(edit state: State, code: Code, input: RegionInput) -> Region {
   claim succeeds == (input.revision == ((old state).regions.row(code)?.revision else 0))
-  claim if succeeds { result.name == input.name and result.periods == input.periods }
+  claim if succeeds {
+    result.name == input.name and result.periods == input.periods
+  }
+
   claim if succeeds { state.regions.row(code) == some(result) }
   claim state.regions.differs_only_at((old state).regions, code)
   claim if fails { identical(state, old state) }
 
-  region = Region { name: input.name, periods: input.periods }
+  if input.revision != (state.regions.get(code)?.revision else 0) {
+    fail error.conflict("that isn't the region's latest revision", code: "stale_revision")
+  }
+
+  region = Region { name: input.name, periods: input.periods, revision: input.revision + 1 }
   state.regions.put(code, region)
   region
 }

@@ -32,6 +32,18 @@ pub const europe: Str = `
     {"kind": "text", "years": 70, "after": "death"}]}
   `
 
+// Saves Europe over the revision that it's at, if it has been set up.
+pub fn save_europe(officer: TestClient, region: Str = europe) -> Reply {
+  listed = officer.get("/regions")
+  var revision = 0
+  for i in 0..listed.int_at("regions.size") {
+    if listed.text_at("regions.{i}.code") != "eu" { continue }
+    revision = listed.int_at("regions.{i}.revision")
+  }
+
+  officer.put("/regions/eu", region.replace(`"periods"`, "\"revision\": {revision}, \"periods\""))
+}
+
 pub const poster: Str = embed "../examples/poster.json"
 
 pub fn revised(revision: Int, record: Str) -> Text {
@@ -50,7 +62,7 @@ pub fn approve(officer: TestClient, id: Str, revision: Int) -> Reply {
 // Sets up Europe and releases the record, as the admin. Returns the record's id.
 pub fn release(record: Str) -> Text {
   ada = log_in("ada")
-  expect ada.put("/regions/eu", europe).status() == 200
+  expect save_europe(ada).status() == 200
   id = draft(ada, record)
   expect approve(ada, id, 1).status() == 200
   id

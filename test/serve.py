@@ -144,7 +144,8 @@ try:
     call("DELETE", f"{path}/release", token=token, status=204)
     period = {"kind": "artwork", "years": 70, "after": "death"}
     for number in range(10):
-        call("PUT", f"/regions/r{number}", {"name": "A region", "periods": [anonymous] + [period] * 49}, token)
+        region = {"name": "A region", "periods": [anonymous] + [period] * 49, "revision": 1}
+        call("PUT", f"/regions/r{number}", region, token)
 
     for lists in [{}, {"authors": 130}, {"codes": 40}, {"uses": 20}]:
         check_costs(crowded_record(**lists), token)

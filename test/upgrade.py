@@ -28,5 +28,12 @@ try:
     record = call("GET", large, token=token)["record"]
     assert len(json.dumps(record, separators=(",", ":"))) == 160 * 1024
     assert call("PUT", large, {"revision": 1, "record": record}, token)["record"] == record
+
+    europe = {"name": "Europe", "revision": 1, "periods": [
+        {"kind": "artwork", "years": 70, "after": "death", "anonymous": False},
+        {"kind": "design", "years": 70, "after": "publication", "anonymous": True}]}
+    assert call("GET", "/regions") == {"regions": [europe | {"code": "eu"}]}
+    call("PUT", "/regions/eu", europe | {"revision": 0}, token, 409)
+    assert call("PUT", "/regions/eu", europe, token)["revision"] == 2
 finally:
     server.kill()
