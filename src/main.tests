@@ -7,7 +7,7 @@ import server/scenarios { TestClient, anonymous, kill, start, wait }
 import server/two_worlds
 import ./record { Record }
 import ./rights { Layer }
-import ./sample_files { exif, jpeg, png, real_jpeg, real_png }
+import ./sample_files { exif, jpeg, png, real_jpeg, real_png, segment }
 import ./samples { layer, loan, vase }
 import ./scenes {
   account, approve, can_finish_download, draft, europe, events, hire, image_url, lind_permission,
@@ -604,8 +604,8 @@ test "a photograph has one image of each size, and each change to them is a revi
   })
 }
 
-// The upload is refused with these words, and the draft keeps the images that it had.
-fn expect_refused(files: [[u8]], words: Str) {
+// The upload is refused with this code and these words, and the draft keeps the images that it had.
+fn expect_refused(files: [[u8]], code: Str, words: Str) {
   with_server(() => {
     ada = log_in("ada")
     id = draft(ada, poster)
@@ -614,7 +614,7 @@ fn expect_refused(files: [[u8]], words: Str) {
     before = ada.get("/records/{id}").body
     for file in files {
       refusal = ada.call_with_bytes("POST", "/records/{id}/photographs/front/images", file)
-      expect refusal.status() == 415
+      expect refusal.status() == 415 and refusal.text_at("error") == code
       expect refusal.text_at("message").contains(words)
       expect ada.get("/records/{id}").body == before
     }
@@ -630,6 +630,7 @@ fn without_last(file: [u8], count: Int) -> [u8] { file[..file.size - count] }
 test "a file that goes on after its picture is refused" {
   expect_refused(
     [png(800, 600) + png(3000, 2000), concat([real_jpeg, real_jpeg]), concat([real_jpeg, [0]])],
+    "trailing_bytes",
     "after its picture's end",
   )
 }
@@ -643,12 +644,20 @@ test "a file that's cut short is refused, even if its thumbnail is whole" {
       without_last(with_thumbnail(300, 160), 2),
       without_last(with_thumbnail(300, 300), 2),
     ],
+    "cut_short",
     "stops before its picture's end",
   )
 }
 
 test "a file whose thumbnail is larger than its picture is refused" {
-  expect_refused([with_thumbnail(100, 300)], "thumbnail")
+  expect_refused([with_thumbnail(100, 300)], "large_thumbnail", "thumbnail")
+}
+
+test "a larger thumbnail is refused even with stray bytes after its first segment" {
+  strays: List<List<u8>> = [[], [0], [0xff, 0xd0], [0xff, 1]]
+  thumbnails = strays.map(stray => jpeg(2000, 1500, segment(0xe0, "JFIF") + stray))
+  files = thumbnails.map(thumbnail => jpeg(800, 600, exif(thumbnail)))
+  expect_refused(files.map(file => file[..]), "large_thumbnail", "thumbnail")
 }
 
 test "a file that's whole is listed at its own size, and sent byte for byte" {
