@@ -1,4 +1,5 @@
 import codec
+import random
 import ./sample_files { chunk, exif, frame, jpeg, jpeg_of, png, real_jpeg, real_png, scan, segment }
 
 fn measure_hex(hex: Str) -> Picture {
@@ -228,5 +229,71 @@ test "any JPEG has to be as long as its largest thumbnail, on either side" (draw
         expect measure(plan.encode()).longer_side() == side
       }
     }
+  }
+}
+
+// ## Damaged thumbnails, and cameras' notes
+
+// What a decoder may pass over, as it looks for a thumbnail's next segment.
+type Gap = stray(u8) | bare_marker(u8) | too_short(Bool) | comment(Contents) | earlier_picture
+
+fn Gap.encode(self) -> List<u8> {
+  match self {
+    :stray(byte) => if byte == 0xff { [0xff, 0xff, 0] } else { [byte] }
+    :bare_marker(code) => [0xff, if code < 0xc0 { code } else { 0xd0 + code % 8 }]
+    :too_short(is_zero) => [0xff, 0xe0, 0, if is_zero { 0 } else { 1 }]
+    :comment(:whole_jpeg) => segment(0xfe, jpeg(1, 1))
+    :comment(contents) => segment(0xfe, contents.encode())
+    :earlier_picture => frame(1, 1) + scan("pixels")
+  }
+}
+
+// The thumbnail is refused in any picture that's shorter, and accepted in one that's as long.
+fn expect_measured(thumbnail: [u8], side: u16) {
+  expect measure(jpeg(side, 1, exif(thumbnail))).width == side
+  if side > 1 {
+    expect measure(jpeg(side - 1, 1, exif(thumbnail))) fails :large_thumbnail
+  }
+}
+
+test "a thumbnail is measured, whatever lies between its segments" (
+  gaps: [Few<Gap>; 3],
+  width: Side,
+  height: Side,
+) {
+  [first, second, third] = gaps.map(few => few.flat_map(gap => gap.encode())) else panic("three")
+  thumbnail =
+    jpeg(width, height, first + segment(0xe0, "JFIF") + second + segment(0xdb, "") + third)
+  expect_measured(thumbnail, max(width, height))
+}
+
+test "no stray byte hides a thumbnail, and nor does any marker that has no segment" {
+  for code in 0..256 {
+    for gap in [Gap.stray(u8(code)), Gap.bare_marker(u8(code))] {
+      expect_measured(jpeg(2000, 1500, gap.encode()), 2000)
+      expect_measured(jpeg(2000, 1500, segment(0xe0, "JFIF") + gap.encode()), 2000)
+    }
+  }
+}
+
+fn with_notes(notes: [u8]) -> List<u8> { jpeg(300, 8, bare_exif(concat([notes, real_jpeg]))) }
+
+// In such a table -40 looks like the start of a JPEG, -64 like a frame, and 8 or 17 like its
+// length.
+test "a camera's table of small numbers isn't taken for a thumbnail" {
+  numbers: List<Int> = [-300, -64, -62, -40, -1, 0, 1, 3, 8, 11, 17, 192, 255, 300]
+  var rng = random.new(1)
+  for _ in 0..100 {
+    drawn = List.filled_by(2_000, _ => u16.wrap(numbers[rng.below(numbers.size)]))
+    expect measure(with_notes(drawn.flat_map(number => copy number.be_bytes()[..]))).width == 300
+    expect measure(with_notes(drawn.flat_map(number => copy number.le_bytes()[..]))).width == 300
+  }
+}
+
+test "a camera's encrypted notes aren't taken for a thumbnail" {
+  var rng = random.new(1)
+  for _ in 0..100 {
+    noise = List.filled_by(60_000, _ => u8(rng.below(256)))
+    expect measure(with_notes(concat([jpeg_start, noise]))).width == 300
   }
 }
