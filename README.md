@@ -143,9 +143,14 @@ that's refused for one of these reasons gets 415, and leaves the draft as it was
 | `large_thumbnail` | is a JPEG whose Exif data holds a JPEG with a greater longer side than its own |
 | `bad_type` | isn't laid out as a PNG, or as a baseline, extended or progressive JPEG |
 
+The thumbnail check follows each JPEG in the Exif data from its start marker to its end marker, past
+any stray bytes, and reads the size in each frame header. **That's its limit.** It misses a thumbnail
+that's in another format, that lacks its start marker, that gives its size anywhere else, or whose frame
+header has the wrong length or samples that aren't 2 to 16 bits.
+
 Other metadata is sent unread, so it could still hold a larger picture. Pixels and checksums aren't
-read, so damage to them isn't noticed. Files that were uploaded before these checks were added weren't
-checked, and are still sent.
+read, so damage to them isn't noticed. Files that are already stored aren't checked again when a check
+is added, and are still sent.
 
 ## Routes
 Each role may also use the routes above it. The paged lists (`/collection`, `/records`, `/upcoming`,

@@ -146,20 +146,18 @@ fn picture_data_size(bytes: [u8]) -> Int {
 }
 
 // Measures every JPEG in the Exif data, and not just the one that its directory names, since
-// cameras keep others in their own notes. It follows all of their headers in one pass, so a file
-// that's full of them can't make it slow. Returns 0 if there are none.
+// cameras keep others in their own notes. It follows each to its end marker, and like a decoder,
+// passes over whatever isn't a segment. It does them all in one pass, so a file that's full of them
+// can't make it slow. Returns 0 if there are none.
 fn longest_thumbnail_side(exif: [u8]) -> Int {
   var longest = 0, is_marker_due = List.filled(exif.size, false)
   for at in 0..exif.size - 1 {
-    if exif[at] != 0xff { continue }
-    marker = exif[at + 1]
-    if marker != 0xd8 and not is_marker_due[at] { continue }
+    if not is_marker_due[at] and not exif[at..].starts_with(jpeg_start) { continue }
 
-    next = match marker {
-      0xff => at + 1  // padding
-      0xd8 => at + 2  // the start of a JPEG
-      0xc0..=0xcf | 0xdb..=0xfe => at + 2 + Int(exif.be16(at + 2) else continue)
-      else => continue
+    next = match (exif[at], exif[at + 1]) {
+      (0xff, 0xd9) => continue
+      (0xff, 0xc0..=0xcf | 0xda..=0xfe) => at + 2 + Int(exif.be16(at + 2) else continue)
+      else => at + 1  // padding, picture data, a stray byte or a marker that has no segment
     }
 
     if next < exif.size { is_marker_due[next] = true }
@@ -169,10 +167,12 @@ fn longest_thumbnail_side(exif: [u8]) -> Int {
   longest
 }
 
-// Returns none unless the bytes begin with a frame, of any kind. Its length has to suit its number
-// of components, so that other data isn't taken for one by chance.
+// Returns none unless the bytes begin with a frame, of any kind. So that other data isn't taken for
+// one by chance, its samples need 2 to 16 bits, and its length has to suit its number of
+// components.
 fn thumbnail_side(bytes: [u8]) -> Int? {
-  if try bytes.get(1) is not 0xc0..=0xc3 | 0xc5..=0xc7 | 0xc9..=0xcb | 0xcd..=0xcf { return none }
+  if bytes is not [0xff, kind, _, _, 2..=16, ..] { return none }
+  if kind is not 0xc0..=0xc3 | 0xc5..=0xc7 | 0xc9..=0xcb | 0xcd..=0xcf { return none }
   if try bytes.be16(2) != 8 + 3 * Int(try bytes.get(9)) { return none }
   Int(max(try bytes.be16(5), try bytes.be16(7)))
 }

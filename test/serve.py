@@ -115,7 +115,8 @@ def slowest_jpegs(size):
     head = b"\xff\xd8" + segment(0xC0, struct.pack(">BHH4B", 8, 6000, 8000, 1, 1, 0x11, 0))
     head += segment(0xDA, bytes([1, 1, 0, 0, 63, 0])) + b"pixels"
     nested_headers = segment(0xE1, b"Exif\0\0" + segment(0xFE, b"\xff\xd8") * 10_000)
-    for filler in [b"\xff", b"\xff\0", segment(0xFE, b""), segment(0xE1, b"Exif\0\0\xff"), nested_headers]:
+    strays = segment(0xE1, b"Exif\0\0\xff\xd8" + b"\xff\0" * 30_000)
+    for filler in [b"\xff", b"\xff\0", segment(0xFE, b""), segment(0xE1, b"Exif\0\0\xff"), nested_headers, strays]:
         yield head + filler * ((size - len(head) - 2) // len(filler)) + b"\xff\xd9"
 
 
