@@ -7,7 +7,7 @@ import server/scenarios { TestClient, anonymous, kill, start, wait }
 import server/two_worlds
 import ./record { Record }
 import ./rights { Layer }
-import ./sample_files { exif, jpeg, png, real_jpeg, real_png, segment }
+import ./sample_files { chunk, exif, jpeg, png, png_of, real_jpeg, real_png, segment }
 import ./samples { layer, loan, vase }
 import ./scenes {
   account, approve, can_finish_download, draft, europe, events, hire, image_url, lind_permission,
@@ -658,6 +658,23 @@ test "a larger thumbnail is refused even with stray bytes after its first segmen
   thumbnails = strays.map(stray => jpeg(2000, 1500, segment(0xe0, "JFIF") + stray))
   files = thumbnails.map(thumbnail => jpeg(800, 600, exif(thumbnail)))
   expect_refused(files.map(file => file[..]), "large_thumbnail", "thumbnail")
+}
+
+test "a PNG with two pictures, or with none, is refused" {
+  two_pictures = concat([without_last(png(800, 600), 12), png(3000, 2000)[8..]])
+  expect_refused([two_pictures, png_of(800, 600, [])], "bad_type", "a PNG")
+}
+
+test "an 800-pixel file may have a small thumbnail, or its picture data in several chunks" {
+  pieces = [chunk("tEXt", "A note"), chunk("IDAT", "pi"), chunk("IDAT", "xe"), chunk("IDAT", "ls")]
+  file = each(jpeg(800, 600, exif(jpeg(160, 120))), png_of(800, 600, pieces.join([])))
+  with_server(() => {
+    (id, ada) = (release(poster), log_in("ada"))
+    path = "/records/{id}/photographs/front/images"
+    expect ada.call_with_bytes("POST", path, file).status() == 201
+    expect approve(ada, id, 2).status() == 200
+    expect anonymous().get(image_url(id, "front", 800)).bytes() == file
+  })
 }
 
 test "a file that's whole is listed at its own size, and sent byte for byte" {

@@ -9,15 +9,18 @@ pub fn chunk(kind: Str, contents: [u8]) -> List<u8> {
   concat([u32(contents.size).be_bytes(), kind, contents, "csum"])
 }
 
+pub fn header(width: u32, height: u32) -> List<u8> {
+  chunk("IHDR", concat([width.be_bytes(), height.be_bytes(), [8, 0, 0, 0, 0]]))
+}
+
+// `chunks` are all that's between the header and the end.
+pub fn png_of(width: u32, height: u32, chunks: [u8]) -> List<u8> {
+  concat([[0x89, 'P', 'N', 'G', 13, 10, 26, 10], header(width, height), chunks, chunk("IEND", [])])
+}
+
 // `chunks` go between the header and the picture data.
 pub fn png(width: u32, height: u32, chunks: [u8] = []) -> List<u8> {
-  concat([
-    [0x89, 'P', 'N', 'G', 13, 10, 26, 10],
-    chunk("IHDR", concat([width.be_bytes(), height.be_bytes(), [8, 0, 0, 0, 0]])),
-    chunks,
-    chunk("IDAT", "pixels"),
-    chunk("IEND", []),
-  ])
+  png_of(width, height, concat([chunks, chunk("IDAT", "pixels")]))
 }
 
 pub fn segment(marker: u8, contents: [u8]) -> List<u8> {
