@@ -1,6 +1,8 @@
 import codec
 import random
-import ./sample_files { chunk, exif, frame, jpeg, jpeg_of, png, real_jpeg, real_png, scan, segment }
+import ./sample_files {
+  chunk, exif, frame, header, jpeg, jpeg_of, png, png_of, real_jpeg, real_png, scan, segment,
+}
 
 fn measure_hex(hex: Str) -> Picture {
   measure(codec.from_hex(hex.replace(" ", "")) else panic("that isn't hex"))
@@ -143,6 +145,31 @@ test "any PNG has to end where its picture does" (
     Picture { format: :png, width, height },
     tail,
   )
+}
+
+// What may follow a PNG's first header.
+type Chunk = header(Side, Side) | pixels(Contents) | no_pixels | note(Contents)
+
+fn Chunk.encode(self) -> List<u8> {
+  match self {
+    :header(width, height) => header(width, height)
+    :pixels(contents) => chunk("IDAT", concat([[0x78], contents.encode()]))
+    :no_pixels => chunk("IDAT", [])
+    :note(contents) => chunk("tEXt", contents.encode())
+  }
+}
+
+test "a PNG is accepted just when it has one header and some picture data" (chunks: List<Chunk>) {
+  for count in 0..=chunks.size {
+    some_chunks = chunks[..count]
+    file = png_of(800, 600, some_chunks.flat_map(part => part.encode()))
+    has_second_header = some_chunks.any(part => part is :header(_, _))
+    if some_chunks.any(part => part is :pixels(_)) and not has_second_header {
+      expect measure(file) == Picture { format: :png, width: 800, height: 600 }
+    } else {
+      expect measure(file) fails :bad_type
+    }
+  }
 }
 
 // What may come before a JPEG's frame, and before or after any of its scans.
