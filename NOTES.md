@@ -50,5 +50,6 @@
 - For `ambiguous_edit`, layers have changed if they'd be sent back any differently, even in their order or in how a date is written. If several photographs are at fault, the message names the one with the oldest image.
 - Any JPEG in a JPEG's Exif data counts as a thumbnail, including a preview in the camera maker's notes.
 - A JPEG is also refused if it has a second frame, raises its height after a scan, or has stray bytes between its segments, and a PNG if its IEND chunk isn't empty. Each could hide a larger picture.
+- A PNG whose IDAT chunks are all empty has no picture data. The order of the chunks between its header and its end isn't checked.
 - An upload names no revision, and a retry is a new upload, even with an `idempotency-key`. So a late retry replaces a newer image of that size in the draft.
 - Limits: 160 KiB for a record as the service sends it back, 1 MiB for the request that saves it or an agreement, 50 photographs, 50 captions, 20 layers for the object and for each part, 20 permissions for a layer or an agreement, 5 agreements for a layer, 50 periods for a region, 10 images for a photograph, and 50 MB for an image.

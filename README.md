@@ -141,14 +141,14 @@ that's refused for one of these reasons gets 415, and leaves the draft as it was
 | `cut_short` | stops before its picture's end: a PNG's whole IEND chunk, or a JPEG's own end marker after its picture data |
 | `trailing_bytes` | has any byte after that end |
 | `large_thumbnail` | is a JPEG whose Exif data holds a JPEG with a greater longer side than its own |
-| `bad_type` | isn't laid out as a PNG, or as a baseline, extended or progressive JPEG |
+| `bad_type` | isn't laid out as a PNG with one header and some picture data, or as a baseline, extended or progressive JPEG |
 
 The thumbnail check follows each JPEG in the Exif data from its start marker to its end marker, past
 any stray bytes, and reads the size in each frame header. **That's its limit.** It misses a thumbnail
 that's in another format, that lacks its start marker, that gives its size anywhere else, or whose frame
 header has the wrong length or samples that aren't 2 to 16 bits.
 
-Other metadata is sent unread, so it could still hold a larger picture. Pixels and checksums aren't
+Other metadata, and a PNG's other chunks, are sent unread, so they could still hold a larger picture. Pixels and checksums aren't
 read, so damage to them isn't noticed. Files that are already stored aren't checked again when a check
 is added, and are still sent.
 
@@ -231,7 +231,8 @@ Checked on every write, which is refused if it breaks one of these, and tested:
   keep that true.
 
 Also only tested:
-- Measuring image files, and refusing those that are cut short, go on or have a larger thumbnail.
+- Measuring image files, and refusing those that are cut short, go on, have a larger thumbnail, or have
+  two pictures or none.
 - That what's released is the revision that the officer named, and that a withdrawal takes it down.
 - That a download that's under way is cut off when its file is no longer approved and permitted.
 - That refusing a withheld image of a record that's on view gives no sign of it.

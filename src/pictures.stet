@@ -62,12 +62,16 @@ fn read_png(edit file: Cursor) -> Picture {
   height = file.be32()
   _ = file.bytes(5 + 4)  // the rest of the header, and its checksum
 
+  var has_picture_data = false
   loop {
     length = file.be32()
-    is_end = file.bytes(4) == "IEND"
+    kind = file.bytes(4)
     _ = file.bytes(Int(length) + 4)
-    if is_end {
+    if kind == "IHDR" { fail Flaw.bad_type }  // A second picture could be larger.
+    if kind == "IDAT" and length > 0 { has_picture_data = true }
+    if kind == "IEND" {
       if length > 0 { fail Flaw.trailing_bytes }  // Nothing in IEND is part of the picture.
+      if not has_picture_data { fail Flaw.bad_type }
       return picture(:png, width, height)
     }
   }
