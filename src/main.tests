@@ -5,6 +5,7 @@ import server/access_test { Customer }
 import server/request_search
 import server/scenarios { TestClient, anonymous, kill, start, wait }
 import server/two_worlds
+import ./names { Line }
 import ./record { Record }
 import ./rights { Layer }
 import ./sample_files { chunk, exif, jpeg, png, png_of, real_jpeg, real_png, segment }
@@ -290,6 +291,33 @@ test "a visitor gets a typed credit or its pasted twin, whichever comes first" {
     object = lines.map(line => Layer { ..layer("1900"), credit: line })
     id = release(json.encode(Record { ..vase(), object }))
     expect json.decode<List<Text>>(visit(id).json_at("credits")) == [lines[0], lines[2], lines[4]]
+  })
+}
+
+// The credits that a visitor gets, if the poster's photograph and caption have these.
+fn credits_with(photograph: Line, caption: Line) -> List<Text> {
+  var record = json.decode<Record>(poster)
+  record.photographs[0].layers[0].credit = photograph
+  record.captions[0].layers[0].credit = caption
+  json.decode<List<Text>>(visit(release(json.encode(record))).json_at("credits"))
+}
+
+test "a caption's credit isn't repeated for an unseen mark, a ligature or an equivalent sign" {
+  twins: List<(Line, Line)> = [
+    ("City Museum", "\u{202d}City Museum\u{202c}"),
+    ("Tate", "Ta\u{34f}te"),
+    ("Tate", "Ta\u{2063}te"),
+    ("Rijksmuseum", "R\u{133}ksmuseum"),
+    ("\u{585a}本 一", "\u{fa10}本 一"),
+    ("Θρᾴκη", "Θράικη"),
+  ]
+  with_server(() => {
+    for (typed, pasted) in twins {
+      expect credits_with(typed, pasted)
+        == [typed, "Design: Coast Railway", "Courtesy of the Lind Estate"]
+    }
+
+    expect credits_with("Weiß", "Weiss").size == 4
   })
 }
 
