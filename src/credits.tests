@@ -141,6 +141,54 @@ test "only the curly quotes count as straight ones, and only © makes the space 
   }
 }
 
+// These are invisible themselves, but change how the signs around them are drawn, or take up room.
+fn can_change_a_name(mark: Char) -> Bool {
+  is_joiner = mark is '\u{200c}' | '\u{200d}'
+  is_selector = mark is '\u{180b}'..='\u{180f}' | '\u{fe00}'..='\u{fe0d}'
+  is_tag_or_kanji_selector = mark is '\u{e0001}'..='\u{e01ef}'
+  reverses_letters = mark == '\u{202e}'
+  is_filler = mark is '\u{115f}' | '\u{1160}' | '\u{17b4}' | '\u{17b5}' | '\u{3164}' | '\u{ffa0}'
+  is_for_notation = mark is '\u{1bca0}'..='\u{1bca3}' | '\u{1d173}'..='\u{1d17a}'
+  is_joiner
+    or is_selector
+    or is_tag_or_kanji_selector
+    or reverses_letters
+    or is_filler
+    or is_for_notation
+}
+
+test "every invisible mark in Unicode is ignored, unless it can change a name" {
+  for code in 0..0x11_0000 {
+    mark = Char.of(u32(code)) else continue
+    if not unicode.is_default_ignorable(mark) or unicode.category(mark) is :unassigned { continue }
+    for marked in ["{mark}Tate", "Ta{mark}te", "Tate{mark}"] {
+      expect is_one_credit("Tate", marked) != can_change_a_name(mark)
+    }
+  }
+}
+
+fn is_cased_letter(sign: Char) -> Bool {
+  unicode.category(sign) is :uppercase_letter | :lowercase_letter | :titlecase_letter
+}
+
+test "of the signs that Unicode spells out, just the ligatures of cased letters are evened out" {
+  for code in 0..0x11_0000 {
+    sign = Char.of(u32(code)) else continue
+    spelled = unicode.nfkd("{sign}")
+    if spelled == unicode.nfd("{sign}") or spelled.char_count() < 2 { continue }
+    letters = spelled.char_list().count(letter => is_cased_letter(letter))
+    expect is_one_credit("{sign}", spelled) == (is_cased_letter(sign) and letters > 1)
+  }
+}
+
+test "signs that Unicode counts as equivalent make one credit" {
+  for code in 0..0x11_0000 {
+    sign = Char.of(u32(code)) else continue
+    parts = unicode.nfd("{sign}")
+    if parts != "{sign}" { expect is_one_credit("a{sign}", "a{parts}") }
+  }
+}
+
 test "a permission is credited only while it's needed and in force" {
   first = Permission { ..permission(:any_size, "2029-12-31"), credit: "First" }
   second = Permission { ..permission(:up_to(400), "2070"), credit: "Second" }
