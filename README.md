@@ -118,13 +118,22 @@ curl -s "$api/collection?region=eu&use=education&q=mara"     # none, since her p
 - Records come in the usual order and form. Send the same `q` with each page.
 
 ## Credits
-Two lines are one credit if they differ only in capitals, the amount of space between words, space
-beside ©, straight or curly quotes (‘ and ’ for ', “ and ” for "), how an accent was typed, a ligature
-such as "ﬁ", or an invisible mark that leaves the letters as they are, such as a soft hyphen. The first
-spelling among what's shown is sent, as it was typed.
+Two lines are one credit if they differ only in these ways. The first spelling among what's shown is
+sent, as it was typed.
+- Capitals, the amount of space between words, and space beside ©.
+- Straight or curly quotes: ‘ and ’ for ', and “ and ” for ".
+- Signs that Unicode counts as equivalent, such as an accent that's typed with its letter or after it,
+  or the two forms of 塚 (U+585A and U+FA10).
+- A Greek iota below its letter or beside it, as in "Θρᾴκη" and "Θράικη".
+- These invisible marks: U+00AD, U+034F, U+061C, U+200B, U+200E, U+200F, U+202A to U+202D, U+2060 to
+  U+2064, U+2066 to U+206F, U+FE0E, U+FE0F and U+FEFF.
+- These ligatures, or their letters: U+0132 and U+0133 (Ĳ, ĳ), U+01C4 to U+01CC (Ǆ to ǌ), U+01F1 to
+  U+01F3 (Ǳ to ǳ), U+0587 (և), U+FB00 to U+FB06 (ﬀ to ﬆ) and U+FB13 to U+FB17 (ﬓ to ﬗ).
 
-Nothing else is evened out. "Weiß" and "Weiss" or "WEISS" are two credits, and so are the Turkish "Işık"
-and "IŞIK", and a Greek name and its capitals without their accents.
+**That list is the limit.** Any other mark or ligature makes another credit, such as a joiner (U+200C or
+U+200D), U+202E, which shows a name backwards, "æ", "œ" or a Hebrew or Arabic ligature. "Weiß" and
+"Weiss" or "WEISS" are two credits, and so are the Turkish "Işık" and "IŞIK", and a Greek name and its
+capitals without their accents.
 
 ## Images
 A photograph's images go with its name, so removing or renaming it drops them from the draft. An edit
@@ -197,7 +206,7 @@ Proved of a record or an image that a visitor asks for by its id, for any region
   agreement don't count, and nor, in a caption, do those with a pixel limit. Suspending an agreement
   never opens anything.
 - Each credit that's due for the listed parts appears exactly once, and no other does. Telling whether
-  two spellings are the same credit is only tested, and REVIEWS.md has some that appear twice.
+  two spellings are the same credit is only tested.
 - Withheld photographs, captions and images make no difference to the record or the image that's
   sent, even in the order or the spelling of the credits.
 

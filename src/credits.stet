@@ -102,7 +102,9 @@ fn plain(line: Str) -> Text {
   var letters = ""
   for sign in line.chars {
     match sign {
-      'ﬀ'..='ﬆ' => letters.add(unicode.nfkd("{sign}"))
+      'Ĳ' | 'ĳ' | 'Ǆ'..='ǌ' | 'Ǳ'..='ǳ' | 'ﬀ'..='ﬆ' | 'և' | 'ﬓ'..='ﬗ' => {
+        letters.add(unicode.nfkd("{sign}"))
+      }
       '‘' | '’' => letters.add("'")
       '“' | '”' => letters.add(`"`)
       '©' => letters.add(" © ")
@@ -114,13 +116,21 @@ fn plain(line: Str) -> Text {
 }
 
 // These come along unseen with pasted text. Joiners and the selectors of a letter's form are
-// invisible too, but they can tell two names apart.
+// invisible too, but they can tell two names apart, and U+202E shows a name backwards.
 fn is_stray_mark(sign: Char) -> Bool {
   is_break_hint = sign is '\u{ad}' | '\u{200b}' | '\u{2060}' | '\u{feff}'
   is_direction_hint =
-    sign is '\u{61c}' | '\u{200e}' | '\u{200f}' | '\u{202a}'..='\u{202c}' | '\u{2066}'..='\u{2069}'
+    sign is '\u{61c}' | '\u{200e}' | '\u{200f}' | '\u{202a}'..='\u{202d}' | '\u{2066}'..='\u{2069}'
+  is_sorting_hint = sign is '\u{34f}'
+  is_math_hint = sign is '\u{2061}'..='\u{2064}'
+  is_obsolete = sign is '\u{206a}'..='\u{206f}'
   is_emoji_style = sign is '\u{fe0e}' | '\u{fe0f}'  // as a phone adds to ©
-  is_break_hint or is_direction_hint or is_emoji_style
+  is_break_hint
+    or is_direction_hint
+    or is_sorting_hint
+    or is_math_hint
+    or is_obsolete
+    or is_emoji_style
 }
 
 // **No credit is lost in another.** Lines share a key only if they match word for word.

@@ -175,7 +175,7 @@ test "of the signs that Unicode spells out, just the ligatures of cased letters 
   for code in 0..0x11_0000 {
     sign = Char.of(u32(code)) else continue
     spelled = unicode.nfkd("{sign}")
-    if spelled == unicode.nfd("{sign}") or spelled.char_count() < 2 { continue }
+    if spelled.char_count() == unicode.nfd("{sign}").char_count() { continue }
     letters = spelled.char_list().count(letter => is_cased_letter(letter))
     expect is_one_credit("{sign}", spelled) == (is_cased_letter(sign) and letters > 1)
   }
