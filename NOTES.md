@@ -1,7 +1,7 @@
 # Notes
 
 ## Open questions
-- Should a visitor find a record by the authors of its object, when none of its photographs is shown? The search was asked to be the same for both lists, but rule 7 outranks that, so for now they can't. Under education in `eu`, staff find the example poster by "mara", and visitors don't.
+None.
 
 ## Rules that must always hold
 1. Nothing is shown unless every layer in it permits that use, in that region, at that size.
@@ -41,10 +41,10 @@
 - Deleting an agreement deletes its suspension too. One that's saved under that code later is new, and starts at revision 1.
 - A layer that leaves out `agreements` is sent back without it, and one with an empty list is sent back with that.
 - An event lists an agreement even if one of its permissions ends just as another starts. A permission that can never apply neither starts nor ends.
-- A visitor's search looks only in the title and in the parts that are shown for their region and use. The object's authors count only while a photograph is shown. Otherwise a visitor could spell out a withheld caption by guessing.
+- A visitor's search looks only in the title and in the parts that are shown for their region and use. Otherwise they could spell out a withheld caption by guessing. They find a record by its object's authors only while a photograph is shown.
 - A search's 100 characters are counted as they were sent, so white space counts, and so does an accent that's typed after its letter. 101 spaces get 400.
 - A term that's nothing but accents is ignored.
-- In a search, a sign that Unicode can write in two ways is one sign, and is never split. So "が" finds itself however it was typed, but "か" doesn't find it, nor "하" "한".
+- In a search, a sign that Unicode can write in two ways finds itself however it was typed. One that Unicode joins into a single sign isn't split, so "か" doesn't find "が", nor "하" "한". But a letter whose mark stays separate is found without it, as "ज" finds "ज़".
 - An officer may approve their own draft.
 - A new image replaces the photograph's image with the same longer side.
 - For `ambiguous_edit`, layers have changed if they'd be sent back any differently, even in their order or in how a date is written. If several photographs are at fault, the message names the one with the oldest image.

@@ -113,8 +113,9 @@ curl -s "$api/collection?region=eu&use=education&q=mara"     # none, since her p
 - A term may be any part of one of those texts, so "rail" finds "railway".
 - Capitals, straight or curly quotes, and accents (U+0300 to U+036F) make no difference, so "durer"
   finds "Dürer". Every other sign stands for itself, including "ø", "ß", "ﬁ" and "*".
+- A search may find a letter without its separate mark, as "ज" finds "ज़".
 - A visitor searches only the title and the parts that they're shown. That includes those parts'
-  authors, and the object's if a photograph is shown, though the reply doesn't name them.
+  authors, and the object's only while a photograph is shown, though the reply doesn't name them.
 - Records come in the usual order and form. Send the same `q` with each page.
 
 ## Credits

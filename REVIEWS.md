@@ -1,4 +1,10 @@
 # Reviews
+Each review describes the commit that it names. Since the two below:
+- These were fixed: the withheld image, the stray byte in a thumbnail, the PNG with two pictures or
+  none, the pasted credit, and one officer undoing another's periods.
+- The owner kept two as they were, and README.md now has them as rules: a search that finds a letter
+  without its mark, and two forms of a kanji making one credit.
+- The owner left the other gaps as they are.
 
 ## 2027-01-08, at 51e3127
 Three small bugs. None loses data, and the rights themselves came out right in everything that I tried.

@@ -49,6 +49,12 @@ test "every other sign stands for itself" {
   }
 }
 
+test "a letter is found without its separate mark, however that was typed" {
+  title = each("\u{95b}मीन", "ज\u{93c}मीन")
+  expect finds("ज", title) and finds("\u{95b}", title)
+  expect not finds("\u{95b}", "जमीन")
+}
+
 test "only the marks U+0300 to U+036F are ignored, and only curly quotes count as straight ones" {
   for code in 0..0x2_0000 {
     sign = Char.of(u32(code)) else continue
