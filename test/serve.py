@@ -82,11 +82,11 @@ def check_costs(record, token, times=4):
         call("DELETE", f"{path}/release", token=token, status=204)
 
 
-def png(size):
+def png(size, width=8000):
     def chunk(kind, contents):
         return struct.pack(">I", len(contents)) + kind + contents + b"csum"
 
-    head = b"\x89PNG\r\n\x1a\n" + chunk(b"IHDR", struct.pack(">II5B", 8000, 6000, 8, 0, 0, 0, 0))
+    head = b"\x89PNG\r\n\x1a\n" + chunk(b"IHDR", struct.pack(">II5B", width, 6000, 8, 0, 0, 0, 0))
     return head + chunk(b"IDAT", bytes(size - len(head) - 24)) + chunk(b"IEND", b"")
 
 
@@ -105,6 +105,21 @@ def check_download_with_many_credits(token):
     call("PUT", f"/records/{record_id}/release", {"revision": 2}, token)
     assert call("GET", f"/collection/{record_id}/photographs/p0/images/8000?region=r0&use=display") == image
     call("DELETE", f"/records/{record_id}/release", token=token, status=204)
+
+
+def check_edits_with_most_images(token):
+    """Each of 500 images has its layers compared, in a record that's close to 160 KiB."""
+    layer = {"name": "A", "work": {"kind": "text", "authors": [{"name": "A"}] * 100}}
+    record = {"title": "A", "object": [], "photographs": [{"name": f"p{i}", "layers": [layer]} for i in range(50)]}
+    path = "/records/" + call("POST", "/records", record, token, 201)["id"]
+    for number in range(500):
+        call("POST", f"{path}/photographs/p{number // 10}/images", png(100, 7000 + number), token, 201)
+
+    record["photographs"].reverse()
+    assert len(call("PUT", path, {"revision": 501, "record": record}, token)["images"]) == 500
+    record["photographs"].reverse()
+    record["photographs"][-1]["layers"] = [layer | {"credit": "A"}]
+    assert "p49" in call("PUT", path, {"revision": 502, "record": record}, token, 409)["message"]
 
 
 def slowest_jpegs(size):
@@ -155,6 +170,7 @@ try:
         save_agreement(code, crowded_terms(number), token)
     check_costs(sharing_record("abcdefghij"), token, times=10)  # Its draft leaves out the agreements.
     check_download_with_many_credits(token)
+    check_edits_with_most_images(token)
 
     release(crowded_record(authors=100), token)
     assert call("GET", "/upcoming", token=token) == {"events": []}
