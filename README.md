@@ -158,9 +158,9 @@ any stray bytes, and reads the size in each frame header. **That's its limit.** 
 that's in another format, that lacks its start marker, that gives its size anywhere else, or whose frame
 header has the wrong length or samples that aren't 2 to 16 bits.
 
-Other metadata, and a PNG's other chunks, are sent unread, so they could still hold a larger picture. Pixels and checksums aren't
-read, so damage to them isn't noticed. Files that are already stored aren't checked again when a check
-is added, and are still sent.
+Other metadata, and a PNG's other chunks, are sent unread, so they could still hold a larger picture.
+Pixels and checksums aren't read, so damage to them isn't noticed. Files that are already stored aren't
+checked again when a check is added, and are still sent.
 
 ## Routes
 Each role may also use the routes above it. The paged lists (`/collection`, `/records`, `/upcoming`,
