@@ -36,6 +36,9 @@ staff "$api/upcoming?through=2035-01-01"           # it closes in July 2029, and
 A record has **photographs** and **captions**, and each is shown or withheld by itself. A photograph
 depends on its own layers and on all of the **object's**. A caption depends only on its own.
 
+Editing a released record doesn't take it down. Visitors get the approved revision until another is
+approved or the release is withdrawn.
+
 A **layer** is one work, with an optional `credit`, its `permissions` and any `agreements`. It permits
 anything once its protection has ended, and until then, whatever one of its or their permissions does.
 
@@ -61,7 +64,7 @@ or a permission, whenever it was stored, and is sent back as it was typed.
 A region is sent with its `revision`, which starts at 1 and grows by one with each save. A save names
 the one that it replaces. Any other save gets 409 `stale_revision` and changes nothing, so read the
 region again. One that was stored before regions had revisions is at 1, and so is one that's deleted
-and set up again.
+and set up again. A change to a region's periods applies to released records at once.
 
 ## Agreements
 An **agreement** keeps a licence once for all of the records that share it. It has a `code`, a `name`
@@ -153,10 +156,11 @@ that's refused for one of these reasons gets 415, and leaves the draft as it was
 | `large_thumbnail` | is a JPEG whose Exif data holds a JPEG with a greater longer side than its own |
 | `bad_type` | isn't laid out as a PNG with one header and some picture data, or as a baseline, extended or progressive JPEG |
 
-The thumbnail check follows each JPEG in the Exif data from its start marker to its end marker, past
-any stray bytes, and reads the size in each frame header. **That's its limit.** It misses a thumbnail
-that's in another format, that lacks its start marker, that gives its size anywhere else, or whose frame
-header has the wrong length or samples that aren't 2 to 16 bits.
+Any JPEG in the Exif data counts as a thumbnail, including a preview in the camera maker's notes. The
+check follows each from its start marker to its end marker, past any stray bytes, and reads the size in
+each frame header. **That's its limit.** It misses a thumbnail that's in another format, that lacks its
+start marker, that gives its size anywhere else, or whose frame header has the wrong length or samples
+that aren't 2 to 16 bits.
 
 Other metadata, and a PNG's other chunks, are sent unread, so they could still hold a larger picture.
 Pixels and checksums aren't read, so damage to them isn't noticed. Files that are already stored aren't
@@ -255,6 +259,15 @@ Also only tested:
 - That a record that's been accepted can be read and saved again, and that the largest ones don't
   stall the lists.
 - Sign-in, who may call each route, simultaneous edits, and recovery from crashes and disk faults.
+
+Known limits:
+- An approval or a lift that's sent again undoes a later withdrawal or suspension, unless both sendings
+  have the same `idempotency-key`.
+- If an agreement or a region is deleted and saved anew, an old copy with the same revision number can
+  replace it.
+- When memory is full, a suspension may get 507.
+- Searching is slower in text that isn't ASCII: about a second for 30,000 records with long Russian
+  captions.
 
 Neither proved nor tested: what a reply's timing gives away. The list is slower when it skips many
 withheld records, and a withheld record's 404 takes a few microseconds longer than a missing one's.
