@@ -1,7 +1,7 @@
 import ./publication { publish }
-import ./samples { occasion, on }
+import ./samples { march, occasion, on }
 import ./schedule { changes }
-import ./sharing { Sharing, march }
+import ./sharing { Sharing }
 
 test "a layer behaves as if its agreements' permissions were written after its own" (
   world: Sharing,

@@ -1,15 +1,13 @@
 // These tests run the real server. scenes.tests has their helpers.
-import json
 import tasks
 import server/scenarios { Reply, TestClient, anonymous, kill, start }
-import ./main
 import ./record { Record }
-import ./rights { Layer, Permission }
+import ./rights { Layer }
 import ./samples { permission }
 import ./scenes {
-  approve, can_finish_download, draft, events, hire, image_url, lind_permission, log_in, poster,
-  poster_under, release, release_with_large_image, revised, save_agreement, set_clock, upload,
-  visit,
+  approve, can_finish_download, draft, events, hire, image_url, is_refused, lind_permission, log_in,
+  poster, poster_under, release, release_with_images, release_with_large_image, revised,
+  save_agreement, visit, with_server_in_january,
 }
 
 with scenarios
@@ -17,8 +15,7 @@ with scenarios
 // Each scene starts on 2027-01-08, with the agreement `lind` at revision 1. It's given an officer
 // and a cataloger.
 fn with_lind(scene: fn(TestClient, TestClient)) {
-  scenarios.run(main.main, settings: scenes.admin_settings, () => {
-    set_clock("2027-01-08T12:00:00Z")
+  with_server_in_january(() => {
     (olga, cato) = (hire("olga", "officer"), hire("cato", "cataloger"))
     expect save_agreement(olga, "lind", 0, [lind_permission]).int_at("revision") == 1
     scene(olga, cato)
@@ -26,10 +23,6 @@ fn with_lind(scene: fn(TestClient, TestClient)) {
 }
 
 fn lind_poster() -> Text { json.encode(poster_under("lind")) }
-
-fn is_refused(reply: Reply, status: Int, code: Str) -> Bool {
-  reply.status() == status and reply.text_at("error") == code
-}
 
 fn is_caption_alone(shown: Reply) -> Bool {
   shown.int_at("photographs.size") == 0
@@ -215,15 +208,6 @@ test "when an agreement is named just as it's deleted, only one of the two succe
 
 // ## Following one
 
-// Returns the id of the released record, which has images of 800 and 2,000 pixels.
-fn release_with_images(record: Str) -> Text {
-  (id, ada) = (release(record), log_in("ada"))
-  for width in [800, 2_000] { expect upload(ada, id, u32(width), 600).status() == 201 }
-
-  expect approve(ada, id, 3).status() == 200
-  id
-}
-
 const upcoming: Str = "/upcoming?through=2035-01-01"
 
 // The agreements that each event lists, as JSON.
@@ -252,7 +236,7 @@ test "a renewal applies to every release at once, with no new revision, and outl
     for _ in 0..2 {
       for id in ids {
         expect anonymous().get(image_url(id, "front", 2_000)).status() == 200
-        expect cato.get("/records/{id}").int_at("revision") == 3
+        expect cato.get("/records/{id}").int_at("revision") == 5
       }
 
       expect events(cato.get(upcoming)) == List.filled(2, "2032-01-01 opening front eu education")

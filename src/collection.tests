@@ -1,9 +1,8 @@
-import ./samples { life_plus_70, loan, on, vase }
+import ./samples { DayOfMarch, approved, life_plus_70, loan, march, on, vase }
 import ./state { Release }
 
 type Holding = vase | loan | nothing_to_show
 type Limit = Int where 1 <= it <= 4
-type DayOfMarch = Int where 1 <= it <= 6
 type Term = vase | loan | fossil | essay | painter
 
 fn Holding.release(self) -> Release {
@@ -13,11 +12,7 @@ fn Holding.release(self) -> Release {
     :nothing_to_show => Record { title: "A fossil", object: [] }
   }
 
-  Release {
-    version: Version { revision: 1, record },
-    approved_by: "olga",
-    approved_at: Moment.epoch(),
-  }
+  approved(record)
 }
 
 // This goes by what the visitor is sent. Every layer of every holding is by "A painter".
@@ -31,10 +26,10 @@ test "the pages add up to the records that can be asked for by id, and that a se
   holdings: List<Holding>,
   limit: Limit,
   use: Use,
-  march: DayOfMarch,
+  day_of_march: DayOfMarch,
 ) {
   term: Term? = each(none, :vase, :loan, :fossil, :essay, :painter)
-  (purpose, day) = (Purpose { region: "eu", use }, on("2027-03-0{march}"))
+  (purpose, day) = (Purpose { region: "eu", use }, on(march(day_of_march)))
   var stored = State {}
   stored.regions.put("eu", Region { name: "Europe", periods: life_plus_70 })
   for id, holding in holdings { stored.releases.put("{id}", holding.release()) }

@@ -1,3 +1,5 @@
+import ./samples { about }
+
 fn range(text: Str) -> Text {
   date = UncertainDate.read(text) else return "refused"
   expect "{date}" == text
@@ -46,12 +48,10 @@ fn ways_to_write(day: Date) -> List<Text> {
   [full, full[..7], full[..4], "{full[..3]}X", "{full[..2]}XX"]
 }
 
-fn read(text: Str) -> UncertainDate { UncertainDate.read(text) else panic("that isn't a date") }
-
 // By itself, a month could be a range of years too.
 fn read_one_period(text: Str) -> UncertainDate {
   could_be_years = text.size == 7 and text[5..] > text[2..4]
-  if could_be_years { read("{text}..{text}") } else { read(text) }
+  if could_be_years { about("{text}..{text}") } else { about(text) }
 }
 
 // A date could mean the days that begin with its digits.

@@ -1,14 +1,14 @@
 // These tests run the real server, and follow a record's images through its edits.
 import json
 import server/scenarios { Reply, TestClient, anonymous }
-import ./main
 import ./names { Code }
 import ./protection { Author, Work }
 import ./record { Photograph, Record }
 import ./rights { Layer }
 import ./sample_files { chunk, png }
 import ./scenes {
-  approve, draft, europe, image_url, log_in, poster, revised, set_clock, upload, visit,
+  approve, draft, europe, image_url, is_refused, log_in, poster, revised, upload, visit,
+  with_server_in_january,
 }
 
 with scenarios
@@ -42,8 +42,7 @@ data Draft { id: Text, staff: TestClient }
 // Each scene starts on 2027-01-08. The stranger's p1 and the museum's p2 have an image each, and
 // are released at revision 3.
 fn with_draft(scene: fn(Draft)) {
-  scenarios.run(main.main, settings: scenes.admin_settings, () => {
-    set_clock("2027-01-08T12:00:00Z")
+  with_server_in_january(() => {
     ada = log_in("ada")
     expect ada.put("/regions/eu", europe).status() == 200
     id = draft(ada, json.encode(poster_with([("p1", :strangers), ("p2", :museums)])))
@@ -76,7 +75,7 @@ fn Draft.expect_images(self, names: [Str]) {
 fn Draft.expect_ambiguous(self, record: Record, name: Str) {
   before = @read().body
   refusal = @save(record)
-  expect refusal.status() == 409 and refusal.text_at("error") == "ambiguous_edit"
+  expect is_refused(refusal, 409, "ambiguous_edit")
   message = refusal.text_at("message")
   expect message.contains(name) and message.contains("separate edits")
   expect @read().body == before

@@ -9,16 +9,15 @@ import ./names { Line }
 import ./record { Record }
 import ./rights { Layer }
 import ./sample_files { chunk, exif, jpeg, png, png_of, real_jpeg, real_png, segment }
-import ./samples { layer, loan, vase }
+import ./samples { layer, loan, march, vase }
 import ./scenes {
-  account, approve, can_finish_download, draft, europe, events, hire, image_url, lind_permission,
-  log_in, poster, poster_under, release, release_with_large_image, revised, save_agreement,
-  save_europe, set_clock, upload, visit,
+  account, approve, can_finish_download, draft, europe, events, hire, image_url, is_refused,
+  lind_permission, log_in, poster, poster_under, release, release_with_images,
+  release_with_large_image, revised, save_agreement, save_europe, set_clock, upload, visit,
+  with_server, with_server_in_january,
 }
 
 with scenarios
-
-fn with_server(scene: fn()) { scenarios.run(main, settings: scenes.admin_settings, scene) }
 
 // ## Accounts
 
@@ -526,7 +525,7 @@ test "day by day, visitors get just what the staff were told that they would" {
     told = log_in("ada").get("/upcoming")
     var expected = sizes_on_view(id)
     for day in 2..=7 {
-      date = "2027-03-0{day}"
+      date = march(day)
       for i in 0..told.int_at("events.size") {
         if told.text_at("events.{i}.on") != date { continue }
         part = told.text_at("events.{i}.part")
@@ -568,8 +567,7 @@ fn release_artwork(created: Str, starts: Str = "2020") -> Text {
 }
 
 test "a short range of years protects a work as the long one would, even after a restart" {
-  with_server(() => {
-    set_clock("2027-01-08T12:00:00Z")
+  with_server_in_january(() => {
     id = release_artwork("1905-07")
     for _ in 0..2 {
       ada = log_in("ada")
@@ -586,8 +584,7 @@ test "a short range of years protects a work as the long one would, even after a
 }
 
 test "only a date that could be a short range is read as one" {
-  with_server(() => {
-    set_clock("2027-01-08T12:00:00Z")
+  with_server_in_january(() => {
     for created in ["1905-07..1905-07", "1905-07-14", "1905-05", "1905-06", "1906-06", "1899-01"] {
       expect visit(release_artwork(created)).status() == 200
     }
@@ -642,7 +639,7 @@ fn expect_refused(files: [[u8]], code: Str, words: Str) {
     before = ada.get("/records/{id}").body
     for file in files {
       refusal = ada.call_with_bytes("POST", "/records/{id}/photographs/front/images", file)
-      expect refusal.status() == 415 and refusal.text_at("error") == code
+      expect is_refused(refusal, 415, code)
       expect refusal.text_at("message").contains(words)
       expect ada.get("/records/{id}").body == before
     }
@@ -734,18 +731,6 @@ test "images stay through an edit, and go with their photograph" {
         .int_at("images.size")
       == 0
   })
-}
-
-// Returns the id of a released poster, whose permission is for up to 800 pixels.
-fn release_with_images() -> Text {
-  (id, ada) = (release(poster), log_in("ada"))
-  for (width, height) in [(600, 800), (801, 600), (600, 802)] {
-    expect upload(ada, id, u32(width), u32(height)).status() == 201
-  }
-
-  expect visit(id).int_at("photographs.0.images.size") == 0
-  expect approve(ada, id, 4).status() == 200
-  id
 }
 
 test "a visitor gets approved images up to the permitted size, and no others" {

@@ -1,17 +1,13 @@
 // These tests run the real server. scenes.tests has their helpers.
 import tasks
 import server/scenarios { Reply, TestClient, anonymous, kill, start }
-import ./main
-import ./scenes { hire, log_in, poster, release, set_clock, visit }
+import ./scenes { hire, is_refused, log_in, poster, release, visit, with_server_in_january }
 
 with scenarios
 
 // Each scene starts on 2027-01-08, and is given an officer and the id of the released poster.
 fn with_poster(scene: fn(TestClient, Str)) {
-  scenarios.run(main.main, settings: scenes.admin_settings, () => {
-    set_clock("2027-01-08T12:00:00Z")
-    scene(hire("olga", "officer"), release(poster))
-  })
+  with_server_in_january(() => scene(hire("olga", "officer"), release(poster)))
 }
 
 // Its one period is for artworks, and counts from the author's death.
@@ -21,16 +17,12 @@ fn save_years(officer: TestClient, code: Str, years: Int, revision: Int?) -> Rep
   officer.put("/regions/{code}", body.replace("YEARS", "{years}").replace("NAMED", named))
 }
 
-fn is_stale(reply: Reply) -> Bool {
-  reply.status() == 409 and reply.text_at("error") == "stale_revision"
-}
-
 test "a save that doesn't know of a region's periods can't undo them" {
   with_poster((olga, id) => {
     expect save_years(olga, "ca", 70, none).status() == 200
     refusal = save_years(olga, "ca", 50, none)
     expect visit(id, "ca").int_at("photographs.size") == 0
-    expect is_stale(refusal)
+    expect is_refused(refusal, 409, "stale_revision")
   })
 }
 
@@ -42,7 +34,7 @@ test "a save replaces only the latest revision, which outlasts a restart" {
 
     revisions: List<Int?> = [1, 0, 3, none, -1, Int.max_value()]
     for revision in revisions {
-      expect is_stale(save_years(olga, "ca", 50, revision))
+      expect is_refused(save_years(olga, "ca", 50, revision), 409, "stale_revision")
       shown = visit(id, "ca")
       expect shown.int_at("photographs.size") == 0 and shown.int_at("captions.size") == 1
     }
@@ -57,7 +49,9 @@ test "a save replaces only the latest revision, which outlasts a restart" {
 test "a new region starts at revision 1, and so does one that's set up again" {
   with_poster((olga, _) => {
     for _ in 0..2 {
-      for revision in 1..=2 { expect is_stale(save_years(olga, "jp", 70, revision)) }
+      for revision in 1..=2 {
+        expect is_refused(save_years(olga, "jp", 70, revision), 409, "stale_revision")
+      }
 
       expect save_years(olga, "jp", 70, 0).int_at("revision") == 1
       expect save_years(olga, "jp", 70, 1).int_at("revision") == 2
@@ -73,7 +67,7 @@ test "of 16 simultaneous saves of one revision, just one is kept" {
       tasks.map_index(16, i => save_years(officers[i % 2], "eu", i, 1))
     })
 
-    expect replies.count(reply => is_stale(reply)) == 15
+    expect replies.count(reply => is_refused(reply, 409, "stale_revision")) == 15
     listed = anonymous().get("/regions")
     expect listed.int_at("regions.0.revision") == 2
     expect replies[listed.int_at("regions.0.periods.0.years")].status() == 200

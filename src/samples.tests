@@ -5,8 +5,13 @@ import ./dates { UncertainDate }
 import ./protection { Author, Period, Work }
 import ./record { Caption, Photograph, Record }
 import ./rights { Allowance, Layer, Occasion, Permission }
+import ./state { Release, Version }
 
 pub fn on(text: Str) -> Date { Date.parse(text) else panic("that isn't a date") }
+
+pub type DayOfMarch = Int where 1 <= it <= 6
+
+pub fn march(day: Int) -> Text { "2027-03-0{day}" }
 
 pub fn about(text: Str) -> UncertainDate {
   UncertainDate.read(text) else panic("that isn't a date")
@@ -48,6 +53,14 @@ pub fn permission(size: Allowance, through: Str) -> Permission {
 
 pub fn layer(died: Str, take permissions: List<Permission> = []) -> Layer {
   Layer { name: "A painting", work: painting([died]), permissions }
+}
+
+pub fn approved(take record: Record) -> Release {
+  Release {
+    version: Version { revision: 1, record },
+    approved_by: "olga",
+    approved_at: Moment.epoch(),
+  }
 }
 
 // In 2027, the front is free, the back is allowed up to 400 pixels, and the rest is withheld.

@@ -1,14 +1,29 @@
-// Helpers for the tests that run the real server on a simulated network, disk and clock. Each scene
-// starts on 2027-03-01, just after 09:00 UTC.
+// Helpers for the tests that run the real server on a simulated network, disk and clock.
 import error
 import json
 import net
 import time
 import server/scenarios { Reply, TestClient, anonymous, as_user, move_clock, wait }
+import ./main
 import ./record { Record }
 import ./sample_files { chunk, png }
 
-pub const admin_settings: List<Text> = ["ADMIN_NAME=ada", "ADMIN_PASSWORD=ada password"]
+// The scene starts on 2027-03-01, just after 09:00 UTC, and the only account is the admin's, ada.
+pub fn with_server(scene: fn()) {
+  scenarios.run(main.main, settings: ["ADMIN_NAME=ada", "ADMIN_PASSWORD=ada password"], scene)
+}
+
+// The same on 2027-01-08, which is the day that the owner's examples were written for.
+pub fn with_server_in_january(scene: fn()) {
+  with_server(() => {
+    set_clock("2027-01-08T12:00:00Z")
+    scene()
+  })
+}
+
+pub fn is_refused(reply: Reply, status: Int, code: Str) -> Bool {
+  reply.status() == status and reply.text_at("error") == code
+}
 
 pub fn log_in(name: Str) -> TestClient {
   as_user(name)
@@ -122,6 +137,19 @@ pub fn events(reply: Reply) -> List<Text> {
 
 pub fn image_url(id: Str, name: Str, pixels: Int) -> Text {
   "/collection/{id}/photographs/{name}/images/{pixels}?region=eu&use=display"
+}
+
+// Returns the id of the released record. Its front has an image of 800 pixels, which is the most
+// that the poster's permission allows, two that are just over that, and one of 2,000.
+pub fn release_with_images(record: Str = poster) -> Text {
+  (id, ada) = (release(record), log_in("ada"))
+  for (width, height) in [(600, 800), (801, 600), (600, 802), (2_000, 600)] {
+    expect upload(ada, id, u32(width), u32(height)).status() == 201
+  }
+
+  expect visit(id).int_at("photographs.0.images.size") == 0
+  expect approve(ada, id, 5).status() == 200
+  id
 }
 
 // Far more than the network holds for a client that isn't reading.

@@ -1,5 +1,5 @@
 import ./rights { Permission }
-import ./samples { about, layer, occasion, on, permission }
+import ./samples { about, layer, march, occasion, on, permission }
 
 fn changes_to(layers: [Layer], today: Str, last: Str) -> List<Change> {
   var known = Known()
@@ -39,12 +39,11 @@ test "a rise to a larger size is an opening, even from the largest limit" {
   expect listed(layers, "2027-03-01", "2028-01-01") == ["2027-07-01 true"]
 }
 
-type DayOfMarch = Int where 1 <= it <= 8
+// A day of March, on either side of those that are compared or among them.
+type Day = Int where 1 <= it <= 8
 type Tier = Int where 1 <= it <= 3
-data Grant { first: DayOfMarch, last: DayOfMarch, tier: Tier }
+data Grant { first: Day, last: Day, tier: Tier }
 type Grants = List<Grant> where it.size <= 20
-
-fn march(day: Int) -> Text { "2027-03-0{day}" }
 
 fn Grant.permission(self) -> Permission {
   Permission {

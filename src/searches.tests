@@ -1,10 +1,9 @@
 // These tests run the real server. scenes.tests has their helpers.
 import json
 import server/scenarios { Reply, TestClient, anonymous }
-import ./main
 import ./scenes {
   approve, hire, lind_permission, log_in, poster, poster_under, release, revised, save_agreement,
-  set_clock,
+  set_clock, with_server_in_january,
 }
 
 with scenarios
@@ -23,8 +22,7 @@ fn cafe_poster() -> Text {
 
 // Each scene starts on 2027-01-08, with the example poster released as A, and the café's as B.
 fn with_posters(scene: fn(Posters)) {
-  scenarios.run(main.main, settings: scenes.admin_settings, () => {
-    set_clock("2027-01-08T12:00:00Z")
+  with_server_in_january(() => {
     scene(Posters {
       a: release(poster),
       b: release(cafe_poster()),

@@ -3,12 +3,9 @@ import ./agreement { Agreement, Agreements, Clause }
 import ./names { Code }
 import ./record { Caption, Photograph, Record }
 import ./rights { Allowance, Layer, Permission }
-import ./samples { about, layer, permission }
+import ./samples { DayOfMarch, about, layer, march, permission }
 
-pub type DayOfMarch = Int where 1 <= it <= 6
 pub type Estate = roy | lind | coast
-
-pub fn march(day: Int) -> Text { "2027-03-0{day}" }
 
 type Limit = none_at_all | small | large
 type Quirk = plain | credited | shouted | elsewhere | for_education | starts_vaguely

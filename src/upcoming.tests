@@ -1,6 +1,6 @@
-import ./samples { life_plus_70, occasion, on }
+import ./samples { approved, life_plus_70, occasion, on }
 import ./sharing { Estate, Sharing }
-import ./state { Region, Release, Version }
+import ./state { Region }
 
 type Limit = Int where 1 <= it <= 3
 
@@ -10,8 +10,7 @@ fn released(world: Sharing) -> State {
     stored.regions.put(code, Region { name: "A region", periods: life_plus_70 })
   }
 
-  version = Version { revision: 1, record: world.record() }
-  stored.releases.put("a", Release { version, approved_by: "olga", approved_at: Moment.epoch() })
+  stored.releases.put("a", approved(world.record()))
   stored
 }
 
