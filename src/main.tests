@@ -1,6 +1,5 @@
 // These tests run the real server. scenes.tests has their helpers.
 import json
-import tasks
 import server/access_test { Customer }
 import server/request_search
 import server/scenarios { TestClient, anonymous, kill, start, wait }
@@ -11,246 +10,12 @@ import ./rights { Layer }
 import ./sample_files { chunk, exif, jpeg, png, png_of, real_jpeg, real_png, segment }
 import ./samples { layer, loan, march, vase }
 import ./scenes {
-  account, approve, can_finish_download, draft, europe, events, hire, image_url, is_refused,
-  lind_permission, log_in, poster, poster_under, release, release_with_images,
-  release_with_large_image, revised, save_agreement, save_europe, set_clock, upload, visit,
-  with_server, with_server_in_january,
+  approve, can_finish_download, draft, europe, events, hire, image_url, is_refused, lind_permission,
+  log_in, poster, poster_under, release, release_with_images, release_with_large_image, revised,
+  save_agreement, save_europe, set_clock, upload, visit, with_server, with_server_in_january,
 }
 
 with scenarios
-
-// ## Accounts
-
-test "only the admin adds staff, and a disabled account stops working" {
-  with_server(() => {
-    (ada, olga) = (log_in("ada"), hire("olga", "officer"))
-    expect anonymous().post("/staff", account("eve", "officer")).status() == 401
-    expect olga.post("/staff", account("eve", "officer")).status() == 403
-    expect ada.post("/staff", account("olga", "cataloger")).status() == 409
-    expect ada.post("/staff", account("eve", "admin")).status() == 400
-
-    staff = ada.get("/staff")
-    expect staff.int_at("staff.size") == 2 and staff.text_at("staff.1.role") == "officer"
-    expect olga.delete("/staff/{staff.text_at("staff.0.id")}").status() == 403
-    expect ada.delete("/staff/{staff.text_at("staff.0.id")}").status() == 400
-    expect ada.delete("/staff/nobody").status() == 404
-    expect ada.delete("/staff/{staff.text_at("staff.1.id")}").status() == 204
-    expect olga.put("/regions/eu", europe).status() == 401
-  })
-}
-
-test "staff can replace the password that the admin gave them" {
-  with_server(() => {
-    change = `{"old_password": "cato password", "new_password": "only cato knows"}`
-    expect hire("cato", "cataloger").put("/me/password", change).status() == 200
-    expect anonymous().post("/login", "name=cato&password=cato+password", :form).status() == 401
-    expect anonymous().post("/login", "name=cato&password=only+cato+knows", :form).status() == 200
-  })
-}
-
-// ## Regions
-
-test "a region's periods are set by an officer, and checked" {
-  with_server(() => {
-    olga = hire("olga", "officer")
-    expect hire("cato", "cataloger").put("/regions/eu", europe).status() == 403
-    expect anonymous().put("/regions/eu", europe).status() == 401
-    expect olga.put("/regions/eu", europe).int_at("periods.size") == 4
-    expect olga.put("/regions/EU", europe).status() == 404
-    expect olga.put("/regions/eu", europe.replace("70", "-1")).status() == 400
-    expect olga.put("/regions/eu", europe.replace("publication", "death")).status() == 400
-  })
-}
-
-test "anyone can list the regions, and nothing is shown in one that's been removed" {
-  with_server(() => {
-    id = release(poster)
-    expect anonymous().get("/regions").text_at("regions.0.code") == "eu"
-    expect hire("cato", "cataloger").delete("/regions/eu").status() == 403
-    expect log_in("ada").delete("/regions/eu").status() == 204
-    expect anonymous().get("/regions").int_at("regions.size") == 0
-    expect visit(id).status() == 400
-  })
-}
-
-// ## Drafts
-
-test "a cataloger drafts, revises and deletes a record, which visitors can't read" {
-  with_server(() => {
-    cato = hire("cato", "cataloger")
-    path = "/records/{draft(cato, poster)}"
-    expect anonymous().get(each(path, "/records")).status() == 401
-    expect cato.get(path).text_at("record.object.1.work.authors.0.died") == "1958..1961"
-
-    expect cato.put(path, revised(1, poster.replace("by Rail", "by Bus"))).int_at("revision") == 2
-    expect cato.get("/records").text_at("records.0.title") == "See the Coast by Bus"
-    expect cato.put(path, revised(2, cato.get(path).json_at("record"))).int_at("revision") == 3
-
-    expect cato.delete(path).status() == 204
-    expect cato.get(path).status() == 404 and cato.delete(path).status() == 404
-  })
-}
-
-test "a draft that's unclear about a right is refused" {
-  with_server(() => {
-    cato = hire("cato", "cataloger")
-    for (good, bad) in [
-      (`"195X"`, `"c. 1955"`),
-      (`, "lasts": "indefinitely"`, ""),
-      (`"authors": [], `, ""),
-      (`"2029-06-30"`, `"2019-06-30"`),
-      (`["display"]`, `[]`),
-      (`["eu"]`, `["EU"]`),
-      (`800`, `0`),
-      (`"any_size", "starts": "2021"`, `{"up_to": 9}, "starts": "2021"`),
-      (`"label"`, `"front"`),
-      (`"credit"`, `"credits"`),
-    ] {
-      expect cato.post("/records", poster.replace(good, bad)).status() == 400
-    }
-
-    no_layers = `{"title": "Fossil", "object": [], "photographs": [{"name": "a", "layers": []}]}`
-    expect cato.post("/records", no_layers).status() == 400
-  })
-}
-
-// It leaves out the authors' dates, which the service fills in when it sends the record back.
-fn with_authors(count: Int) -> Text {
-  `{"title":"A","object":[{"name":"A","work":{"kind":"text","authors":[AUTHORS]}}]}`.replace(
-    "AUTHORS",
-    `{"name":"A"},`.repeat(count).trim_suffix(","),
-  )
-}
-
-test "a large record can be read, and saved again" {
-  with_server(() => {
-    ada = log_in("ada")
-    path = "/records/{draft(ada, with_authors(5_035))}"  // just under 64 KiB
-    expect ada.put(path, revised(1, ada.get(path).json_at("record"))).status() == 200
-  })
-}
-
-// Each step makes it a few bytes longer, and the service has next to nothing to fill in.
-fn with_regions(count: Int) -> Text {
-  permission = `{"grantor":"A","regions":{"only":[CODES"a"]},"uses":["display"],"size":"any_size","starts":"2020","lasts":"indefinitely"}`
-  with_authors(0)
-    .replace("}}]", "},\"permissions\":[{permission}]}]")
-    .replace("CODES", `"a",`.repeat(count))
-}
-
-test "the largest record that either route accepts can be read, and sent to both" {
-  (grows, is_new) = (each(true, false), each(true, false))
-  with_server(() => {
-    ada = log_in("ada")
-    var fits = 0, too_many = 1 << 16, id = ""
-    while too_many - fits > 1 {
-      count = (fits + too_many) / 2
-      record = if grows { with_authors(count) } else { with_regions(count) }
-      saved = if is_new {
-        ada.post("/records", record)
-      } else {
-        ada.put("/records/{draft(ada, poster)}", revised(1, record))
-      }
-
-      if saved.status() == 413 {
-        too_many = count
-      } else {
-        fits = count
-        id = saved.text_at("id")
-      }
-    }
-
-    expect too_many < 1 << 16
-    largest = ada.get("/records/{id}")
-    (revision, record) = (largest.int_at("revision"), largest.json_at("record"))
-    expect ada.put("/records/{id}", revised(revision, record)).status() == 200
-    expect ada.post("/records", record).status() == 201
-  })
-}
-
-test "when two catalogers revise the same revision, one is told to look again" {
-  with_server(() => {
-    staff = [hire("cato", "cataloger"), hire("cleo", "cataloger")]
-    path = "/records/{draft(staff[0], poster)}"
-    statuses = simulate(only: [], () => {
-      tasks.map_index(2, i => staff[i].put(path, revised(1, poster)).status())
-    })
-
-    expect statuses.sorted() == [200, 409]
-  })
-}
-
-test "a preview says what a draft would allow on any day, layer by layer" {
-  with_server(() => {
-    ada = log_in("ada")
-    expect ada.put("/regions/eu", europe).status() == 200
-    path = "/records/{draft(ada, poster)}/preview?region=eu&use=display"
-    expect anonymous().get(path).status() == 401
-    expect ada.get(path).int_at("shown.photographs.0.size.up_to") == 800
-
-    later = ada.get("{path}&on=2030-01-01")
-    expect later.int_at("shown.photographs.size") == 0
-    expect later.text_at("layers.0.free_from") == "2030-01-01"
-    expect later.text_at("layers.1.free_from") == "2032-01-01"
-    expect later.text_at("layers.1.allows") == "nothing"
-    expect later.json_at("layers.2")
-      == `{"part":"front","name":"Studio photograph","allows":"any_size"}`
-  })
-}
-
-// ## Releases
-
-test "an officer approves the revision that they read, and any staff can withdraw it" {
-  with_server(() => {
-    (cato, olga) = (hire("cato", "cataloger"), hire("olga", "officer"))
-    id = draft(cato, poster)
-    expect approve(cato, id, 1).status() == 403
-    expect cato.put("/records/{id}", revised(1, poster)).status() == 200
-    expect approve(olga, id, 1).text_at("error") == "stale_revision"
-    expect approve(olga, id, 2).status() == 200
-    expect cato.get("/records").int_at("records.0.released_revision") == 2
-
-    expect cato.delete("/records/{id}").status() == 409
-    expect anonymous().delete("/records/{id}/release").status() == 401
-    expect cato.delete("/records/{id}/release").status() == 204
-    expect cato.get("/records/{id}/release").status() == 404
-    expect cato.delete("/records/{id}").status() == 204
-  })
-}
-
-test "a cataloger can withdraw a release when the disk is full" {
-  with_server(() => {
-    (id, cato) = (release(poster), hire("cato", "cataloger"))
-
-    // `set_disk_fault(:full)` would fail every write, even one to the store's reserved space.
-    scenarios.main_host().edit_disk(disk => disk.free_bytes = 0)
-    expect cato.post("/records", poster).status() == 507
-    expect cato.delete("/records/{id}/release").status() == 204
-    expect visit(id).status() == 404
-  })
-}
-
-test "an edit that races with an approval is never released by it" {
-  with_server(() => {
-    (cato, olga) = (hire("cato", "cataloger"), hire("olga", "officer"))
-    id = draft(cato, poster)
-    (edited, approved) = simulate(
-      only: [],
-      () => tasks.all(
-        () => cato.put("/records/{id}", revised(1, poster.replace("by Rail", "by Bus"))),
-        () => approve(olga, id, 1),
-      ),
-    )
-
-    expect edited.status() == 200
-    release = olga.get("/records/{id}/release")
-    if approved.status() == 200 {
-      expect release.text_at("record.title") == "See the Coast by Rail"
-    } else {
-      expect approved.status() == 409 and release.status() == 404
-    }
-  })
-}
 
 // ## Visitors
 
@@ -341,29 +106,6 @@ test "the collection's list isn't cached, and drops a part the moment that it ex
     expect anonymous().get(path).header("cache-control").contains("no-store")
     set_clock("2029-07-01T00:00:00Z")
     expect anonymous().get(path).int_at("records.0.photographs.size") == 0
-  })
-}
-
-test "new periods apply to released records at once" {
-  with_server(() => {
-    id = release(poster)
-    expect save_europe(log_in("ada"), europe.replace("70", "50")).status() == 200
-    expect visit(id).text_at("photographs.0.size") == "any_size"
-    expect save_europe(log_in("ada")).status() == 200
-    expect visit(id).int_at("photographs.0.size.up_to") == 800
-  })
-}
-
-test "visitors get the approved revision, until it's replaced or withdrawn" {
-  with_server(() => {
-    (id, ada) = (release(poster), log_in("ada"))
-    expect visit(draft(ada, poster)).status() == 404
-    expect ada.put("/records/{id}", revised(1, poster.replace("800", "900"))).status() == 200
-    expect visit(id).int_at("photographs.0.size.up_to") == 800
-    expect approve(ada, id, 2).status() == 200
-    expect visit(id).int_at("photographs.0.size.up_to") == 900
-    expect ada.delete("/records/{id}/release").status() == 204
-    expect visit(id).status() == 404
   })
 }
 

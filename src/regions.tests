@@ -1,9 +1,46 @@
-// These tests run the real server. scenes.tests has their helpers.
 import tasks
 import server/scenarios { Reply, TestClient, anonymous, kill, start }
-import ./scenes { hire, is_refused, log_in, poster, release, visit, with_server_in_january }
+import ./scenes {
+  europe, hire, is_refused, log_in, poster, release, save_europe, visit, with_server,
+  with_server_in_january,
+}
 
 with scenarios
+
+test "a region's periods are set by an officer, and checked" {
+  with_server(() => {
+    olga = hire("olga", "officer")
+    expect hire("cato", "cataloger").put("/regions/eu", europe).status() == 403
+    expect anonymous().put("/regions/eu", europe).status() == 401
+    expect olga.put("/regions/eu", europe).int_at("periods.size") == 4
+    expect olga.put("/regions/EU", europe).status() == 404
+    expect olga.put("/regions/eu", europe.replace("70", "-1")).status() == 400
+    expect olga.put("/regions/eu", europe.replace("publication", "death")).status() == 400
+  })
+}
+
+test "anyone can list the regions, and nothing is shown in one that's been removed" {
+  with_server(() => {
+    id = release(poster)
+    expect anonymous().get("/regions").text_at("regions.0.code") == "eu"
+    expect hire("cato", "cataloger").delete("/regions/eu").status() == 403
+    expect log_in("ada").delete("/regions/eu").status() == 204
+    expect anonymous().get("/regions").int_at("regions.size") == 0
+    expect visit(id).status() == 400
+  })
+}
+
+test "new periods apply to released records at once" {
+  with_server(() => {
+    id = release(poster)
+    expect save_europe(log_in("ada"), europe.replace("70", "50")).status() == 200
+    expect visit(id).text_at("photographs.0.size") == "any_size"
+    expect save_europe(log_in("ada")).status() == 200
+    expect visit(id).int_at("photographs.0.size.up_to") == 800
+  })
+}
+
+// ## Revisions
 
 // Each scene starts on 2027-01-08, and is given an officer and the id of the released poster.
 fn with_poster(scene: fn(TestClient, Str)) {
