@@ -5,8 +5,8 @@ import ./record { Record }
 import ./rights { Layer }
 import ./samples { permission }
 import ./scenes {
-  approve, can_finish_download, draft, events, hire, image_url, is_refused, lind_permission, log_in,
-  poster, poster_under, release, release_with_images, release_with_large_image, revised,
+  approve, can_finish_download, draft, events_in, hire, image_url, is_refused, lind_permission,
+  log_in, poster, poster_under, release, release_with_images, release_with_large_image, revised,
   save_agreement, visit, with_server_in_january,
 }
 
@@ -239,7 +239,8 @@ test "a renewal applies to every release at once, with no new revision, and outl
         expect cato.get("/records/{id}").int_at("revision") == 5
       }
 
-      expect events(cato.get(upcoming)) == List.filled(2, "2032-01-01 opening front eu education")
+      expect events_in(cato.get(upcoming))
+        == List.filled(2, "2032-01-01 opening front eu education")
       expect listed(cato.get(upcoming)) == ["[]", "[]"]
       kill()
       start([])
@@ -316,7 +317,7 @@ test "a cataloger's suspension takes effect at once, and lasts until an officer 
     })
 
     expect is_caption_alone(visit(id))
-    expect events(cato.get(upcoming)) == openings
+    expect events_in(cato.get(upcoming)) == openings
     earlier = cato.get("/records/{id}/preview?region=eu&use=display&on=2021-01-01")
     expect earlier.text_at("layers.1.allows") == "nothing"
 
@@ -348,14 +349,14 @@ test "a layer's own permission is credited first, and outlasts a suspension" {
     expect visit(id).json_at("credits")
       == `["City Museum","Design: Coast Railway","courtesy of the LIND estate"]`
     ahead = cato.get(upcoming)
-    expect events(ahead)[0] == "2029-07-01 expiration front eu display"
+    expect events_in(ahead)[0] == "2029-07-01 expiration front eu display"
     expect ahead.json_at("events.0.agreements") == `["lind"]`
     expect ahead.int_at("events.0.before.up_to") == 800
       and ahead.int_at("events.0.after.up_to") == 200
 
     expect cato.put(suspension, "").status() == 200
     expect visit(id).int_at("photographs.0.size.up_to") == 200
-    expect events(cato.get(upcoming)) == openings
+    expect events_in(cato.get(upcoming)) == openings
   })
 }
 
@@ -401,20 +402,20 @@ test "staff see which licence is ending, and can ask for just its events" {
   with_lind((_, cato) => {
     ids = [release_with_images(lind_poster()), release_with_images(lind_poster())]
     expirations = List.filled(2, copy "2029-07-01 expiration front eu display")
-    expect events(cato.get(upcoming)) == expirations + openings + openings
+    expect events_in(cato.get(upcoming)) == expirations + openings + openings
     expect listed(cato.get(upcoming)) == [`["lind"]`, `["lind"]`, "[]", "[]", "[]", "[]"]
 
     _ = release(poster)
     path = "{upcoming}&agreement=lind&limit=1"
     first = cato.get(path)
     second = cato.get("{path}&from={first.text_at("next")}")
-    expect events(first) + events(second) == expirations and not second.contains(`"next"`)
+    expect events_in(first) + events_in(second) == expirations and not second.contains(`"next"`)
     expect [first.text_at("events.0.record"), second.text_at("events.0.record")] == ids
     expect cato.get("{path}&region=eu&use=display").body == first.body
-    expect events(cato.get("{path}&use=education")) == []
+    expect events_in(cato.get("{path}&use=education")) == []
     expect is_refused(cato.get("{upcoming}&agreement=nobody"), 400, "unknown_agreement")
 
     expect cato.put(suspension, "").status() == 200
-    expect events(cato.get(path)) == []
+    expect events_in(cato.get(path)) == []
   })
 }

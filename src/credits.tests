@@ -1,6 +1,11 @@
+import json
 import sim
+import server/scenarios
+import ./names { Line }
+import ./record { Record }
 import ./rights { Permission }
-import ./samples { layer, occasion, permission }
+import ./samples { layer, occasion, permission, vase }
+import ./scenes { poster, release, visit, with_server }
 
 test "a credit that's typed in several ways appears once, as it was first written" {
   lines: List<Text> = ["Musée Lind", "City Museum", " musée  LIND ", "Muse\u{301}e Lind"]
@@ -196,4 +201,50 @@ test "a permission is credited only while it's needed and in force" {
   expect due_for(layers, occasion("2029-12-31")) == ["Painter", "First", "Second"]
   expect due_for(layers, occasion("2030-01-01")) == ["Painter", "Second"]
   expect due_for(layers, occasion("2061-01-01")) == ["Painter"]
+}
+
+// ## Through the server
+
+test "a visitor gets a typed credit or its pasted twin, whichever comes first" with scenarios {
+  with_server(() => {
+    lines: List<Text> = [
+      "Courtesy of the artist's estate",
+      "Courtesy of the artist’s estate",
+      "Photo©Tate",
+      "Photo © Tate",
+      "“Harbor”",
+      `"Harbor"`,
+    ]
+    object = lines.map(line => Layer { ..layer("1900"), credit: line })
+    id = release(json.encode(Record { ..vase(), object }))
+    expect json.decode<List<Text>>(visit(id).json_at("credits")) == [lines[0], lines[2], lines[4]]
+  })
+}
+
+// The credits that a visitor gets, if the poster's photograph and caption have these.
+fn credits_with(photograph: Line, caption: Line) -> List<Text> {
+  var record = json.decode<Record>(poster)
+  record.photographs[0].layers[0].credit = photograph
+  record.captions[0].layers[0].credit = caption
+  json.decode<List<Text>>(visit(release(json.encode(record))).json_at("credits"))
+}
+
+test "a caption's credit isn't repeated for an unseen mark, a ligature or an equivalent sign"
+    with scenarios {
+  twins: List<(Line, Line)> = [
+    ("City Museum", "\u{202d}City Museum\u{202c}"),
+    ("Tate", "Ta\u{34f}te"),
+    ("Tate", "Ta\u{2063}te"),
+    ("Rijksmuseum", "R\u{133}ksmuseum"),
+    ("\u{585a}本 一", "\u{fa10}本 一"),
+    ("Θρᾴκη", "Θράικη"),
+  ]
+  with_server(() => {
+    for (typed, pasted) in twins {
+      expect credits_with(typed, pasted)
+        == [typed, "Design: Coast Railway", "Courtesy of the Lind Estate"]
+    }
+
+    expect credits_with("Weiß", "Weiss").size == 4
+  })
 }

@@ -1,4 +1,9 @@
+import server/scenarios { kill, start }
 import ./samples { about }
+import ./scenes {
+  draft, events_in, log_in, poster, release, revised, save_europe, visit, with_server,
+  with_server_in_january,
+}
 
 fn range(text: Str) -> Text {
   date = UncertainDate.read(text) else return "refused"
@@ -76,4 +81,68 @@ test "a range reaches the far side of each of its ends" (one: Date, other: Date)
       expect range("..{end}") == "0000-01-01 {read_one_period(end).latest()}"
     }
   }
+}
+
+// ## Through the server
+
+// An anonymous artwork, with a photograph that may be displayed from `starts` on.
+fn artwork(created: Str, starts: Str = "2020") -> Text {
+  `
+    {"title": "A print",
+     "object": [{"name": "Print", "work": {"kind": "artwork", "authors": [], "created": "CREATED"}}],
+     "photographs": [{"name": "front", "layers": [
+      {"name": "Photograph", "work": {"kind": "photograph", "authors": []}, "permissions": [
+        {"grantor": "Museum", "regions": "everywhere", "uses": ["display"], "size": {"up_to": 800},
+         "starts": "STARTS", "lasts": "indefinitely"}]}]}]}
+    `
+    .replace("CREATED", created)
+    .replace("STARTS", starts)
+}
+
+// Releases it in Europe, which then protects it for 120 years after its creation.
+fn release_artwork(created: Str, starts: Str = "2020") -> Text {
+  id = release(artwork(created, starts))
+  region = `{"name": "Europe", "periods": [{"kind": "artwork", "years": 120, "after": "creation", "anonymous": true}]}`
+  expect save_europe(log_in("ada"), region).status() == 200
+  id
+}
+
+test "a short range of years protects a work as the long one would, even after a restart"
+    with scenarios {
+  with_server_in_january(() => {
+    id = release_artwork("1905-07")
+    for _ in 0..2 {
+      ada = log_in("ada")
+      expect visit(id).status() == 404
+      expect events_in(ada.get("/upcoming")) == ["2028-01-01 opening front eu display"]
+      for path in ["/records/{id}", "/records/{id}/release"] {
+        expect ada.get(path).text_at("record.object.0.work.created") == "1905-07"
+      }
+
+      kill()
+      start([])
+    }
+  })
+}
+
+test "only a date that could be a short range is read as one" with scenarios {
+  with_server_in_january(() => {
+    for created in ["1905-07..1905-07", "1905-07-14", "1905-05", "1905-06", "1906-06", "1899-01"] {
+      expect visit(release_artwork(created)).status() == 200
+    }
+
+    expect visit(release_artwork("1906-07")).status() == 404
+    ada = log_in("ada")
+    expect ada.post("/records", artwork("1920-25")).status() == 400
+    expect ada.put("/records/{draft(ada, poster)}", revised(1, artwork("1920-25"))).status() == 400
+  })
+}
+
+test "a permission that starts in a short range waits for its last day" with scenarios {
+  with_server(() => {
+    (id, ada) = (release_artwork("1800", starts: "2005-06"), log_in("ada"))
+    path = "/records/{id}/preview?region=eu&use=display"
+    expect ada.get("{path}&on=2006-12-30").int_at("shown.photographs.size") == 0
+    expect ada.get("{path}&on=2006-12-31").int_at("shown.photographs.0.size.up_to") == 800
+  })
 }

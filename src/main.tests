@@ -4,348 +4,15 @@ import server/access_test { Customer }
 import server/request_search
 import server/scenarios { TestClient, anonymous, kill, start, wait }
 import server/two_worlds
-import ./names { Line }
-import ./record { Record }
-import ./rights { Layer }
 import ./sample_files { chunk, exif, jpeg, png, png_of, real_jpeg, real_png, segment }
-import ./samples { layer, loan, march, vase }
+import ./samples { vase }
 import ./scenes {
-  approve, can_finish_download, draft, europe, events, hire, image_url, is_refused, lind_permission,
-  log_in, poster, poster_under, release, release_with_images, release_with_large_image, revised,
-  save_agreement, save_europe, set_clock, upload, visit, with_server, with_server_in_january,
+  approve, can_finish_download, draft, europe, hire, image_url, is_refused, lind_permission, log_in,
+  poster, poster_under, release, release_with_images, release_with_large_image, revised,
+  save_agreement, save_europe, set_clock, upload, visit, with_server,
 }
 
 with scenarios
-
-// ## Visitors
-
-test "a visitor gets the parts that their region and use allow, with their credits" {
-  with_server(() => {
-    id = release(poster)
-    shown = visit(id)
-    expect shown.json_at("photographs.0.size") == `{"up_to":800}`
-    expect shown.text_at("captions.0.text").starts_with("A railway poster")
-    expect shown.json_at("credits")
-      == `["City Museum","Design: Coast Railway","Courtesy of the Lind Estate"]`
-    expect shown.header("cache-control").contains("no-store") and not shown.contains("grantor")
-
-    expect log_in("ada").put("/regions/us", europe).status() == 200
-    for caption_only in [visit(id, use: "education"), visit(id, region: "us")] {
-      expect caption_only.int_at("photographs.size") == 0
-      expect caption_only.json_at("credits") == `["City Museum"]`
-    }
-
-    expect visit(id, use: "commercial").body == visit("nothing").body
-    expect visit(id, use: "commercial").status() == 404
-    expect visit(id, region: "mars").text_at("error") == "unknown_region"
-    expect anonymous().get("/collection/{id}?region=eu").status() == 400
-  })
-}
-
-test "a visitor gets a typed credit or its pasted twin, whichever comes first" {
-  with_server(() => {
-    lines: List<Text> = [
-      "Courtesy of the artist's estate",
-      "Courtesy of the artist’s estate",
-      "Photo©Tate",
-      "Photo © Tate",
-      "“Harbor”",
-      `"Harbor"`,
-    ]
-    object = lines.map(line => Layer { ..layer("1900"), credit: line })
-    id = release(json.encode(Record { ..vase(), object }))
-    expect json.decode<List<Text>>(visit(id).json_at("credits")) == [lines[0], lines[2], lines[4]]
-  })
-}
-
-// The credits that a visitor gets, if the poster's photograph and caption have these.
-fn credits_with(photograph: Line, caption: Line) -> List<Text> {
-  var record = json.decode<Record>(poster)
-  record.photographs[0].layers[0].credit = photograph
-  record.captions[0].layers[0].credit = caption
-  json.decode<List<Text>>(visit(release(json.encode(record))).json_at("credits"))
-}
-
-test "a caption's credit isn't repeated for an unseen mark, a ligature or an equivalent sign" {
-  twins: List<(Line, Line)> = [
-    ("City Museum", "\u{202d}City Museum\u{202c}"),
-    ("Tate", "Ta\u{34f}te"),
-    ("Tate", "Ta\u{2063}te"),
-    ("Rijksmuseum", "R\u{133}ksmuseum"),
-    ("\u{585a}本 一", "\u{fa10}本 一"),
-    ("Θρᾴκη", "Θράικη"),
-  ]
-  with_server(() => {
-    for (typed, pasted) in twins {
-      expect credits_with(typed, pasted)
-        == [typed, "Design: Coast Railway", "Courtesy of the Lind Estate"]
-    }
-
-    expect credits_with("Weiß", "Weiss").size == 4
-  })
-}
-
-test "access stops the moment that a permission's last day ends" {
-  with_server(() => {
-    id = release(poster)
-    set_clock("2029-06-30T23:59:59Z")
-    expect visit(id).int_at("photographs.size") == 1
-    set_clock("2029-07-01T00:00:00Z")
-    expect visit(id).int_at("photographs.size") == 0 and not visit(id).contains("Lind Estate")
-    set_clock("2032-01-01T00:00:00Z")
-    expect visit(id).text_at("photographs.0.size") == "any_size"
-  })
-}
-
-test "the collection's list isn't cached, and drops a part the moment that it expires" {
-  with_server(() => {
-    _ = release(poster)
-    path = "/collection?region=eu&use=display"
-    set_clock("2029-06-30T23:59:59Z")
-    expect anonymous().get(path).int_at("records.0.photographs.size") == 1
-    expect anonymous().get(path).header("cache-control").contains("no-store")
-    set_clock("2029-07-01T00:00:00Z")
-    expect anonymous().get(path).int_at("records.0.photographs.size") == 0
-  })
-}
-
-test "the collection lists a record as it's shown by itself, for each region and use" {
-  with_server(() => {
-    (id, ada) = (release(poster), log_in("ada"))
-    expect ada.put("/regions/us", europe).status() == 200
-    expect ada.put("/regions/ca", europe.replace("70", "50")).status() == 200
-    expect ada.put("/records/{id}", revised(1, poster.replace("800", "900"))).status() == 200
-    for region in ["eu", "us", "ca"] {
-      for use in ["display", "education", "editorial", "commercial"] {
-        shown = visit(id, region, use)
-        listed = anonymous().get("/collection?region={region}&use={use}").json_at("records")
-        expect listed == if shown.status() == 404 { "[]" } else { "[{shown.body}]" }
-      }
-    }
-  })
-}
-
-test "the collection's pages skip what's withheld" {
-  with_server(() => {
-    closed = poster.replace(`"display"`, `"editorial"`)
-    ids = [poster, closed, poster, closed, poster].map(record => release(record))
-    path = "/collection?region=eu&use=display&limit=2"
-    first = anonymous().get(path)
-    second = anonymous().get("{path}&from={first.text_at("next")}")
-    expect first.int_at("records.size") == 2 and second.int_at("records.size") == 1
-    expect [
-      first.text_at("records.0.id"),
-      first.text_at("records.1.id"),
-      second.text_at("records.0.id"),
-    ] == [ids[0], ids[2], ids[4]]
-  })
-}
-
-// ## Openings and expirations
-
-test "staff see what's ahead for released records, soonest first" {
-  with_server(() => {
-    (id, cato) = (release(poster), hire("cato", "cataloger"))
-    _ = draft(cato, poster)
-    expect anonymous().get("/upcoming").status() == 401
-    expect events(cato.get("/upcoming")) == []
-
-    ahead = cato.get("/upcoming?through=2040-01-01")
-    expect events(ahead) == [
-      "2029-07-01 expiration front eu display",
-      "2032-01-01 opening front eu display",
-      "2032-01-01 opening front eu education",
-    ]
-    expect ahead.text_at("events.0.record") == id and ahead.int_at("events.0.before.up_to") == 800
-    expect cato.get("/upcoming?through=2040-01-01&use=education").int_at("events.size") == 1
-    expect cato.get("/upcoming?region=mars").status() == 400
-
-    set_clock("2028-06-30T12:00:00Z")
-    expect events(log_in("cato").get("/upcoming")) == []
-    set_clock("2028-07-01T00:00:00Z")
-    expect events(log_in("cato").get("/upcoming")) == ["2029-07-01 expiration front eu display"]
-  })
-}
-
-test "pages of events add up to the whole list" {
-  with_server(() => {
-    for year in ["2030", "2028", "2029", "2028"] { _ = release(poster.replace("2029", year)) }
-
-    ada = log_in("ada")
-    expect ada.put("/regions/us", europe.replace("70", "68")).status() == 200
-    path = "/upcoming?through=2040-01-01"
-    whole = ada.get(path)
-    expect whole.int_at("events.size") == 20
-    expect events(whole).map(event => event.first_bytes(10)).is_sorted()
-
-    var cursor = ""
-    for i in 0..20 {
-      page = ada.get("{path}&limit=1&from={cursor}")
-      expect page.json_at("events.0") == whole.json_at("events.{i}")
-      if i < 19 { cursor = page.text_at("next") } else { expect not page.contains(`"next"`) }
-    }
-  })
-}
-
-const loan_events: List<Text> = [
-  "2027-03-02 opening essay eu display",
-  "2027-03-02 expiration front eu display",
-  "2027-03-03 expiration essay eu display",
-  "2027-03-03 opening front-2 eu display",
-  "2027-03-05 expiration front-2 eu display",
-  "2027-03-05 expiration front eu display",
-]
-
-// The base closed today, and the object's expiration leaves the label alone.
-test "each photograph and caption has its own events, from tomorrow to the last day asked for" {
-  with_server(() => {
-    (_, ada) = (release(json.encode(loan())), log_in("ada"))
-    expect events(ada.get("/upcoming")) == loan_events
-    for (through, count) in [("02-01", 0), ("03-01", 0), ("03-02", 2), ("03-04", 4), ("03-05", 6)] {
-      expect events(ada.get("/upcoming?through=2027-{through}")) == loan_events[..count]
-    }
-
-    set_clock("2027-03-01T23:59:59Z")
-    expect events(ada.get("/upcoming")) == loan_events
-    set_clock("2027-03-02T00:00:00Z")
-    expect events(ada.get("/upcoming")) == loan_events[2..]
-  })
-}
-
-test "a page of events can end between two parts of a record, and a cursor can't reach the past" {
-  with_server(() => {
-    (_, ada) = (release(json.encode(loan())), log_in("ada"))
-    for limit in 1..=7 {
-      var cursor = ""
-      for expected in loan_events.chunks(limit) {
-        page = ada.get("/upcoming?limit={limit}&from={cursor}")
-        expect events(page) == expected
-        expect page.contains(`"next"`) == (expected.last() != loan_events.last())
-        if page.contains(`"next"`) { cursor = page.text_at("next") }
-      }
-    }
-
-    for cursor in ["0000-01-01.", "2027-02-01.a", "."] {
-      expect events(ada.get("/upcoming?from={cursor}")) == loan_events
-    }
-  })
-}
-
-test "events follow the approved revision, in the region that's asked for" {
-  with_server(() => {
-    (id, ada) = (release(json.encode(loan())), log_in("ada"))
-    expect ada.put("/regions/us", europe).status() == 200
-    expect ada.put("/records/{id}", revised(1, json.encode(vase()))).status() == 200
-    expect events(ada.get("/upcoming")).size == 12
-    path = "/upcoming?region=eu&through=2030-01-01"
-    expect events(ada.get(path)) == loan_events
-    expect approve(ada, id, 2).status() == 200
-    expect events(ada.get(path)) == ["2029-07-01 expiration back eu display"]
-    expect ada.delete("/records/{id}/release").status() == 204
-    expect events(ada.get(path)) == []
-  })
-}
-
-// The size of each part that a visitor gets, as JSON.
-fn sizes_on_view(id: Str) -> Map<Text, Text> {
-  shown = visit(id)
-  var sizes = Map<Text, Text>()
-  for i in 0..shown.int_at("photographs.size") {
-    sizes[shown.text_at("photographs.{i}.name")] = shown.json_at("photographs.{i}.size")
-  }
-
-  for i in 0..shown.int_at("captions.size") {
-    sizes[shown.text_at("captions.{i}.name")] = `"any_size"`
-  }
-
-  sizes
-}
-
-test "day by day, visitors get just what the staff were told that they would" {
-  with_server(() => {
-    id = release(json.encode(loan()))
-    told = log_in("ada").get("/upcoming")
-    var expected = sizes_on_view(id)
-    for day in 2..=7 {
-      date = march(day)
-      for i in 0..told.int_at("events.size") {
-        if told.text_at("events.{i}.on") != date { continue }
-        part = told.text_at("events.{i}.part")
-        expect told.json_at("events.{i}.before") == (expected.get(part) else `"nothing"`)
-        expected[part] = told.json_at("events.{i}.after")
-      }
-
-      expected.retain((_, size) => size != `"nothing"`)
-      set_clock("{date}T00:00:00Z")
-      expect sizes_on_view(id) == expected
-    }
-
-    expect expected.keys() == ["label"]
-  })
-}
-
-// ## Dates that could be a month or a range of years
-
-// An anonymous artwork, with a photograph that may be displayed from `starts` on.
-fn artwork(created: Str, starts: Str = "2020") -> Text {
-  `
-    {"title": "A print",
-     "object": [{"name": "Print", "work": {"kind": "artwork", "authors": [], "created": "CREATED"}}],
-     "photographs": [{"name": "front", "layers": [
-      {"name": "Photograph", "work": {"kind": "photograph", "authors": []}, "permissions": [
-        {"grantor": "Museum", "regions": "everywhere", "uses": ["display"], "size": {"up_to": 800},
-         "starts": "STARTS", "lasts": "indefinitely"}]}]}]}
-    `
-    .replace("CREATED", created)
-    .replace("STARTS", starts)
-}
-
-// Releases it in Europe, which then protects it for 120 years after its creation.
-fn release_artwork(created: Str, starts: Str = "2020") -> Text {
-  id = release(artwork(created, starts))
-  region = `{"name": "Europe", "periods": [{"kind": "artwork", "years": 120, "after": "creation", "anonymous": true}]}`
-  expect save_europe(log_in("ada"), region).status() == 200
-  id
-}
-
-test "a short range of years protects a work as the long one would, even after a restart" {
-  with_server_in_january(() => {
-    id = release_artwork("1905-07")
-    for _ in 0..2 {
-      ada = log_in("ada")
-      expect visit(id).status() == 404
-      expect events(ada.get("/upcoming")) == ["2028-01-01 opening front eu display"]
-      for path in ["/records/{id}", "/records/{id}/release"] {
-        expect ada.get(path).text_at("record.object.0.work.created") == "1905-07"
-      }
-
-      kill()
-      start([])
-    }
-  })
-}
-
-test "only a date that could be a short range is read as one" {
-  with_server_in_january(() => {
-    for created in ["1905-07..1905-07", "1905-07-14", "1905-05", "1905-06", "1906-06", "1899-01"] {
-      expect visit(release_artwork(created)).status() == 200
-    }
-
-    expect visit(release_artwork("1906-07")).status() == 404
-    ada = log_in("ada")
-    expect ada.post("/records", artwork("1920-25")).status() == 400
-    expect ada.put("/records/{draft(ada, poster)}", revised(1, artwork("1920-25"))).status() == 400
-  })
-}
-
-test "a permission that starts in a short range waits for its last day" {
-  with_server(() => {
-    (id, ada) = (release_artwork("1800", starts: "2005-06"), log_in("ada"))
-    path = "/records/{id}/preview?region=eu&use=display"
-    expect ada.get("{path}&on=2006-12-30").int_at("shown.photographs.size") == 0
-    expect ada.get("{path}&on=2006-12-31").int_at("shown.photographs.0.size.up_to") == 800
-  })
-}
 
 // ## Images
 

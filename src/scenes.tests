@@ -127,7 +127,7 @@ pub fn poster_under(code: Str) -> Record {
   record
 }
 
-pub fn events(reply: Reply) -> List<Text> {
+pub fn events_in(reply: Reply) -> List<Text> {
   List.filled_by(reply.int_at("events.size"), i => {
     ["on", "kind", "part", "region", "use"]
       .map(field => reply.text_at("events.{i}.{field}"))
