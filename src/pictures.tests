@@ -1,7 +1,11 @@
 import codec
 import random
+import server/scenarios { anonymous }
 import ./sample_files {
   chunk, exif, frame, header, jpeg, jpeg_of, png, png_of, real_jpeg, real_png, scan, segment,
+}
+import ./scenes {
+  approve, draft, image_url, is_refused, log_in, poster, release, upload, visit, with_server,
 }
 
 fn measure_hex(hex: Str) -> Picture {
@@ -323,4 +327,99 @@ test "a camera's encrypted notes aren't taken for a thumbnail" {
     noise = List.filled_by(60_000, _ => u8(rng.below(256)))
     expect measure(with_notes(concat([jpeg_start, noise]))).width == 300
   }
+}
+
+// ## Through the server
+
+// The upload is refused with this code and these words, and the draft keeps the images that it had.
+fn expect_refused(files: [[u8]], code: Str, words: Str) {
+  with_server(() => {
+    ada = log_in("ada")
+    id = draft(ada, poster)
+    for width in [100, 300, 800] { expect upload(ada, id, u32(width), 1).status() == 201 }
+
+    before = ada.get("/records/{id}").body
+    for file in files {
+      refusal = ada.call_with_bytes("POST", "/records/{id}/photographs/front/images", file)
+      expect is_refused(refusal, 415, code)
+      expect refusal.text_at("message").contains(words)
+      expect ada.get("/records/{id}").body == before
+    }
+  })
+}
+
+fn with_thumbnail(side: u16, thumbnail_side: u16) -> List<u8> {
+  jpeg(side, 8, exif(jpeg(thumbnail_side, 8)))
+}
+
+fn without_last(file: [u8], count: Int) -> [u8] { file[..file.size - count] }
+
+test "a file that goes on after its picture is refused" with scenarios {
+  expect_refused(
+    [png(800, 600) + png(3000, 2000), concat([real_jpeg, real_jpeg]), concat([real_jpeg, [0]])],
+    "trailing_bytes",
+    "after its picture's end",
+  )
+}
+
+test "a file that's cut short is refused, even if its thumbnail is whole" with scenarios {
+  expect_refused(
+    [
+      real_png[..24],
+      without_last(real_png, 1),
+      without_last(real_jpeg, 2),
+      without_last(with_thumbnail(300, 160), 2),
+      without_last(with_thumbnail(300, 300), 2),
+    ],
+    "cut_short",
+    "stops before its picture's end",
+  )
+}
+
+test "a file whose thumbnail is larger than its picture is refused" with scenarios {
+  expect_refused([with_thumbnail(100, 300)], "large_thumbnail", "thumbnail")
+}
+
+test "a larger thumbnail is refused even with stray bytes after its first segment" with scenarios {
+  strays: List<List<u8>> = [[], [0], [0xff, 0xd0], [0xff, 1]]
+  thumbnails = strays.map(stray => jpeg(2000, 1500, segment(0xe0, "JFIF") + stray))
+  files = thumbnails.map(thumbnail => jpeg(800, 600, exif(thumbnail)))
+  expect_refused(files.map(file => file[..]), "large_thumbnail", "thumbnail")
+}
+
+test "a PNG with two pictures, or with none, is refused" with scenarios {
+  two_pictures = concat([without_last(png(800, 600), 12), png(3000, 2000)[8..]])
+  expect_refused([two_pictures, png_of(800, 600, [])], "bad_type", "a PNG")
+}
+
+test "an 800-pixel file may have a small thumbnail, or its picture data in several chunks"
+    with scenarios {
+  pieces = [chunk("tEXt", "A note"), chunk("IDAT", "pi"), chunk("IDAT", "xe"), chunk("IDAT", "ls")]
+  file = each(jpeg(800, 600, exif(jpeg(160, 120))), png_of(800, 600, pieces.join([])))
+  with_server(() => {
+    (id, ada) = (release(poster), log_in("ada"))
+    path = "/records/{id}/photographs/front/images"
+    expect ada.call_with_bytes("POST", path, file).status() == 201
+    expect approve(ada, id, 2).status() == 200
+    expect anonymous().get(image_url(id, "front", 800)).bytes() == file
+  })
+}
+
+test "a file that's whole is listed at its own size, and sent byte for byte" with scenarios {
+  with_server(() => {
+    (id, ada) = (release(poster), log_in("ada"))
+    files: List<List<u8>> = [
+      real_png,
+      real_jpeg,
+      with_thumbnail(300, 160),
+      with_thumbnail(300, 300),
+    ]
+    for file in files {
+      saved = ada.call_with_bytes("POST", "/records/{id}/photographs/front/images", file)
+      expect saved.status() == 201
+      expect approve(ada, id, saved.int_at("revision")).status() == 200
+      expect visit(id).int_at("photographs.0.images.0.width") == 300
+      expect anonymous().get(image_url(id, "front", 300)).bytes() == file
+    }
+  })
 }
