@@ -1,16 +1,16 @@
-// These tests run the real server. scenes.tests has their helpers.
 import tasks
 import server/scenarios { Reply, TestClient, anonymous, kill, start }
-import ./record { Record }
-import ./rights { Layer }
-import ./samples { permission }
+import ./agreement { Agreements }
+import ./publication { publish }
+import ./record { Caption, Photograph, Record }
+import ./rights { Allowance, Layer, Occasion }
+import ./samples { DayOfMarch, about, layer, march, occasion, on, permission }
 import ./scenes {
   approve, can_finish_download, draft, events_in, hire, image_url, is_refused, lind_permission,
   log_in, poster, poster_under, release, release_with_images, release_with_large_image, revised,
   save_agreement, visit, with_server_in_january,
 }
-
-with scenarios
+import ./schedule { changes }
 
 // Each scene starts on 2027-01-08, with the agreement `lind` at revision 1. It's given an officer
 // and a cataloger.
@@ -32,7 +32,7 @@ fn is_caption_alone(shown: Reply) -> Bool {
 
 // ## Keeping one
 
-test "an agreement is sent back as it was saved, to the staff alone" {
+test "an agreement is sent back as it was saved, to the staff alone" with scenarios {
   with_lind((olga, cato) => {
     form = `{"code":"lind","name":"A licence","permissions":[LIND],"revision":2,"suspended":false}`
     expected = form.replace("LIND", lind_permission)
@@ -48,7 +48,7 @@ test "an agreement is sent back as it was saved, to the staff alone" {
   })
 }
 
-test "only an officer saves or deletes an agreement, and a refusal changes nothing" {
+test "only an officer saves or deletes an agreement, and a refusal changes nothing" with scenarios {
   with_lind((olga, cato) => {
     before = cato.get("/agreements").body
     expect save_agreement(cato, "lind", 1, []).status() == 403
@@ -70,7 +70,7 @@ test "only an officer saves or deletes an agreement, and a refusal changes nothi
   })
 }
 
-test "an agreement can have 20 permissions with the longest lines" {
+test "an agreement can have 20 permissions with the longest lines" with scenarios {
   with_lind((olga, _) => {
     longest = lind_permission.replace("Lind Estate", `\ud840\udc00`.repeat(484))
     saved = save_agreement(olga, "lind", 1, List.filled(20, longest[..]))
@@ -78,7 +78,7 @@ test "an agreement can have 20 permissions with the longest lines" {
   })
 }
 
-test "agreements are listed in pages, in order of code" {
+test "agreements are listed in pages, in order of code" with scenarios {
   with_lind((olga, cato) => {
     for code in ["roy", "coast"] { expect save_agreement(olga, code, 0, []).status() == 200 }
 
@@ -90,7 +90,7 @@ test "agreements are listed in pages, in order of code" {
   })
 }
 
-test "when two officers replace the same revision, one is told to look again" {
+test "when two officers replace the same revision, one is told to look again" with scenarios {
   with_lind((olga, _) => {
     officers = [olga, log_in("ada")]
     statuses = simulate(only: [], () => {
@@ -103,7 +103,8 @@ test "when two officers replace the same revision, one is told to look again" {
 
 // ## Naming one
 
-test "any layer can name up to five different agreements, and gets them back as written" {
+test "any layer can name up to five different agreements, and gets them back as written"
+    with scenarios {
   with_lind((olga, cato) => {
     for code in ["a", "b", "c", "d", "e"] {
       expect save_agreement(olga, code, 0, []).status() == 200
@@ -133,7 +134,7 @@ test "any layer can name up to five different agreements, and gets them back as 
   })
 }
 
-test "an agreement is in use until both the draft and the release have dropped it" {
+test "an agreement is in use until both the draft and the release have dropped it" with scenarios {
   with_lind((olga, cato) => {
     id = release(lind_poster())
     dropped = lind_poster().replace(`["lind"]`, "[]")
@@ -162,7 +163,7 @@ test "an agreement is in use until both the draft and the release have dropped i
   })
 }
 
-test "an agreement's records come once each, in pages, under their drafts' titles" {
+test "an agreement's records come once each, in pages, under their drafts' titles" with scenarios {
   with_lind((_, cato) => {
     var expected = List<RecordReply>()
     for number in 0..8 {
@@ -191,7 +192,8 @@ test "an agreement's records come once each, in pages, under their drafts' title
   })
 }
 
-test "when an agreement is named just as it's deleted, only one of the two succeeds" {
+test "when an agreement is named just as it's deleted, only one of the two succeeds"
+    with scenarios {
   with_lind((olga, cato) => {
     path = "/records/{draft(cato, poster)}"
     statuses = simulate(
@@ -215,7 +217,7 @@ fn listed(ahead: Reply) -> List<Text> {
   List.filled_by(ahead.int_at("events.size"), i => ahead.json_at("events.{i}.agreements"))
 }
 
-test "visitors can't tell a shared permission from a layer's own" {
+test "visitors can't tell a shared permission from a layer's own" with scenarios {
   with_lind((_, _) => {
     (id, unchanged) = (release_with_images(lind_poster()), release_with_images(poster))
     expect visit(id).int_at("photographs.0.size.up_to") == 800
@@ -225,7 +227,8 @@ test "visitors can't tell a shared permission from a layer's own" {
   })
 }
 
-test "a renewal applies to every release at once, with no new revision, and outlasts a restart" {
+test "a renewal applies to every release at once, with no new revision, and outlasts a restart"
+    with scenarios {
   with_lind((olga, cato) => {
     ids = [release_with_images(lind_poster()), release_with_images(lind_poster())]
     expect anonymous().get(image_url(ids[0], "front", 2_000)).status() == 404
@@ -248,7 +251,8 @@ test "a renewal applies to every release at once, with no new revision, and outl
   })
 }
 
-test "a caption ignores an agreement's permission that has a pixel limit, and its credit too" {
+test "a caption ignores an agreement's permission that has a pixel limit, and its credit too"
+    with scenarios {
   with_lind((olga, cato) => {
     var record = poster_under("lind")
     label = record.captions[0].layers[0]
@@ -279,7 +283,7 @@ test "a caption ignores an agreement's permission that has a pixel limit, and it
   })
 }
 
-test "a download that's under way lasts just while the agreement's terms permit it" {
+test "a download that's under way lasts just while the agreement's terms permit it" with scenarios {
   with_lind((olga, _) => {
     id = release_with_large_image(lind_poster())
     for (revision, limit) in [(1, 900), (2, 799)] {
@@ -308,7 +312,8 @@ fn standing(agreement: Reply) -> (Int, Bool) {
   (sent.revision, sent.suspended)
 }
 
-test "a cataloger's suspension takes effect at once, and lasts until an officer lifts it" {
+test "a cataloger's suspension takes effect at once, and lasts until an officer lifts it"
+    with scenarios {
   with_lind((olga, cato) => {
     id = release_with_large_image(lind_poster())
     expect anonymous().put(suspension, "").status() == 401
@@ -334,7 +339,7 @@ test "a cataloger's suspension takes effect at once, and lasts until an officer 
   })
 }
 
-test "a layer's own permission is credited first, and outlasts a suspension" {
+test "a layer's own permission is credited first, and outlasts a suspension" with scenarios {
   with_lind((_, cato) => {
     own = Permission {
       ..permission(:up_to(200), "2020"),
@@ -360,7 +365,7 @@ test "a layer's own permission is credited first, and outlasts a suspension" {
   })
 }
 
-test "a cataloger can suspend an agreement when the disk is full" {
+test "a cataloger can suspend an agreement when the disk is full" with scenarios {
   with_lind((_, cato) => {
     id = release(lind_poster())
     scenarios.main_host().edit_disk(disk => disk.free_bytes = 0)
@@ -371,7 +376,7 @@ test "a cataloger can suspend an agreement when the disk is full" {
   })
 }
 
-test "no suspension is kept for an agreement that doesn't exist" {
+test "no suspension is kept for an agreement that doesn't exist" with scenarios {
   with_lind((olga, cato) => {
     expect cato.put(suspension, "").status() == 200
     expect olga.delete("/agreements/lind").status() == 204
@@ -380,7 +385,7 @@ test "no suspension is kept for an agreement that doesn't exist" {
   })
 }
 
-test "a suspension that races with a renewal and an approval is never lost" {
+test "a suspension that races with a renewal and an approval is never lost" with scenarios {
   with_lind((olga, cato) => {
     id = release(lind_poster())
     statuses = simulate(only: [], () => tasks.map_index(3, i => {
@@ -398,7 +403,7 @@ test "a suspension that races with a renewal and an approval is never lost" {
 
 // ## Seeing what's ending
 
-test "staff see which licence is ending, and can ask for just its events" {
+test "staff see which licence is ending, and can ask for just its events" with scenarios {
   with_lind((_, cato) => {
     ids = [release_with_images(lind_poster()), release_with_images(lind_poster())]
     expirations = List.filled(2, copy "2029-07-01 expiration front eu display")
@@ -418,4 +423,135 @@ test "staff see which licence is ending, and can ask for just its events" {
     expect cato.put(suspension, "").status() == 200
     expect events_in(cato.get(path)) == []
   })
+}
+
+// ## Generated records whose layers share agreements
+
+pub type Estate = roy | lind | coast
+
+type Limit = none_at_all | small | large
+type Quirk = plain | credited | shouted | elsewhere | for_education | starts_vaguely
+data Grant { first: DayOfMarch, last: DayOfMarch, limit: Limit, quirk: Quirk }
+type Grants = List<Grant> where it.size <= 3
+
+data Licence { grants: Grants, is_suspended: Bool }
+data Stratum { is_free: Bool, own: Grant?, estates: List<Estate> }
+type Strata = List<Stratum> where 1 <= it.size <= 2
+
+pub type Sharing {
+  licences: [Licence; 3],
+  object: Stratum,
+  photographs: [Strata; 2],
+  caption: Strata,
+}
+
+fn Grant.permission(self, grantor: Str) -> Permission {
+  (first, last) = (march(min(@first, @last)), march(max(@first, @last)))
+  size: Allowance = match @limit {
+    :none_at_all => :any_size
+    :small => :up_to(100)
+    :large => :up_to(1_000_000)
+  }
+
+  var given = Permission {
+    ..permission(size, last),
+    starts: about(first),
+    credit: "{grantor} {@limit}",
+  }
+
+  match @quirk {
+    :plain => {}
+    :credited => given.credit = "An estate"
+    :shouted => given.credit = "AN ESTATE"
+    :elsewhere => given.regions = :only(["us"])
+    :for_education => given.uses = [:education]
+    :starts_vaguely => given.starts = about("{first}..2027-04-01")  // so it never applies
+  }
+
+  given
+}
+
+fn Stratum.layer(self, is_caption: Bool) -> Layer {
+  var made = layer(if @is_free { "1900" } else { "1990" })
+  if @own is some(grant) and (grant.limit is :none_at_all or not is_caption) {
+    made.permissions = [grant.permission("own")]
+  }
+
+  var codes = List<Code>()
+  for estate in @estates { codes.push_unique(estate.name) }
+
+  made.agreements = codes
+  made
+}
+
+fn Sharing.permissions(self, estate: Estate) -> List<Permission> {
+  @licences[Int(estate)].grants.map(grant => grant.permission(estate.name))
+}
+
+pub fn Sharing.agreements(self) -> Agreements {
+  var agreements = Agreements {}
+  for estate in Estate.all {
+    clauses = @permissions(estate).map(given => Clause(given))
+    terms = Agreement { name: "A licence", clauses, revision: 1 }
+    agreements.terms.put(estate.name, Frozen.of(terms))
+    if @licences[Int(estate)].is_suspended { agreements.suspended.put(estate.name, ()) }
+  }
+
+  agreements
+}
+
+pub fn Sharing.record(self) -> Record {
+  @record_by((stratum, is_caption) => stratum.layer(is_caption))
+}
+
+fn Sharing.record_by(self, to_layer: fn(Stratum, Bool) -> Layer) -> Record {
+  Record {
+    title: "A poster",
+    object: [to_layer(@object, false)],
+    photographs: [
+      Photograph { name: "back", layers: @photographs[0].map(stratum => to_layer(stratum, false)) },
+      Photograph {
+        name: "front",
+        layers: @photographs[1].map(stratum => to_layer(stratum, false)),
+      },
+    ],
+    captions: [
+      Caption {
+        name: "label",
+        text: "A label",
+        layers: @caption.map(stratum => to_layer(stratum, true)),
+      },
+    ],
+  }
+}
+
+// ## A plain model of what that means
+
+// The permissions that the agreement gives to a layer that names it.
+pub fn Sharing.given(self, estate: Estate, is_caption: Bool) -> List<Permission> {
+  if @licences[Int(estate)].is_suspended { return [] }
+  @permissions(estate).filter(given => not (is_caption and given.size is :up_to(_)))
+}
+
+// The record with no agreements, but with their permissions written after each layer's own.
+pub fn Sharing.written_out(self) -> Record {
+  @record_by((stratum, is_caption) => {
+    named = stratum.layer(is_caption)
+    given = Set.of(stratum.estates).keys().flat_map(estate => @given(estate, is_caption))
+    Layer { ..named, permissions: named.permissions + given, agreements: none }
+  })
+}
+
+test "a layer behaves as if its agreements' permissions were written after its own" (
+  world: Sharing,
+) {
+  (agreements, record, written_out) = (world.agreements(), world.record(), world.written_out())
+  for day in 1..=7 {
+    plain = occasion(march(day))
+    sharing = Occasion { ..plain, agreements }
+    expect publish(record, sharing) == publish(written_out, plain)
+    for last in [on(march(4)), on("2100-01-01")] {
+      expect changes(record, sharing, last) == changes(written_out, plain, last)
+    }
+  }
 }

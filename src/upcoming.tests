@@ -1,11 +1,11 @@
 import json
 import server/scenarios { anonymous }
+import ./agreements { Estate, Sharing }
 import ./samples { approved, life_plus_70, loan, march, occasion, on, vase }
 import ./scenes {
   approve, draft, europe, events_in, hire, log_in, poster, release, revised, set_clock, visit,
   with_server,
 }
-import ./sharing { Estate, Sharing }
 import ./state { Region }
 
 type Limit = Int where 1 <= it <= 3
