@@ -21,6 +21,14 @@ test "only the admin adds staff, and a disabled account stops working" {
   })
 }
 
+test "logging out ends just the session that it's sent with" {
+  with_server(() => {
+    (first, second) = (hire("cato", "cataloger"), scenes.log_in("cato"))
+    expect first.post("/logout", "").status() == 204
+    expect first.get("/records").status() == 401 and second.get("/records").status() == 200
+  })
+}
+
 test "staff can replace the password that the admin gave them" {
   with_server(() => {
     change = `{"old_password": "cato password", "new_password": "only cato knows"}`

@@ -1,34 +1,16 @@
 import tasks
-import server/scenarios { Reply, TestClient, anonymous, kill, start }
+import server/scenarios { Reply, anonymous, kill, start }
 import ./agreement { Agreements }
 import ./publication { publish }
 import ./record { Caption, Photograph, Record }
 import ./rights { Allowance, Layer, Occasion }
 import ./samples { DayOfMarch, about, layer, march, occasion, on, permission }
 import ./scenes {
-  approve, can_finish_download, draft, events_in, hire, image_url, is_refused, lind_permission,
-  log_in, poster, poster_under, release, release_with_images, release_with_large_image, revised,
-  save_agreement, visit, with_server_in_january,
+  approve, can_finish_download, draft, events_in, image_url, is_caption_alone, is_refused,
+  lind_permission, lind_poster, log_in, poster, poster_under, release, release_with_images,
+  release_with_large_image, revised, save_agreement, visit, with_lind,
 }
 import ./schedule { changes }
-
-// Each scene starts on 2027-01-08, with the agreement `lind` at revision 1. It's given an officer
-// and a cataloger.
-fn with_lind(scene: fn(TestClient, TestClient)) {
-  with_server_in_january(() => {
-    (olga, cato) = (hire("olga", "officer"), hire("cato", "cataloger"))
-    expect save_agreement(olga, "lind", 0, [lind_permission]).int_at("revision") == 1
-    scene(olga, cato)
-  })
-}
-
-fn lind_poster() -> Text { json.encode(poster_under("lind")) }
-
-fn is_caption_alone(shown: Reply) -> Bool {
-  shown.int_at("photographs.size") == 0
-    and shown.int_at("captions.size") == 1
-    and shown.json_at("credits") == `["City Museum"]`
-}
 
 // ## Keeping one
 
@@ -227,6 +209,29 @@ test "visitors can't tell a shared permission from a layer's own" with scenarios
   })
 }
 
+test "a permission that can never apply is accepted, and neither starts nor ends" with scenarios {
+  (has_no_region, is_shared) = (each(true, false), each(true, false))
+  with_lind((olga, cato) => {
+    written = if is_shared { lind_permission } else { poster }
+    changed = if has_no_region {
+      written.replace(`["eu"]`, "[]")
+    } else {
+      written.replace(
+        `"2020-01-01", "lasts": {"through": "2029-06-30"}`,
+        `"2027", "lasts": {"through": "2027"}`,
+      )
+    }
+
+    if is_shared {
+      expect save_agreement(olga, "lind", 1, [changed]).status() == 200
+    }
+
+    expect is_caption_alone(visit(release(if is_shared { lind_poster() } else { changed })))
+    expect events_in(cato.get(upcoming)) == openings
+    expect listed(cato.get(upcoming)) == ["[]", "[]"]
+  })
+}
+
 test "a renewal applies to every release at once, with no new revision, and outlasts a restart"
     with scenarios {
   with_lind((olga, cato) => {
@@ -336,6 +341,20 @@ test "a cataloger's suspension takes effect at once, and lasts until an officer 
     for _ in 0..2 { expect standing(olga.delete(suspension)) == (2, false) }
 
     expect visit(id).int_at("photographs.0.size.up_to") == 800
+  })
+}
+
+test "a lift that's sent again ends a later suspension, unless it has the same key" with scenarios {
+  with_lind((olga, cato) => {
+    keyed = olga.with_header("idempotency-key", "settled")
+    expect standing(cato.put(suspension, "")) == (1, true)
+    expect standing(keyed.delete(suspension)) == (1, false)
+    expect standing(cato.put(suspension, "")) == (1, true)
+
+    expect keyed.delete(suspension).status() == 200
+    expect standing(cato.get("/agreements/lind")) == (1, true)
+    expect olga.delete(suspension).status() == 200
+    expect standing(cato.get("/agreements/lind")) == (1, false)
   })
 }
 

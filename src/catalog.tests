@@ -43,6 +43,49 @@ test "a draft that's unclear about a right is refused" {
   })
 }
 
+// The saved record, with copies of a list's first item added until the list has that many.
+fn padded(saved: scenarios.Reply, list_path: Str, count: Int) -> Text {
+  first = saved.json_at("record.{list_path}.0")
+  var items = copy first
+  for number in saved.int_at("record.{list_path}.size")..count {
+    items.add("," + first.replace(`"front"`, "\"p{number}\"").replace(`"label"`, "\"c{number}\""))
+  }
+
+  saved.json_at("record").replace(first, items)
+}
+
+test "each of a record's lists can be as long as its limit, and no longer" {
+  with_server(() => {
+    ada = log_in("ada")
+    saved = ada.post("/records", poster)
+    for (path, limit) in [
+      ("photographs", 50),
+      ("captions", 50),
+      ("object", 20),
+      ("photographs.0.layers", 20),
+      ("captions.0.layers", 20),
+      ("object.1.permissions", 20),
+    ] {
+      full = ada.post("/records", padded(saved, path, limit))
+      expect full.status() == 201 and full.int_at("record.{path}.size") == limit
+      expect ada.post("/records", padded(saved, path, limit + 1)).status() == 400
+    }
+  })
+}
+
+test "the limits on a title and a caption count characters" {
+  with_server(() => {
+    ada = log_in("ada")
+    for (text, limit) in [
+      ("See the Coast by Rail", 500),
+      ("A railway poster built around Lind's harbor scene.", 10_000),
+    ] {
+      expect ada.post("/records", poster.replace(text, "é".repeat(limit))).status() == 201
+      expect ada.post("/records", poster.replace(text, "é".repeat(limit + 1))).status() == 400
+    }
+  })
+}
+
 // It leaves out the authors' dates, which the service fills in when it sends the record back.
 fn with_authors(count: Int) -> Text {
   `{"title":"A","object":[{"name":"A","work":{"kind":"text","authors":[AUTHORS]}}]}`.replace(

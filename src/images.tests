@@ -150,6 +150,26 @@ test "an edit can't change both the list of names and the layers under one that 
   })
 }
 
+test "an edit is refused for its revision, then for its agreements, and then as ambiguous" {
+  with_server_in_january(() => {
+    ada = log_in("ada")
+    id = draft(ada, json.encode(poster_with([("p1", :museums), ("p2", :museums)])))
+    for name in ["p2", "p1"] {
+      expect scenes.upload(ada, id, 800, 600, name).status() == 201
+    }
+
+    ambiguous = poster_with([("p1", :recredited), ("p2", :recredited), ("p3", :museums)])
+    var unknown = copy ambiguous
+    unknown.object[1].agreements = ["nobody"]
+    path = "/records/{id}"
+    expect is_refused(ada.put(path, revised(2, json.encode(unknown))), 409, "stale_revision")
+    expect is_refused(ada.put(path, revised(3, json.encode(unknown))), 400, "unknown_agreement")
+    refusal = ada.put(path, revised(3, json.encode(ambiguous)))
+    expect is_refused(refusal, 409, "ambiguous_edit") and refusal.text_at("message").contains("p2")
+    expect ada.get(path).int_at("revision") == 3
+  })
+}
+
 test "a refusal names the photograph as it was typed" {
   name: Code = each("-", "7", "a-".repeat(20))
   with_draft(r => {
@@ -233,6 +253,17 @@ test "a visitor gets approved images up to the permitted size, and no others" {
     expect anonymous().get(url).bytes() == png(600, 800)
     expect ada.delete("/records/{id}/release").status() == 204
     expect anonymous().get(url).status() == 404
+  })
+}
+
+test "a photograph is listed and credited even if none of its images is small enough" {
+  with_server_in_january(() => {
+    (id, ada) = (release(poster), log_in("ada"))
+    expect scenes.upload(ada, id, 2_000, 1_500).status() == 201
+    expect approve(ada, id, 2).status() == 200
+    expect visit(id).json_at("photographs") == `[{"name":"front","size":{"up_to":800},"images":[]}]`
+    expect visit(id).json_at("credits")
+      == `["City Museum","Design: Coast Railway","Courtesy of the Lind Estate"]`
   })
 }
 

@@ -1,8 +1,8 @@
 import tasks
 import server/scenarios { Reply, TestClient, anonymous, kill, start }
 import ./scenes {
-  europe, hire, is_refused, log_in, poster, release, save_europe, visit, with_server,
-  with_server_in_january,
+  europe, events_in, hire, is_caption_alone, is_refused, log_in, poster, release, save_europe,
+  visit, with_server, with_server_in_january,
 }
 
 with scenarios
@@ -37,6 +37,33 @@ test "new periods apply to released records at once" {
     expect visit(id).text_at("photographs.0.size") == "any_size"
     expect save_europe(log_in("ada")).status() == 200
     expect visit(id).int_at("photographs.0.size.up_to") == 800
+  })
+}
+
+test "a region has at most 50 periods" {
+  with_server(() => {
+    period: Str = `{"kind": "artwork", "years": 70, "after": "death"}`
+    for (count, status) in [(51, 400), (50, 200)] {
+      region =
+        `{"name": "Japan", "periods": [ALL]}`.replace("ALL", List.filled(count, period).join(","))
+      expect log_in("ada").put("/regions/jp", region).status() == status
+    }
+  })
+}
+
+test "a permission for a region that isn't set up applies once it is, even with no periods" {
+  with_server_in_january(() => {
+    (id, ada) = (release(poster.replace(`["eu"]`, `["jp"]`)), log_in("ada"))
+    expect is_caption_alone(visit(id))
+    expect is_refused(visit(id, "jp"), 400, "unknown_region")
+
+    expect ada.put("/regions/jp", `{"name": "Japan", "periods": []}`).status() == 200
+    shown = visit(id, "jp")
+    expect shown.int_at("photographs.0.size.up_to") == 800 and shown.int_at("captions.size") == 1
+    preview = ada.get("/records/{id}/preview?region=jp&use=display")
+    expect preview.int_at("layers.size") == 4 and not preview.contains("free_from")
+    expect events_in(ada.get("/upcoming?region=jp&through=9999-12-31"))
+      == ["2029-07-01 expiration front jp display"]
   })
 }
 

@@ -1,6 +1,9 @@
 import tasks
 import server/scenarios { anonymous }
-import ./scenes { draft, hire, log_in, poster, release, revised, visit, with_server }
+import ./scenes {
+  draft, hire, lind_poster, log_in, poster, release, revised, save_europe, visit, with_lind,
+  with_server,
+}
 
 with scenarios
 
@@ -19,6 +22,18 @@ test "an officer approves the revision that they read, and any staff can withdra
     expect cato.delete("/records/{id}/release").status() == 204
     expect cato.get("/records/{id}/release").status() == 404
     expect cato.delete("/records/{id}").status() == 204
+  })
+}
+
+test "an approval that's sent again undoes a withdrawal, unless it has the same key" {
+  with_lind((olga, cato) => {
+    expect save_europe(olga).status() == 200
+    (id, keyed) = (draft(cato, lind_poster()), olga.with_header("idempotency-key", "approval"))
+    expect scenes.approve(keyed, id, 1).status() == 200
+    expect cato.delete("/records/{id}/release").status() == 204
+
+    expect scenes.approve(keyed, id, 1).status() == 200 and visit(id).status() == 404
+    expect scenes.approve(olga, id, 1).status() == 200 and visit(id).status() == 200
   })
 }
 

@@ -127,6 +127,24 @@ pub fn poster_under(code: Str) -> Record {
   record
 }
 
+// The scene starts on 2027-01-08, with the agreement `lind` at revision 1. It's given an officer
+// and a cataloger.
+pub fn with_lind(scene: fn(TestClient, TestClient)) {
+  with_server_in_january(() => {
+    (olga, cato) = (hire("olga", "officer"), hire("cato", "cataloger"))
+    expect save_agreement(olga, "lind", 0, [lind_permission]).int_at("revision") == 1
+    scene(olga, cato)
+  })
+}
+
+pub fn lind_poster() -> Text { json.encode(poster_under("lind")) }
+
+pub fn is_caption_alone(shown: Reply) -> Bool {
+  shown.int_at("photographs.size") == 0
+    and shown.int_at("captions.size") == 1
+    and shown.json_at("credits") == `["City Museum"]`
+}
+
 pub fn events_in(reply: Reply) -> List<Text> {
   List.filled_by(reply.int_at("events.size"), i => {
     ["on", "kind", "part", "region", "use"]
