@@ -6,7 +6,7 @@ from pathlib import Path
 
 PROJECT = Path(__file__).resolve().parent.parent
 sys.path.append(str(PROJECT / "test"))
-from client import ADMIN, call, release, restart, save_agreement, start
+from client import Server, call, release, save_agreement
 
 
 def release_posters(count, token):
@@ -30,9 +30,8 @@ def check_sizes(ids, expected):
 data = tempfile.TemporaryDirectory()
 port = os.environ.setdefault("PORT", "8471")
 os.environ.update(PROGRAM=str(PROJECT / "tmp" / "main"), URL=f"http://127.0.0.1:{port}", DATA=data.name)
-server = start()
-try:
-    token = call("POST", "/login", ADMIN)["token"]
+with Server() as server:
+    token = server.token
     call("PUT", "/regions/r0", {"name": "A region", "periods": []}, token)
     ids, [permission] = release_posters(10_000, token)
     for change, sizes in [
@@ -41,9 +40,6 @@ try:
     ]:
         assert timeit.timeit(change, number=1) < 1
         check_sizes(ids, sizes)
-        server = restart(server)
+        server.restart()
         check_sizes(ids, sizes)
-    print("passed")
-finally:
-    server.kill()
-    server.wait()
+print("passed")

@@ -4,7 +4,7 @@ import json, timeit, urllib.parse
 from concurrent.futures import ThreadPoolExecutor
 from pathlib import Path
 
-from client import ADMIN, call, release, start
+from client import Server, call, release
 
 POSTER = (Path(__file__).resolve().parent.parent / "examples" / "poster.json").read_text()
 FREE = {"name": "A", "work": {"kind": "text", "authors": [], "created": "1500"}}
@@ -35,9 +35,8 @@ def check_search(query, expected, token):
         assert min(timeit.repeat(lambda: call("GET", path, token=token), number=1, repeat=3)) < 1, path
 
 
-server = start()
-try:
-    token = call("POST", "/login", ADMIN)["token"]
+with Server() as server:
+    token = server.token
     periods = [{"kind": "artwork", "years": 70, "after": "death"},
                {"kind": "text", "years": 70, "after": "creation", "anonymous": True}]
     call("PUT", "/regions/eu", {"name": "Europe", "periods": periods}, token)
@@ -56,5 +55,3 @@ try:
         release(record, token)
     for query in ["a " * 49 + "az", "a" * 99 + "b", "\U00020000" * 100]:
         check_search(query, [], token)
-finally:
-    server.kill()

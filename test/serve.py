@@ -2,7 +2,7 @@
 """Tries the built server on real sockets and files, at its largest sizes. PROGRAM is its path, and URL its address."""
 import datetime, random, struct, timeit
 
-from client import ADMIN, call, release, restart, save_agreement, start
+from client import Server, call, release, save_agreement
 
 
 def largest_record():
@@ -135,9 +135,8 @@ def slowest_jpegs(size):
         yield head + filler * ((size - len(head) - 2) // len(filler)) + b"\xff\xd9"
 
 
-server = start()
-try:
-    token = call("POST", "/login", ADMIN)["token"]
+with Server() as server:
+    token = server.token
     anonymous = {"kind": "artwork", "years": 70, "after": "creation", "anonymous": True}
     for number in range(10):
         call("PUT", f"/regions/r{number}", {"name": "A region", "periods": [anonymous] * 50}, token)
@@ -149,7 +148,7 @@ try:
     for jpeg in slowest_jpegs(50_000_000):
         call("POST", f"{path}/photographs/p1/images", jpeg, token, 201)
 
-    server = restart(server)
+    server.restart()
 
     [shown] = call("GET", f"/collection?{purpose}")["records"]
     assert len(shown["photographs"]) == 50 and len(shown["credits"]) == 50
@@ -175,7 +174,5 @@ try:
     release(crowded_record(authors=100), token)
     assert call("GET", "/upcoming", token=token) == {"events": []}
 
-    server.terminate()
-    assert server.wait(10) == 0, "the server didn't stop cleanly"
-finally:
-    server.kill()
+    server.process.terminate()
+    assert server.process.wait(10) == 0, "the server didn't stop cleanly"

@@ -4,15 +4,14 @@ draft of exactly 160 KiB. replies.json has what that build sent to the staff."""
 import json, subprocess
 from pathlib import Path
 
-from client import ADMIN, call, start
+from client import Server, call
 
 OLD = Path(__file__).resolve().parent / "before-agreements"
 
 Path("data").mkdir(mode=0o700)
 subprocess.run(["tar", "-xzf", OLD / "data.tar.gz", "-C", "data"], check=True)
-server = start()
-try:
-    token = call("POST", "/login", ADMIN)["token"]
+with Server() as server:
+    token = server.token
     replies = json.loads((OLD / "replies.json").read_text())
     for path, reply in replies.items():
         assert call("GET", path, token=token) == reply, path
@@ -35,5 +34,3 @@ try:
     assert call("GET", "/regions") == {"regions": [europe | {"code": "eu"}]}
     call("PUT", "/regions/eu", europe | {"revision": 0}, token, 409)
     assert call("PUT", "/regions/eu", europe, token)["revision"] == 2
-finally:
-    server.kill()
