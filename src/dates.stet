@@ -4,33 +4,14 @@ import time { Date }
 const first_day = Date { year: 0, month: 1, day: 1 }
 const last_day = Date { year: 9999, month: 12, day: 31 }
 
-// A day somewhere from `earliest()` to `latest()`. An open side reaches the calendar's end.
-// A saved date has to read back with the same fields, so `first` and `last` take YYYY-MM for just a
-// month. The two methods add the years that it could also mean.
-pub type UncertainDate { written: Text, first: Date, last: Date }
-  claim @first <= @last
+// A day somewhere from `earliest` to `latest`. An open side reaches the calendar's end. Only
+// `written` is saved or sent, and the two days are worked out again whenever it's read.
+pub type UncertainDate { written: Text, pub readonly earliest: Date, pub readonly latest: Date }
+  claim @earliest <= @latest
 
-pub const unknown = UncertainDate { written: "unknown", first: first_day, last: last_day }
+pub const unknown = UncertainDate { written: "unknown", earliest: first_day, latest: last_day }
 
-pub fn UncertainDate.earliest(self) -> Date {
-  claim result <= @latest()
-
-  if @short_range_end() is none { @first } else { Date { year: @first.year, month: 1, day: 1 } }
-}
-
-pub fn UncertainDate.latest(self) -> Date {
-  if @short_range_end() is some(year) { Date { year, month: 12, day: 31 } } else { @last }
-}
-
-// Catalogers write 1905-07 both for July 1905 and for 1905 to 1907. Returns the last year of such a
-// range, or none if the date can't be one.
-fn UncertainDate.short_range_end(self) -> time.Year? {
-  if @written.size != "YYYY-MM".size { return none }  // No other form has that length.
-  year = @last.year / 100 * 100 + @last.month
-  if year > @last.year { year } else { none }
-}
-
-pub spec fn UncertainDate.could_be(self, day: Date) -> Bool { @earliest() <= day <= @latest() }
+pub spec fn UncertainDate.could_be(self, day: Date) -> Bool { @earliest <= day <= @latest }
 
 pub UncertainDate is Shown {
   fn text(self) -> Text { @written }
@@ -40,10 +21,19 @@ pub UncertainDate is FromText {
   misfit = "must be a date such as 1923-05-17, 1923-05, 1923, 192X, 1920..1935, ..1935 or unknown"
 
   fn read(text: Str) -> UncertainDate? {
-    (first, last) = try read_range(text)
-    if first > last { return none }
-    UncertainDate { written: text, first, last }
+    (earliest, latest) = read_short_range(text) else try read_range(text)
+    if earliest > latest { return none }
+    UncertainDate { written: text, earliest, latest }
   }
+}
+
+// Catalogers write 1905-07 both for July 1905 and for 1905 to 1907. Returns the first and last days
+// of such a range, which include the month, or none if the text can't be one.
+fn read_short_range(text: Str) -> (Date, Date)? {
+  typed = try time.YearMonth.parse(text)
+  last_year = typed.year / 100 * 100 + typed.month
+  if last_year <= typed.year { return none }
+  (Date { year: typed.year, month: 1, day: 1 }, Date { year: last_year, month: 12, day: 31 })
 }
 
 fn read_range(text: Str) -> (Date, Date)? {

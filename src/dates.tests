@@ -8,7 +8,7 @@ import ./scenes {
 fn range(text: Str) -> Text {
   date = UncertainDate.read(text) else return "refused"
   expect "{date}" == text
-  "{date.earliest()} {date.latest()}"
+  "{date.earliest} {date.latest}"
 }
 
 test "each way of writing a date covers every day that it could mean" {
@@ -63,9 +63,9 @@ fn read_one_period(text: Str) -> UncertainDate {
 test "a date covers all of the days that it could mean, and no more" (day: Date) {
   for text in ways_to_write(day) {
     (date, digits) = (read_one_period(text), text.replace("X", ""))
-    expect date.earliest() <= day <= date.latest()
-    expect "{date.earliest()}".starts_with(digits) and "{date.latest()}".starts_with(digits)
-    for beyond in [date.earliest().plus_days(-1), date.latest().plus_days(1)] {
+    expect date.earliest <= day <= date.latest
+    expect "{date.earliest}".starts_with(digits) and "{date.latest}".starts_with(digits)
+    for beyond in [date.earliest.plus_days(-1), date.latest.plus_days(1)] {
       expect beyond is not some(outside) or not "{outside}".starts_with(digits)
     }
   }
@@ -76,9 +76,9 @@ test "a range reaches the far side of each of its ends" (one: Date, other: Date)
   for start in ways_to_write(first) {
     for end in ways_to_write(last) {
       expect range("{start}..{end}")
-        == "{read_one_period(start).earliest()} {read_one_period(end).latest()}"
-      expect range("{start}..") == "{read_one_period(start).earliest()} 9999-12-31"
-      expect range("..{end}") == "0000-01-01 {read_one_period(end).latest()}"
+        == "{read_one_period(start).earliest} {read_one_period(end).latest}"
+      expect range("{start}..") == "{read_one_period(start).earliest} 9999-12-31"
+      expect range("..{end}") == "0000-01-01 {read_one_period(end).latest}"
     }
   }
 }

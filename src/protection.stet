@@ -93,8 +93,8 @@ fn Work.last_protected_year(self, periods: [Period]) -> Int {
     if period.kind != @kind or period.anonymous != @authors.is_empty() { continue }
     start = match period.after {
       :death => last_death else panic("only a work with authors has such a period")
-      :creation => @created.latest()
-      :publication => @published.latest()
+      :creation => @created.latest
+      :publication => @published.latest
     }
 
     longest = max(longest else 0, start.year + period.years)
@@ -112,5 +112,5 @@ fn Work.last_death(self) -> Date? {
     }
   }
 
-  @authors.max_by(author => author.died.latest().year)?.died.latest()
+  @authors.max_by(author => author.died.latest.year)?.died.latest
 }

@@ -45,7 +45,7 @@ pub data Permission {
   credit: Line? = none,
 }
   where not uses.is_empty() and size is not :nothing, "a permission has to allow something",
-    lasts is not :through(end) or starts.earliest() <= end.latest(), "it ends before it starts"
+    lasts is not :through(end) or starts.earliest <= end.latest, "it ends before it starts"
 
 pub type AgreementCodes = List<Code>
   where it.size <= 5 and Set.of(it).size == it.size, "must be at most five different codes"
@@ -157,10 +157,7 @@ pub fn Span.has(self, day: Date) -> Bool {
 
 // The days that it covers however its dates are read.
 pub fn Permission.span(self) -> Span {
-  Span {
-    first: @starts.latest(),
-    last: if @lasts is :through(end) { end.earliest() } else { none },
-  }
+  Span { first: @starts.latest, last: if @lasts is :through(end) { end.earliest } else { none } }
 }
 
 pub fn Allowance.admits(self, pixels: Pixels) -> Bool {
