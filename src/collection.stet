@@ -331,6 +331,8 @@ fn download(
     () => is_still_permitted(image, id, purpose),
     stream => images.send(request, image, edit stream),
   ) catch error.Error { status: 401, .. } {
+    // That's how `abort_unless` says that the file is no longer permitted. Signing in wouldn't
+    // help, and a withheld image has to get the same refusal as one that doesn't exist.
     fail error.not_found()
   }
 }

@@ -5,12 +5,15 @@ import ./dates { UncertainDate }
 import ./names { Line }
 
 pub type WorkKind = artwork | design | photograph | text
-pub type Event = death | creation | publication
+
+// What a period counts from.
+pub type Milestone = death | creation | publication
+
 pub type Years = Int where 0 <= it <= 1_000
 
-// Protects one kind of work for some years after an event, and then to the end of that year. A
+// Protects one kind of work for some years after a milestone, and then to the end of that year. A
 // period is either for works with named authors or for anonymous ones.
-pub data Period { kind: WorkKind, years: Years, after: Event, anonymous: Bool = false }
+pub data Period { kind: WorkKind, years: Years, after: Milestone, anonymous: Bool = false }
   where not (anonymous and after is :death), "an anonymous work has no author's death to count from"
 
 pub Period is Json
@@ -34,8 +37,8 @@ pub spec fn governs(period: Period, work: Work) -> Bool {
   period.kind == work.kind and period.anonymous == (work.authors.size == 0)
 }
 
-pub spec fn could_happen_on(work: Work, event: Event, day: Date) -> Bool {
-  match event {
+pub spec fn could_happen_on(work: Work, milestone: Milestone, day: Date) -> Bool {
+  match milestone {
     :death => any author in work.authors { author.died.could_be(day) }
     :creation => work.created.could_be(day)
     :publication => work.published.could_be(day)
