@@ -5,7 +5,8 @@ import server/http { Request, Response }
 import server/verbs { Verbs }
 import ./access { Cataloger, Officer }
 import ./agreement { Agreement, Clause }
-import ./names { Code, Line, PageSize }
+import ./names { Code, Line }
+import ./paging { Paging }
 import ./rights { Permission }
 import ./state { database, State }
 
@@ -46,13 +47,12 @@ fn show(_: Cataloger, request: Request, code: Code) -> AgreementReply {
   database.read(request, state => reply(state, code))
 }
 
-data Wanted is http.Query { from: Text = "", limit: PageSize = 50 }
 data ListReply is Json { agreements: List<AgreementReply>, next: Text? }
 
-fn list(_: Cataloger, request: Request, wanted: Wanted) -> ListReply {
+fn list(_: Cataloger, request: Request, paging: Paging) -> ListReply {
   database.read(request, state => {
     page =
-      state.agreements.terms.all().page(wanted.from, wanted.limit, (code, _) => reply(state, code))
+      state.agreements.terms.all().page(paging.from, paging.limit, (code, _) => reply(state, code))
     ListReply { agreements: page.items, next: page.next }
   })
 }
@@ -61,8 +61,8 @@ data RecordReply { id: Text, title: Text, in_draft: Bool, in_release: Bool }
 data RecordsReply is Json { records: List<RecordReply>, next: Text? }
 
 // The cursor is the last id on a page.
-fn list_records(_: Cataloger, request: Request, code: Code, wanted: Wanted) -> RecordsReply {
-  Wanted { from, limit } = wanted
+fn list_records(_: Cataloger, request: Request, code: Code, paging: Paging) -> RecordsReply {
+  Paging { from, limit } = paging
   database.read(request, state => {
     if not state.agreements.has(code) { fail error.not_found() }
 

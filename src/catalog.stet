@@ -4,9 +4,10 @@ import json { Json }
 import server/http { Created, Reply, Request, Response }
 import server/verbs { Verbs }
 import ./access { Cataloger }
-import ./names { Code, PageSize }
+import ./names { Code }
+import ./paging { Paging }
 import ./record { Record }
-import ./search { Query, Search }
+import ./search { Search, Searching }
 import ./state { database, Image, State, Version, unknown_agreement }
 
 // Room for any record that's sent in 64 KiB, once its unknown dates and empty lists are filled in.
@@ -24,14 +25,13 @@ pub fn add_routes(edit router: http.Router<Text>) {
   })
 }
 
-data Wanted is http.Query { from: Text = "", limit: PageSize = 50, q: Query = "" }
 data Summary is Json { id: Text, title: Text, revision: Int, released_revision: Int? }
 data ListReply is Json { records: List<Summary>, next: Text? }
 
-fn list(_: Cataloger, request: Request, wanted: Wanted) -> ListReply {
-  search = Search(wanted.q)
+fn list(_: Cataloger, request: Request, paging: Paging, searching: Searching) -> ListReply {
+  search = Search(searching.q)
   database.read(request, state => {
-    page = state.drafts.all().page(wanted.from, wanted.limit, (id, draft) => {
+    page = state.drafts.all().page(paging.from, paging.limit, (id, draft) => {
       if not search.finds(draft.record) { return none }
       released_revision = state.released_revision(id)
       Summary { id, title: draft.record.title, revision: draft.revision, released_revision }

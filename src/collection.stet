@@ -7,13 +7,14 @@ import time { Date }
 import server/http { Anyone, Request, Response }
 import server/verbs { Verbs }
 import ./images
-import ./names { Code, PageSize }
+import ./names { Code }
+import ./paging { Paging }
 import ./publication {
   ShownCaption, ShownPhotograph, are_the_captions, are_the_credits, is_size_of, may_quote, may_show,
 }
 import ./record { Photograph, Record }
 import ./rights { Allowance, Occasion, Pixels, Use, fits }
-import ./search { Query, Search, is_in_authors, is_in_caption, is_in_text }
+import ./search { Query, Search, Searching, is_in_authors, is_in_caption, is_in_text }
 import ./state { database, Image, Region, State, Version }
 
 pub fn add_routes(edit router: http.Router<Text>) {
@@ -23,7 +24,6 @@ pub fn add_routes(edit router: http.Router<Text>) {
 }
 
 data Purpose is http.Query { region: Code, use: Use }
-data Wanted is http.Query { from: Text = "", limit: PageSize = 50, q: Query = "" }
 
 data ImageReply { width: Int, height: Int, url: Text }
 data PhotographReply { name: Text, size: Allowance, images: List<ImageReply> }
@@ -238,7 +238,7 @@ spec fn Purpose.under(self, region: Region, state: State, day: Date) -> Occasion
   }
 }
 
-fn find_page(state: State, wanted: Wanted, purpose: Purpose, day: Date) -> ListReply {
+fn find_page(state: State, paging: Paging, q: Query, purpose: Purpose, day: Date) -> ListReply {
   // **Only records that have been released,** and only in a region that's been set up.
   // - That the pages have each that's found, as `find_record` gives it, is only tested.
   claim succeeds == (state.regions.row(purpose.region) is not none)
@@ -248,8 +248,8 @@ fn find_page(state: State, wanted: Wanted, purpose: Purpose, day: Date) -> ListR
 
   periods = state.periods_in(purpose.region)
   occasion = state.occasion(purpose.region, periods, purpose.use, day)
-  search = Search(wanted.q)
-  page = state.releases.all().page(wanted.from, wanted.limit, (id, release) => {
+  search = Search(q)
+  page = state.releases.all().page(paging.from, paging.limit, (id, release) => {
     if not is_found(release.version.record, occasion, search) { return none }
     reply(id, release.version, occasion)
   })
@@ -301,9 +301,15 @@ fn find_image(
 // ## The handlers
 // They only pass their inputs on, since the proofs don't cover what they do.
 
-fn list(_: Anyone, request: Request, purpose: Purpose, wanted: Wanted) -> Response {
+fn list(
+  _: Anyone,
+  request: Request,
+  purpose: Purpose,
+  paging: Paging,
+  searching: Searching,
+) -> Response {
   day = time.date(Clock.now())
-  page = database.read(request, state => find_page(state, wanted, purpose, day))
+  page = database.read(request, state => find_page(state, paging, searching.q, purpose, day))
   uncached(http.json_of(200, page))
 }
 

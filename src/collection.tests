@@ -46,11 +46,11 @@ test "the pages add up to the records that can be asked for by id, and that a se
   }
 
   q = term?.name else ""
-  var page = find_page(stored, Wanted { limit, q }, purpose, day)
+  var page = find_page(stored, Paging { limit }, q, purpose, day)
   while page.next is some(from) {
     expect expected.size > limit and page.records == expected[..limit]
     expected.remove_range(0, limit)
-    page = find_page(stored, Wanted { from, limit, q }, purpose, day)
+    page = find_page(stored, Paging { from, limit }, q, purpose, day)
   }
 
   expect expected.size <= limit and page.records == expected

@@ -1,7 +1,8 @@
 // The openings and expirations that staff are shown, and how they're put in pages.
 import json { Json }
 import time { Date }
-import ./names { Code, PageSize }
+import ./names { Code }
+import ./paging { PageSize }
 import ./rights { Allowance, Use }
 
 pub type EventKind = opening | expiration

@@ -10,5 +10,3 @@ pub type Code = Text
 
 pub type Line = Text
   where not unicode.trim(it).is_empty() and it.char_count() <= 500, "must be 1 to 500 characters"
-
-pub type PageSize = Int where 1 <= it <= 200

@@ -1,9 +1,13 @@
 // Looks for the words that someone typed in a record's texts.
 import unicode
+import server/http
 import ./record { Caption, Photograph, Record }
 import ./rights { Layer }
 
 pub type Query = Text where it.char_count() <= 100, "must be at most 100 characters"
+
+// How a client asks a list for just the records that match.
+pub data Searching is http.Query { q: Query = "" }
 
 // The terms are folded. A search with none finds every record.
 pub data Search { terms: List<Text> }

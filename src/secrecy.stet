@@ -4,7 +4,7 @@ part of collection
 
 // Each of the visitors' routes that reads records, with its inputs. Add a case for each new one.
 pub type Get =
-  | page(from: Text, limit: PageSize, q: Query)
+  | page(paging: Paging, q: Query)
   | record(id: Text)
   | image(id: Text, name: Code, pixels: Pixels)
 
@@ -19,7 +19,7 @@ fn outcome(state: State, visit: Visit) -> Outcome {
 fn answer(state: State, visit: Visit) -> Outcome {
   purpose = Purpose { region: visit.region, use: visit.use }
   match visit.get {
-    :page(from, limit, q) => :page(find_page(state, Wanted { from, limit, q }, purpose, visit.day))
+    :page(paging, q) => :page(find_page(state, paging, q, purpose, visit.day))
     :record(id) => :record(find_record(state, id, purpose, visit.day))
     :image(id, name, pixels) => :image(find_image(state, id, name, pixels, purpose, visit.day))
   }
@@ -50,7 +50,7 @@ pub fn a_withheld_record_changes_no_reply(
 ) -> ProofOnly<Bool> fails nothing {
   claim result
 
-  if visit.get is :page(_, _, _) { return proof_only(true) }
+  if visit.get is :page(_, _) { return proof_only(true) }
   release = state.releases.get(id) else return proof_only(true)
   periods = state.regions.get(visit.region)?.periods else []
   before = outcome(state, visit)

@@ -7,7 +7,8 @@ import server/verbs { Verbs }
 import ./access { Cataloger }
 import ./causes { are_the_causes }
 import ./events { Event, Page, Soonest, position_of, search_after }
-import ./names { Code, PageSize }
+import ./names { Code }
+import ./paging { Paging }
 import ./protection { Period }
 import ./record { Record }
 import ./rights { Layer, Occasion, Use }
@@ -18,14 +19,7 @@ import ./state { database, State, unknown_agreement }
 pub fn add_routes(edit router: http.Router<Text>) { router.read("GET /upcoming", list) }
 
 // With no region, use or agreement, it covers them all. With no `through`, it covers a year.
-data Wanted is http.Query {
-  region: Code?,
-  use: Use?,
-  agreement: Code?,
-  through: Date?,
-  from: Text = "",
-  limit: PageSize = 50,
-}
+data Wanted is http.Query { region: Code?, use: Use?, agreement: Code?, through: Date? }
 
 // ## The rule, as the claims state it
 
@@ -91,13 +85,13 @@ spec fn is_upcoming(
 
 // ## Working it out
 
-fn list(_: Cataloger, request: Request, wanted: Wanted) -> Page {
+fn list(_: Cataloger, request: Request, wanted: Wanted, paging: Paging) -> Page {
   today = time.date(Clock.now())
   through = wanted.through else today.plus_months(12) else panic("the clock is past the year 9998")
-  database.read(request, state => find_page(state, wanted, today, through))
+  database.read(request, state => find_page(state, wanted, paging, today, through))
 }
 
-fn find_page(state: State, wanted: Wanted, today: Date, through: Date) -> Page {
+fn find_page(state: State, wanted: Wanted, paging: Paging, today: Date, through: Date) -> Page {
   claim fails
     == ((wanted.region is some(region) and state.regions.row(region) is none)
       or (wanted.agreement is some(code) and state.agreements.terms.row(code) is none))
@@ -106,7 +100,7 @@ fn find_page(state: State, wanted: Wanted, today: Date, through: Date) -> Page {
   claim if succeeds {
     every event: Event {
       if is_upcoming(event, state, wanted, today, through) and wanted.has_agreement(event) {
-        result.accounts_for(position_of(event), wanted.from)
+        result.accounts_for(position_of(event), paging.from)
       }
     }
   }
@@ -119,14 +113,14 @@ fn find_page(state: State, wanted: Wanted, today: Date, through: Date) -> Page {
   }
 
   // **Soonest first, and none twice.**
-  claim if succeeds { result.is_in_order(wanted.from, wanted.limit) }
+  claim if succeeds { result.is_in_order(paging.from, paging.limit) }
 
   laws = laws_of(state, wanted)
   if wanted.agreement is some(code) and not state.agreements.has(code) { fail unknown_agreement() }
 
-  start = search_after(wanted.from, today)
+  start = search_after(paging.from, today)
   occasions = occasions_under(laws, state, wanted, start)
-  soonest = search_releases(state, wanted, occasions, through)
+  soonest = search_releases(state, wanted, paging, occasions, through)
   prove every event: Event {
     is_of_release(event, state, occasions, through)
       == (start < event.on and is_upcoming(event, state, wanted, today, through))
@@ -164,8 +158,14 @@ fn occasions_under(laws: [Law], state: State, wanted: Wanted, day: Date) -> List
   occasions
 }
 
-fn search_releases(state: State, wanted: Wanted, occasions: [Occasion], through: Date) -> Soonest {
-  claim result.cursor == wanted.from and result.limit == wanted.limit
+fn search_releases(
+  state: State,
+  wanted: Wanted,
+  paging: Paging,
+  occasions: [Occasion],
+  through: Date,
+) -> Soonest {
+  claim result.cursor == paging.from and result.limit == paging.limit
   claim every event: Event {
     if is_of_release(event, state, occasions, through) and wanted.has_agreement(event) {
       result.accounts_for(position_of(event))
@@ -176,7 +176,7 @@ fn search_releases(state: State, wanted: Wanted, occasions: [Occasion], through:
     is_of_release(event, state, occasions, through) and wanted.has_agreement(event)
   }
 
-  var soonest = Soonest(wanted.from, wanted.limit)
+  var soonest = Soonest(paging.from, paging.limit)
   for row in state.releases.all() {
     invariant every event: Event {
       if is_of_release(event, state, occasions, through)

@@ -1,6 +1,7 @@
 import json
 import server/scenarios { anonymous }
 import ./agreements { Estate, Sharing }
+import ./paging { PageSize }
 import ./samples { approved, life_plus_70, loan, march, occasion, on, vase }
 import ./scenes {
   approve, draft, europe, events_in, hire, log_in, poster, release, revised, set_clock, visit,
@@ -21,12 +22,12 @@ fn released(world: Sharing) -> State {
 }
 
 fn all_pages(stored: State, limit: PageSize, agreement: Code? = none) -> List<Event> {
-  var wanted = Wanted { region: none, use: none, agreement, through: none, limit }
-  var found = List<Event>()
+  wanted = Wanted { region: none, use: none, agreement, through: none }
+  var paging = Paging { limit }, found = List<Event>()
   loop {
-    page = find_page(stored, wanted, on("2027-02-28"), on("2100-01-01"))
+    page = find_page(stored, wanted, paging, on("2027-02-28"), on("2100-01-01"))
     found.extend(page.events)
-    wanted.from = page.next else return found
+    paging.from = page.next else return found
   }
 }
 
