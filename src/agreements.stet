@@ -7,6 +7,7 @@ import ./access { Cataloger, Officer }
 import ./agreement { Agreement, Clause }
 import ./names { Code, Line }
 import ./paging { Paging }
+import ./revisions
 import ./rights { Permission }
 import ./state { database, State }
 
@@ -90,10 +91,7 @@ data Revised is Json { name: Line, permissions: List<Clause>, revision: Int }
 fn save(officer: Officer, request: Request, code: Code, revised: Revised) -> Response {
   Revised { name, permissions, revision } = revised
   database.write(request, officer, (state, _) => {
-    if revision != (state.agreements.terms.get(code)?.revision else 0) {
-      fail error.conflict("that isn't the agreement's latest revision", code: "stale_revision")
-    }
-
+    revisions.check_is_latest(:agreement, revision, state.agreements.terms.get(code)?.revision)
     terms = Agreement { name, clauses: permissions, revision: revision + 1 }
     state.agreements.terms.put(code, Frozen.of(terms))
     http.json_of(200, reply(state, code))

@@ -6,6 +6,7 @@ import server/verbs { Verbs }
 import ./access { Officer }
 import ./names { Code, Line }
 import ./protection { Period }
+import ./revisions
 import ./state { database, Region, State }
 
 pub fn add_routes(edit router: http.Router<Text>) {
@@ -50,10 +51,7 @@ fn save(edit state: State, code: Code, input: RegionInput) -> Region {
   claim state.regions.differs_only_at((old state).regions, code)
   claim if fails { identical(state, old state) }
 
-  if input.revision != (state.regions.get(code)?.revision else 0) {
-    fail error.conflict("that isn't the region's latest revision", code: "stale_revision")
-  }
-
+  revisions.check_is_latest(:region, input.revision, state.regions.get(code)?.revision)
   region = Region { name: input.name, periods: input.periods, revision: input.revision + 1 }
   state.regions.put(code, region)
   region

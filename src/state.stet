@@ -10,6 +10,7 @@ import ./names { Code, Line }
 import ./pictures { Picture }
 import ./protection { Period }
 import ./record { Record }
+import ./revisions
 import ./rights { Occasion, Pixels, Use }
 
 // One that was stored before regions had revisions is at the first.
@@ -90,10 +91,7 @@ pub fn State.draft_at(self, id: Str, revision: Int) -> Version {
   claim if succeeds { result.revision == revision }
 
   draft = error.found(@drafts.get(id))
-  if draft.revision != revision {
-    fail error.conflict("that isn't the record's latest revision", code: "stale_revision")
-  }
-
+  revisions.check_is_latest(:record, revision, draft.revision)
   draft
 }
 
@@ -139,81 +137,117 @@ pub State is saved_state.Stored {
 
   fn rules(before: State, after: State, edit tx: Tx) {
     // A new table won't compile until it's listed here.
-    State { regions, drafts, releases, agreements } = after
-    is_officer = access.is_officer(tx.role)
+    State { regions: _, drafts: _, releases: _, agreements: _ } = after
+    write = Write { before, after, user_id: tx.user_id, is_officer: access.is_officer(tx.role) }
 
-    officer_sets_periods = regions.all_changes(before.regions, (_, _, _) => is_officer)
-    tx.guard_rule("only an officer sets protection periods", officer_sets_periods)
-
-    regions_count_up = regions.all_changes(before.regions, (_, old_region, new_region) => {
-      new_region is not some(region) or region.revision - 1 == (old_region?.revision else 0)
-    })
-
+    // Regions
+    tx.guard_rule("only an officer sets protection periods", write.officer_sets_periods())
     kept_regions_count_up =
-      tx.keeps_rule("each save of a region makes a new revision", regions_count_up)
+      tx.keeps_rule("each save of a region makes a new revision", write.regions_count_up())
     proved require kept_regions_count_up
 
-    officer_sets_terms =
-      agreements.terms.all_changes(before.agreements.terms, (_, _, _) => is_officer)
-    tx.guard_rule("only an officer saves or deletes an agreement", officer_sets_terms)
+    // Agreements
+    tx.guard_rule("only an officer saves or deletes an agreement", write.officer_sets_terms())
+    tx.guard_rule("only an officer lifts a suspension", write.officer_lifts())
+    tx.guard_rule("an agreement stays while it's named", write.named_agreements_stay())
 
-    officer_lifts = agreements.suspended.all_old_rows(before.agreements.suspended, _ => is_officer)
-    tx.guard_rule("only an officer lifts a suspension", officer_lifts)
-
-    is_numbered = drafts.all_changes(before.drafts, (_, old_draft, new_draft) => {
-      new_draft is not some(draft) or draft.revision - 1 == (old_draft?.revision else 0)
-    })
-
-    kept_is_numbered = tx.keeps_rule("each edit of a draft makes a new revision", is_numbered)
-    proved require kept_is_numbered
-
-    // An edit that leaves the names alone is a correction, and may change any layers.
-    images_keep_layers = drafts.all_changes(before.drafts, (_, old_draft, new_draft) => {
-      (some(was), some(draft)) = (old_draft, new_draft) else return true
-      draft.record.photograph_names() == was.record.photograph_names()
-        or draft.images.all(image => {
-          was.images.has(image)
-            and draft.record.photograph(image.photograph) == was.record.photograph(image.photograph)
-        })
-    })
-
+    // Drafts
+    tx.guard_rule("a draft names only agreements that exist", write.named_agreements_exist())
+    kept_drafts_count_up =
+      tx.keeps_rule("each edit of a draft makes a new revision", write.drafts_count_up())
+    proved require kept_drafts_count_up
     kept_images_keep_layers =
-      tx.keeps_rule("an image keeps its layers when the names change", images_keep_layers)
+      tx.keeps_rule("an image keeps its layers when the names change", write.images_keep_layers())
     proved require kept_images_keep_layers
 
-    officer_approves = releases.all_changes(before.releases, (_, _, new_release) => {
-      new_release is not some(release) or (is_officer and release.approved_by == tx.user_id)
-    })
-
-    tx.guard_rule("only an officer approves a release", officer_approves)
-
-    is_the_draft = releases.all_changes(before.releases, (id, _, new_release) => {
-      new_release is not some(release) or before.drafts.get(id) == some(release.version)
-    })
-
-    kept_is_the_draft = tx.keeps_rule("a release is the draft as it stood", is_the_draft)
-    proved require kept_is_the_draft
-
-    stays_listed =
-      drafts.all_changes(before.drafts, (id, _, _) => drafts.has(id) or not releases.has(id))
-    kept_stays_listed = tx.keeps_rule("a released record stays in the catalog", stays_listed)
-    proved require kept_stays_listed
-
-    // A release was a draft, so these two cover it as well.
-    names_exist = drafts.all_changes(before.drafts, (_, _, new_draft) => {
-      new_draft is not some(draft) or after.has_agreements_of(draft.record)
-    })
-
-    tx.guard_rule("a draft names only agreements that exist", names_exist)
-
-    named_stay = agreements.terms.all_changes(before.agreements.terms, (code, _, new_terms) => {
-      new_terms is not none or not after.is_in_use(code)
-    })
-
-    tx.guard_rule("an agreement stays while it's named", named_stay)
+    // Releases
+    tx.guard_rule("only an officer approves a release", write.officer_approves())
+    kept_release_is_draft =
+      tx.keeps_rule("a release is the draft as it stood", write.release_is_the_draft())
+    proved require kept_release_is_draft
+    kept_released_stay =
+      tx.keeps_rule("a released record stays in the catalog", write.released_records_stay())
+    proved require kept_released_stay
 
     if not tx.skips_proof {
       proved require if before.is_valid() { after.is_valid() }
     }
   }
+}
+
+// One write to the tables, and who made it. Each of its methods is true if it keeps one rule.
+data Write { before: read State, after: read State, user_id: Text, is_officer: Bool }
+
+// ## Regions
+
+fn Write.officer_sets_periods(self) -> Bool {
+  @after.regions.all_changes(@before.regions, (_, _, _) => @is_officer)
+}
+
+fn Write.regions_count_up(self) -> Bool {
+  @after.regions.all_changes(@before.regions, (_, old_region, new_region) => {
+    revisions.counts_up(old_region?.revision, new_region?.revision)
+  })
+}
+
+// ## Agreements
+
+fn Write.officer_sets_terms(self) -> Bool {
+  @after.agreements.terms.all_changes(@before.agreements.terms, (_, _, _) => @is_officer)
+}
+
+fn Write.officer_lifts(self) -> Bool {
+  @after.agreements.suspended.all_old_rows(@before.agreements.suspended, _ => @is_officer)
+}
+
+fn Write.named_agreements_stay(self) -> Bool {
+  @after.agreements.terms.all_changes(@before.agreements.terms, (code, _, new_terms) => {
+    new_terms is not none or not @after.is_in_use(code)
+  })
+}
+
+// ## Drafts
+
+// A release was a draft, so this covers it as well.
+fn Write.named_agreements_exist(self) -> Bool {
+  @after.drafts.all_changes(@before.drafts, (_, _, new_draft) => {
+    new_draft is not some(draft) or @after.has_agreements_of(draft.record)
+  })
+}
+
+fn Write.drafts_count_up(self) -> Bool {
+  @after.drafts.all_changes(@before.drafts, (_, old_draft, new_draft) => {
+    revisions.counts_up(old_draft?.revision, new_draft?.revision)
+  })
+}
+
+// An edit that leaves the names alone is a correction, and may change any layers.
+fn Write.images_keep_layers(self) -> Bool {
+  @after.drafts.all_changes(@before.drafts, (_, old_draft, new_draft) => {
+    (some(was), some(draft)) = (old_draft, new_draft) else return true
+    draft.record.photograph_names() == was.record.photograph_names() or draft.images.all(image => {
+      was.images.has(image)
+        and draft.record.photograph(image.photograph) == was.record.photograph(image.photograph)
+    })
+  })
+}
+
+// ## Releases
+
+fn Write.officer_approves(self) -> Bool {
+  @after.releases.all_changes(@before.releases, (_, _, new_release) => {
+    new_release is not some(release) or (@is_officer and release.approved_by == @user_id)
+  })
+}
+
+fn Write.release_is_the_draft(self) -> Bool {
+  @after.releases.all_changes(@before.releases, (id, _, new_release) => {
+    new_release is not some(release) or @before.drafts.get(id) == some(release.version)
+  })
+}
+
+fn Write.released_records_stay(self) -> Bool {
+  @after.drafts.all_changes(@before.drafts, (id, _, _) => {
+    @after.drafts.has(id) or not @after.releases.has(id)
+  })
 }
