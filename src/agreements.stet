@@ -4,11 +4,11 @@ import json { Json }
 import server/http { Request, Response }
 import server/verbs { Verbs }
 import ./access { Cataloger, Officer }
-import ./agreement { Agreement, Clause }
 import ./names { Code, Line }
 import ./paging { Paging }
 import ./revisions
 import ./rights { Permission }
+import ./shared_terms { Agreement, Clause }
 import ./state { database, State }
 
 pub fn add_routes(edit router: http.Router<Text>) {

@@ -1,6 +1,5 @@
 import tasks
 import server/scenarios { Reply, anonymous, kill, start }
-import ./agreement { Agreements }
 import ./publication { publish }
 import ./record { Caption, Photograph, Record }
 import ./rights { Allowance, Layer, Occasion }
@@ -11,6 +10,7 @@ import ./scenes {
   release_with_large_image, revised, save_agreement, visit, with_lind,
 }
 import ./schedule { changes }
+import ./shared_terms { Agreements }
 
 // ## Keeping one
 
@@ -450,11 +450,11 @@ pub type Estate = roy | lind | coast
 
 type Limit = none_at_all | small | large
 type Quirk = plain | credited | shouted | elsewhere | for_education | starts_vaguely
-data Grant { first: DayOfMarch, last: DayOfMarch, limit: Limit, quirk: Quirk }
-type Grants = List<Grant> where it.size <= 3
+data Offer { first: DayOfMarch, last: DayOfMarch, limit: Limit, quirk: Quirk }
+type Offers = List<Offer> where it.size <= 3
 
-data Licence { grants: Grants, is_suspended: Bool }
-data Stratum { is_free: Bool, own: Grant?, estates: List<Estate> }
+data Licence { offers: Offers, is_suspended: Bool }
+data Stratum { is_free: Bool, own: Offer?, estates: List<Estate> }
 type Strata = List<Stratum> where 1 <= it.size <= 2
 
 pub type Sharing {
@@ -464,7 +464,7 @@ pub type Sharing {
   caption: Strata,
 }
 
-fn Grant.permission(self, grantor: Str) -> Permission {
+fn Offer.permission(self, grantor: Str) -> Permission {
   (first, last) = (march(min(@first, @last)), march(max(@first, @last)))
   size: Allowance = match @limit {
     :none_at_all => :any_size
@@ -492,8 +492,8 @@ fn Grant.permission(self, grantor: Str) -> Permission {
 
 fn Stratum.layer(self, is_caption: Bool) -> Layer {
   var made = layer(if @is_free { "1900" } else { "1990" })
-  if @own is some(grant) and (grant.limit is :none_at_all or not is_caption) {
-    made.permissions = [grant.permission("own")]
+  if @own is some(offer) and (offer.limit is :none_at_all or not is_caption) {
+    made.permissions = [offer.permission("own")]
   }
 
   var codes = List<Code>()
@@ -504,7 +504,7 @@ fn Stratum.layer(self, is_caption: Bool) -> Layer {
 }
 
 fn Sharing.permissions(self, estate: Estate) -> List<Permission> {
-  @licences[Int(estate)].grants.map(grant => grant.permission(estate.name))
+  @licences[Int(estate)].offers.map(offer => offer.permission(estate.name))
 }
 
 pub fn Sharing.agreements(self) -> Agreements {

@@ -1,5 +1,5 @@
 // The agreements that an event lists: those whose permissions start or end on its day.
-import ./agreement { is_in_force }
+import ./grant { Grant, is_in_force }
 import ./names { Code }
 import ./record { Record }
 import ./rights { Layer, Occasion, any_names }

@@ -1,16 +1,16 @@
 // The credit lines that go with what's shown.
 import unicode
-import ./agreement { is_in_force }
+import ./grant { Grant, is_in_force }
 import ./names { Code }
 import ./protection { could_be_protected }
-import ./rights { Layer, Occasion, surely_covers }
+import ./rights { Layer, Occasion }
 
 // A layer's own credit is always due. A permission's is due while the work is used under it.
 pub spec fn is_due(line: Text, layer: Layer, occasion: Occasion) -> Bool {
   layer.credit == some(line)
     or (could_be_protected(layer.work, occasion.periods, occasion.day)
       and ((any permission in layer.permissions {
-        permission.credit == some(line) and surely_covers(permission, occasion)
+        permission.credit == some(line) and is_in_force(permission, occasion)
       }) or any code in layer.codes() { is_due_under(line, code, occasion) }))
 }
 
@@ -57,9 +57,7 @@ fn due_for_layer(layer: Layer, occasion: Occasion, edit credited: Set<Code>) -> 
   var lines = List<Text>()
   if layer.credit is some(line) { lines.push(line) }
   if not layer.work.is_protected(occasion.periods, occasion.day) { return lines }
-  for permission in layer.permissions {
-    if permission.credit is some(line) and permission.covers(occasion) { lines.push(line) }
-  }
+  add_due_under(edit lines, layer.permissions, occasion)
 
   spec own = lines
   prove every line: Text {
@@ -72,22 +70,25 @@ fn due_for_layer(layer: Layer, occasion: Occasion, edit credited: Set<Code>) -> 
     invariant every line in lines { is_due(line, layer, occasion) }
     invariant every done in layer.codes()[..at] { credited.has(done) }
 
-    if credited.add(code) { lines.append(due_under(code, occasion)) }
+    if credited.add(code) and occasion.agreements.current(code) is some(terms) {
+      add_due_under(edit lines, terms.clauses, occasion)
+    }
   }
 
   lines
 }
 
-fn due_under(code: Str, occasion: Occasion) -> List<Text> {
-  claim every line: Text { result.has(line) == is_due_under(line, code, occasion) }
-
-  terms = occasion.agreements.current(code) else return []
-  var lines = List<Text>()
-  for clause in terms.clauses {
-    if clause.permission.credit is some(line) and clause.covers(occasion) { lines.push(line) }
+fn add_due_under(edit lines: List<Text>, grants: [any Grant], occasion: Occasion) {
+  claim every line: Text {
+    lines.has(line)
+      == ((old lines).has(line) or any grant in grants {
+        grant.permission().credit == some(line) and is_in_force(grant.permission(), occasion)
+      })
   }
 
-  lines
+  for grant in grants {
+    if grant.permission().credit is some(line) and grant.covers(occasion) { lines.push(line) }
+  }
 }
 
 // Two lines are the same credit if they differ only in capitals, spacing, stray marks or how a

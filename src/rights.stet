@@ -1,10 +1,11 @@
 // What a stack of layered rights allows.
 import json { Json }
 import time { Date }
-import ./agreement { Agreements, grants }
 import ./dates { UncertainDate }
+import ./grant { Grant, is_in_force }
 import ./names { Code, Line }
 import ./protection { Period, Work, could_be_protected }
+import ./shared_terms { Agreements, grants }
 
 pub type Use = display | education | editorial | commercial
 pub Use is Json
@@ -47,6 +48,19 @@ pub data Permission {
   where not uses.is_empty() and size is not :nothing, "a permission has to allow something",
     lasts is not :through(end) or starts.earliest <= end.latest, "it ends before it starts"
 
+pub Permission is Grant {
+  fn permission(self) -> read Permission { self }
+
+  // The days that it covers however its dates are read.
+  fn span(self) -> Span {
+    Span { first: @starts.latest, last: if @lasts is :through(end) { end.earliest } else { none } }
+  }
+
+  fn lists(self, region: Str, use: Use) -> Bool {
+    @uses.has(use) and (@regions is not :only(codes) or codes.any(code => code == region))
+  }
+}
+
 pub type AgreementCodes = List<Code>
   where it.size <= 5 and Set.of(it).size == it.size, "must be at most five different codes"
 
@@ -80,22 +94,10 @@ pub spec fn fits(pixels: Int, allowance: Allowance) -> Bool {
   }
 }
 
-// True if the permission covers the occasion however its dates are read.
-pub spec fn surely_covers(permission: Permission, occasion: Occasion) -> Bool {
-  (permission.regions is not :only(codes) or any code in codes { code == occasion.region })
-    and permission.uses.has(occasion.use)
-    and (every first: Date {
-      if permission.starts.could_be(first) { first <= occasion.day }
-    })
-    and (permission.lasts is not :through(end) or every last: Date {
-      if end.could_be(last) { occasion.day <= last }
-    })
-}
-
 pub spec fn permits(layer: Layer, occasion: Occasion, pixels: Int) -> Bool {
   not could_be_protected(layer.work, occasion.periods, occasion.day)
     or any permission in layer.permissions {
-      surely_covers(permission, occasion) and fits(pixels, permission.size)
+      is_in_force(permission, occasion) and fits(pixels, permission.size)
     }
     or any code in layer.codes() { grants(code, occasion, pixels) }
 }
@@ -118,34 +120,13 @@ pub fn Layer.allowance(self, occasion: Occasion) -> Allowance {
   claim every pixels: Length { fits(pixels, result) == permits(self, occasion, pixels) }
 
   if not @work.is_protected(occasion.periods, occasion.day) { return :any_size }
-  var widest = Allowance.nothing
-  for permission in @permissions {
-    if permission.covers(occasion) and permission.size.exceeds(widest) { widest = permission.size }
-  }
-
+  var widest = grant.widest(@permissions, occasion)
   for code in @codes() {
-    widest = widest.widened_by(agreement.allowance(code, occasion))
+    terms = occasion.agreements.current(code) else continue
+    widest = widest.widened_by(grant.widest(terms.clauses, occasion))
   }
 
   widest
-}
-
-pub fn Permission.covers(self, occasion: Occasion) -> Bool {
-  claim result == surely_covers(self, occasion)
-
-  @is_for(occasion) and @span().has(occasion.day)
-}
-
-// True if it would cover the occasion on a day in its span.
-pub fn Permission.is_for(self, occasion: Occasion) -> Bool {
-  claim every day: Date {
-    surely_covers(self, Occasion { ..occasion, day }) == (result and @span().has(day))
-  }
-
-  @uses.has(occasion.use) and match @regions {
-    :everywhere => true
-    :only(codes) => codes.any(code => code == occasion.region)
-  }
 }
 
 // The days from `first` through `last`, or without end. There are none if `last` is the earlier.
@@ -153,11 +134,6 @@ pub data Span { first: Date, last: Date? = none }
 
 pub fn Span.has(self, day: Date) -> Bool {
   @first <= day and (@last is not some(last) or day <= last)
-}
-
-// The days that it covers however its dates are read.
-pub fn Permission.span(self) -> Span {
-  Span { first: @starts.latest, last: if @lasts is :through(end) { end.earliest } else { none } }
 }
 
 pub fn Allowance.admits(self, pixels: Pixels) -> Bool {

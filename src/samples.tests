@@ -1,10 +1,10 @@
 // Values that several modules' tests start from.
 import time { Date }
-import ./agreement { Agreements }
 import ./dates { UncertainDate }
 import ./protection { Author, Period, Work }
 import ./record { Caption, Photograph, Record }
 import ./rights { Allowance, Layer, Occasion, Permission }
+import ./shared_terms { Agreements }
 import ./state { Release, Version }
 
 pub fn on(text: Str) -> Date { Date.parse(text) else panic("that isn't a date") }

@@ -1,10 +1,10 @@
 // The coming days on which a record's parts will allow more, or less.
 import time { Date }
-import ./agreement { grants, is_in_force }
+import ./grant { Grant, is_in_force }
 import ./names { Code }
-import ./protection { could_be_protected }
 import ./record { Record }
-import ./rights { Allowance, Layer, Occasion, Span, Length, fits, permits, surely_covers }
+import ./rights { Allowance, Layer, Occasion, Span, Length, fits, permits }
+import ./shared_terms { grants }
 import ./timeline { Change, Timeline, is_eve_of }
 
 // ## The rule, as the claims state it
@@ -179,22 +179,7 @@ fn timeline_of_layer(layer: Layer, occasion: Occasion, last: Date, edit known: K
     allowed = timeline_of_span(Span { first }, :any_size, occasion.day, last)
   }
 
-  for at, permission in layer.permissions {
-    invariant every day: Date, pixels: Length {
-      if occasion.day <= day <= last {
-        fits(pixels, allowed.on(day))
-          == (not could_be_protected(layer.work, occasion.periods, day)
-            or any done in layer.permissions[..at] {
-              surely_covers(done, Occasion { ..occasion, day }) and fits(pixels, done.size)
-            })
-      }
-    }
-
-    if not permission.is_for(occasion) { continue }
-    allowed =
-      allowed.widened_by(timeline_of_span(permission.span(), permission.size, occasion.day, last))
-  }
-
+  widen(edit allowed, layer.permissions, occasion, last)
   if layer.codes().is_empty() { return allowed }
   allowed.widened_by(timeline_of_codes(layer.codes(), occasion, last, edit known))
 }
@@ -225,23 +210,40 @@ fn timeline_of_agreement(code: Code, occasion: Occasion, last: Date) -> Timeline
 
   var allowed = Timeline.always(:nothing)
   terms = occasion.agreements.current(code) else return allowed
-  for at, clause in terms.clauses {
+  widen(edit allowed, terms.clauses, occasion, last)
+  allowed
+}
+
+// Adds what the permissions allow, from the occasion's day through `last`.
+fn widen(edit allowed: Timeline, given: [any Grant], occasion: Occasion, last: Date) {
+  proved require every change in allowed.changes { occasion.day < change.day <= last }
+  claim every change in allowed.changes { occasion.day < change.day <= last }
+  claim every day: Date, pixels: Length {
+    if occasion.day <= day <= last {
+      fits(pixels, allowed.on(day))
+        == (fits(pixels, (old allowed).on(day)) or any grant in given {
+          is_in_force(grant.permission(), Occasion { ..occasion, day })
+            and fits(pixels, grant.permission().size)
+        })
+    }
+  }
+
+  for at, grant in given {
     invariant every change in allowed.changes { occasion.day < change.day <= last }
     invariant every day: Date, pixels: Length {
       if occasion.day <= day <= last {
-        fits(pixels, allowed.on(day)) == any done in terms.clauses[..at] {
-          is_in_force(done.permission, Occasion { ..occasion, day })
-            and fits(pixels, done.permission.size)
-        }
+        fits(pixels, allowed.on(day))
+          == (fits(pixels, (old allowed).on(day)) or any done in given[..at] {
+            is_in_force(done.permission(), Occasion { ..occasion, day })
+              and fits(pixels, done.permission().size)
+          })
       }
     }
 
-    if not clause.is_for(occasion) { continue }
-    allowed =
-      allowed.widened_by(timeline_of_span(clause.span, clause.permission.size, occasion.day, last))
+    if not grant.is_for(occasion) { continue }
+    during = timeline_of_span(grant.span(), grant.permission().size, occasion.day, last)
+    allowed = allowed.widened_by(during)
   }
-
-  allowed
 }
 
 // Allows the size during the span, and nothing on the other days from `today` through `last`.

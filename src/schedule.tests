@@ -42,18 +42,18 @@ test "a rise to a larger size is an opening, even from the largest limit" {
 // A day of March, on either side of those that are compared or among them.
 type Day = Int where 1 <= it <= 8
 type Tier = Int where 1 <= it <= 3
-data Grant { first: Day, last: Day, tier: Tier }
-type Grants = List<Grant> where it.size <= 20
+data Stint { first: Day, last: Day, tier: Tier }
+type Stints = List<Stint> where it.size <= 20
 
-fn Grant.permission(self) -> Permission {
+fn Stint.permission(self) -> Permission {
   Permission {
     ..permission(:up_to(@tier * 100), march(max(@first, @last))),
     starts: about(march(min(@first, @last))),
   }
 }
 
-test "the changes are those found by asking about each day" (stack: List<Grants>) {
-  layers = stack.map(grants => layer("unknown", grants.map(grant => grant.permission())))
+test "the changes are those found by asking about each day" (stack: List<Stints>) {
+  layers = stack.map(stints => layer("unknown", stints.map(stint => stint.permission())))
   var expected = List<Change>()
   for day in 3..=7 {
     before = rights.allowance(layers, occasion(march(day - 1)))

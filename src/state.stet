@@ -5,13 +5,13 @@ import server/attachments
 import server/saved_state { Tx }
 import server/store
 import ./access
-import ./agreement { Agreements }
 import ./names { Code, Line }
 import ./pictures { Picture }
 import ./protection { Period }
 import ./record { Record }
 import ./revisions
 import ./rights { Occasion, Pixels, Use }
+import ./shared_terms { Agreements }
 
 // One that was stored before regions had revisions is at the first.
 pub data Region { name: Line, periods: List<Period>, revision: Int = 1 }

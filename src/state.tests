@@ -1,9 +1,9 @@
 // These tests break each rule in `State.rules` on purpose. The routes never do, so nothing else
 // would notice if a rule were weakened or removed.
 import ./access { Role }
-import ./agreement { Agreement }
 import ./samples { vase }
 import ./scenes { poster_under }
+import ./shared_terms { Agreement }
 
 fn is_allowed(before: State, role: Role, make_edit: fn(edit State)) -> Bool {
   var after = copy before, tx = saved_state.fake_tx("someone", Moment.epoch(), role.rank)

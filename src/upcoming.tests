@@ -2,7 +2,8 @@ import json
 import server/scenarios { anonymous }
 import ./agreements { Estate, Sharing }
 import ./paging { PageSize }
-import ./samples { approved, life_plus_70, loan, march, occasion, on, vase }
+import ./rights { Permission }
+import ./samples { approved, life_plus_70, loan, march, on, vase }
 import ./scenes {
   approve, draft, europe, events_in, hire, log_in, poster, release, revised, set_clock, visit,
   with_server,
@@ -31,6 +32,14 @@ fn all_pages(stored: State, limit: PageSize, agreement: Code? = none) -> List<Ev
   }
 }
 
+// True if the permission is for the event's region and use on that day.
+fn applies(permission: Permission, event: Event, day: Date) -> Bool {
+  (permission.regions is not :only(codes) or codes.has(event.region))
+    and permission.uses.has(event.use)
+    and permission.starts.latest <= day
+    and (permission.lasts is not :through(end) or day <= end.earliest)
+}
+
 // A plain model of the agreements that an event lists.
 fn expected_codes(event: Event, world: Sharing) -> List<Text> {
   (record, is_caption) = (world.record(), event.part == "label")
@@ -40,12 +49,12 @@ fn expected_codes(event: Event, world: Sharing) -> List<Text> {
     else => copy record.captions[0].layers[..]
   }
 
-  day = Occasion { ..occasion("{event.on}"), region: event.region, use: event.use }
-  eve = Occasion { ..day, day: event.on.plus_days(-1) else panic("it's after today") }
+  eve = event.on.plus_days(-1) else panic("it's after today")
   var codes = List<Text>()
   for estate in Estate.all {
     if layers.any(layer => layer.codes().has(estate.name))
-        and world.given(estate, is_caption).any(given => given.covers(eve) != given.covers(day)) {
+        and world.given(estate, is_caption)
+          .any(given => applies(given, event, eve) != applies(given, event, event.on)) {
       codes.push(estate.name)
     }
   }

@@ -1,10 +1,8 @@
 // Permissions that are kept once, for all of the layers that name them.
-import time { Date }
 import server/store
+import ./grant { Grant, is_in_force }
 import ./names { Code, Line }
-import ./rights {
-  Allowance, Layer, Length, Occasion, Permission, Span, Use, fits, permits, surely_covers,
-}
+import ./rights { Layer, Length, Occasion, Permission, Span, Use, fits, permits }
 
 // One of an agreement's permissions. It's checked for every layer that names the agreement, so it
 // keeps its days, regions and uses in a form that's quick however long their lists were.
@@ -25,6 +23,15 @@ pub fn Clause.new(take permission: Permission) -> Clause {
   regions = if permission.regions is :only(codes) { some(Set.of(codes)) } else { none }
   uses = Use.all.filter(use => permission.uses.has(use))
   Clause { span: permission.span(), regions, uses, permission }
+}
+
+pub Clause is Grant {
+  fn permission(self) -> read Permission { @permission }
+  fn span(self) -> Span { @span }
+
+  fn lists(self, region: Str, use: Use) -> Bool {
+    @uses.has(use) and (@regions is not some(codes) or codes.has(region))
+  }
 }
 
 // It's saved and sent as just its permission.
@@ -52,11 +59,6 @@ pub spec fn Agreements.standing(self, code: Str) -> Frozen<Agreement>? {
   if @suspended.row(code) is none { @terms.row(code) } else { none }
 }
 
-// True if an agreement's permission counts on the occasion.
-pub spec fn is_in_force(permission: Permission, occasion: Occasion) -> Bool {
-  surely_covers(permission, occasion) and not (occasion.is_caption and permission.size is :up_to(_))
-}
-
 pub spec fn grants(code: Str, occasion: Occasion, pixels: Int) -> Bool {
   occasion.agreements.standing(code) is some(terms) and any clause in terms.clauses {
     is_in_force(clause.permission, occasion) and fits(pixels, clause.permission.size)
@@ -76,36 +78,6 @@ pub fn Agreements.current(self, code: Str) -> Frozen<Agreement>? {
 
   if @suspended.has(code) { return none }
   @terms.get(code)
-}
-
-pub fn allowance(code: Str, occasion: Occasion) -> Allowance {
-  claim every pixels: Length { fits(pixels, result) == grants(code, occasion, pixels) }
-
-  terms = occasion.agreements.current(code) else return :nothing
-  var widest = Allowance.nothing
-  for clause in terms.clauses {
-    size = clause.permission.size
-    if size.exceeds(widest) and clause.covers(occasion) { widest = size }
-  }
-
-  widest
-}
-
-pub fn Clause.covers(self, occasion: Occasion) -> Bool {
-  claim result == is_in_force(@permission, occasion)
-
-  @span.has(occasion.day) and @is_for(occasion)
-}
-
-// True if it would cover the occasion on a day in its span.
-pub fn Clause.is_for(self, occasion: Occasion) -> Bool {
-  claim every day: Date {
-    is_in_force(@permission, Occasion { ..occasion, day }) == (result and @span.has(day))
-  }
-
-  (@permission.size is :any_size or not occasion.is_caption)
-    and @uses.has(occasion.use)
-    and (@regions is not some(codes) or codes.has(occasion.region))
 }
 
 pub fn Agreements.suspend(edit self, code: Str) {
