@@ -1,28 +1,28 @@
 // The agreements that an event lists: those whose permissions start or end on its day.
 import ./grant { Grant, is_in_force }
 import ./names { Code }
-import ./record { Record }
+import ./record { PartKind, Record }
 import ./rights { Layer, Occasion, any_names }
 
 // ## The rule, as the claims state it
 
 // True if one of the agreement's permissions comes into or goes out of force on the occasion's day.
-spec fn turns(code: Str, occasion: Occasion) -> Bool {
+spec fn turns(code: Str, kind: PartKind, occasion: Occasion) -> Bool {
   occasion.agreements.standing(code) is some(terms)
     and occasion.day.plus_days(-1) is some(eve)
     and any clause in terms.clauses {
-      is_in_force(clause.permission, Occasion { ..occasion, day: eve })
-        != is_in_force(clause.permission, occasion)
+      is_in_force(clause.permission, kind, Occasion { ..occasion, day: eve })
+        != is_in_force(clause.permission, kind, occasion)
     }
 }
 
 // True if it turns for a layer that the part depends on, whether or not that layer is protected.
 pub spec fn is_cause(code: Code, part: Str, record: Record, occasion: Occasion) -> Bool {
-  (turns(code, occasion) and any photograph in record.photographs {
+  (turns(code, :photograph, occasion) and any photograph in record.photographs {
     photograph.name == part
       and (any_names(photograph.layers, code) or any_names(record.object, code))
   })
-    or (turns(code, occasion.for_caption()) and any caption in record.captions {
+    or (turns(code, :caption, occasion) and any caption in record.captions {
       caption.name == part and any_names(caption.layers, code)
     })
 }
@@ -35,13 +35,23 @@ pub spec fn are_the_causes(codes: [Code], part: Str, record: Record, occasion: O
 
 // ## Working it out
 
-pub fn of(part: Str, record: Record, occasion: Occasion) -> List<Code> {
-  claim are_the_causes(result, part, record, occasion)
+// The agreements that an event lists, if it happens to the named part on the occasion's day.
+pub fn agreements_behind(name: Str, record: Record, occasion: Occasion) -> List<Code> {
+  claim are_the_causes(result, name, record, occasion)
 
-  named = record.codes_of(name => name == part)
-  found = named.keys().filter(code => include(code, part, record, occasion))
-  prove every code: Code { found.has(code) == is_cause(code, part, record, occasion) }
+  part = record.part(name) else return []
+  found = record.codes_for(part).keys().filter(code => is_turning(code, part.kind, occasion))
+  prove every code: Code { found.has(code) == is_cause(code, name, record, occasion) }
   in_order(found)
+}
+
+// True if it's one of those. This is quicker than listing them all.
+pub fn is_behind(code: Code, name: Str, record: Record, occasion: Occasion) -> Bool {
+  claim result == is_cause(code, name, record, occasion)
+
+  part = record.part(name) else return false
+  (is_named(code, part.layers) or (part.kind.shows_object and is_named(code, record.object)))
+    and is_turning(code, part.kind, occasion)
 }
 
 fn in_order(codes: [Code]) -> List<Code> {
@@ -53,31 +63,18 @@ fn in_order(codes: [Code]) -> List<Code> {
   ordered
 }
 
-pub fn include(code: Code, part: Str, record: Record, occasion: Occasion) -> Bool {
-  claim result == is_cause(code, part, record, occasion)
-
-  is_pictured = record.photographs.any(photograph => {
-    photograph.name == part and (is_named(code, photograph.layers) or is_named(code, record.object))
-  })
-
-  is_quoted =
-    record.captions.any(caption => caption.name == part and is_named(code, caption.layers))
-  (is_pictured and is_turning(code, occasion))
-    or (is_quoted and is_turning(code, occasion.for_caption()))
-}
-
 fn is_named(code: Code, layers: [Layer]) -> Bool {
   claim result == any_names(layers, code)
 
   layers.any(layer => layer.codes().has(code))
 }
 
-fn is_turning(code: Str, occasion: Occasion) -> Bool {
-  claim result == turns(code, occasion)
+fn is_turning(code: Str, kind: PartKind, occasion: Occasion) -> Bool {
+  claim result == turns(code, kind, occasion)
 
   terms = occasion.agreements.current(code) else return false
   eve = occasion.day.plus_days(-1) else return false
   terms.clauses.any(clause => {
-    clause.span.has(eve) != clause.span.has(occasion.day) and clause.is_for(occasion)
+    clause.span.has(eve) != clause.span.has(occasion.day) and clause.is_for(kind, occasion)
   })
 }

@@ -3,91 +3,101 @@ import unicode
 import ./grant { Grant, is_in_force }
 import ./names { Code }
 import ./protection { could_be_protected }
+import ./record { PartKind }
 import ./rights { Layer, Occasion }
 
 // A layer's own credit is always due. A permission's is due while the work is used under it.
-pub spec fn is_due(line: Text, layer: Layer, occasion: Occasion) -> Bool {
+pub spec fn is_due(line: Text, layer: Layer, kind: PartKind, occasion: Occasion) -> Bool {
   layer.credit == some(line)
     or (could_be_protected(layer.work, occasion.periods, occasion.day)
       and ((any permission in layer.permissions {
-        permission.credit == some(line) and is_in_force(permission, occasion)
-      }) or any code in layer.codes() { is_due_under(line, code, occasion) }))
+        permission.credit == some(line) and is_in_force(permission, kind, occasion)
+      }) or any code in layer.codes() { is_due_under(line, code, kind, occasion) }))
 }
 
-spec fn is_due_under(line: Text, code: Str, occasion: Occasion) -> Bool {
+spec fn is_due_under(line: Text, code: Str, kind: PartKind, occasion: Occasion) -> Bool {
   occasion.agreements.standing(code) is some(terms) and any clause in terms.clauses {
-    clause.permission.credit == some(line) and is_in_force(clause.permission, occasion)
+    clause.permission.credit == some(line) and is_in_force(clause.permission, kind, occasion)
   }
 }
 
-pub fn due_for(layers: [Layer], occasion: Occasion) -> List<Text> {
+pub fn due_for(layers: [Layer], kind: PartKind, occasion: Occasion) -> List<Text> {
   claim every line: Text {
-    result.has(line) == any layer in layers { is_due(line, layer, occasion) }
+    result.has(line) == any layer in layers { is_due(line, layer, kind, occasion) }
   }
 
   var lines = List<Text>(), credited = Set<Code>()
   for layer in layers {
     invariant every line: Text {
-      if is_credited(line, credited, occasion) { lines.has(line) }
+      if is_credited(line, credited, kind, occasion) { lines.has(line) }
     }
 
-    lines.append(due_for_layer(layer, occasion, edit credited))
+    lines.append(due_for_layer(layer, kind, occasion, edit credited))
   }
 
   lines
 }
 
-spec fn is_credited(line: Text, credited: Set<Code>, occasion: Occasion) -> Bool {
-  any code: Code { credited.has(code) and is_due_under(line, code, occasion) }
+spec fn is_credited(line: Text, credited: Set<Code>, kind: PartKind, occasion: Occasion) -> Bool {
+  any code: Code {
+    credited.has(code) and is_due_under(line, code, kind, occasion)
+  }
 }
 
 // It skips the agreements that are already credited, since a thousand layers may name one.
-fn due_for_layer(layer: Layer, occasion: Occasion, edit credited: Set<Code>) -> List<Text> {
-  claim every line in result { is_due(line, layer, occasion) }
+fn due_for_layer(
+  layer: Layer,
+  kind: PartKind,
+  occasion: Occasion,
+  edit credited: Set<Code>,
+) -> List<Text> {
+  claim every line in result { is_due(line, layer, kind, occasion) }
   claim every line: Text {
-    if is_due(line, layer, occasion) { result.has(line) or is_credited(line, credited, occasion) }
+    if is_due(line, layer, kind, occasion) {
+      result.has(line) or is_credited(line, credited, kind, occasion)
+    }
   }
 
   claim every line: Text {
-    if is_credited(line, credited, occasion) {
-      result.has(line) or is_credited(line, old credited, occasion)
+    if is_credited(line, credited, kind, occasion) {
+      result.has(line) or is_credited(line, old credited, kind, occasion)
     }
   }
 
   var lines = List<Text>()
   if layer.credit is some(line) { lines.push(line) }
   if not layer.work.is_protected(occasion.periods, occasion.day) { return lines }
-  add_due_under(edit lines, layer.permissions, occasion)
+  add_due_under(edit lines, layer.permissions, kind, occasion)
 
   spec own = lines
   prove every line: Text {
-    if is_due(line, layer, occasion) {
-      own.has(line) or any code in layer.codes() { is_due_under(line, code, occasion) }
+    if is_due(line, layer, kind, occasion) {
+      own.has(line) or any code in layer.codes() { is_due_under(line, code, kind, occasion) }
     }
   }
 
   for at, code in layer.codes() {
-    invariant every line in lines { is_due(line, layer, occasion) }
+    invariant every line in lines { is_due(line, layer, kind, occasion) }
     invariant every done in layer.codes()[..at] { credited.has(done) }
 
     if credited.add(code) and occasion.agreements.current(code) is some(terms) {
-      add_due_under(edit lines, terms.clauses, occasion)
+      add_due_under(edit lines, terms.clauses, kind, occasion)
     }
   }
 
   lines
 }
 
-fn add_due_under(edit lines: List<Text>, grants: [any Grant], occasion: Occasion) {
+fn add_due_under(edit lines: List<Text>, grants: [any Grant], kind: PartKind, occasion: Occasion) {
   claim every line: Text {
     lines.has(line)
       == ((old lines).has(line) or any grant in grants {
-        grant.permission().credit == some(line) and is_in_force(grant.permission(), occasion)
+        grant.permission().credit == some(line) and is_in_force(grant.permission(), kind, occasion)
       })
   }
 
   for grant in grants {
-    if grant.permission().credit is some(line) and grant.covers(occasion) { lines.push(line) }
+    if grant.permission().credit is some(line) and grant.covers(kind, occasion) { lines.push(line) }
   }
 }
 

@@ -198,9 +198,9 @@ test "a permission is credited only while it's needed and in force" {
   first = Permission { ..permission(:any_size, "2029-12-31"), credit: "First" }
   second = Permission { ..permission(:up_to(400), "2070"), credit: "Second" }
   layers = [Layer { ..layer("1990", [first, second]), credit: "Painter" }]
-  expect due_for(layers, occasion("2029-12-31")) == ["Painter", "First", "Second"]
-  expect due_for(layers, occasion("2030-01-01")) == ["Painter", "Second"]
-  expect due_for(layers, occasion("2061-01-01")) == ["Painter"]
+  expect due_for(layers, :photograph, occasion("2029-12-31")) == ["Painter", "First", "Second"]
+  expect due_for(layers, :photograph, occasion("2030-01-01")) == ["Painter", "Second"]
+  expect due_for(layers, :photograph, occasion("2061-01-01")) == ["Painter"]
 }
 
 // ## Through the server

@@ -1,5 +1,6 @@
 // When a permission is in force, whether it's a layer's own or one of an agreement's.
 import time { Date }
+import ./record { PartKind }
 import ./rights { Allowance, Length, Occasion, Permission, Span, Use, fits }
 
 // A layer keeps a Permission as it was written, and an agreement keeps a Clause, which is quicker
@@ -24,40 +25,39 @@ spec fn surely_covers(permission: Permission, occasion: Occasion) -> Bool {
     })
 }
 
-pub spec fn is_in_force(permission: Permission, occasion: Occasion) -> Bool {
-  surely_covers(permission, occasion) and not (occasion.is_caption and permission.size is :up_to(_))
+pub spec fn is_in_force(permission: Permission, kind: PartKind, occasion: Occasion) -> Bool {
+  surely_covers(permission, occasion) and not (kind is :caption and permission.size is :up_to(_))
 }
 
 // ## Working it out
 
-pub fn Grant.covers(self, occasion: Occasion) -> Bool {
-  claim result == is_in_force(@permission(), occasion)
+pub fn Grant.covers(self, kind: PartKind, occasion: Occasion) -> Bool {
+  claim result == is_in_force(@permission(), kind, occasion)
 
-  @span().has(occasion.day) and @is_for(occasion)
+  @span().has(occasion.day) and @is_for(kind, occasion)
 }
 
 // True if it would cover the occasion on a day in its span.
-pub fn Grant.is_for(self, occasion: Occasion) -> Bool {
+pub fn Grant.is_for(self, kind: PartKind, occasion: Occasion) -> Bool {
   claim every day: Date {
-    is_in_force(@permission(), Occasion { ..occasion, day }) == (result and @span().has(day))
+    is_in_force(@permission(), kind, Occasion { ..occasion, day }) == (result and @span().has(day))
   }
 
-  (@permission().size is :any_size or not occasion.is_caption)
-    and @lists(occasion.region, occasion.use)
+  (@permission().size is :any_size or kind.has_pixels) and @lists(occasion.region, occasion.use)
 }
 
 // The most that any of them allows.
-pub fn widest(grants: [any Grant], occasion: Occasion) -> Allowance {
+pub fn widest(grants: [any Grant], kind: PartKind, occasion: Occasion) -> Allowance {
   claim every pixels: Length {
     fits(pixels, result) == any grant in grants {
-      is_in_force(grant.permission(), occasion) and fits(pixels, grant.permission().size)
+      is_in_force(grant.permission(), kind, occasion) and fits(pixels, grant.permission().size)
     }
   }
 
   var allowed = Allowance.nothing
   for grant in grants {
     size = grant.permission().size
-    if size.exceeds(allowed) and grant.covers(occasion) { allowed = size }
+    if size.exceeds(allowed) and grant.covers(kind, occasion) { allowed = size }
   }
 
   allowed

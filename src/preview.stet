@@ -7,6 +7,7 @@ import server/verbs { Verbs }
 import ./access { Cataloger }
 import ./names { Code }
 import ./publication { Publication }
+import ./record { PartKind }
 import ./rights { Allowance, Layer, Occasion, Use }
 import ./state { database }
 
@@ -25,10 +26,9 @@ fn show(_: Cataloger, request: Request, id: Str, question: Question) -> PreviewR
     periods = state.periods_in(question.region)
     occasion = state.occasion(question.region, periods, question.use, day)
 
-    var layers = explain(none, draft.record.object, occasion)
-    for part in draft.record.photographs { layers += explain(part.name, part.layers, occasion) }
-    for part in draft.record.captions {
-      layers += explain(part.name, part.layers, occasion.for_caption())
+    var layers = explain(none, draft.record.object, :photograph, occasion)
+    for part in draft.record.parts() {
+      layers += explain(part.name, part.layers, part.kind, occasion)
     }
 
     shown = publication.publish(draft.record, occasion)
@@ -36,11 +36,11 @@ fn show(_: Cataloger, request: Request, id: Str, question: Question) -> PreviewR
   })
 }
 
-fn explain(part: Str?, layers: [Layer], occasion: Occasion) -> List<LayerReply> {
+fn explain(part: Str?, layers: [Layer], kind: PartKind, occasion: Occasion) -> List<LayerReply> {
   layers.map(layer => LayerReply {
     part,
     name: layer.name,
     free_from: layer.work.free_from(occasion.periods),
-    allows: layer.allowance(occasion),
+    allows: layer.allowance(kind, occasion),
   })
 }

@@ -1,7 +1,7 @@
 // Which parts of a record may be shown on one occasion, and with what credits.
 import ./credits
 import ./names { Code }
-import ./record { Caption, Photograph, Record }
+import ./record { Caption, Part, Photograph, Record }
 import ./rights { Allowance, Layer, Occasion, Length, Pixels, fits, permits }
 
 pub data ShownPhotograph { name: Code, size: Allowance }
@@ -21,8 +21,8 @@ pub spec fn may_show(
   occasion: Occasion,
   pixels: Int,
 ) -> Bool {
-  (every layer in photograph.layers { permits(layer, occasion, pixels) })
-    and every layer in record.object { permits(layer, occasion, pixels) }
+  (every layer in photograph.layers { permits(layer, :photograph, occasion, pixels) })
+    and every layer in record.object { permits(layer, :photograph, occasion, pixels) }
 }
 
 // True if `size` admits just the sizes at which the photograph may be shown.
@@ -39,7 +39,7 @@ pub spec fn is_size_of(
 
 // A caption's permissions are all for any size, so one size stands for the rest.
 pub spec fn may_quote(caption: Caption, occasion: Occasion) -> Bool {
-  every layer in caption.layers { permits(layer, occasion.for_caption(), 1) }
+  every layer in caption.layers { permits(layer, :caption, occasion, 1) }
 }
 
 // True if the layer is in a photograph that may be shown.
@@ -57,10 +57,10 @@ spec fn is_quoted(layer: Layer, record: Record, occasion: Occasion) -> Bool {
 
 spec fn is_required(line: Text, record: Record, occasion: Occasion) -> Bool {
   (any layer: Layer {
-    is_pictured(layer, record, occasion) and credits.is_due(line, layer, occasion)
+    is_pictured(layer, record, occasion) and credits.is_due(line, layer, :photograph, occasion)
   })
     or any layer: Layer {
-      is_quoted(layer, record, occasion) and credits.is_due(line, layer, occasion.for_caption())
+      is_quoted(layer, record, occasion) and credits.is_due(line, layer, :caption, occasion)
     }
 }
 
@@ -113,25 +113,26 @@ pub fn publish(record: Record, occasion: Occasion) -> Publication {
   claim result.photographs.all_distinct(part => part.name)
   claim result.captions.all_distinct(part => part.name)
 
-  object = rights.allowance(record.object, occasion)
-  photographs =
-    record.photographs.filter(photograph => size_of(photograph, object, occasion) is not :nothing)
-  captions = record.captions.filter(caption => is_quotable(caption, occasion))
-  lines = credits_for(record, photographs, captions, occasion)
+  shown = permitted(record, occasion)
+  lines = shown.credits(occasion)
   prove every layer: Layer {
-    photograph_layers(record, photographs).has(layer) == is_pictured(layer, record, occasion)
+    shown.pictured_layers().has(layer) == is_pictured(layer, record, occasion)
   }
 
   prove every layer: Layer {
-    caption_layers(captions).has(layer) == is_quoted(layer, record, occasion)
+    shown.quoted_layers().has(layer) == is_quoted(layer, record, occasion)
   }
 
   prove every line: Text { lines.has(line) == is_required(line, record, occasion) }
   Publication {
-    photographs: photographs.map(photograph => {
-      ShownPhotograph { name: photograph.name, size: size_of(photograph, object, occasion) }
+    photographs: shown.photographs.map(photograph => ShownPhotograph {
+      name: photograph.name,
+      size: size_of(photograph.part(), shown.object_size, occasion),
     }),
-    captions: captions.map(caption => ShownCaption { name: caption.name, text: caption.text }),
+    captions: shown.captions.map(caption => ShownCaption {
+      name: caption.name,
+      text: caption.text,
+    }),
     credits: credits.once_each(lines),
   }
 }
@@ -142,13 +143,13 @@ pub fn shows(record: Record, name: Str, pixels: Pixels, occasion: Occasion) -> B
     photograph.name == name and may_show(record, photograph, occasion, pixels)
   }
 
-  object = rights.allowance(record.object, occasion)
+  object = rights.allowance(record.object, :photograph, occasion)
   record.photographs.any(photograph => {
-    photograph.name == name and size_of(photograph, object, occasion).admits(pixels)
+    photograph.name == name and size_of(photograph.part(), object, occasion).admits(pixels)
   })
 }
 
-// The record without what's withheld. The object's layers go with the last photograph.
+// The record without what's withheld.
 pub fn on_view(record: Record, occasion: Occasion) -> Record {
   claim result.title == record.title
   claim result.photographs
@@ -156,70 +157,81 @@ pub fn on_view(record: Record, occasion: Occasion) -> Record {
   claim result.captions == record.captions.filter(caption => may_quote(caption, occasion))
   claim result.object == if result.photographs.size == 0 { [] } else { record.object }
 
-  proof keeps_the_permitted(record, occasion)
-  object = rights.allowance(record.object, occasion)
-  photographs =
-    record.photographs.filter(photograph => size_of(photograph, object, occasion) is not :nothing)
-  Record {
-    title: record.title,
-    object: if photographs.is_empty() { [] } else { record.object },
-    photographs,
-    captions: record.captions.filter(caption => is_quotable(caption, occasion)),
-  }
+  Permitted { object, photographs, captions, .. } = take permitted(record, occasion)
+  Record { title: record.title, object, photographs, captions }
 }
 
 pub fn Publication.is_empty(self) -> Bool { @photographs.is_empty() and @captions.is_empty() }
 
-// A photograph reproduces the object, so it's allowed no more than that is.
-fn size_of(photograph: Photograph, object: Allowance, occasion: Occasion) -> Allowance {
+// The parts that may be shown. `object` is empty unless one of them is a photograph.
+data Permitted {
+  object: [Layer],
+  object_size: Allowance,
+  photographs: List<Photograph>,
+  captions: List<Caption>,
+}
+
+fn permitted(record: Record, occasion: Occasion) -> Permitted {
+  claim result.photographs
+    == record.photographs.filter(photograph => may_show(record, photograph, occasion, 1))
+  claim result.captions == record.captions.filter(caption => may_quote(caption, occasion))
+  claim result.object == if result.photographs.size == 0 { [] } else { record.object }
+  claim result.object_size == rights.allowance(record.object, :photograph, occasion)
+
+  object_size = rights.allowance(record.object, :photograph, occasion)
+  photographs =
+    record.photographs.filter(photograph => is_shown(photograph.part(), object_size, occasion))
+  Permitted {
+    object: if photographs.is_empty() { [] } else { record.object },
+    object_size,
+    photographs,
+    captions: record.captions.filter(caption => is_shown(caption.part(), object_size, occasion)),
+  }
+}
+
+fn is_shown(part: Part, object: Allowance, occasion: Occasion) -> Bool {
+  size_of(part, object, occasion) is not :nothing
+}
+
+// `object` is what the object's layers allow, which is worked out once for all of the parts.
+fn size_of(part: Part, object: Allowance, occasion: Occasion) -> Allowance {
   claim every pixels: Length {
     fits(pixels, result)
-      == (fits(pixels, object)
-        and every layer in photograph.layers { permits(layer, occasion, pixels) })
+      == ((part.kind is :caption or fits(pixels, object))
+        and every layer in part.layers { permits(layer, part.kind, occasion, pixels) })
   }
 
-  rights.allowance(photograph.layers, occasion).narrowed_by(object)
+  own = rights.allowance(part.layers, part.kind, occasion)
+  if part.kind.shows_object { own.narrowed_by(object) } else { own }
 }
 
-fn is_quotable(caption: Caption, occasion: Occasion) -> Bool {
-  claim result == may_quote(caption, occasion)
-
-  rights.allowance(caption.layers, occasion.for_caption()) is not :nothing
+// The photographs' come first, then the object's, and then the captions'.
+fn Permitted.credits(self, occasion: Occasion) -> List<Text> {
+  credits.due_for(@pictured_layers(), :photograph, occasion)
+    + credits.due_for(@quoted_layers(), :caption, occasion)
 }
 
-fn credits_for(
-  record: Record,
-  photographs: [Photograph],
-  captions: [Caption],
-  occasion: Occasion,
-) -> List<Text> {
-  credits.due_for(photograph_layers(record, photographs), occasion)
-    + credits.due_for(caption_layers(captions), occasion.for_caption())
-}
-
-fn photograph_layers(record: Record, photographs: [Photograph]) -> List<Layer> {
+fn Permitted.pictured_layers(self) -> List<Layer> {
   claim every layer: Layer {
     result.has(layer)
-      == any photograph in photographs { photograph.layers.has(layer) or record.object.has(layer) }
+      == (@object.has(layer) or any photograph in @photographs { photograph.layers.has(layer) })
   }
 
-  claim result
-    == photographs.flat_map(photograph => photograph.layers)
-      + (if photographs.is_empty() { [] } else { record.object })
+  claim result == @photographs.flat_map(photograph => photograph.layers) + @object
 
   var layers = List<Layer>()
-  for photograph in photographs { layers.extend(photograph.layers) }
-  if not photographs.is_empty() { layers.extend(record.object) }
+  for photograph in @photographs { layers.extend(photograph.layers) }
 
+  layers.extend(@object)
   layers
 }
 
-fn caption_layers(captions: [Caption]) -> List<Layer> {
+fn Permitted.quoted_layers(self) -> List<Layer> {
   claim every layer: Layer {
-    result.has(layer) == any caption in captions { caption.layers.has(layer) }
+    result.has(layer) == any caption in @captions { caption.layers.has(layer) }
   }
 
-  captions.flat_map(caption => caption.layers)
+  @captions.flat_map(caption => caption.layers)
 }
 
 // True if the records have the same permitted parts. The object's layers are only part of those if
@@ -237,22 +249,8 @@ pub proof fn withheld_parts_change_nothing(one: Record, other: Record, occasion:
   require permit_the_same(one, other, occasion)
   claim publish(one, occasion) == publish(other, occasion)
 
-  keeps_the_permitted(one, occasion)
-  keeps_the_permitted(other, occasion)
-  object = rights.allowance(one.object, occasion)
-  photographs =
-    one.photographs.filter(photograph => size_of(photograph, object, occasion) is not :nothing)
-  prove photograph_layers(one, photographs) == photograph_layers(other, photographs)
+  prove permitted(one, occasion).pictured_layers() == permitted(other, occasion).pictured_layers()
   prove publish(one, occasion).captions == publish(other, occasion).captions
   prove publish(one, occasion).photographs == publish(other, occasion).photographs
   prove publish(one, occasion).credits == publish(other, occasion).credits
-}
-
-proof fn keeps_the_permitted(record: Record, occasion: Occasion) {
-  spec object = rights.allowance(record.object, occasion)
-  claim record.photographs.filter(
-    photograph => size_of(photograph, object, occasion) is not :nothing
-  ) == record.photographs.filter(photograph => may_show(record, photograph, occasion, 1))
-  claim record.captions.filter(caption => is_quotable(caption, occasion))
-    == record.captions.filter(caption => may_quote(caption, occasion))
 }

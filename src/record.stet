@@ -51,6 +51,68 @@ pub fn Record.photograph(self, name: Str) -> read Photograph? {
   @photographs.first_where(photograph => photograph.name == name)
 }
 
+fn are_distinct(names: [Code]) -> Bool { Set.of(names).size == names.size }
+
+// ## Which layers a part depends on
+
+// Each part depends on its own layers. A photograph reproduces the object, so it depends on all of
+// the object's too. A caption has no pixels, so it ignores any permission that limits them.
+pub table PartKind | shows_object: Bool | has_pixels: Bool {
+  photograph       | true               | true
+  caption          | false              | false
+}
+
+// A photograph or a caption, as far as its rights go. `layers` are its own.
+pub data Part { name: read Code, kind: PartKind, layers: [Layer] }
+
+pub fn Photograph.part(self) -> Part { Part { name: @name, kind: :photograph, layers: @layers } }
+pub fn Caption.part(self) -> Part { Part { name: @name, kind: :caption, layers: @layers } }
+
+// The photographs, and then the captions. It makes no list, since `/upcoming` goes through every
+// record's parts for each region and use.
+pub fn Record.parts(self) -> Parts { Parts { photographs: @photographs, captions: @captions } }
+
+pub type Parts { photographs: [Photograph], captions: [Caption] }
+
+pub spec fn Parts.remaining(self) -> [Part] {
+  @photographs.map(photograph => photograph.part()) + @captions.map(caption => caption.part())
+}
+
+pub Parts is Iterator {
+  fn next(edit self) -> Part? {
+    claim if result is some(part) {
+      (old self).remaining() == [part] + @remaining()
+    } else {
+      (old self).remaining().size == 0
+    }
+
+    if @photographs.first() is some(photograph) {
+      @photographs = @photographs[1..]
+      return photograph.part()
+    }
+
+    caption = try @captions.first()
+    @captions = @captions[1..]
+    caption.part()
+  }
+}
+
+pub fn Record.part(self, name: Str) -> Part? {
+  claim every photograph in @photographs {
+    if photograph.name == name { result == some(photograph.part()) }
+  }
+
+  claim every caption in @captions {
+    if caption.name == name { result == some(caption.part()) }
+  }
+
+  claim if result is some(part) { part.name == name and @parts().remaining().has(part) }
+
+  @photograph(name)?.part() else @captions.first_where(caption => caption.name == name)?.part()
+}
+
+// ## The agreements that it names
+
 // True if any of its layers names the agreement.
 pub spec fn Record.names(self, code: Code) -> Bool {
   any_names(@object, code)
@@ -61,29 +123,34 @@ pub spec fn Record.names(self, code: Code) -> Bool {
 pub fn Record.codes(self) -> Set<Code> {
   claim every code: Code { result.has(code) == @names(code) }
 
-  @codes_of(_ => true)
+  var codes = Set<Code>()
+  add_codes(edit codes, @object)
+  spec parts = @parts().remaining()
+  spec var at = 0
+  for part in @parts() {
+    invariant 0 <= at <= parts.size and _rest.remaining() == parts[at..]
+    invariant every code: Code {
+      codes.has(code)
+        == (any_names(@object, code) or any done in parts[..at] { any_names(done.layers, code) })
+    }
+
+    add_codes(edit codes, part.layers)
+    spec at += 1
+  }
+
+  codes
 }
 
-// The agreements that are named by the object, or by a part whose name is wanted.
-pub fn Record.codes_of(self, is_wanted: fn(Code) -> Bool) -> Set<Code> {
+// Those that are named by a layer that the part depends on.
+pub fn Record.codes_for(self, part: Part) -> Set<Code> {
   claim every code: Code {
     result.has(code)
-      == (any_names(@object, code)
-        or (any photograph in @photographs {
-          is_wanted(photograph.name) and any_names(photograph.layers, code)
-        })
-        or any caption in @captions { is_wanted(caption.name) and any_names(caption.layers, code) })
+      == (any_names(part.layers, code) or (part.kind is :photograph and any_names(@object, code)))
   }
 
   var codes = Set<Code>()
-  add_codes(edit codes, @object)
-  for photograph in @photographs {
-    if is_wanted(photograph.name) { add_codes(edit codes, photograph.layers) }
-  }
-
-  for caption in @captions {
-    if is_wanted(caption.name) { add_codes(edit codes, caption.layers) }
-  }
+  add_codes(edit codes, part.layers)
+  if part.kind.shows_object { add_codes(edit codes, @object) }
 
   codes
 }
@@ -95,5 +162,3 @@ fn add_codes(edit codes: Set<Code>, layers: [Layer]) {
 
   for layer in layers { codes.extend(layer.codes()) }
 }
-
-fn are_distinct(names: [Code]) -> Bool { Set.of(names).size == names.size }

@@ -5,6 +5,7 @@ import ./dates { UncertainDate }
 import ./grant { Grant, is_in_force }
 import ./names { Code, Line }
 import ./protection { Period, Work, could_be_protected }
+import ./record { PartKind }
 import ./shared_terms { Agreements, grants }
 
 pub type Use = display | education | editorial | commercial
@@ -17,11 +18,7 @@ pub data Occasion {
   agreements: read Agreements,
   use: Use,
   day: Date,
-  is_caption: Bool = false,
 }
-
-// Text has no pixels, so a caption's layers ignore an agreement's permission that limits them.
-pub fn Occasion.for_caption(self) -> Occasion { Occasion { ..self, is_caption: true } }
 
 // The length of a picture's longer side.
 pub type Pixels = Int where 1 <= it <= 1_000_000
@@ -94,36 +91,41 @@ pub spec fn fits(pixels: Int, allowance: Allowance) -> Bool {
   }
 }
 
-pub spec fn permits(layer: Layer, occasion: Occasion, pixels: Int) -> Bool {
+// `kind` is that of the part that the layer would be shown in.
+pub spec fn permits(layer: Layer, kind: PartKind, occasion: Occasion, pixels: Int) -> Bool {
   not could_be_protected(layer.work, occasion.periods, occasion.day)
     or any permission in layer.permissions {
-      is_in_force(permission, occasion) and fits(pixels, permission.size)
+      is_in_force(permission, kind, occasion) and fits(pixels, permission.size)
     }
-    or any code in layer.codes() { grants(code, occasion, pixels) }
+    or any code in layer.codes() { grants(code, kind, occasion, pixels) }
 }
 
 // ## Working it out
 
-pub fn allowance(layers: [Layer], occasion: Occasion) -> Allowance {
+pub fn allowance(layers: [Layer], kind: PartKind, occasion: Occasion) -> Allowance {
   // **Every layer has a say.** A size is allowed exactly when each of the layers permits it.
   claim every pixels: Length {
-    fits(pixels, result) == every layer in layers { permits(layer, occasion, pixels) }
+    fits(pixels, result) == every layer in layers { permits(layer, kind, occasion, pixels) }
   }
 
   var narrowest = Allowance.any_size
-  for layer in layers { narrowest = narrowest.narrowed_by(layer.allowance(occasion)) }
+  for layer in layers {
+    narrowest = narrowest.narrowed_by(layer.allowance(kind, occasion))
+  }
 
   narrowest
 }
 
-pub fn Layer.allowance(self, occasion: Occasion) -> Allowance {
-  claim every pixels: Length { fits(pixels, result) == permits(self, occasion, pixels) }
+pub fn Layer.allowance(self, kind: PartKind, occasion: Occasion) -> Allowance {
+  claim every pixels: Length {
+    fits(pixels, result) == permits(self, kind, occasion, pixels)
+  }
 
   if not @work.is_protected(occasion.periods, occasion.day) { return :any_size }
-  var widest = grant.widest(@permissions, occasion)
+  var widest = grant.widest(@permissions, kind, occasion)
   for code in @codes() {
     terms = occasion.agreements.current(code) else continue
-    widest = widest.widened_by(grant.widest(terms.clauses, occasion))
+    widest = widest.widened_by(grant.widest(terms.clauses, kind, occasion))
   }
 
   widest
@@ -173,7 +175,12 @@ spec fn may_have_ended(permission: Permission, day: Date) -> Bool {
 // **An expired permission opens nothing.** Once all of a protected layer's permissions may have run
 // out, and its agreements' too, nothing that contains the layer is shown, whatever the other layers
 // allow.
-pub proof fn expiry_stops_access(layers: [Layer], layer: Layer, occasion: Occasion) {
+pub proof fn expiry_stops_access(
+  layers: [Layer],
+  layer: Layer,
+  kind: PartKind,
+  occasion: Occasion,
+) {
   require layers.has(layer), could_be_protected(layer.work, occasion.periods, occasion.day)
   require every permission in layer.permissions { may_have_ended(permission, occasion.day) }
   require every code in layer.codes() {
@@ -182,5 +189,5 @@ pub proof fn expiry_stops_access(layers: [Layer], layer: Layer, occasion: Occasi
     }
   }
 
-  claim allowance(layers, occasion) is :nothing
+  claim allowance(layers, kind, occasion) is :nothing
 }

@@ -1,7 +1,7 @@
 import ./samples { about, layer, occasion, on, permission }
 
 fn allowed(take permissions: List<Permission>, day: Str) -> Allowance {
-  allowance([layer("1990", permissions)], occasion(day))
+  allowance([layer("1990", permissions)], :photograph, occasion(day))
 }
 
 test "the most restrictive layer decides" {
@@ -9,10 +9,10 @@ test "the most restrictive layer decides" {
   small = layer("1990", [permission(:up_to(400), "2040")])
   large = layer("1990", [permission(:up_to(2000), "2040")])
   today = occasion("2027-03-01")
-  expect allowance([free], today) == :any_size
-  expect allowance([free, large], today) == :up_to(2000)
-  expect allowance([large, small, free], today) == :up_to(400)
-  expect allowance([large, closed, free], today) == :nothing
+  expect allowance([free], :photograph, today) == :any_size
+  expect allowance([free, large], :photograph, today) == :up_to(2000)
+  expect allowance([large, small, free], :photograph, today) == :up_to(400)
+  expect allowance([large, closed, free], :photograph, today) == :nothing
 }
 
 test "within a layer, the most generous permission in force decides" {
@@ -57,8 +57,9 @@ test "a date that's a month or a range allows just what both of those would" {
         for year in 1999..=2083 {
           for day in ["01-01", "01-02", "12-30", "12-31"] {
             then = occasion("{year}-{day}")
-            expect dated.allowance(then)
-              == as_month[at].allowance(then).narrowed_by(as_years[at].allowance(then))
+            expect dated.allowance(:photograph, then)
+              == as_month[at].allowance(:photograph, then)
+                .narrowed_by(as_years[at].allowance(:photograph, then))
           }
         }
       }

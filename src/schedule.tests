@@ -2,8 +2,8 @@ import ./rights { Permission }
 import ./samples { about, layer, march, occasion, on, permission }
 
 fn changes_to(layers: [Layer], today: Str, last: Str) -> List<Change> {
-  var known = Known()
-  timeline_of(layers, occasion(today), on(last), edit known).changes
+  var known = nothing_known()
+  timeline_of(layers, :photograph, occasion(today), on(last), edit known).changes
 }
 
 fn listed(layers: [Layer], today: Str, last: Str) -> List<Text> {
@@ -56,8 +56,8 @@ test "the changes are those found by asking about each day" (stack: List<Stints>
   layers = stack.map(stints => layer("unknown", stints.map(stint => stint.permission())))
   var expected = List<Change>()
   for day in 3..=7 {
-    before = rights.allowance(layers, occasion(march(day - 1)))
-    after = rights.allowance(layers, occasion(march(day)))
+    before = rights.allowance(layers, :photograph, occasion(march(day - 1)))
+    after = rights.allowance(layers, :photograph, occasion(march(day)))
     if before != after { expected.push(Change { day: on(march(day)), before, after }) }
   }
 

@@ -2,6 +2,7 @@
 import server/store
 import ./grant { Grant, is_in_force }
 import ./names { Code, Line }
+import ./record { PartKind }
 import ./rights { Layer, Length, Occasion, Permission, Span, Use, fits, permits }
 
 // One of an agreement's permissions. It's checked for every layer that names the agreement, so it
@@ -59,9 +60,9 @@ pub spec fn Agreements.standing(self, code: Str) -> Frozen<Agreement>? {
   if @suspended.row(code) is none { @terms.row(code) } else { none }
 }
 
-pub spec fn grants(code: Str, occasion: Occasion, pixels: Int) -> Bool {
+pub spec fn grants(code: Str, kind: PartKind, occasion: Occasion, pixels: Int) -> Bool {
   occasion.agreements.standing(code) is some(terms) and any clause in terms.clauses {
-    is_in_force(clause.permission, occasion) and fits(pixels, clause.permission.size)
+    is_in_force(clause.permission, kind, occasion) and fits(pixels, clause.permission.size)
   }
 }
 
@@ -84,9 +85,9 @@ pub fn Agreements.suspend(edit self, code: Str) {
   claim @standing(code) is none
 
   // **It opens nothing,** so a cataloger can be trusted with it.
-  claim every layer: Layer, occasion: Occasion, pixels: Length {
-    if permits(layer, Occasion { ..occasion, agreements: self }, pixels) {
-      permits(layer, Occasion { ..occasion, agreements: old self }, pixels)
+  claim every layer: Layer, kind: PartKind, occasion: Occasion, pixels: Length {
+    if permits(layer, kind, Occasion { ..occasion, agreements: self }, pixels) {
+      permits(layer, kind, Occasion { ..occasion, agreements: old self }, pixels)
     }
   }
 

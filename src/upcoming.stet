@@ -10,7 +10,7 @@ import ./events { Event, Page, Soonest, position_of, search_after }
 import ./names { Code }
 import ./paging { Paging }
 import ./protection { Period }
-import ./record { Record }
+import ./record { PartKind, Record }
 import ./rights { Layer, Occasion, Use }
 import ./schedule { is_true }
 import ./timeline { Change, gains }
@@ -24,13 +24,20 @@ data Wanted is http.Query { region: Code?, use: Use?, agreement: Code?, through:
 // ## The rule, as the claims state it
 
 // True if the event happens to the layers as it says, after the occasion's day and by `through`.
-spec fn happens(event: Event, layers: [Layer], occasion: Occasion, through: Date) -> Bool {
+spec fn happens(
+  event: Event,
+  layers: [Layer],
+  kind: PartKind,
+  occasion: Occasion,
+  through: Date,
+) -> Bool {
   event.region == occasion.region
     and event.use == occasion.use
     and occasion.day < event.on <= through
     and is_true(
       Change { day: event.on, before: event.before, after: event.after },
       layers,
+      kind,
       occasion,
     )
     and (event.kind is :opening) == gains(event.before, event.after)
@@ -42,11 +49,10 @@ spec fn happens_to(event: Event, record: Record, occasion: Occasion, through: Da
     and are_the_causes(event.agreements, event.part, record, Occasion { ..occasion, day: event.on })
     and ((any photograph in record.photographs {
       event.part == photograph.name
-        and happens(event, photograph.layers + record.object, occasion, through)
+        and happens(event, photograph.layers + record.object, :photograph, occasion, through)
     })
       or any caption in record.captions {
-        event.part == caption.name
-          and happens(event, caption.layers, occasion.for_caption(), through)
+        event.part == caption.name and happens(event, caption.layers, :caption, occasion, through)
       })
 }
 
@@ -273,7 +279,10 @@ fn search_occasion(
 
     if change.day > soonest.last_day(through) { continue }  // The page has filled up since.
     then = Occasion { ..occasion, day: change.day }
-    if wanted.agreement is some(code) and not causes.include(code, part, record, then) { continue }
+    if wanted.agreement is some(code) and not causes.is_behind(code, part, record, then) {
+      continue
+    }
+
     soonest.offer(Event {
       on: change.day,
       kind: if change.is_opening() { :opening } else { :expiration },
@@ -284,7 +293,7 @@ fn search_occasion(
       use: occasion.use,
       before: change.before,
       after: change.after,
-      agreements: causes.of(part, record, then),
+      agreements: causes.agreements_behind(part, record, then),
     })
   }
 }
