@@ -229,13 +229,7 @@ pub proof fn listed_images_can_be_downloaded(id: Str, version: Version, occasion
 // ## Looking it up in the store
 
 spec fn Purpose.under(self, region: Region, state: State, day: Date) -> Occasion {
-  Occasion {
-    region: @region,
-    periods: region.periods,
-    agreements: state.agreements,
-    use: @use,
-    day,
-  }
+  state.occasion_under(region.periods, @region, @use, day)
 }
 
 fn find_page(state: State, paging: Paging, q: Query, purpose: Purpose, day: Date) -> ListReply {
@@ -246,8 +240,7 @@ fn find_page(state: State, paging: Paging, q: Query, purpose: Purpose, day: Date
     every sent in result.records { state.releases.row(sent.id) is not none }
   }
 
-  periods = state.periods_in(purpose.region)
-  occasion = state.occasion(purpose.region, periods, purpose.use, day)
+  occasion = state.occasion(purpose.region, purpose.use, day)
   search = Search(q)
   page = state.releases.all().page(paging.from, paging.limit, (id, release) => {
     if not is_found(release.version.record, occasion, search) { return none }
@@ -268,8 +261,7 @@ fn find_record(state: State, id: Str, purpose: Purpose, day: Date) -> RecordRepl
     fails
   }
 
-  periods = state.periods_in(purpose.region)
-  occasion = state.occasion(purpose.region, periods, purpose.use, day)
+  occasion = state.occasion(purpose.region, purpose.use, day)
   release = error.found(state.releases.get(id))
   error.found(reply(id, release.version, occasion))
 }
@@ -292,8 +284,7 @@ fn find_image(
     fails
   }
 
-  periods = state.periods_in(purpose.region)
-  occasion = state.occasion(purpose.region, periods, purpose.use, day)
+  occasion = state.occasion(purpose.region, purpose.use, day)
   release = error.found(state.releases.get(id))
   error.found(permitted_image(release.version, name, pixels, occasion))
 }

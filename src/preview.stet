@@ -23,8 +23,7 @@ fn show(_: Cataloger, request: Request, id: Str, question: Question) -> PreviewR
   day = question.on else time.date(Clock.now())
   database.read(request, state => {
     draft = error.found(state.drafts.get(id))
-    periods = state.periods_in(question.region)
-    occasion = state.occasion(question.region, periods, question.use, day)
+    occasion = state.occasion(question.region, question.use, day)
 
     var layers = explain(none, draft.record.object, :photograph, occasion)
     for part in draft.record.parts() {

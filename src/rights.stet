@@ -14,7 +14,7 @@ pub Use is Json
 // Where, why and when something would be shown. `periods` are the region's.
 pub data Occasion {
   region: Str,
-  periods: [Period],
+  periods: Frozen<List<Period>>,  // so that a copy for another use or day shares them
   agreements: read Agreements,
   use: Use,
   day: Date,

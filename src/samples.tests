@@ -32,7 +32,7 @@ const no_agreements = Agreements {}
 pub fn occasion(day: Str) -> Occasion {
   Occasion {
     region: "eu",
-    periods: life_plus_70,
+    periods: Frozen.of(life_plus_70),
     agreements: no_agreements,
     use: :display,
     day: on(day),

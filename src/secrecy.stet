@@ -56,7 +56,7 @@ pub fn a_withheld_record_changes_no_reply(
   before = outcome(state, visit)
   state.releases.remove(id)
   after = outcome(state, visit)
-  occasion = state.occasion(visit.region, periods, visit.use, visit.day)
+  spec occasion = state.occasion_under(periods, visit.region, visit.use, visit.day)
   proof_only(not is_wholly_withheld(release.version.record, occasion) or identical(before, after))
 }
 

@@ -73,13 +73,27 @@ pub State is store.Tables
 
 pub const database = saved_state.Database<State>.new()
 
-pub fn State.periods_in(self, region: Str) -> List<Period> {
-  @regions.get(region)?.periods
+// Fails unless the region has been set up.
+pub fn State.occasion(self, region: Str, use: Use, day: Date) -> Occasion {
+  claim if @regions.row(region) is some(stored) {
+    succeeds and identical(result, @occasion_under(stored.periods, region, use, day))
+  } else {
+    fails
+  }
+
+  periods = @regions.get(region)?.periods
     else fail error.bad_request("no such region", code: "unknown_region")
+  Occasion { region, periods: Frozen.of(periods), agreements: @agreements, use, day }
 }
 
-pub fn State.occasion(self, region: Str, periods: [Period], use: Use, day: Date) -> Occasion {
-  Occasion { region, periods, agreements: @agreements, use, day }
+pub spec fn State.occasion_under(
+  self,
+  periods: List<Period>,
+  region: Str,
+  use: Use,
+  day: Date,
+) -> Occasion {
+  Occasion { region, periods: Frozen.of(periods), agreements: @agreements, use, day }
 }
 
 pub fn unknown_agreement() -> error.Error {

@@ -9,7 +9,6 @@ import ./causes { are_the_causes }
 import ./events { Event, Page, Soonest, position_of, search_after }
 import ./names { Code }
 import ./paging { Paging }
-import ./protection { Period }
 import ./record { PartKind, Record }
 import ./rights { Layer, Occasion, Use }
 import ./schedule { is_true }
@@ -78,13 +77,7 @@ spec fn is_upcoming(
     and happens_to(
       event,
       release.version.record,
-      Occasion {
-        region: event.region,
-        periods: region.periods,
-        agreements: state.agreements,
-        use: event.use,
-        day: today,
-      },
+      state.occasion_under(region.periods, event.region, event.use, today),
       through,
     )
 }
@@ -121,43 +114,36 @@ fn find_page(state: State, wanted: Wanted, paging: Paging, today: Date, through:
   // **Soonest first, and none twice.**
   claim if succeeds { result.is_in_order(paging.from, paging.limit) }
 
-  laws = laws_of(state, wanted)
+  start = search_after(paging.from, today)
+  regions: List<Text> = if wanted.region is some(only) {
+    [only]
+  } else {
+    state.regions.all().keys()
+  }
+
+  occasions = occasions_in(regions, state, wanted, start)
   if wanted.agreement is some(code) and not state.agreements.has(code) { fail unknown_agreement() }
 
-  start = search_after(paging.from, today)
-  occasions = occasions_under(laws, state, wanted, start)
   soonest = search_releases(state, wanted, paging, occasions, through)
   prove every event: Event {
     is_of_release(event, state, occasions, through)
       == (start < event.on and is_upcoming(event, state, wanted, today, through))
   } by {
-    searches_what_is_wanted(event, state, wanted, laws, occasions, today, start, through)
+    searches_what_is_wanted(event, state, wanted, regions, occasions, today, start, through)
   }
 
   soonest.page()
 }
 
-data Law { region: Text, periods: List<Period> }
-
-fn laws_of(state: State, wanted: Wanted) -> List<Law> {
-  claim fails == (wanted.region is some(code) and state.regions.row(code) is none)
-  claim if succeeds { are_the_laws(result, state, wanted) }
-
-  if wanted.region is some(region) { return [Law { region, periods: state.periods_in(region) }] }
-  state.regions.all()
-    .to_list()
-    .map(((code, region)) => Law { region: code, periods: region.periods })
-}
-
-fn occasions_under(laws: [Law], state: State, wanted: Wanted, day: Date) -> List<Occasion> {
-  claim are_the_occasions(result, laws, state, wanted, day)
+fn occasions_in(regions: [Text], state: State, wanted: Wanted, day: Date) -> List<Occasion> {
+  claim succeeds == every code in regions { state.regions.row(code) is not none }
+  claim if succeeds { are_the_occasions(result, regions, state, wanted, day) }
 
   var occasions = List<Occasion>()
-  for law in laws {
+  for region in regions {
+    occasion = state.occasion(region, :display, day)
     for use in Use.all {
-      if wanted.use is none or wanted.use == use {
-        occasions.push(state.occasion(law.region, law.periods, use, day))
-      }
+      if wanted.use is none or wanted.use == use { occasions.push(Occasion { ..occasion, use }) }
     }
   }
 

@@ -2,40 +2,36 @@
 // them up.
 part of upcoming
 
-// True if `laws` has each region that's wanted, with its stored periods, and no other.
-spec fn are_the_laws(laws: [Law], state: State, wanted: Wanted) -> Bool {
-  (every law in laws {
-    wanted.has_region(law.region)
-      and state.regions.row(law.region) is some(region)
-      and region.periods == law.periods
-  })
-    and every code: Code {
-      if wanted.has_region(code) and state.regions.row(code) is not none {
-        any law in laws { law.region == code }
-      }
-    }
+// True if `regions` has the code of each region that's wanted, and no other.
+spec fn are_the_regions(regions: [Text], state: State, wanted: Wanted) -> Bool {
+  (every code in regions { wanted.has_region(code) }) and every code: Code {
+    if wanted.has_region(code) and state.regions.row(code) is not none { regions.has(code) }
+  }
 }
 
-// True if `occasions` pairs each of the laws with each use that's wanted, and has nothing else.
+// True if `occasions` pairs each of the regions with each use that's wanted, and has nothing else.
 spec fn are_the_occasions(
   occasions: [Occasion],
-  laws: [Law],
+  regions: [Text],
   state: State,
   wanted: Wanted,
   day: Date,
 ) -> Bool {
   (every occasion in occasions {
-    wanted.has_use(occasion.use) and any law in laws {
-      identical(occasion, state.occasion(law.region, law.periods, occasion.use, day))
-    }
+    wanted.has_use(occasion.use)
+      and any code in regions { is_stored(occasion, state, code, occasion.use, day) }
   })
-    and every law in laws, use: Use {
+    and every code in regions, use: Use {
       if wanted.has_use(use) {
-        any occasion in occasions {
-          identical(occasion, state.occasion(law.region, law.periods, use, day))
-        }
+        any occasion in occasions { is_stored(occasion, state, code, use, day) }
       }
     }
+}
+
+// True if it's the occasion for that region, use and day, under the stored periods and agreements.
+spec fn is_stored(occasion: Occasion, state: State, code: Str, use: Use, day: Date) -> Bool {
+  state.regions.row(code) is some(region)
+    and identical(occasion, state.occasion_under(region.periods, code, use, day))
 }
 
 spec fn is_of_release(event: Event, state: State, occasions: [Occasion], through: Date) -> Bool {
@@ -57,21 +53,21 @@ proof fn searches_what_is_wanted(
   event: Event,
   state: State,
   wanted: Wanted,
-  laws: [Law],
+  regions: [Text],
   occasions: [Occasion],
   today: Date,
   start: Date,
   through: Date,
 ) {
-  require are_the_laws(laws, state, wanted),
-    are_the_occasions(occasions, laws, state, wanted, start),
+  require are_the_regions(regions, state, wanted),
+    are_the_occasions(occasions, regions, state, wanted, start),
     today <= start
   claim is_of_release(event, state, occasions, through)
     == (start < event.on and is_upcoming(event, state, wanted, today, through))
 
   if state.releases.row(event.record) is some(release)
       and state.regions.row(event.region) is some(region) {
-    now = state.occasion(event.region, region.periods, event.use, today)
+    now = state.occasion_under(region.periods, event.region, event.use, today)
     starting_later(event, release.version.record, now, start, through)
   }
 }
