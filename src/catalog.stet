@@ -5,7 +5,6 @@ import server/http { Created, Reply, Request, Response }
 import server/verbs { Verbs }
 import ./access { Cataloger }
 import ./names { Code }
-import ./paging { Paging }
 import ./record { Record }
 import ./search { Search, Searching }
 import ./state { database, Image, State, Version, unknown_agreement }
@@ -28,8 +27,9 @@ pub fn add_routes(edit router: http.Router<Text>) {
 data Summary is Json { id: Text, title: Text, revision: Int, released_revision: Int? }
 data ListReply is Json { records: List<Summary>, next: Text? }
 
-fn list(_: Cataloger, request: Request, paging: Paging, searching: Searching) -> ListReply {
-  search = Search(searching.q)
+fn list(_: Cataloger, request: Request, searching: Searching) -> ListReply {
+  (paging, q) = searching.split()
+  search = Search(q)
   database.read(request, state => {
     page = state.drafts.all().page(paging.from, paging.limit, (id, draft) => {
       if not search.finds(draft.record) { return none }

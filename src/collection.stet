@@ -292,15 +292,10 @@ fn find_image(
 // ## The handlers
 // They only pass their inputs on, since the proofs don't cover what they do.
 
-fn list(
-  _: Anyone,
-  request: Request,
-  purpose: Purpose,
-  paging: Paging,
-  searching: Searching,
-) -> Response {
+fn list(_: Anyone, request: Request, purpose: Purpose, searching: Searching) -> Response {
   day = time.date(Clock.now())
-  page = database.read(request, state => find_page(state, paging, searching.q, purpose, day))
+  (paging, q) = searching.split()
+  page = database.read(request, state => find_page(state, paging, q, purpose, day))
   uncached(http.json_of(200, page))
 }
 

@@ -1,5 +1,7 @@
 import server/scenarios
-import ./scenes { approve, draft, lind_poster, save_agreement, save_europe, with_lind }
+import ./scenes {
+  approve, draft, lind_poster, log_in, save_agreement, save_europe, with_lind, with_server,
+}
 
 with scenarios
 
@@ -35,6 +37,21 @@ test "every paged list gives 50 items unless it's asked for 1 to 200" {
       expect whole.json_at("{items}.50") == second.json_at("{items}.0")
 
       for limit in [0, 201] { expect cato.get("{path}limit={limit}").status() == 400 }
+    }
+  })
+}
+
+test "of several bad values, a 400 names a malformed escape, and otherwise the first field" {
+  with_server(() => {
+    ada = log_in("ada")
+    for (path, field) in [
+      ("/upcoming?region=EU&from=%ff", "from"),
+      ("/upcoming?limit=0&region=EU", "region"),
+      ("/records?limit=0&q=%ff", "q"),
+      ("/records?q=a&q=b&limit=0", "limit"),
+    ] {
+      refusal = ada.get(path)
+      expect refusal.status() == 400 and refusal.text_at("field") == field
     }
   })
 }

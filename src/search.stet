@@ -1,13 +1,21 @@
 // Looks for the words that someone typed in a record's texts.
+import format { Flat }
 import unicode
 import server/http
+import ./paging { Paging }
 import ./record { Caption, Photograph, Record }
 import ./rights { Layer }
 
 pub type Query = Text where it.char_count() <= 100, "must be at most 100 characters"
 
-// How a client asks a list for just the records that match.
-pub data Searching is http.Query { q: Query = "" }
+// How a client asks for a page of the records that match. `q` is Flat too, since a plain field
+// would be checked first, and a 400 names just the first bad value.
+pub type Searching { paging: Flat<Paging>, query: Flat<QueryField> }
+pub Searching is http.Query
+
+data QueryField is http.Query { q: Query = "" }
+
+pub fn Searching.split(self) -> (Paging, Query) { (@paging.value, @query.value.q) }
 
 // The terms are folded. A search with none finds every record.
 pub data Search { terms: List<Text> }

@@ -1,6 +1,7 @@
 // The route that shows staff the openings and expirations ahead for released records.
 part proofs/upcoming
 
+import format { Flat }
 import time { Date }
 import server/http { Request }
 import server/verbs { Verbs }
@@ -18,7 +19,13 @@ import ./state { database, State, unknown_agreement }
 pub fn add_routes(edit router: http.Router<Text>) { router.read("GET /upcoming", list) }
 
 // With no region, use or agreement, it covers them all. With no `through`, it covers a year.
-data Wanted is http.Query { region: Code?, use: Use?, agreement: Code?, through: Date? }
+data Wanted is http.Query {
+  region: Code?,
+  use: Use?,
+  agreement: Code?,
+  through: Date?,
+  paging: Flat<Paging>,
+}
 
 // ## The rule, as the claims state it
 
@@ -84,13 +91,13 @@ spec fn is_upcoming(
 
 // ## Working it out
 
-fn list(_: Cataloger, request: Request, wanted: Wanted, paging: Paging) -> Page {
+fn list(_: Cataloger, request: Request, wanted: Wanted) -> Page {
   today = time.date(Clock.now())
   through = wanted.through else today.plus_months(12) else panic("the clock is past the year 9998")
-  database.read(request, state => find_page(state, wanted, paging, today, through))
+  database.read(request, state => find_page(state, wanted, today, through))
 }
 
-fn find_page(state: State, wanted: Wanted, paging: Paging, today: Date, through: Date) -> Page {
+fn find_page(state: State, wanted: Wanted, today: Date, through: Date) -> Page {
   claim fails
     == ((wanted.region is some(region) and state.regions.row(region) is none)
       or (wanted.agreement is some(code) and state.agreements.terms.row(code) is none))
@@ -99,7 +106,7 @@ fn find_page(state: State, wanted: Wanted, paging: Paging, today: Date, through:
   claim if succeeds {
     every event: Event {
       if is_upcoming(event, state, wanted, today, through) and wanted.has_agreement(event) {
-        result.accounts_for(position_of(event), paging.from)
+        result.accounts_for(position_of(event), wanted.paging.value.from)
       }
     }
   }
@@ -112,9 +119,11 @@ fn find_page(state: State, wanted: Wanted, paging: Paging, today: Date, through:
   }
 
   // **Soonest first, and none twice.**
-  claim if succeeds { result.is_in_order(paging.from, paging.limit) }
+  claim if succeeds {
+    result.is_in_order(wanted.paging.value.from, wanted.paging.value.limit)
+  }
 
-  start = search_after(paging.from, today)
+  start = search_after(wanted.paging.value.from, today)
   regions: List<Text> = if wanted.region is some(only) {
     [only]
   } else {
@@ -124,7 +133,7 @@ fn find_page(state: State, wanted: Wanted, paging: Paging, today: Date, through:
   occasions = occasions_in(regions, state, wanted, start)
   if wanted.agreement is some(code) and not state.agreements.has(code) { fail unknown_agreement() }
 
-  soonest = search_releases(state, wanted, paging, occasions, through)
+  soonest = search_releases(state, wanted, occasions, through)
   prove every event: Event {
     is_of_release(event, state, occasions, through)
       == (start < event.on and is_upcoming(event, state, wanted, today, through))
@@ -150,14 +159,8 @@ fn occasions_in(regions: [Text], state: State, wanted: Wanted, day: Date) -> Lis
   occasions
 }
 
-fn search_releases(
-  state: State,
-  wanted: Wanted,
-  paging: Paging,
-  occasions: [Occasion],
-  through: Date,
-) -> Soonest {
-  claim result.cursor == paging.from and result.limit == paging.limit
+fn search_releases(state: State, wanted: Wanted, occasions: [Occasion], through: Date) -> Soonest {
+  claim result.cursor == wanted.paging.value.from and result.limit == wanted.paging.value.limit
   claim every event: Event {
     if is_of_release(event, state, occasions, through) and wanted.has_agreement(event) {
       result.accounts_for(position_of(event))
@@ -168,7 +171,7 @@ fn search_releases(
     is_of_release(event, state, occasions, through) and wanted.has_agreement(event)
   }
 
-  var soonest = Soonest(paging.from, paging.limit)
+  var soonest = Soonest(wanted.paging.value.from, wanted.paging.value.limit)
   for row in state.releases.all() {
     invariant every event: Event {
       if is_of_release(event, state, occasions, through)

@@ -23,10 +23,10 @@ fn released(world: Sharing) -> State {
 }
 
 fn all_pages(stored: State, limit: PageSize, agreement: Code? = none) -> List<Event> {
-  wanted = Wanted { region: none, use: none, agreement, through: none }
   var paging = Paging { limit }, found = List<Event>()
   loop {
-    page = find_page(stored, wanted, paging, on("2027-02-28"), on("2100-01-01"))
+    wanted = Wanted { region: none, use: none, agreement, through: none, paging: Flat(paging) }
+    page = find_page(stored, wanted, on("2027-02-28"), on("2100-01-01"))
     found.extend(page.events)
     paging.from = page.next else return found
   }
