@@ -1,18 +1,29 @@
 # Collection Rights and Release
 
-An HTTP service that decides which parts of a museum's digitized records may be published.
-Catalogers draft records with their layers of rights. A rights officer sets each region's protection
-periods and approves releases. Visitors get the parts that their region and use allow, at the size
-that's allowed, with credits, and staff see what will open or expire.
+This is an HTTP service that decides which parts of a museum's digitized records may be published.
+
+A photograph of a poster can involve separate rights in the photograph, the poster's design and a
+painting within it. Each of those works is a **layer**. A cataloger drafts a **record** of the object,
+with its photographs and captions, their layers, and the permissions that the museum holds. A licence
+that many records share is kept once, as an **agreement**. A rights officer sets each region's
+protection periods, and approves a draft as a **release**.
+
+A visitor names a region and a use, and gets just the parts that every layer allows, at the size that's
+allowed and with their credits. Staff can see what will open or expire.
 
 ## Running it
+You need `stet` to build the service, and `curl` and `python3` for the examples. Run everything from
+the top of this checkout. These commands start the service with one account, which is the admin's:
 
     stet build
     ADMIN_NAME=ada ADMIN_PASSWORD='a long password' tmp/main
 
-It listens on 127.0.0.1:8080 and saves to data/, unless `HOST`, `PORT` or `DATA` says otherwise. Set
-`HOSTS` to its public names. This session releases [a poster](examples/poster.json), and needs a PNG
-or JPEG called front.jpg:
+It listens on 127.0.0.1:8080 and saves to data/, unless `HOST`, `PORT` or `DATA` says otherwise. If you
+serve it under a public name, set `HOSTS` to its names.
+
+Leave it running, and paste this session into another terminal. It signs in, sets up a region, drafts
+[a poster](examples/poster.json), uploads a small image and approves the release. Then it asks what
+visitors get, and what lies ahead.
 
 ```sh
 api=127.0.0.1:8080
@@ -24,13 +35,127 @@ staff -X PUT $api/regions/eu --json '{"name": "Europe", "periods": [
   {"kind": "artwork", "years": 70, "after": "death"},
   {"kind": "design", "years": 70, "after": "publication", "anonymous": true}]}'
 id=$(staff $api/records --json @examples/poster.json | field id)
-staff $api/records/$id/photographs/front/images --data-binary @front.jpg
+staff $api/records/$id/photographs/front/images --data-binary @examples/strip.png
 staff -X PUT $api/records/$id/release --json '{"revision": 2}'
 
 curl -s "$api/collection?region=eu&use=display"    # the photograph up to 800 pixels, and its caption
 curl -s "$api/collection?region=eu&use=education"  # only the caption
 staff "$api/upcoming?through=2035-01-01"           # it closes in July 2029, and opens in 2032
 ```
+
+To check a change, run `stet prove --thorough` and then `stet test --thorough --scripts`, which can take
+20 minutes. A plain `stet test` takes about two.
+
+## What's proved, and what's only tested
+A proved rule holds for every input, and a tested one has been tried on many. The proofs cover how the
+service decides. Reading the request and today's date, and sending the answer as JSON or a file with no
+caching, are only tested. The store's own code is taken on trust.
+
+These are proved of a record or an image that a visitor asks for by its id, for any region, use and day:
+- It comes from the approved revision, under the region's current periods and the agreements as they
+  stand.
+- A photograph or a caption is listed, once, exactly when every one of its layers permits it, and a
+  photograph at exactly the sizes that they all permit. If no part is permitted, the visitor is
+  refused as if the record had never been released.
+- A photograph links to all of its images that are within that size, and to no others. Just those can
+  be downloaded. Both go by the width and height that were measured at the upload.
+- A work counts as protected if any reading of its dates leaves it so. A permission counts only if
+  it's in force on every reading, so an expired one allows nothing.
+- A date that's just `YYYY-MM` means every day of its month and of its range of years, if it could be
+  one, and no others. Which days any other date means is only tested.
+- A layer has the permissions of the agreements that it names, with their credits. Those of a suspended
+  agreement don't count, and nor, in a caption, do those with a pixel limit. Suspending an agreement
+  never opens anything.
+- Each credit that's due for the listed parts appears exactly once, and no other does. Telling whether
+  two spellings are the same credit is only tested.
+- Withheld photographs, captions and images make no difference to the record or the image that's
+  sent, even in the order or the spelling of the credits.
+
+These are proved of the lists and searches:
+- No draft, and so no unapproved edit, makes a difference to a visitor's list, search, record, image
+  or refusal.
+- The collection's list has only released records. **That it follows the rules above is only tested:**
+  that it has each permitted record as it's shown by itself, and gives no sign of a withheld one.
+- A record matches a search exactly when each term is in its title, a caption's text or an author's
+  name. For a visitor, only the parts that they're shown count. That the two lists then have just the
+  matches, each once and as they're sent without a search, is only tested.
+- The pages of `/upcoming` have every opening and expiration of a released photograph or caption, for
+  the regions, uses, days and agreement that were asked for. They have no others and none twice. Events
+  come soonest first, with the right kind, sizes and agreements.
+
+These are proved of every route that writes:
+- A release is the draft as it stood, each edit makes a new revision, and a released record can't be
+  deleted.
+- After an edit that changes the list of photographs' names, each image that remains is under the same
+  name and the same photograph layers as before. That other edits are accepted, and which images
+  remain, is only tested.
+- Each save of a region adds one to its revision.
+
+It's also proved that saving a region replaces the revision that it names, and no other region. The
+save is refused as stale, with nothing changed, exactly when that isn't the latest. That the refusal is
+a 409 `stale_revision` is only tested.
+
+These are tested, and are checked on every write, which is refused if it breaks one:
+- Only an officer sets periods, approves a release, saves or deletes an agreement, or lifts a suspension.
+- No draft or release names an agreement that doesn't exist. It's proved that the checks are enough to
+  keep that true.
+
+These are only tested:
+- An image file is measured correctly. It's refused if it's cut short, goes on after its picture, has a
+  larger thumbnail, or has two pictures or none.
+- What's released is the revision that the officer named, and a withdrawal takes it down.
+- A download that's under way is cut off when its file is no longer approved and permitted.
+- Refusing a withheld image of a record that's on view gives no sign of it.
+- A search is split into terms, and ignores capitals, accents and the style of quotes.
+- The first spelling of a credit is the one that's sent, and visitors get nothing of an agreement but
+  its credits.
+- An agreement's revisions and its list of records are right, a suspension outlasts new terms, and an
+  agreement that nothing names can be deleted.
+- A preview says what the draft would allow, and `/upcoming` covers a year unless it's told otherwise.
+- Data from before agreements is read and saved as it was, with each region at revision 1.
+- A record that's been accepted can be read and saved again, and the largest ones don't stall the lists.
+- Staff sign in and out, each route refuses the callers that it should, simultaneous edits don't undo
+  each other, and the service recovers from crashes and disk faults.
+
+What a reply's timing gives away is neither proved nor tested. The list is slower when it skips many
+withheld records, and a withheld record's 404 takes a few microseconds longer than a missing one's.
+
+## Known limits
+- An approval or a lift that's sent again undoes a later withdrawal or suspension, unless both sendings
+  have the same `idempotency-key`.
+- If an agreement or a region is deleted and saved anew, an old copy with the same revision number can
+  replace it.
+- When memory is full, a suspension may get 507.
+- Searching is slower in text that isn't ASCII: about a second for 30,000 records with long Russian
+  captions.
+
+The sections on [credits](#credits), [images](#images) and [speed](#speed) give their own limits.
+
+## Routes
+Each role may also use the routes above it. The paged lists (`/collection`, `/records`, `/upcoming`,
+`/agreements` and an agreement's records) take `from` with the previous page's `next`, and a `limit` of
+1 to 200, which is 50 if it's left out.
+
+| Who | Route | |
+|-|-|-|
+| Anyone | `GET /collection`, `/collection/:id` | Both need `region` and `use`. Each photograph links to its permitted images. The list takes `q` |
+| | `GET /regions`, `/healthz`; `POST /login` | |
+| Cataloger | `GET`, `POST /records` | `GET` takes `q` |
+| | `GET`, `PUT`, `DELETE /records/:id` | `PUT` takes the `record`, and the `revision` that it replaces |
+| | `POST /records/:id/photographs/:name/images` | The body is a PNG or JPEG. Upload one for each size, since nothing is scaled |
+| | `GET`, `DELETE /records/:id/photographs/:name/images/:pixels` | `:pixels` is the longer side |
+| | `GET /records/:id/preview` | What the draft would allow, layer by layer, for a `region` and `use`, today or `on` a date |
+| | `GET`, `DELETE /records/:id/release` | `DELETE` withdraws it |
+| | `GET /upcoming` | For a year or `through` a date, and optionally for one `region`, `use` or `agreement` |
+| | `GET /agreements`, `/agreements/:code` | Each has its `revision`, and says whether it's `suspended` |
+| | `GET /agreements/:code/records` | The records that name it, with `in_draft` and `in_release` |
+| | `PUT /agreements/:code/suspension` | Suspends it |
+| | `PUT /me/password`; `POST /logout` | The first takes `old_password` and `new_password` |
+| Officer | `PUT /records/:id/release` | Approves the `revision`, if it's still the latest |
+| | `PUT`, `DELETE /regions/:code` | `PUT` takes the `revision` that it replaces. For a new region that's 0, or left out |
+| | `PUT`, `DELETE /agreements/:code` | `PUT` takes the `revision` that it replaces, or 0. `DELETE` gets 409 `in_use` while a draft or a release names it |
+| | `DELETE /agreements/:code/suspension` | Lifts its suspension |
+| Admin | `GET`, `POST /staff`; `DELETE /staff/:id` | `POST` takes a `name`, a `password` and a `role`, `cataloger` or `officer`. `DELETE` disables the account |
 
 ## Records
 A record has **photographs** and **captions**, and each is shown or withheld by itself. A photograph
@@ -68,7 +193,7 @@ and set up again. A change to a region's periods applies to released records at 
 
 ## Agreements
 An **agreement** keeps a licence once for all of the records that share it. It has a `code`, a `name`
-and up to 20 `permissions`. This goes on from the session above, to share a licence and then renew it:
+and up to 20 `permissions`. This goes on from the first session, to share a licence and then renew it:
 
 ```sh
 licence() {  # the revision that it replaces, and its last day
@@ -166,112 +291,7 @@ Other metadata, and a PNG's other chunks, are sent unread, so they could still h
 Pixels and checksums aren't read, so damage to them isn't noticed. Files that are already stored aren't
 checked again when a check is added, and are still sent.
 
-## Routes
-Each role may also use the routes above it. The paged lists (`/collection`, `/records`, `/upcoming`,
-`/agreements` and an agreement's records) take `limit`, and `from` with the previous page's `next`.
-
-| Who | Route | |
-|-|-|-|
-| Anyone | `GET /collection`, `/collection/:id` | Both need `region` and `use`. Each photograph links to its permitted images. The list takes `q` |
-| | `GET /regions`, `/healthz`; `POST /login` | |
-| Cataloger | `GET`, `POST /records` | `GET` takes `q` |
-| | `GET`, `PUT`, `DELETE /records/:id` | `PUT` takes the `record`, and the `revision` that it replaces |
-| | `POST /records/:id/photographs/:name/images` | The body is a PNG or JPEG. Upload one for each size, since nothing is scaled |
-| | `GET`, `DELETE /records/:id/photographs/:name/images/:pixels` | `:pixels` is the longer side |
-| | `GET /records/:id/preview` | What the draft would allow, layer by layer, for a `region` and `use`, today or `on` a date |
-| | `GET`, `DELETE /records/:id/release` | `DELETE` withdraws it |
-| | `GET /upcoming` | For a year or `through` a date, and optionally for one `region`, `use` or `agreement` |
-| | `GET /agreements`, `/agreements/:code` | Each has its `revision`, and says whether it's `suspended` |
-| | `GET /agreements/:code/records` | The records that name it, with `in_draft` and `in_release` |
-| | `PUT /agreements/:code/suspension` | Suspends it |
-| | `PUT /me/password`; `POST /logout` | The first takes `old_password` and `new_password` |
-| Officer | `PUT /records/:id/release` | Approves the `revision`, if it's still the latest |
-| | `PUT`, `DELETE /regions/:code` | `PUT` takes the `revision` that it replaces. For a new region that's 0, or left out |
-| | `PUT`, `DELETE /agreements/:code` | `PUT` takes the `revision` that it replaces, or 0. `DELETE` gets 409 `in_use` while a draft or a release names it |
-| | `DELETE /agreements/:code/suspension` | Lifts its suspension |
-| Admin | `GET`, `POST /staff`; `DELETE /staff/:id` | `POST` takes a `name`, a `password` and a `role`, `cataloger` or `officer`. `DELETE` disables the account |
-
-## What's proved, and what isn't
-The proofs cover how the service decides. Reading the request and today's date, and sending the answer
-as JSON or a file with no caching, are only tested. The store's own code is taken on trust.
-
-Proved of a record or an image that a visitor asks for by its id, for any region, use and day:
-- It comes from the approved revision, under the region's current periods and the agreements as they
-  stand.
-- A photograph or a caption is listed, once, exactly when every one of its layers permits it, and a
-  photograph at exactly the sizes that they all permit. If no part is permitted, the visitor is
-  refused as if the record had never been released.
-- A photograph links to all of its images that are within that size, and to no others. Just those can
-  be downloaded. Both go by the width and height that were measured at the upload.
-- A work counts as protected if any reading of its dates leaves it so. A permission counts only if
-  it's in force on every reading, so an expired one allows nothing.
-- A date that's just `YYYY-MM` means every day of its month and of its range of years, if it could be
-  one, and no others. Which days any other date means is only tested.
-- A layer has the permissions of the agreements that it names, with their credits. Those of a suspended
-  agreement don't count, and nor, in a caption, do those with a pixel limit. Suspending an agreement
-  never opens anything.
-- Each credit that's due for the listed parts appears exactly once, and no other does. Telling whether
-  two spellings are the same credit is only tested.
-- Withheld photographs, captions and images make no difference to the record or the image that's
-  sent, even in the order or the spelling of the credits.
-
-Proved of the lists and searches:
-- No draft, and so no unapproved edit, makes a difference to a visitor's list, search, record, image
-  or refusal.
-- The collection's list has only released records. **That it follows the rules above is only tested:**
-  that it has each permitted record as it's shown by itself, and gives no sign of a withheld one.
-- A record matches a search exactly when each term is in its title, a caption's text or an author's
-  name. For a visitor, only the parts that they're shown count. That the two lists then have just the
-  matches, each once and as they're sent without a search, is only tested.
-- The pages of `/upcoming` have every opening and expiration of a released photograph or caption, for
-  the regions, uses, days and agreement that were asked for. They have no others and none twice. Events
-  come soonest first, with the right kind, sizes and agreements.
-
-Proved of every route that writes:
-- A release is the draft as it stood, each edit makes a new revision, and a released record can't be
-  deleted.
-- After an edit that changes the list of photographs' names, each image that remains is under the same
-  name and the same photograph layers as before. That other edits are accepted, and which images
-  remain, is only tested.
-- Each save of a region adds one to its revision.
-
-Proved of the route that saves a region: it replaces the revision that it names, and no other region.
-It's refused as stale, with nothing changed, exactly when that isn't the latest. That the refusal is a
-409 `stale_revision` is only tested.
-
-Checked on every write, which is refused if it breaks one of these, and tested:
-- Only an officer sets periods, approves a release, saves or deletes an agreement, or lifts a suspension.
-- No draft or release names an agreement that doesn't exist. It's proved that the checks are enough to
-  keep that true.
-
-Also only tested:
-- Measuring image files, and refusing those that are cut short, go on, have a larger thumbnail, or have
-  two pictures or none.
-- That what's released is the revision that the officer named, and that a withdrawal takes it down.
-- That a download that's under way is cut off when its file is no longer approved and permitted.
-- That refusing a withheld image of a record that's on view gives no sign of it.
-- Splitting a search into terms, and ignoring capitals, accents and the style of quotes in a search.
-- Which spelling of a credit comes first, and that visitors get nothing of an agreement but credits.
-- An agreement's revisions and its list of records, that a suspension outlasts new terms, and that an
-  agreement that nothing names can be deleted.
-- What a preview says, and that `/upcoming` covers a year unless it's told otherwise.
-- That data from before agreements is read and saved as it was, with each region at revision 1.
-- That a record that's been accepted can be read and saved again, and that the largest ones don't
-  stall the lists.
-- Sign-in, who may call each route, simultaneous edits, and recovery from crashes and disk faults.
-
-Known limits:
-- An approval or a lift that's sent again undoes a later withdrawal or suspension, unless both sendings
-  have the same `idempotency-key`.
-- If an agreement or a region is deleted and saved anew, an old copy with the same revision number can
-  replace it.
-- When memory is full, a suspension may get 507.
-- Searching is slower in text that isn't ASCII: about a second for 30,000 records with long Russian
-  captions.
-
-Neither proved nor tested: what a reply's timing gives away. The list is slower when it skips many
-withheld records, and a withheld record's 404 takes a few microseconds longer than a missing one's.
-
+## Speed
 With 100,000 released posters and 10 regions, the server took about 180 MB. A page of the collection
 took 2 ms, or 150 ms if everything was withheld. `/upcoming` reads every release for every region, and
 took 1 second, or 17 with 200 regions. A record with 50 photographs and hundreds of changes can add
