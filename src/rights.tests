@@ -1,4 +1,4 @@
-import ./samples { about, layer, occasion, on, permission }
+import ./samples { about, layer, occasion, permission }
 
 fn allowed(take permissions: List<Permission>, day: Str) -> Allowance {
   allowance([layer("1990", permissions)], :photograph, occasion(day))

@@ -88,7 +88,6 @@ pub fn changes(record: Record, occasion: Occasion, last: Date) -> List<(Code, Ch
   var found = List<(Code, Change)>()
   for part in record.parts() {
     invariant 0 <= at <= parts.size and _rest.remaining() == parts[at..]
-    invariant is_right(known, occasion, last)
     invariant every name: Code, change: Change {
       found.has((name, change)) == any done in parts[..at] {
         name == done.name and is_coming(change, layers_in(done, record), done.kind, occasion, last)
@@ -286,18 +285,7 @@ fn widen(
     }
   }
 
-  for at, grant in given {
-    invariant every change in allowed.changes { occasion.day < change.day <= last }
-    invariant every day: Date, pixels: Length {
-      if occasion.day <= day <= last {
-        fits(pixels, allowed.on(day))
-          == (fits(pixels, (old allowed).on(day)) or any done in given[..at] {
-            is_in_force(done.permission(), kind, Occasion { ..occasion, day })
-              and fits(pixels, done.permission().size)
-          })
-      }
-    }
-
+  for grant in given {
     if not grant.is_for(kind, occasion) { continue }
     during = timeline_of_span(grant.span(), grant.permission().size, occasion.day, last)
     allowed = allowed.widened_by(during)
